@@ -1,0 +1,44 @@
+const somewhere = Place.waiting(0, 0, 0)
+
+fn fill(edit sender: Sender, now: Tick) {
+  while sender.room() > 0 { sender.launch(somewhere, now) }
+}
+
+fn after_rounds(rounds: Int) -> Sender {
+  var sender = Sender()
+  for _ in 0..rounds {
+    fill(edit sender, 0)
+    while not sender.in_flight.is_empty() { sender.deliver(0) }
+  }
+
+  sender
+}
+
+test "each round of deliveries raises the allowance by one, up to its limit" {
+  expect after_rounds(0).allowance == 1
+  expect after_rounds(7).allowance == 8
+  expect after_rounds(7).delivered.count == 28
+  expect after_rounds(70).allowance == 64
+}
+
+test "one overflow halves the allowance once, and the next halves it again" {
+  var sender = after_rounds(8)
+  fill(edit sender, 10)
+  for _ in 0..9 { sender.take_back(0, 20) }
+  expect sender.allowance == 4
+
+  fill(edit sender, 20)
+  sender.take_back(0, 30)
+  expect sender.allowance == 2
+}
+
+test "a packet that came back goes again before any new one" {
+  var sender = Sender()
+  fill(edit sender, 0)
+  sender.take_back(0, 5)
+  expect (sender.allowance, sender.at_home.size) == (1, 1)
+
+  fill(edit sender, 5)
+  expect sender.in_flight.map(packet => packet.number) == [0]
+  expect sender.made == 1
+}
