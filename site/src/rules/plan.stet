@@ -1,0 +1,37 @@
+// A wiring, with the routes and the fair shares that follow from it. A plan can't be edited, so
+// its shares can't go out of date.
+import ./fair { Stream }
+import ./packet { CableId }
+import ./routes { Signposts }
+import ./wiring { Wiring }
+
+// Each list has an item for each town. A share is for one sender, in packets a minute.
+pub type Plan {
+  pub readonly wiring: Wiring,
+  pub readonly signposts: List<Signposts>,
+  pub readonly streams: List<Stream>,
+  pub readonly shares: List<Int>,
+}
+  claim @shares.size == @streams.size and @streams.size == @wiring.towns.size
+  claim every share in @shares { share >= 0 }
+  // The fair shares never add up to more than a cable can carry.
+  claim every id, cable in @wiring.cables {
+    fair.load(@streams, @shares, id) <= 60 * cable.capacity
+  }
+
+pub fn Plan.new(take wiring: Wiring) -> Plan {
+  signposts = wiring.towns.map(town => routes.signposts_to(town.destination, wiring))
+  streams = List.filled_by(wiring.towns.size, k => {
+    town = wiring.towns[k]
+    Stream { senders: town.senders, route: routes.follow(signposts[k], town.home, wiring) }
+  })
+
+  var capacities = Map<CableId, Size>()
+  for id, cable in wiring.cables { capacities[id] = 60 * cable.capacity }
+
+  shares = fair.share_out(streams, capacities)
+  Plan { wiring, signposts, streams, shares }
+}
+
+// The fair share of a whole town, in packets a second.
+pub fn Plan.fair_rate(self, town: Size) -> F32 { F32(@shares[town] * @streams[town].senders) / 60 }

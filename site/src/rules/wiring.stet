@@ -1,0 +1,72 @@
+// What the student has built: junctions, the cables between them, and towns of senders.
+import ./packet { CableId, Point }
+
+pub const min_capacity = 10
+pub const max_capacity = 400
+pub const min_queue = 4
+pub const max_queue = 1200
+pub const max_cables = 32
+pub const max_towns = 8
+
+// How far a packet travels in a tick.
+const cable_speed = 6
+
+pub type JunctionId = Size
+
+// In packets a second.
+pub type Capacity = Int where min_capacity <= it <= max_capacity
+pub type QueueLimit = Int where min_queue <= it <= max_queue
+
+// A cable runs one way, and its queue is at its start.
+pub data Cable {
+  from: JunctionId,
+  to: JunctionId,
+  capacity: Capacity = 120,
+  queue_limit: QueueLimit = 120,
+}
+
+// A town's senders all start at one junction, and send to another.
+pub data Town { home: JunctionId, destination: JunctionId, senders: Size }
+
+// A cable's id is never used again, so a packet can't mistake a new cable for one that was cut.
+pub data Wiring {
+  junctions: List<Point> = [],
+  cables: Map<CableId, Cable> = Map(),
+  towns: List<Town> = [],
+  next_cable: CableId = 0,
+}
+
+pub type Refusal = same_junction | already_joined | too_many_cables
+
+pub fn distance(a: Point, b: Point) -> Int {
+  (across, down) = (F64(a.x - b.x), F64(a.y - b.y))
+  (across * across + down * down).sqrt().to_int_clamped()
+}
+
+pub fn Wiring.ticks_along(self, cable: Cable) -> Int {
+  1 + distance(@junctions[cable.from], @junctions[cable.to]) / cable_speed
+}
+
+pub fn Wiring.add_junction(edit self, at: Point) -> JunctionId {
+  @junctions.push(at)
+  @junctions.size - 1
+}
+
+pub fn Cable.touches(self, junction: JunctionId) -> Bool { @from == junction or @to == junction }
+
+pub fn Wiring.lay(edit self, cable: Cable) -> CableId {
+  if cable.from == cable.to { fail Refusal.same_junction }
+  if @cables.any((_, other) => other.touches(cable.from) and other.touches(cable.to)) {
+    fail Refusal.already_joined
+  }
+
+  if @cables.size >= max_cables { fail Refusal.too_many_cables }
+
+  @cables[@next_cable] = cable
+  @next_cable += 1
+  @next_cable - 1
+}
+
+pub fn Wiring.cut(edit self, cable: CableId) { @cables.retain((id, _) => id != cable) }
+
+pub fn Wiring.cable(self, id: CableId) -> Cable { @cables.get(id) else panic("no such cable") }
