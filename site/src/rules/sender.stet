@@ -10,6 +10,7 @@ pub type Allowance = Int where 1 <= it <= max_allowance
 // The packets `at_home` have been turned away, and are waiting to go again. `credit` counts the
 // deliveries since the allowance last changed.
 pub type Sender {
+  pub readonly town: Size,
   pub readonly allowance: Allowance = 1,
   pub readonly made: Int = 0,
   pub readonly at_home: List<Int> = [],
@@ -28,7 +29,7 @@ pub type Sender {
   claim @made == @at_home.size + @in_flight.size + @delivered.count
   claim @made >= 0
 
-pub fn Sender.new() -> Sender { Sender { delivered: Inbox() } }
+pub fn Sender.new(town: Size) -> Sender { Sender { town, delivered: Inbox() } }
 
 // This is negative for a while after a halving, until enough packets have landed.
 pub fn Sender.room(self) -> Int { @allowance - @in_flight.size }

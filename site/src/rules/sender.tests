@@ -5,7 +5,7 @@ fn fill(edit sender: Sender, now: Tick) {
 }
 
 fn after_rounds(rounds: Int) -> Sender {
-  var sender = Sender()
+  var sender = Sender(0)
   for _ in 0..rounds {
     fill(edit sender, 0)
     while not sender.in_flight.is_empty() { sender.deliver(0) }
@@ -33,7 +33,7 @@ test "one overflow halves the allowance once, and the next halves it again" {
 }
 
 test "a packet that came back goes again before any new one" {
-  var sender = Sender()
+  var sender = Sender(0)
   fill(edit sender, 0)
   sender.take_back(0, 5)
   expect (sender.allowance, sender.at_home.size) == (1, 1)

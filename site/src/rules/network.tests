@@ -1,0 +1,56 @@
+import ./samples { fork, shared_cable }
+import ./wiring { Cable, Town }
+
+fn Network.run(edit self, ticks: Int) -> ignorable List<Event> {
+  var events = List<Event>()
+  for _ in 0..ticks { events.append(@tick()) }
+  events
+}
+
+fn Network.in_flight(self) -> Int { @senders.sum(sender => sender.in_flight.size) }
+
+test "a lone packet takes as long as its cables, and a tick in each queue" {
+  var wiring = fork()
+  wiring.towns = [Town { home: 0, destination: 3, senders: 1 }]
+  var network = Network(wiring)
+  expect network.run(240)[..3] == [:departed(0, 0), :departed(2, 0), :delivered(0, 51 + 101 + 2)]
+}
+
+test "senders fill a cable, overflow its queue, back off and fill it again" {
+  var network = Network(fork()), overflows = 0, is_overflowing = false, carried = 0
+  for _ in 0..90 {
+    events = network.run(60)
+    departures = events.count(event => event is :departed(samples.shared_cable, _))
+    expect departures <= 90
+    carried += departures
+
+    if events.has(:turned_away(shared_cable)) and not is_overflowing {
+      overflows += 1
+      is_overflowing = true
+    }
+
+    if network.fabric.queue(shared_cable).length() < 50 { is_overflowing = false }
+  }
+
+  expect overflows >= 3
+  expect carried > 90 * 75
+}
+
+test "a cut sends every packet home, and they go again once it's mended" {
+  var wiring = fork(), network = Network(wiring)
+  network.run(600)
+  stranded = network.in_flight()
+  wiring.cut(shared_cable)
+  network.rewire(wiring)
+  expect not network.run(300).any(event => event is :delivered(_, _))
+  expect network.in_flight() == 0
+  expect stranded > 0 and network.senders.sum(sender => sender.at_home.size) == stranded
+
+  made = network.senders.map(sender => sender.made)
+  _ = wiring.lay(Cable { from: 2, to: 3 })
+  network.rewire(wiring)
+  network.run(900)
+  for k, sender in network.senders {
+    for number in 0..made[k] { expect sender.delivered.has(number) }
+  }
+}

@@ -1,0 +1,51 @@
+// The queue at the start of a cable works as a bakery's does. Each packet takes a numbered ticket,
+// and leaves when its number is called. So the queue holds no packets itself, and can't lose one.
+import ./packet { ticks_per_second }
+import ./wiring { Capacity, QueueLimit }
+
+// The tickets from `front` up to `back` are still waiting. `effort` is the part of a packet that
+// the cable has had time for, in sixtieths.
+pub type Queue {
+  pub readonly limit: QueueLimit,
+  pub readonly front: Int = 0,
+  back: Int = 0,
+  effort: Int = 0,
+}
+  claim 0 <= @back - @front <= @limit
+  claim 0 <= @effort < ticks_per_second
+
+pub fn Queue.new(limit: QueueLimit) -> Queue { Queue { limit } }
+
+pub fn Queue.length(self) -> Int { @back - @front }
+
+pub fn Queue.has_called(self, ticket: Int) -> Bool { ticket < @front }
+
+pub fn Queue.has_canceled(self, ticket: Int) -> Bool { ticket >= @back }
+
+pub fn Queue.take_ticket(edit self) -> Int? {
+  // Only a full queue turns a packet away, and any other puts it last.
+  claim (result is none) == (old @length() == @limit)
+  claim if result is some(ticket) { ticket == old @back and @length() == old @length() + 1 }
+
+  if @length() == @limit { return none }
+  @back += 1
+  @back - 1
+}
+
+spec fn Queue.work_done(self) -> Int { @front * ticks_per_second + @effort }
+
+// Calls the tickets that the cable has time for in one tick. Idle time isn't saved up.
+pub fn Queue.call_tickets(edit self, capacity: Capacity) {
+  claim @work_done() - old @work_done() <= capacity
+  claim @work_done() - old @work_done() == capacity or @length() == 0
+
+  effort = @effort + capacity
+  @front = min(@front + effort / ticks_per_second, @back)
+  @effort = effort % ticks_per_second
+}
+
+// Cancels the tickets that no longer fit. Their holders have to leave before any more are taken.
+pub fn Queue.resize(edit self, limit: QueueLimit) {
+  @limit = limit
+  @back = min(@back, @front + limit)
+}
