@@ -1,5 +1,5 @@
 import ./samples { fork, shared_cable }
-import ./wiring { Cable, Town }
+import ./wiring { Cable, Capacity, QueueLimit, Town }
 
 fn Network.run(edit self, ticks: Int) -> ignorable List<Event> {
   var events = List<Event>()
@@ -52,5 +52,67 @@ test "a cut sends every packet home, and they go again once it's mended" {
   network.run(900)
   for k, sender in network.senders {
     for number in 0..made[k] { expect sender.delivered.has(number) }
+  }
+}
+
+type Pick = Int where 0 <= it < 4
+
+type Meddling =
+  | wait(ticks: u8)
+  | pinch(cable: Pick, capacity: Capacity)
+  | stretch(cable: Pick, limit: QueueLimit)
+  | cut(cable: Pick)
+  | lay(from: Pick, to: Pick)
+  | drag(junction: Pick, x: u8)
+  | found_town(home: Pick, destination: Pick)
+
+fn Network.meddle(edit self, meddling: Meddling) {
+  var wiring = copy @fabric.plan.wiring
+  match meddling {
+    :wait(ticks) => @run(ticks)
+    :pinch(id, capacity) => if edit wiring.cables.get(id) is some(cable) {
+      cable.capacity = capacity
+    }
+    :stretch(id, limit) => if edit wiring.cables.get(id) is some(cable) {
+      cable.queue_limit = limit
+    }
+    :cut(id) => wiring.cut(id)
+    :lay(from, to) => _ = wiring.lay(Cable { from, to }) catch _ { return }
+    :drag(junction, x) => wiring.junctions[junction].x = x
+    :found_town(home, destination) => wiring.towns.push(Town { home, destination, senders: 3 })
+  }
+
+  @rewire(wiring)
+}
+
+fn Network.tickets_held(self, cable: CableId) -> List<Int> {
+  var tickets = List<Int>()
+  for sender in @senders {
+    for packet in sender.in_flight {
+      if packet.place is :waiting(id, ticket, _) and id == cable { tickets.push(ticket) }
+    }
+  }
+
+  tickets.sorted()
+}
+
+test "whatever the student does, each place in a queue holds exactly one packet" (
+  meddlings: List<Meddling>,
+) {
+  set_time_limit(2m)
+  var network = Network(fork())
+  network.meddle(:pinch(shared_cable, 10))
+  network.run(80)
+  for meddling in meddlings {
+    network.meddle(meddling)
+    for _ in 0..3 {
+      for id, cable in network.fabric.plan.wiring.cables {
+        queue = network.fabric.queue(id)
+        expect network.tickets_held(id) == List.filled_by(queue.length(), k => queue.front + k)
+        expect queue.limit == cable.queue_limit
+      }
+
+      network.run(5)
+    }
   }
 }
