@@ -5,8 +5,8 @@ import ./queue { Queue }
 import ./wiring { Cable, JunctionId, Wiring, distance }
 
 // A rejected packet takes this long to fall home, and a tick more for each `fall_speed` of the way.
-const least_fall_ticks = 60
-const fall_speed = 12
+const least_fall_ticks = 150
+const fall_speed = 8
 
 pub type Fabric {
   pub readonly plan: Plan,

@@ -42,7 +42,7 @@ test "a cut sends every packet home, and they go again once it's mended" {
   stranded = network.in_flight()
   wiring.cut(shared_cable)
   network.rewire(wiring)
-  expect not network.run(300).any(event => event is :delivered(_, _))
+  expect not network.run(400).any(event => event is :delivered(_, _))
   expect network.in_flight() == 0
   expect stranded > 0 and network.senders.sum(sender => sender.at_home.size) == stranded
 

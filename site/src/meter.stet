@@ -1,0 +1,76 @@
+// Measures what the network really does, from its events alone.
+import ./rules/network { Event }
+import ./rules/packet { CableId, ticks_per_second }
+import ./rules/plan { Plan }
+
+// Rates are averaged over about this many seconds.
+const memory_seconds: F32 = 0.8
+const kept_each_tick: F32 = 1 - 1 / (memory_seconds * F32(ticks_per_second))
+
+// One town's traffic on one cable. `rates` has the rate at which it entered the cable at each
+// recent tick, latest first, so it's also the stream's width all along the cable.
+type Lane { rate: F32 = 0, rates: Deque<F32> = Deque() }
+
+// The rate of delivery is in packets a second.
+pub data Reading { rate: F32 = 0, trip_seconds: F32 = 0 }
+
+pub type Meter {
+  lanes: Map<CableId, List<Lane>> = Map(),
+  spills: Map<CableId, F32> = Map(),
+  towns: List<Reading> = [],
+}
+
+pub fn Meter.new() -> Meter { Meter {} }
+
+// Call this once for each tick.
+pub fn Meter.record(edit self, events: [Event], plan: Plan) {
+  @fit(plan)
+  @age(plan)
+  for event in events {
+    match event {
+      :departed(cable, town) => @lanes.get_or_insert(cable, [])[town].rate += 1 / memory_seconds
+      :turned_away(cable) => @spills.get_or_insert(cable, 0) += 1 / memory_seconds
+      :delivered(town, ticks) => @towns[town].add_delivery(F32(ticks) / F32(ticks_per_second))
+    }
+  }
+}
+
+fn Reading.add_delivery(edit self, seconds: F32) {
+  @rate += 1 / memory_seconds
+  @trip_seconds += (seconds - @trip_seconds) / (@rate * memory_seconds)
+}
+
+fn Meter.fit(edit self, plan: Plan) {
+  town_count = plan.wiring.towns.size
+  @towns.grow_by(town_count - @towns.size, Reading {})
+  @lanes.retain((id, _) => plan.wiring.cables.has(id))
+  @spills.retain((id, _) => plan.wiring.cables.has(id))
+  for id, _ in plan.wiring.cables {
+    edit lanes = @lanes.get_or_insert(id, [])
+    lanes.grow_by(town_count - lanes.size, Lane {})
+  }
+}
+
+fn Meter.age(edit self, plan: Plan) {
+  for edit town in @towns { town.rate *= kept_each_tick }
+  for _, edit spill in @spills { spill *= kept_each_tick }
+  for id, edit lanes in @lanes {
+    ticks = plan.wiring.ticks_along(plan.wiring.cable(id))
+    for edit lane in lanes {
+      lane.rates.push_front(lane.rate)
+      while lane.rates.size > ticks + 1 { lane.rates.pop_back() }
+      lane.rate *= kept_each_tick
+    }
+  }
+}
+
+pub fn Meter.reading(self, town: Size) -> Reading { @towns.get(town) else Reading {} }
+
+// How many packets a second a cable's queue is turning away.
+pub fn Meter.spill(self, cable: CableId) -> F32 { @spills.get(cable) else 0 }
+
+// The rate at which a town's packets entered a cable, some ticks ago. It was 0 before either
+// existed.
+pub fn Meter.rate(self, cable: CableId, town: Size, ticks_ago: Int) -> F32 {
+  @lanes.get(cable)?.get(town)?.rates.get(ticks_ago) else 0
+}

@@ -1,0 +1,26 @@
+import ./rules/samples { fork, shared_cable }
+
+fn is_near(measured: F32, expected: F32) -> Bool { (measured - expected).abs() < expected * 0.02 }
+
+test "steady traffic is measured at its rate, for its own town and cable" {
+  plan = Plan(fork())
+  var meter = Meter()
+  for _ in 0..600 {
+    meter.record([:departed(2, 1), :departed(2, 1), :delivered(1, 150), :turned_away(0)], plan)
+  }
+
+  expect is_near(meter.rate(shared_cable, 1, 0), 120)
+  expect is_near(meter.reading(1).rate, 60) and is_near(meter.reading(1).trip_seconds, 2.5)
+  expect is_near(meter.spill(0), 60)
+  expect meter.rate(shared_cable, 0, 0) == 0 and meter.reading(0).rate == 0 and meter.spill(2) == 0
+}
+
+test "a burst moves down the cable with its packets" {
+  plan = Plan(fork())
+  var meter = Meter()
+  meter.record([:departed(shared_cable, 0)], plan)
+  for _ in 0..31 { meter.record([], plan) }
+
+  expect meter.rate(shared_cable, 0, 30) > meter.rate(shared_cable, 0, 29)
+  expect meter.rate(shared_cable, 0, 31) == 0
+}

@@ -1,0 +1,50 @@
+// Each scene's lesson has to be true of the network that it's shown beside.
+import ./rules/network { Network }
+
+data Outcome { delivered: List<Int>, trip_ticks: Int = 0, sparks: Int = 0 }
+
+// Runs a scene for four minutes with this queue on one cable, and measures the last two.
+fn outcome(scene: Scene, cable: Int, queue_limit: QueueLimit) -> Outcome {
+  var wiring = scene.wiring()
+  wiring.cables[cable] = Cable { ..wiring.cable(cable), queue_limit }
+  var network = Network(wiring), seen = Outcome { delivered: List.filled(wiring.towns.size, 0) }
+  for _ in 0..7200 { network.tick() }
+  for _ in 0..7200 {
+    for event in network.tick() {
+      if event is :turned_away(_) { seen.sparks += 1 }
+      if event is :delivered(k, ticks) {
+        seen.delivered[k] += 1
+        seen.trip_ticks += ticks
+      }
+    }
+  }
+
+  seen
+}
+
+test "every town in every scene has a way through" {
+  plan = Network(each(Scene.all).wiring()).fabric.plan
+  expect plan.shares.all(share => share > 0)
+}
+
+test "on one cable, a longer queue buys fewer sparks with longer trips" {
+  set_time_limit(2m)
+  (short, usual, long) =
+    (outcome(:bottleneck, 4, 20), outcome(:bottleneck, 4, 360), outcome(:bottleneck, 4, 1200))
+  expect short.sparks > usual.sparks > long.sparks
+  expect long.trip_ticks * 2 > usual.trip_ticks * 3
+  expect (long.delivered.sum() - usual.delivered.sum()).abs() < 20
+}
+
+test "a near town takes too much, and a long queue narrows the gap" {
+  set_time_limit(2m)
+  (short, long) = (outcome(:near_and_far, 4, 80), outcome(:near_and_far, 4, 1200))
+  expect short.delivered[0] > 3 * short.delivered[1]
+  expect short.delivered[1] * 4 / 3 < long.delivered[1] < long.delivered[0]
+}
+
+test "the town on the long road gets the least" {
+  set_time_limit(2m)
+  delivered = outcome(:long_road, 2, 220).delivered
+  expect delivered[1..].all(other => other > 2 * delivered[0])
+}
