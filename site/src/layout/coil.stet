@@ -38,7 +38,9 @@ pub fn Coil.new(mouth: Gate, side: F32, clearance: F32, limit: QueueLimit) -> Co
 
   var angle: F32 = 0.08
   while radius - pitch * angle / tau > eye_radius {
-    corners.push(eye + (outward * sin(angle) - mouth.heading * cos(angle)) * (radius - pitch * angle / tau))
+    corners.push(
+      eye + (outward * sin(angle) - mouth.heading * cos(angle)) * (radius - pitch * angle / tau)
+    )
     angle += 0.08
   }
 

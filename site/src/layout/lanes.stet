@@ -40,7 +40,13 @@ fn users_in_order(id: CableId, plan: Plan, layout: Layout) -> List<Size> {
   users.sorted().map(user => user.1)
 }
 
-fn lane(id: CableId, town: Size, offsets: Map<(CableId, Size), F32>, plan: Plan, layout: Layout) -> Track {
+fn lane(
+  id: CableId,
+  town: Size,
+  offsets: Map<(CableId, Size), F32>,
+  plan: Plan,
+  layout: Layout,
+) -> Track {
   pipe = layout.pipe(id)
   offset = offsets.get((id, town)) else 0
   junction = plan.wiring.cable(id).to
@@ -50,6 +56,9 @@ fn lane(id: CableId, town: Size, offsets: Map<(CableId, Size), F32>, plan: Plan,
     Gate { at: layout.hubs[junction].at, heading: pipe.outlet.heading }.shifted(offset * 0.6)
   }
 
-  along = List.filled_by(pipe.track.points.size - 1, k => pipe.track.points[k] + pipe.track.across(k) * offset)
+  along = List.filled_by(
+    pipe.track.points.size - 1,
+    k => pipe.track.points[k] + pipe.track.across(k) * offset,
+  )
   Track(along + sweep(pipe.outlet.shifted(offset), end), 10)
 }

@@ -8,7 +8,9 @@ pub fn Track.new(corners: [Vec2], spacing: F32) -> Track {
   require corners.size >= 2
 
   var distances: List<F32> = [0]
-  for k in 1..corners.size { distances.push(distances[k - 1] + (corners[k] - corners[k - 1]).length()) }
+  for k in 1..corners.size {
+    distances.push(distances[k - 1] + (corners[k] - corners[k - 1]).length())
+  }
 
   length = distances[corners.size - 1]
   steps = (length / spacing).to_int_clamped(1, 2000)
@@ -31,7 +33,8 @@ pub fn Track.at(self, fraction: F32) -> Vec2 {
 
 // The unit vector across the track at one of its points.
 pub fn Track.across(self, k: Size) -> Vec2 {
-  (@points[min(k + 1, @points.size - 1)] - @points[max(k - 1, 0)]).normalize_or_zero().perpendicular()
+  (@points[min(k + 1, @points.size - 1)] - @points[max(k - 1, 0)]).normalize_or_zero()
+    .perpendicular()
 }
 
 // The index of the point that's nearest to a place.

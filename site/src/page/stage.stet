@@ -1,0 +1,34 @@
+// The world that the page shows, and how it's being watched.
+import browser
+import graphics
+import shading { vec2 }
+import ../picture/cables
+import ../picture/picture
+import ../scenes { Scene }
+import ../world { World }
+import ./camera
+
+// A scene opens this far in, just as its queues begin to overflow.
+const head_start_seconds: F32 = 36
+
+pub var scene = Scene.delta
+pub var world = under_way(:delta)
+var canvas_size = vec2(1, 1)
+
+pub live placement = camera.fit(@scene.wiring(), @canvas_size)
+
+pub fn under_way(start: Scene) -> World {
+  var started = World(start.wiring())
+  started.advance(head_start_seconds)
+  started
+}
+
+pub fn advance(seconds: F32) { @world.advance(seconds) }
+
+pub fn draw(canvas: HTMLCanvasElement) {
+  graphics.resize_to_display(canvas)
+  @canvas_size = vec2(F32(max(canvas.client_width, 1)), F32(max(canvas.client_height, 1)))
+
+  layers = cables.layers(@world.layout, @world.plan().wiring)
+  picture.draw(canvas, camera.visible(@placement, @canvas_size), layers)
+}
