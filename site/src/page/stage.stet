@@ -2,7 +2,7 @@
 import browser
 import graphics
 import shading { vec2 }
-import ../picture/cables
+import ../picture/layers
 import ../picture/picture
 import ../scenes { Scene }
 import ../world { World }
@@ -29,6 +29,5 @@ pub fn draw(canvas: HTMLCanvasElement) {
   graphics.resize_to_display(canvas)
   @canvas_size = vec2(F32(max(canvas.client_width, 1)), F32(max(canvas.client_height, 1)))
 
-  layers = cables.layers(@world.layout, @world.plan().wiring)
-  picture.draw(canvas, camera.visible(@placement, @canvas_size), layers)
+  picture.draw(canvas, camera.visible(@placement, @canvas_size), layers.of(@world))
 }

@@ -1,0 +1,39 @@
+// Helpers for tests that open the page with a GPU, and look at places in its world.
+import shading { Vec2, vec2 }
+import test_tabs { BrowserTab, TestColor, css, open_blank_tab, wait }
+import ./page/camera
+import ./scenes { Scene }
+
+pub fn brightness(color: TestColor) -> Int { max(color.r, max(color.g, color.b)) }
+
+pub fn is_coral(color: TestColor) -> Bool { color.r > color.b + 20 and color.b >= color.g }
+
+pub fn is_sky(color: TestColor) -> Bool { color.b > color.r + 50 and color.b > color.g > color.r }
+
+pub data Viewer { tab: BrowserTab, scene: Scene = :delta }
+
+// The GPU is slow in a test, so it only draws when it's told to.
+pub fn open() -> Viewer {
+  tab = open_blank_tab()
+  tab.add_gpu()
+  tab.resize(1300, 720)
+  tab.visit("/")
+  tab.set_gpu_drawing(false)
+  Viewer { tab }
+}
+
+pub fn Viewer.draw(self) {
+  @tab.set_gpu_drawing(true)
+  wait(34ms)
+  @tab.set_gpu_drawing(false)
+}
+
+fn Viewer.on_canvas(self, place: Vec2) -> (F64, F64) {
+  box = @tab.bounding_box(css("canvas"))
+  camera.to_canvas(camera.fit(@scene.wiring(), vec2(F32(box.width), F32(box.height))), place)
+}
+
+pub fn Viewer.color(self, place: Vec2) -> TestColor {
+  (x, y) = @on_canvas(place)
+  @tab.color_at(css("canvas"), x, y)
+}

@@ -1,0 +1,38 @@
+// Each town's stream, drawn at its measured width over the outline of its fair share.
+import shading { white }
+import ../layout/layout { stream_width_per_rate }
+import ../rules/packet { CableId }
+import ../world { World }
+import ./colors { color_of }
+import ./shapes { Shapes }
+
+pub fn draw(edit shapes: Shapes, world: World) {
+  for town, stream in world.plan().streams {
+    for cable in stream.route {
+      outline(edit shapes, world, cable, town)
+      flow(edit shapes, world, cable, town)
+    }
+  }
+}
+
+fn outline(edit shapes: Shapes, world: World, cable: CableId, town: Size) {
+  half_width = world.plan().fair_rate(town) * stream_width_per_rate / 2
+  edge = color_of(town).mix(white, 0.35).with_alpha(0.75)
+  shapes.band(world.layout.lane(cable, town), _ => half_width, edge: edge)
+}
+
+// The stream is see-through, so that its outline still shows when it takes more than its share.
+fn flow(edit shapes: Shapes, world: World, cable: CableId, town: Size) {
+  wiring = world.plan().wiring
+  ticks = F32(wiring.ticks_along(wiring.cable(cable)))
+  shapes.band(
+    world.layout.lane(cable, town),
+    along => half_width_at(world, cable, town, along * ticks),
+    fill: (color_of(town) * 0.7).with_alpha(0.36),
+  )
+}
+
+// Half of a stream's width, at the place that its packets reach this long after entering a cable.
+pub fn half_width_at(world: World, cable: CableId, town: Size, ticks: F32) -> F32 {
+  world.meter.rate(cable, town, ticks.to_int_clamped()) * stream_width_per_rate / 2
+}

@@ -1,0 +1,65 @@
+// A town is a flower with a petal for each sender. A petal is as long as the sender's allowance, so
+// it creeps outward and then snaps back.
+import shading { Vec2, direction, mix, smoothstep, tanh, white }
+import ../rules/sender { Sender }
+import ../world { World }
+import ./colors { color_of }
+import ./shapes { Shapes }
+
+// The petals fan out over this angle, away from the town's cable.
+const fan_angle: F32 = 3.9
+
+pub data Petal { root: Vec2, tip: Vec2 }
+
+// There's one for each sender, in the same order.
+pub fn petals(world: World) -> List<Petal> {
+  var all = List<Petal>()
+  for town in world.plan().wiring.towns {
+    hub = world.layout.hubs[town.home]
+    for seat in 0..town.senders {
+      outward = hub.heading.rotate(direction(((F32(seat) + 0.5) / F32(town.senders) - 0.5) * fan_angle)) * -1
+      root = hub.at + outward * (hub.radius + 4)
+      all.push(Petal { root, tip: root + outward * petal_length(world.network.senders[all.size], world) })
+    }
+  }
+
+  all
+}
+
+// The longest petals are foreshortened, so that they stay out of the way.
+fn petal_length(sender: Sender, world: World) -> F32 {
+  allowance = F32(sender.allowance) * mix(1, 2, shock(sender, world, 18))
+  125 * tanh(allowance / 22)
+}
+
+// This is 1 when a sender halves its allowance, and fades to 0 over some ticks.
+fn shock(sender: Sender, world: World, ticks: F32) -> F32 {
+  smoothstep(ticks, 0, world.ticks_since(sender.halved_at else return 0))
+}
+
+pub fn draw(edit shapes: Shapes, world: World, all: [Petal]) {
+  for k, sender in world.network.senders {
+    heat = shock(sender, world, 80)
+    color = color_of(sender.town).mix(colors.spark * 2.5, heat)
+    shapes.line(all[k].root, all[k].tip, 0.65, color.with_alpha(0.5))
+    shapes.dot(all[k].tip, 2.2 + heat, (color.mix(white, 0.08) * 1.5).opaque(), halo: 5 + 12 * heat)
+  }
+
+  for k, town in world.plan().wiring.towns {
+    shapes.dot(world.layout.hubs[town.home].at, world.layout.hubs[town.home].radius * 0.6, (color_of(k) * 0.7).opaque(), halo: 14)
+    receiver(edit shapes, world, k)
+  }
+}
+
+// A destination has a ring for each town that sends to it.
+fn receiver(edit shapes: Shapes, world: World, town: Size) {
+  all = world.plan().wiring.towns
+  hub = world.layout.hubs[all[town].destination]
+  count = all.count(other => other.destination == all[town].destination)
+  rank = all[..town].count(other => other.destination == all[town].destination)
+  if rank == 0 { shapes.dot(hub.at, hub.radius * 0.85, colors.well.with_alpha(0.96)) }
+
+  radius = hub.radius * 0.8 * (1 - F32(rank) / F32(count + 1))
+  glow = 0.25 + tanh(world.meter.reading(town).rate / 80)
+  shapes.ring(hub.at, radius, 2.6, (color_of(town) * glow).opaque())
+}
