@@ -2,6 +2,7 @@
 import browser
 import gpu
 import ./page/stage
+import ./page/toolbar { Toolbar }
 
 // A hidden tab gets no frames, and the world doesn't try to catch up afterward.
 const longest_frame_ms = 100.0
@@ -42,6 +43,7 @@ view Page() {
         aria-label="Towns of senders push packets through shared cables, whose queues are spirals."
         on.mount={@screen = element}
       ></canvas>
+      <Toolbar/>
       if @has_gpu == false {
         <p class="alert">"This page needs a browser that has WebGPU."</p>
       }

@@ -12,13 +12,14 @@ pub fn is_sky(color: TestColor) -> Bool { color.b > color.r + 50 and color.b > c
 
 pub data Viewer { tab: BrowserTab, scene: Scene = :delta }
 
-// The GPU is slow in a test, so it only draws when it's told to.
+// Opens the page, paused. The GPU is slow in a test, so it only draws when it's told to.
 pub fn open() -> Viewer {
   tab = open_blank_tab()
   tab.add_gpu()
   tab.resize(1300, 720)
   tab.visit("/")
   tab.set_gpu_drawing(false)
+  tab.click("Pause")
   Viewer { tab }
 }
 

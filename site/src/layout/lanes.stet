@@ -26,15 +26,14 @@ pub fn lay_out(plan: Plan, layout: Layout) -> Map<CableId, List<Track>> {
 
 fn room_for(town: Size, plan: Plan) -> F32 { plan.fair_rate(town) * cable_width_per_rate }
 
-// A stream keeps to the side that it comes from and goes to, so that few have to cross.
+// A stream keeps to the side that it comes from, so that few have to cross.
 fn users_in_order(id: CableId, plan: Plan, layout: Layout) -> List<Size> {
   across = layout.pipe(id).mouth.heading.perpendicular()
-  var users = List<(Int, Size)>()
+  var users = List<(List<Int>, Size)>()
   for town, stream in plan.streams {
-    if not stream.route.has(id) { continue }
-    ends = plan.wiring.towns[town]
-    leaning = (layout.hubs[ends.home].at + layout.hubs[ends.destination].at * 0.5).dot(across)
-    users.push((leaning.to_int_clamped(), town))
+    position = stream.route.find(id) else continue
+    upstream = stream.route[..position].reversed()
+    users.push((upstream.map(earlier => layout.pipe(earlier).outlet.at.dot(across).to_int_clamped()), town))
   }
 
   users.sorted().map(user => user.1)

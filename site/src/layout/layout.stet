@@ -9,8 +9,8 @@ import ./track { Gate, Track, sweep }
 
 // A stream of one packet a second is this wide. A cable is wider than the streams that fill it, to
 // leave room for those that spill over their outlines.
-pub const stream_width_per_rate: F32 = 0.18
-pub const cable_width_per_rate: F32 = 0.27
+pub const stream_width_per_rate: F32 = 0.24
+pub const cable_width_per_rate: F32 = 0.34
 
 // A junction. Its heading is the way that traffic mostly passes through it.
 pub data Hub { at: Vec2, heading: Vec2, radius: F32, is_used: Bool }

@@ -11,6 +11,14 @@ import ./camera
 // A scene opens this far in, just as its queues begin to overflow.
 const head_start_seconds: F32 = 36
 
+pub table Pace | title: Str | speed: F32 {
+  paused | "Pause" | 0
+  slow | "Slow" | 0.2
+  normal | "Play" | 1
+  fast | "Fast" | 5
+}
+
+pub var pace = Pace.normal
 pub var scene = Scene.delta
 pub var world = under_way(:delta)
 var canvas_size = vec2(1, 1)
@@ -23,7 +31,9 @@ pub fn under_way(start: Scene) -> World {
   started
 }
 
-pub fn advance(seconds: F32) { @world.advance(seconds) }
+pub fn set_pace(chosen: Pace) { @pace = chosen }
+
+pub fn advance(seconds: F32) { @world.advance(seconds * @pace.speed) }
 
 pub fn draw(canvas: HTMLCanvasElement) {
   graphics.resize_to_display(canvas)

@@ -17,7 +17,7 @@ pub fn draw(edit shapes: Shapes, world: World) {
 
 fn outline(edit shapes: Shapes, world: World, cable: CableId, town: Size) {
   half_width = world.plan().fair_rate(town) * stream_width_per_rate / 2
-  edge = color_of(town).mix(white, 0.35).with_alpha(0.75)
+  edge = color_of(town).mix(white, 0.55).opaque()
   shapes.band(world.layout.lane(cable, town), _ => half_width, edge: edge)
 }
 
@@ -28,7 +28,7 @@ fn flow(edit shapes: Shapes, world: World, cable: CableId, town: Size) {
   shapes.band(
     world.layout.lane(cable, town),
     along => half_width_at(world, cable, town, along * ticks),
-    fill: (color_of(town) * 0.7).with_alpha(0.36),
+    fill: (color_of(town) * 0.75).with_alpha(0.4),
   )
 }
 

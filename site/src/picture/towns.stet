@@ -7,9 +7,14 @@ import ./colors { color_of }
 import ./shapes { Shapes }
 
 // The petals fan out over this angle, away from the town's cable.
-const fan_angle: F32 = 3.9
+const fan_angle: F32 = 3.7
 
-pub data Petal { root: Vec2, tip: Vec2 }
+pub data Petal { heart: Vec2, root: Vec2, tip: Vec2 }
+
+// The way that a new packet takes: down the petal, through the flower's heart, and on to a goal.
+pub fn Petal.toward(self, goal: Vec2, progress: F32) -> Vec2 {
+  @tip.mix(@heart, min(progress * 2, 1)).mix(goal, smoothstep(0.3, 1, progress))
+}
 
 // There's one for each sender, in the same order.
 pub fn petals(world: World) -> List<Petal> {
@@ -17,9 +22,11 @@ pub fn petals(world: World) -> List<Petal> {
   for town in world.plan().wiring.towns {
     hub = world.layout.hubs[town.home]
     for seat in 0..town.senders {
-      outward = hub.heading.rotate(direction(((F32(seat) + 0.5) / F32(town.senders) - 0.5) * fan_angle)) * -1
+      angle = ((F32(seat) + 0.5) / F32(town.senders) - 0.5) * fan_angle
+      outward = hub.heading.rotate(direction(angle)) * -1
       root = hub.at + outward * (hub.radius + 4)
-      all.push(Petal { root, tip: root + outward * petal_length(world.network.senders[all.size], world) })
+      length = petal_length(world.network.senders[all.size], world)
+      all.push(Petal { heart: hub.at, root, tip: root + outward * length })
     }
   }
 
@@ -46,7 +53,12 @@ pub fn draw(edit shapes: Shapes, world: World, all: [Petal]) {
   }
 
   for k, town in world.plan().wiring.towns {
-    shapes.dot(world.layout.hubs[town.home].at, world.layout.hubs[town.home].radius * 0.6, (color_of(k) * 0.7).opaque(), halo: 14)
+    shapes.dot(
+      world.layout.hubs[town.home].at,
+      world.layout.hubs[town.home].radius * 0.6,
+      (color_of(k) * 0.7).opaque(),
+      halo: 14,
+    )
     receiver(edit shapes, world, k)
   }
 }
@@ -57,7 +69,9 @@ fn receiver(edit shapes: Shapes, world: World, town: Size) {
   hub = world.layout.hubs[all[town].destination]
   count = all.count(other => other.destination == all[town].destination)
   rank = all[..town].count(other => other.destination == all[town].destination)
-  if rank == 0 { shapes.dot(hub.at, hub.radius * 0.85, colors.well.with_alpha(0.96)) }
+  if rank == 0 {
+    shapes.dot(hub.at, hub.radius * 0.85, colors.well.with_alpha(0.96))
+  }
 
   radius = hub.radius * 0.8 * (1 - F32(rank) / F32(count + 1))
   glow = 0.25 + tanh(world.meter.reading(town).rate / 80)

@@ -9,7 +9,7 @@ pub type Queue {
   pub readonly limit: QueueLimit,
   pub readonly front: Int = 0,
   back: Int = 0,
-  effort: Int = 0,
+  pub readonly effort: Int = 0,
 }
   claim 0 <= @back - @front <= @limit
   claim 0 <= @effort < ticks_per_second

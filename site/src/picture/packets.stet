@@ -1,0 +1,69 @@
+// Every packet in flight: a pulse on a cable, a bead in a coil, or a spark on its way home.
+import shading { Rgb, Vec2, random, smoothstep, white }
+import ../rules/packet { CableId, Span, Tick, ticks_per_second }
+import ../world { World }
+import ./colors { color_of }
+import ./shapes { Shapes }
+import ./sparks
+import ./streams
+import ./towns { Petal }
+
+// A packet is eased from where it was to where it is for this long, so that it doesn't jump.
+const launch_ticks: F32 = 22
+const joining_ticks: F32 = 9
+
+pub fn draw(edit shapes: Shapes, edit sky: Shapes, world: World, petals: [Petal]) {
+  for k, sender in world.network.senders {
+    color = color_of(sender.town)
+    for packet in sender.in_flight {
+      seed = seed_of(packet.number, k)
+      launch = smoothstep(0, launch_ticks, world.ticks_since(packet.launched_at))
+      match packet.place {
+        :waiting(cable, ticket, since) => {
+          at = petals[k].toward(bead_at(world, cable, ticket, since), launch)
+          shapes.dot(at, 1.2 + 1.4 * launch, (color * 1.25).opaque())
+        }
+        :traveling(cable, span) => {
+          (at, heading) = pulse_at(world, cable, sender.town, span, seed)
+          pulse(edit shapes, petals[k].toward(at, launch), heading * launch, color)
+        }
+        :returning(from, queue, span) => sparks.draw(
+          edit sky,
+          sparks.flight(world, from, queue, petals[k].tip, seed),
+          world.progress(span),
+        )
+      }
+    }
+  }
+}
+
+// A packet keeps its seed for life, so what's random about it doesn't flicker.
+pub fn seed_of(number: Int, sender: Size) -> Int { number * 4099 + sender }
+
+fn pulse(edit shapes: Shapes, at: Vec2, heading: Vec2, color: Rgb) {
+  shapes.line(at, at - heading * 3.5, 1.05, (color.mix(white, 0.1) * 1.7).opaque())
+}
+
+// Where a traveling packet is, and which way it's heading. The seed sets its place across the
+// stream.
+pub fn pulse_at(world: World, cable: CableId, town: Size, span: Span, seed: Int) -> (Vec2, Vec2) {
+  lane = world.layout.lane(cable, town)
+  along = world.progress(span)
+  heading = (lane.at(along + 0.02) - lane.at(along - 0.02)).normalize_or_zero()
+  half_width = streams.half_width_at(world, cable, town, world.ticks_since(span.since))
+  (
+    lane.at(along) + heading.perpendicular() * ((random(seed) * 2 - 1) * max(half_width - 1.2, 0)),
+    heading,
+  )
+}
+
+pub fn bead_at(world: World, cable: CableId, ticket: Int, since: Tick) -> Vec2 {
+  queue = world.network.fabric.queue(cable)
+  served = F32(queue.effort) + world.spare * F32(world.plan().wiring.cable(cable).capacity)
+  place_in_line = F32(ticket - queue.front + 1) - served / F32(ticks_per_second)
+  track = world.layout.coil(cable).track
+  track.at(0).mix(
+    track.at(place_in_line / F32(queue.limit)),
+    smoothstep(0, joining_ticks, world.ticks_since(since)),
+  )
+}
