@@ -3,7 +3,18 @@
 
 :root { --font-size: 14px; }
 html, body { height: 100%; margin: 0; overflow: hidden; background: #070b1a; }
-main { display: flex; height: 100dvh; }
+main {
+  display: flex;
+  height: 100dvh;
+  --background: #0a0f22;
+  --card: #0a0f22;
+  --popover: #111833;
+  --muted: #182040;
+  --secondary: #182040;
+  --accent: #1e2950;
+  --border: #1f2949;
+  --muted-foreground: #97a3c7;
+}
 
 .stage { position: relative; flex: 1; min-width: 0; min-height: 0; overflow: hidden; }
 .stage canvas { position: absolute; width: 100%; height: 100%; touch-action: none; }
@@ -11,3 +22,31 @@ main { display: flex; height: 100dvh; }
 
 .toolbar { position: absolute; inset: auto 0 0; display: flex; flex-wrap: wrap; gap: 0.5rem 1rem; align-items: center; padding: 0.8rem 1rem; pointer-events: none; }
 .toolbar .segmented { pointer-events: auto; }
+
+aside { display: flex; flex-direction: column; gap: 1.2rem; width: 340px; padding: 1.2rem; overflow-y: auto; background: #0a0f22; border-left: 1px solid #1c2542; font-variant-numeric: tabular-nums; }
+h1 { margin: 0; font: italic 400 1.35rem/1.2 Georgia, serif; }
+h2 { margin: 0 0 0.4rem; font-size: 0.72rem; font-weight: 600; letter-spacing: 0.08em; text-transform: uppercase; color: var(--muted-foreground); }
+[role=tablist] { gap: 0; justify-content: space-between; }
+[role=tab] { padding-inline: 0.15rem; font-size: 0.8rem; }
+.lesson { min-height: 4.5em; margin: 0.7rem 0 0; }
+
+aside :is(th, td) { height: auto; padding: 0.25rem 0.2rem; font-size: 0.82rem; background: none; white-space: nowrap; }
+.share { display: flex; align-items: center; width: 7rem; }
+.share .name { width: 3.2rem; }
+.share .outline { width: 2rem; height: 0.6rem; outline: 1px solid color-mix(in srgb, currentcolor, white); outline-offset: -1px; }
+.share .fill { display: block; height: 100%; background: color-mix(in srgb, currentcolor 70%, transparent); transition: width 250ms linear; }
+
+.sawtooth { display: block; width: 100%; border-bottom: 1px solid #2a3558; fill: none; stroke-linejoin: round; }
+.sawtooth .own { stroke: currentcolor; stroke-width: 1.8; }
+.sawtooth .average { stroke: var(--muted-foreground); stroke-dasharray: 2 3; }
+.caption { display: flex; justify-content: space-between; margin: 0.3rem 0 0; font-size: 0.75rem; }
+
+.ledger { display: flex; justify-content: space-between; margin: 0; }
+.ledger dt { font-size: 0.75rem; font-weight: 400; color: var(--muted-foreground); }
+.ledger dd { margin: 0; }
+.sparks { color: #ffb238; }
+
+@media (max-width: 760px) {
+  main { flex-direction: column; }
+  aside { width: auto; height: 40%; border-left: 0; border-top: 1px solid #1c2542; }
+}

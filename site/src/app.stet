@@ -1,6 +1,7 @@
 // The page. It finds a GPU, and then moves the world on and draws it at each frame.
 import browser
 import gpu
+import ./page/panel { Panel }
 import ./page/stage
 import ./page/toolbar { Toolbar }
 
@@ -48,5 +49,6 @@ view Page() {
         <p class="alert">"This page needs a browser that has WebGPU."</p>
       }
     </div>
+    <Panel/>
   </main>
 }

@@ -1,4 +1,5 @@
 // The network, with what's measured of it and where it's drawn. None of it lives on the GPU.
+import ./history { History }
 import ./layout/layout { Layout }
 import ./meter { Meter }
 import ./rules/network { Network }
@@ -10,22 +11,28 @@ import ./rules/wiring { Wiring }
 pub type World {
   pub readonly network: Network,
   pub readonly meter: Meter,
+  pub readonly history: History,
   pub readonly layout: Layout,
   pub readonly spare: F32 = 0,
 }
 
 pub fn World.new(wiring: Wiring) -> World {
   network = Network(wiring)
-  World { layout: Layout(network.fabric.plan), network, meter: Meter() }
+  World { layout: Layout(network.fabric.plan), network, meter: Meter(), history: History() }
 }
 
 pub fn World.plan(self) -> read Plan { @network.fabric.plan }
+
+pub fn World.first_sender(self, town: Size) -> Size {
+  @network.senders.partition_point(sender => sender.town < town)
+}
 
 pub fn World.advance(edit self, seconds: F32) {
   @spare += seconds * F32(ticks_per_second)
   while @spare >= 1 {
     events = @network.tick()
     @meter.record(events, @network.fabric.plan)
+    if @network.fabric.now % history.sample_ticks == 0 { @history.record(@network.senders) }
     @spare -= 1
   }
 }

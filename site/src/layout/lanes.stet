@@ -33,7 +33,9 @@ fn users_in_order(id: CableId, plan: Plan, layout: Layout) -> List<Size> {
   for town, stream in plan.streams {
     position = stream.route.find(id) else continue
     upstream = stream.route[..position].reversed()
-    users.push((upstream.map(earlier => layout.pipe(earlier).outlet.at.dot(across).to_int_clamped()), town))
+    users.push(
+      (upstream.map(earlier => layout.pipe(earlier).outlet.at.dot(across).to_int_clamped()), town)
+    )
   }
 
   users.sorted().map(user => user.1)

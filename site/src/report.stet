@@ -1,0 +1,98 @@
+// The figures that the page shows in words and charts.
+import fields
+import ./picture/colors { hue_of }
+import ./rules/sender { Sender }
+import ./world { World }
+
+// Where all the packets are. Those that are waiting are in a queue, or at home to be sent again.
+pub data Census {
+  made: Int = 0,
+  waiting: Int = 0,
+  traveling: Int = 0,
+  returning: Int = 0,
+  delivered: Int = 0,
+}
+
+fn census(senders: [Sender]) -> Census {
+  // Every packet is waiting, traveling, returning or delivered.
+  claim result.made == senders.sum(sender => sender.made)
+  claim result.made == result.waiting + result.traveling + result.returning + result.delivered
+
+  var total = Census {}
+  for sender in senders {
+    invariant total.missing() == 0
+
+    total.add(sender)
+  }
+
+  total
+}
+
+spec fn Census.missing(self) -> Int { @made - @waiting - @traveling - @returning - @delivered }
+
+fn Census.add(edit self, sender: Sender) {
+  claim @missing() == old @missing() and @made == old @made + sender.made
+
+  @made += sender.made
+  @waiting += sender.at_home.size
+  @delivered += sender.delivered.count
+  for counted, packet in sender.in_flight {
+    invariant @missing() == old @missing() + sender.in_flight.size - counted
+
+    match packet.place {
+      :waiting(_, _, _) => @waiting += 1
+      :traveling(_, _) => @traveling += 1
+      :returning(_, _, _) => @returning += 1
+    }
+  }
+}
+
+// How one town is doing. Its rates are in packets a second.
+pub data Standing { town: Size, name: Text, gets: Int, fair: Int, trip_seconds: F64 }
+pub Standing is fields.Fields
+
+fn standings(world: World) -> List<Standing> {
+  List.filled_by(world.plan().streams.size, town => {
+    reading = world.meter.reading(town)
+    Standing {
+      town,
+      name: hue_of(town).title,
+      gets: reading.rate.round().to_int_clamped(),
+      fair: world.plan().fair_rate(town).round().to_int_clamped(),
+      trip_seconds: F64(reading.trip_seconds),
+    }
+  })
+}
+
+// The sender that's being followed, with its own allowances and its town's, latest first.
+pub data Followed {
+  town: Size,
+  seat: Int,
+  allowance: Int,
+  in_flight: Int,
+  own: List<F64>,
+  average: List<F64>,
+}
+
+fn follow(world: World, index: Size) -> Followed {
+  sender = world.network.senders[index]
+  first = world.first_sender(sender.town)
+  Followed {
+    town: sender.town,
+    seat: index - first,
+    allowance: sender.allowance,
+    in_flight: sender.in_flight.size,
+    own: world.history.trace(index, 1),
+    average: world.history.trace(first, world.plan().streams[sender.town].senders),
+  }
+}
+
+pub data Report { census: Census, standings: List<Standing>, followed: Followed }
+
+pub fn Report.new(world: World, followed: Size) -> Report {
+  Report {
+    census: census(world.network.senders),
+    standings: standings(world),
+    followed: follow(world, followed),
+  }
+}
