@@ -81,8 +81,11 @@ fn pipe_for(cable: Cable, hubs: [Hub]) -> Pipe {
   chord = (to.at - from.at).normalize() else vec2(1, 0)
   leaving = (chord + from.heading * 0.35).normalize_or_zero()
   arriving = (chord + to.heading * 0.35).normalize_or_zero()
-  mouth = Gate { at: from.at + leaving * from.radius, heading: leaving }
-  outlet = Gate { at: to.at - arriving * to.radius, heading: arriving }
+
+  // Large hubs may overlap, and the cable between them still has to run forward.
+  farthest = (to.at - from.at).length() * 0.4
+  mouth = Gate { at: from.at + leaving * min(from.radius, farthest), heading: leaving }
+  outlet = Gate { at: to.at - arriving * min(to.radius, farthest), heading: arriving }
   Pipe { mouth, outlet, track: Track(sweep(mouth, outlet), 10), half_width: half_width_of(cable) }
 }
 

@@ -36,7 +36,13 @@ pub data Wiring {
   next_cable: CableId = 0,
 }
 
-pub type Refusal = same_junction | already_joined | too_many_cables
+pub table Refusal | reason: Str {
+  same_junction   | "Drag farther to draw a cable."
+  already_joined  | "Those two are joined already."
+  too_many_cables | "There's no cable left. Cut one first."
+  too_many_towns  | "There are no colors left for another town."
+  no_room         | "A town needs more room than that."
+}
 
 pub fn distance(a: Point, b: Point) -> Int {
   (across, down) = (F64(a.x - b.x), F64(a.y - b.y))
