@@ -18,9 +18,11 @@ main {
 
 .stage { position: relative; flex: 1; min-width: 0; min-height: 0; overflow: hidden; }
 .stage canvas { position: absolute; width: 100%; height: 100%; touch-action: none; }
+.stage canvas.over-something { cursor: pointer; }
 .stage .alert { position: absolute; top: 45%; left: 50%; translate: -50%; }
 
 .toolbar { position: absolute; inset: auto 0 0; display: flex; flex-wrap: wrap; gap: 0.5rem 1rem; align-items: center; padding: 0.8rem 1rem; pointer-events: none; }
+.hint { flex-basis: 100%; margin: 0; color: #b9c4e6; text-shadow: 0 0 6px #070b1a; }
 .toolbar .segmented { pointer-events: auto; }
 
 aside { display: flex; flex-direction: column; gap: 1.2rem; width: 340px; padding: 1.2rem; overflow-y: auto; background: #0a0f22; border-left: 1px solid #1c2542; font-variant-numeric: tabular-nums; }

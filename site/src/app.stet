@@ -1,7 +1,10 @@
 // The page. It finds a GPU, and then moves the world on and draws it at each frame.
 import browser
 import gpu
+import extra/gestures
+import widgets/toasts
 import ./page/panel { Panel }
+import ./page/pointer
 import ./page/stage
 import ./page/toolbar { Toolbar }
 
@@ -31,7 +34,7 @@ task play {
   loop {
     now = await Window.next_frame()
     stage.advance(F32(min(now - last_frame, longest_frame_ms) / 1000.0))
-    stage.draw(canvas)
+    stage.draw(canvas, pointer.marks())
     last_frame = now
   }
 }
@@ -42,7 +45,14 @@ view Page() {
       <canvas
         role="img"
         aria-label="Towns of senders push packets through shared cables, whose queues are spirals."
+        class.over-something={pointer.hovered != :ground}
         on.mount={@screen = element}
+        on.pointerdown={pointer.press(event)}
+        on.pointermove={pointer.move(event)}
+        on.pointerup={pointer.lift(event)}
+        on.pointercancel={pointer.cancel(event)}
+        on.pointerleave={pointer.let_go()}
+        on.wheel.prevent={stage.pan_and_zoom(gestures.wheel(event, always_zooms: true))}
       ></canvas>
       <Toolbar/>
       if @has_gpu == false {
@@ -50,5 +60,6 @@ view Page() {
       }
     </div>
     <Panel/>
+    <toasts.ToastList/>
   </main>
 }

@@ -38,3 +38,30 @@ pub fn Viewer.color(self, place: Vec2) -> TestColor {
   (x, y) = @on_canvas(place)
   @tab.color_at(css("canvas"), x, y)
 }
+
+pub fn Viewer.point_at(self, place: Vec2) {
+  (x, y) = @on_canvas(place)
+  @tab.point_at(css("canvas"), x, y)
+}
+
+pub fn Viewer.hold(self, from: Vec2, to: Vec2) {
+  @point_at(from)
+  @tab.pointer_down()
+  @point_at(to)
+}
+
+pub fn Viewer.drag(self, from: Vec2, to: Vec2) {
+  @hold(from, to)
+  @tab.pointer_up()
+}
+
+pub fn Viewer.tap(self, place: Vec2) { @drag(place, place) }
+
+pub fn Viewer.fair_shares(self) -> Text { @tab.texts(css("td:nth-child(3)")).join(" ") }
+
+// Lets some of the world's time pass.
+pub fn Viewer.play(self, time: Duration) {
+  @tab.click("Fast")
+  wait(time / 5)
+  @tab.click("Pause")
+}

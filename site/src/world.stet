@@ -27,6 +27,11 @@ pub fn World.first_sender(self, town: Size) -> Size {
   @network.senders.partition_point(sender => sender.town < town)
 }
 
+pub fn World.rewire(edit self, wiring: Wiring) {
+  @network.rewire(wiring)
+  @layout = Layout(@plan())
+}
+
 pub fn World.advance(edit self, seconds: F32) {
   @spare += seconds * F32(ticks_per_second)
   while @spare >= 1 {

@@ -4,8 +4,14 @@ import widgets/tabs
 import ../picture/colors { hue_of }
 import ../report { Census, Standing }
 import ../scenes { Scene }
+import ./pointer
 import ./sawtooth { Sawtooth }
 import ./stage
+
+fn open(scene: Scene) {
+  pointer.let_go()
+  stage.open(scene)
+}
 
 pub view Panel() {
   <aside>
@@ -16,7 +22,7 @@ pub view Panel() {
         aria-label="Scenes"
         items={Scene.all}
         selected={stage.scene}
-        on.select={stage.open(value)}
+        on.select={open(value)}
       >
         view label(scene) { {scene.title} }
       </tabs.Tabs>

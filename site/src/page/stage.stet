@@ -1,10 +1,16 @@
 // The world that the page shows, and how it's being watched.
 import browser
 import graphics
-import shading { vec2 }
+import shading { Vec2, vec2 }
+import extra/gestures { Motion, Placement }
+import ../hand/edits
+import ../hand/target { Target }
 import ../picture/layers
+import ../picture/marks { Marks }
 import ../picture/picture
 import ../report { Report }
+import ../rules/packet { CableId }
+import ../rules/wiring { Cable, Capacity, JunctionId, QueueLimit, Wiring }
 import ../scenes { Scene }
 import ../world { World }
 import ./camera
@@ -24,11 +30,13 @@ pub table Pace | title: Str | speed: F32 {
 pub var pace = Pace.normal
 pub var scene = Scene.delta
 pub var world = under_way(:delta)
+pub var selected: CableId? = none
 pub var followed: Size = first_followed
 pub var figures = Report(@world, first_followed)
+var chosen_placement: Placement? = none
 var canvas_size = vec2(1, 1)
 
-pub live placement = camera.fit(@scene.wiring(), @canvas_size)
+pub live placement = @chosen_placement else camera.fit(@scene.wiring(), @canvas_size)
 
 pub fn under_way(start: Scene) -> World {
   var started = World(start.wiring())
@@ -50,6 +58,8 @@ pub fn open(chosen: Scene) {
   @scene = chosen
   @world = under_way(chosen)
   @followed = first_followed
+  @selected = none
+  @chosen_placement = none
   refresh()
 }
 
@@ -57,9 +67,75 @@ pub fn set_pace(chosen: Pace) { @pace = chosen }
 
 pub fn advance(seconds: F32) { @world.advance(seconds * @pace.speed) }
 
-pub fn draw(canvas: HTMLCanvasElement) {
+pub fn draw(canvas: HTMLCanvasElement, marks: Marks) {
   graphics.resize_to_display(canvas)
   @canvas_size = vec2(F32(max(canvas.client_width, 1)), F32(max(canvas.client_height, 1)))
 
-  picture.draw(canvas, camera.visible(@placement, @canvas_size), layers.of(@world))
+  picture.draw(canvas, camera.visible(@placement, @canvas_size), layers.of(@world, marks))
+}
+
+// ## Looking around
+
+pub fn pan_and_zoom(motion: Motion) {
+  var moved = @placement
+  moved.follow(motion, min_scale: 0.15, max_scale: 5.0)
+  @chosen_placement = moved
+}
+
+pub fn show_all() {
+  @chosen_placement = camera.fit(@world.plan().wiring, @canvas_size)
+}
+
+pub fn select(thing: Target) {
+  match thing {
+    :coil(id) | :cable(id) => @selected = id
+    :sender(index) => @followed = index
+    :hub(junction) => {
+      town = @world.plan().wiring.towns.find_where(other => other.home == junction) else return
+      @followed = @world.first_sender(town)
+    }
+    :ground => @selected = none
+  }
+
+  refresh()
+}
+
+// ## Rewiring
+
+fn rewire(wiring: Wiring) {
+  @world.rewire(wiring)
+  refresh()
+}
+
+fn replace_cable(id: CableId, cable: Cable) {
+  var wiring = copy @world.plan().wiring
+  wiring.cables[id] = cable
+  @selected = id
+  rewire(wiring)
+}
+
+pub fn set_capacity(id: CableId, capacity: Capacity) {
+  replace_cable(id, Cable { ..@world.plan().wiring.cable(id), capacity })
+}
+
+pub fn set_queue_limit(id: CableId, queue_limit: QueueLimit) {
+  replace_cable(id, Cable { ..@world.plan().wiring.cable(id), queue_limit })
+}
+
+pub fn move_junction(junction: JunctionId, place: Vec2) {
+  var wiring = copy @world.plan().wiring
+  edits.move_junction(edit wiring, junction, place, @world.layout)
+  rewire(wiring)
+}
+
+pub fn draw_cable(from: JunctionId, place: Vec2) {
+  var wiring = copy @world.plan().wiring
+  @selected = edits.draw_cable(edit wiring, from, place, @world.layout)
+  rewire(wiring)
+}
+
+pub fn found_town(place: Vec2) {
+  var wiring = copy @world.plan().wiring
+  edits.found_town(edit wiring, place, @world.plan(), @world.layout)
+  rewire(wiring)
 }

@@ -1,8 +1,9 @@
 // Every packet in flight: a pulse on a cable, a bead in a coil, or a spark on its way home.
 import shading { Rgb, Vec2, random, smoothstep, white }
-import ../rules/packet { CableId, Span, Tick, ticks_per_second }
+import ../rules/packet { CableId, Packet, Span, Tick, ticks_per_second }
 import ../world { World }
 import ./colors { color_of }
+import ./marks
 import ./shapes { Shapes }
 import ./sparks
 import ./streams
@@ -12,27 +13,44 @@ import ./towns { Petal }
 const launch_ticks: F32 = 22
 const joining_ticks: F32 = 9
 
-pub fn draw(edit shapes: Shapes, edit sky: Shapes, world: World, petals: [Petal]) {
+// Sparks go in the `sky`, which is drawn over everything else.
+pub fn draw(edit shapes: Shapes, edit sky: Shapes, world: World, petals: [Petal], followed: Size) {
   for k, sender in world.network.senders {
-    color = color_of(sender.town)
     for packet in sender.in_flight {
-      seed = seed_of(packet.number, k)
-      launch = smoothstep(0, launch_ticks, world.ticks_since(packet.launched_at))
-      match packet.place {
-        :waiting(cable, ticket, since) => {
-          at = petals[k].toward(bead_at(world, cable, ticket, since), launch)
-          shapes.dot(at, 1.2 + 1.4 * launch, (color * 1.25).opaque())
-        }
-        :traveling(cable, span) => {
-          (at, heading) = pulse_at(world, cable, sender.town, span, seed)
-          pulse(edit shapes, petals[k].toward(at, launch), heading * launch, color)
-        }
-        :returning(from, queue, span) => sparks.draw(
-          edit sky,
-          sparks.flight(world, from, queue, petals[k].tip, seed),
-          world.progress(span),
-        )
-      }
+      at = draw_one(edit shapes, edit sky, world, packet, k, petals[k])
+      if k == followed { marks.circle(edit sky, at) }
+    }
+  }
+}
+
+// Returns where it was drawn.
+fn draw_one(
+  edit shapes: Shapes,
+  edit sky: Shapes,
+  world: World,
+  packet: Packet,
+  sender: Size,
+  petal: Petal,
+) -> Vec2 {
+  town = world.network.senders[sender].town
+  seed = seed_of(packet.number, sender)
+  launch = smoothstep(0, launch_ticks, world.ticks_since(packet.launched_at))
+  match packet.place {
+    :waiting(cable, ticket, since) => {
+      at = petal.toward(bead_at(world, cable, ticket, since), launch)
+      shapes.dot(at, 1.2 + 1.4 * launch, (color_of(town) * 1.25).opaque())
+      at
+    }
+    :traveling(cable, span) => {
+      (on_lane, heading) = pulse_at(world, cable, town, span, seed)
+      at = petal.toward(on_lane, launch)
+      pulse(edit shapes, at, heading * launch, color_of(town))
+      at
+    }
+    :returning(from, queue, span) => {
+      flight = sparks.flight(world, from, queue, petal.tip, seed)
+      sparks.draw(edit sky, flight, world.progress(span))
+      flight.at(world.progress(span))
     }
   }
 }

@@ -1,0 +1,60 @@
+import shading { vec2 }
+import test_tabs { css }
+import ../looking { brightness }
+import ../picture/towns
+
+with test_tabs
+
+test "a cable that's drawn as a short cut takes its town's stream" {
+  set_time_limit(5m)
+  viewer = looking.open()
+  viewer.draw()
+  viewer.hold(vec2(900, 70), vec2(1420, 240))
+  viewer.draw()
+  expect 50 < brightness(viewer.color(vec2(1238, 170))) < 100
+
+  viewer.tab.pointer_up()
+  expect viewer.fair_shares() == "50 50 50 140 120 120"
+
+  viewer.drag(vec2(900, 70), vec2(1420, 240))
+  expect viewer.tab.is_visible("Those two are joined already.")
+}
+
+test "a pinched cable is narrower, and a stretched coil is larger" {
+  set_time_limit(5m)
+  (viewer, twin) = (looking.open(), stage.under_way(:delta))
+  viewer.draw()
+  (pipe, eye) = (twin.layout.pipe(6), twin.layout.coil(6).eye)
+  (edge, beyond) = (pipe.track.at(0.7) - vec2(0, 20), pipe.mouth.at.mix(eye, 2))
+  expect brightness(viewer.color(edge)) > 50 and brightness(viewer.color(beyond)) < 45
+
+  viewer.point_at(eye)
+  expect viewer.tab.has_text(css(".hint"), "Pull this coil")
+  viewer.drag(eye, pipe.mouth.at.mix(eye, 2.6))
+  viewer.drag(edge, edge + vec2(0, 60))
+  expect viewer.fair_shares() == "3 3 3 135 200 101"
+
+  // The streams take a few seconds to narrow, and until then they light up the ground.
+  viewer.play(5s)
+  viewer.draw()
+  expect brightness(viewer.color(edge)) < 50 and brightness(viewer.color(beyond)) > 45
+}
+
+test "a town can be added and moved, a sender followed, and the view panned" {
+  set_time_limit(5m)
+  viewer = looking.open()
+  viewer.draw()
+  viewer.tap(towns.petals(stage.under_way(:delta))[40].tip)
+  expect viewer.tab.is_visible("Sky's sender 1")
+
+  viewer.tab.click("Add a town")
+  viewer.tap(vec2(370, 220))
+  expect viewer.fair_shares().starts_with("37 37 37 ") and viewer.tab.is_visible("Fern")
+
+  viewer.tab.click("Move")
+  viewer.drag(vec2(370, 220), vec2(420, 280))
+  viewer.drag(vec2(1400, 500), vec2(1300, 600))
+  viewer.draw()
+  heart = viewer.color(vec2(320, 380))
+  expect heart.g > 150 and heart.g > heart.r + 50 and heart.g > heart.b + 40
+}
