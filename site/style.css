@@ -3,9 +3,9 @@
 
 :root { --font-size: 14px; }
 html, body { height: 100%; margin: 0; overflow: hidden; background: #070b1a; }
-main {
-  display: flex;
-  height: 100dvh;
+main { display: flex; height: 100dvh; }
+
+:root, .dark {
   --background: #0a0f22;
   --card: #0a0f22;
   --popover: #111833;
@@ -20,6 +20,11 @@ main {
 .stage canvas { position: absolute; width: 100%; height: 100%; touch-action: none; }
 .stage canvas.over-something { cursor: pointer; }
 .stage .alert { position: absolute; top: 45%; left: 50%; translate: -50%; }
+
+.labels { position: absolute; inset: 0; overflow: clip; pointer-events: none; }
+.labels button { position: absolute; translate: -50% -50%; min-height: 0; padding: 0.1rem 0.2rem; border: 0; background: none; box-shadow: none; font-size: 0.72rem; font-variant-numeric: tabular-nums; white-space: nowrap; color: #c5cff0; transition: opacity 600ms; }
+.labels .town { font-size: 0.66rem; font-weight: 700; color: #070b1a; }
+.labels .idle:not(:focus), .crowded button:not(:focus) { opacity: 0; }
 
 .toolbar { position: absolute; inset: auto 0 0; display: flex; flex-wrap: wrap; gap: 0.5rem 1rem; align-items: center; padding: 0.8rem 1rem; pointer-events: none; }
 .hint { flex-basis: 100%; margin: 0; color: #b9c4e6; text-shadow: 0 0 6px #070b1a; }
@@ -43,6 +48,10 @@ aside :is(th, td) { height: auto; padding: 0.25rem 0.2rem; font-size: 0.82rem; b
 .sawtooth .average { stroke: var(--muted-foreground); stroke-dasharray: 2 3; }
 .caption { display: flex; justify-content: space-between; margin: 0.3rem 0 0; font-size: 0.75rem; }
 
+.inspector { padding: 0.6rem 0.8rem; border-radius: var(--radius); background: var(--popover); }
+.inspector header { display: flex; justify-content: space-between; align-items: baseline; }
+.inspector label { gap: 0; font-size: 0.82rem; font-weight: 400; }
+
 .ledger { display: flex; justify-content: space-between; margin: 0; }
 .ledger dt { font-size: 0.75rem; font-weight: 400; color: var(--muted-foreground); }
 .ledger dd { margin: 0; }
@@ -50,5 +59,6 @@ aside :is(th, td) { height: auto; padding: 0.25rem 0.2rem; font-size: 0.82rem; b
 
 @media (max-width: 760px) {
   main { flex-direction: column; }
+  .inspector { order: -1; }
   aside { width: auto; height: 40%; border-left: 0; border-top: 1px solid #1c2542; }
 }

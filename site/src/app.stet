@@ -3,6 +3,7 @@ import browser
 import gpu
 import extra/gestures
 import widgets/toasts
+import ./page/labels { Labels }
 import ./page/panel { Panel }
 import ./page/pointer
 import ./page/stage
@@ -54,6 +55,7 @@ view Page() {
         on.pointerleave={pointer.let_go()}
         on.wheel.prevent={stage.pan_and_zoom(gestures.wheel(event, always_zooms: true))}
       ></canvas>
+      <Labels/>
       <Toolbar/>
       if @has_gpu == false {
         <p class="alert">"This page needs a browser that has WebGPU."</p>

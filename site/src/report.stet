@@ -1,7 +1,10 @@
 // The figures that the page shows in words and charts.
 import fields
+import shading { Vec2 }
 import ./picture/colors { hue_of }
+import ./rules/packet { CableId }
 import ./rules/sender { Sender }
+import ./rules/wiring { Capacity, QueueLimit }
 import ./world { World }
 
 // Where all the packets are. Those that are waiting are in a queue, or at home to be sent again.
@@ -87,12 +90,43 @@ fn follow(world: World, index: Size) -> Followed {
   }
 }
 
-pub data Report { census: Census, standings: List<Standing>, followed: Followed }
+// How one cable is doing.
+pub data Gauge {
+  id: CableId,
+  capacity: Capacity,
+  queue_limit: QueueLimit,
+  waiting: Int,
+  is_on_a_route: Bool,
+  label_at: Vec2,
+}
+
+pub fn Gauge.wait_seconds(self) -> F64 { F64(@waiting) / F64(@capacity) }
+
+fn gauges(world: World) -> List<Gauge> {
+  world.plan().wiring.cables.map((id, cable) => Gauge {
+    id,
+    capacity: cable.capacity,
+    queue_limit: cable.queue_limit,
+    waiting: world.network.fabric.queue(id).length(),
+    is_on_a_route: world.plan().streams.any(stream => stream.route.has(id)),
+    label_at: world.layout.coil(id).crown,
+  })
+}
+
+pub data Report {
+  census: Census,
+  standings: List<Standing>,
+  homes: List<Vec2>,
+  gauges: List<Gauge>,
+  followed: Followed,
+}
 
 pub fn Report.new(world: World, followed: Size) -> Report {
   Report {
     census: census(world.network.senders),
     standings: standings(world),
+    homes: world.plan().wiring.towns.map(town => world.layout.hubs[town.home].at),
+    gauges: gauges(world),
     followed: follow(world, followed),
   }
 }

@@ -11,7 +11,8 @@ pub const pitch: F32 = 10.5
 const eye_radius: F32 = 6
 const area_per_packet: F32 = 3.6 * pitch
 
-pub data Coil { eye: Vec2, radius: F32, track: Track }
+// The crown is just outside the coil, on the side away from its cable.
+pub data Coil { eye: Vec2, crown: Vec2, radius: F32, track: Track }
 
 pub fn radius_for(limit: QueueLimit) -> F32 {
   sqrt(eye_radius * eye_radius + F32(limit) * area_per_packet / pi)
@@ -44,5 +45,10 @@ pub fn Coil.new(mouth: Gate, side: F32, clearance: F32, limit: QueueLimit) -> Co
     angle += 0.08
   }
 
-  Coil { eye, radius, track: Track(corners, 5) }
+  Coil {
+    eye,
+    crown: eye + (outward * 0.8 + mouth.heading * 0.6) * (radius + 30),
+    radius,
+    track: Track(corners, 5),
+  }
 }

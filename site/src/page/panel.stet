@@ -4,6 +4,7 @@ import widgets/tabs
 import ../picture/colors { hue_of }
 import ../report { Census, Standing }
 import ../scenes { Scene }
+import ./inspector { Inspector }
 import ./pointer
 import ./sawtooth { Sawtooth }
 import ./stage
@@ -29,6 +30,9 @@ pub view Panel() {
       <tabs.Panel id="scenes"><p class="lesson">{stage.scene.lesson()}</p></tabs.Panel>
     </section>
     <Standings rows={stage.figures.standings}/>
+    if stage.figures.gauges.first_where(gauge => stage.selected == gauge.id) is some(gauge) {
+      <Inspector gauge={gauge}/>
+    }
     <Sawtooth sender={stage.figures.followed}/>
     <Ledger census={stage.figures.census}/>
   </aside>
@@ -36,7 +40,7 @@ pub view Panel() {
 
 view Standings(rows: List<Standing>) {
   live columns = [
-    column("name", "Town", width: 130),
+    column("name", "Town", sortable: false, width: 130),
     column("gets", "Gets", width: 56, numeric: true),
     column("fair", "Fair", width: 56, numeric: true),
     column("trip_seconds", "Trip", width: 56, numeric: true),

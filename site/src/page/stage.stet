@@ -90,13 +90,16 @@ pub fn select(thing: Target) {
   match thing {
     :coil(id) | :cable(id) => @selected = id
     :sender(index) => @followed = index
-    :hub(junction) => {
-      town = @world.plan().wiring.towns.find_where(other => other.home == junction) else return
-      @followed = @world.first_sender(town)
-    }
+    :hub(junction) =>
+      follow_town(@world.plan().wiring.towns.find_where(town => town.home == junction) else return)
     :ground => @selected = none
   }
 
+  refresh()
+}
+
+pub fn follow_town(town: Size) {
+  @followed = @world.first_sender(town)
   refresh()
 }
 
@@ -120,6 +123,12 @@ pub fn set_capacity(id: CableId, capacity: Capacity) {
 
 pub fn set_queue_limit(id: CableId, queue_limit: QueueLimit) {
   replace_cable(id, Cable { ..@world.plan().wiring.cable(id), queue_limit })
+}
+
+pub fn cut_selected() {
+  var wiring = copy @world.plan().wiring
+  wiring.cut(@selected.take() else return)
+  rewire(wiring)
 }
 
 pub fn move_junction(junction: JunctionId, place: Vec2) {

@@ -1,0 +1,39 @@
+// The words that lie over the picture. The pointer goes straight through them, but they're buttons,
+// so that a cable or a town can be chosen from the keyboard.
+import shading { Vec2 }
+import ./camera
+import ./stage
+
+// In a smaller picture the labels would hide more than they tell.
+const least_scale = 0.45
+
+pub view Labels() {
+  <div class="labels" class.crowded={stage.placement.scale < least_scale}>
+    for gauge in stage.figures.gauges key gauge.id {
+      <Label
+        at={gauge.label_at}
+        aria-label="Cable {gauge.id + 1}"
+        class.idle={gauge.waiting < 5}
+        on.click={stage.select(:cable(gauge.id))}
+      >
+        "{gauge.waiting} / {gauge.queue_limit}"
+      </Label>
+    }
+    for row in stage.figures.standings key row.town {
+      <Label
+        at={stage.figures.homes[row.town]}
+        class="town"
+        aria-label="Follow {row.name}"
+        on.click={stage.follow_town(row.town)}
+      >
+        {row.name}
+      </Label>
+    }
+  </div>
+}
+
+view Label(at: Vec2, children: view(), ...button) {
+  live spot = camera.to_canvas(stage.placement, at)
+
+  <button style.left="{@spot.0}px" style.top="{@spot.1}px" ...>children()</button>
+}
