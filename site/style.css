@@ -5,7 +5,7 @@
 html, body { height: 100%; margin: 0; overflow: hidden; background: #070b1a; }
 main { display: flex; height: 100dvh; }
 
-:root, .dark {
+main.dark {
   --background: #0a0f22;
   --card: #0a0f22;
   --popover: #111833;
@@ -37,6 +37,7 @@ h2 { margin: 0 0 0.4rem; font-size: 0.72rem; font-weight: 600; letter-spacing: 0
 [role=tab] { padding-inline: 0.15rem; font-size: 0.8rem; }
 .lesson { min-height: 4.5em; margin: 0.7rem 0 0; }
 
+aside :is(table, thead, tbody, tr, div:has(> table)) { background: none; }
 aside :is(th, td) { height: auto; padding: 0.25rem 0.2rem; font-size: 0.82rem; background: none; white-space: nowrap; }
 .share { display: flex; align-items: center; width: 7rem; }
 .share .name { width: 3.2rem; }
@@ -51,6 +52,10 @@ aside :is(th, td) { height: auto; padding: 0.25rem 0.2rem; font-size: 0.82rem; b
 .inspector { padding: 0.6rem 0.8rem; border-radius: var(--radius); background: var(--popover); }
 .inspector header { display: flex; justify-content: space-between; align-items: baseline; }
 .inspector label { gap: 0; font-size: 0.82rem; font-weight: 400; }
+
+.legend { margin-top: auto; font-size: 0.8rem; color: var(--muted-foreground); }
+.legend p { display: flex; gap: 0.6rem; margin: 0 0 0.35rem; }
+.legend svg { flex: none; margin-top: 0.15rem; }
 
 .ledger { display: flex; justify-content: space-between; margin: 0; }
 .ledger dt { font-size: 0.75rem; font-weight: 400; color: var(--muted-foreground); }

@@ -3,6 +3,8 @@ import browser
 import gpu
 import extra/gestures
 import widgets/toasts
+import widgets/tooltips
+import ./page/commands
 import ./page/labels { Labels }
 import ./page/panel { Panel }
 import ./page/pointer
@@ -41,7 +43,7 @@ task play {
 }
 
 view Page() {
-  <main class="dark">
+  <main class="dark" on.keydown={commands.press(event)}>
     <div class="stage">
       <canvas
         role="img"
@@ -62,6 +64,7 @@ view Page() {
       }
     </div>
     <Panel/>
+    <tooltips.Tooltips/>
     <toasts.ToastList/>
   </main>
 }

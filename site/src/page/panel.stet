@@ -4,15 +4,11 @@ import widgets/tabs
 import ../picture/colors { hue_of }
 import ../report { Census, Standing }
 import ../scenes { Scene }
+import ./commands
 import ./inspector { Inspector }
-import ./pointer
+import ./legend { Legend }
 import ./sawtooth { Sawtooth }
 import ./stage
-
-fn open(scene: Scene) {
-  pointer.let_go()
-  stage.open(scene)
-}
 
 pub view Panel() {
   <aside>
@@ -23,7 +19,7 @@ pub view Panel() {
         aria-label="Scenes"
         items={Scene.all}
         selected={stage.scene}
-        on.select={open(value)}
+        on.select={commands.open(value)}
       >
         view label(scene) { {scene.title} }
       </tabs.Tabs>
@@ -35,15 +31,16 @@ pub view Panel() {
     }
     <Sawtooth sender={stage.figures.followed}/>
     <Ledger census={stage.figures.census}/>
+    <Legend/>
   </aside>
 }
 
 view Standings(rows: List<Standing>) {
   live columns = [
     column("name", "Town", sortable: false, width: 130),
-    column("gets", "Gets", width: 56, numeric: true),
-    column("fair", "Fair", width: 56, numeric: true),
-    column("trip_seconds", "Trip", width: 56, numeric: true),
+    column("gets", "Gets", sortable: false, width: 56, numeric: true),
+    column("fair", "Fair", sortable: false, width: 56, numeric: true),
+    column("trip_seconds", "Trip", sortable: false, width: 56, numeric: true),
   ]
   live table = data_table.table(rows, row => row.name, @columns, is_paged: false)
 

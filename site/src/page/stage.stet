@@ -34,7 +34,7 @@ pub var selected: CableId? = none
 pub var followed: Size = first_followed
 pub var figures = Report(@world, first_followed)
 var chosen_placement: Placement? = none
-var canvas_size = vec2(1, 1)
+var canvas_size = vec2(800, 600)
 
 pub live placement = @chosen_placement else camera.fit(@scene.wiring(), @canvas_size)
 

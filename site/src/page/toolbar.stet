@@ -1,4 +1,6 @@
 // The buttons along the bottom of the picture.
+import icons { Icon }
+import ./commands
 import ./pointer { Tool }
 import ./stage { Pace }
 
@@ -18,6 +20,18 @@ pub view Toolbar() {
           {pace.title}
         </button>
       }
+    </div>
+    <div class="segmented">
+      <button
+        aria-label="Show everything"
+        data-tip="Show everything"
+        on.click={commands.run(:show_all)}
+      >
+        <Icon name={icons.maximize}/>
+      </button>
+      <button aria-label="Start over" data-tip="Start over" on.click={commands.run(:start_over)}>
+        <Icon name={icons.rotate_ccw}/>
+      </button>
     </div>
   </div>
 }

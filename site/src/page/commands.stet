@@ -1,0 +1,41 @@
+// The keyboard's shortcuts.
+import widgets/shortcuts { Command }
+import ../scenes { Scene }
+import ./pointer { Tool }
+import ./stage { Pace }
+
+pub type Order = pick(Tool) | toggle(Pace) | cut | show_all | start_over
+
+pub const all: List<Command<Order>> = [
+  Command { id: :toggle(:paused), label: "Pause or play", keys: "p" },
+  Command { id: :toggle(:slow), label: "Slow motion", keys: "s" },
+  Command { id: :toggle(:fast), label: "Fast forward", keys: "f" },
+  Command { id: :pick(:draw), label: "Draw cables", keys: "d" },
+  Command { id: :pick(:move), label: "Move junctions", keys: "m" },
+  Command { id: :pick(:found), label: "Add a town", keys: "t" },
+  Command { id: :cut, label: "Cut the chosen cable", keys: "x" },
+  Command { id: :show_all, label: "Show everything", keys: "0" },
+  Command { id: :start_over, label: "Start the scene over", keys: "shift+r" },
+]
+
+var listener = shortcuts.Listener()
+
+pub fn press(key: KeyEvent) {
+  if @listener.press(key, all) is some(order) { run(order) }
+}
+
+pub fn run(order: Order) {
+  match order {
+    :pick(tool) => pointer.choose(tool)
+    :toggle(pace) => stage.set_pace(if stage.pace == pace { :normal } else { pace })
+    :cut => stage.cut_selected()
+    :show_all => stage.show_all()
+    :start_over => open(stage.scene)
+  }
+}
+
+// Whatever the pointer was on belongs to the old world.
+pub fn open(scene: Scene) {
+  pointer.let_go()
+  stage.open(scene)
+}

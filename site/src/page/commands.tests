@@ -1,0 +1,20 @@
+import test_tabs { css, open_tab }
+
+with test_tabs
+
+test "keys choose the pace and the tool, cut a cable and start over" {
+  set_time_limit(3m)
+  tab = open_tab("/")
+  chosen = css(".toolbar [aria-pressed=true]")
+  tab.press("p")
+  tab.press("m")
+  expect tab.texts(chosen) == ["Move", "Pause"]
+  tab.press("p")
+  expect tab.texts(chosen) == ["Move", "Play"]
+
+  tab.press_in("Cable 1", "enter")
+  tab.press("x")
+  expect tab.texts(css("td:nth-child(3)"))[0] == "0"
+  tab.click("Start over")
+  expect tab.texts(css("td:nth-child(3)"))[0] == "50"
+}

@@ -1,0 +1,17 @@
+// How to read the picture, and the keys.
+import icons { Icon }
+import widgets/shortcuts
+import ./commands
+
+pub view Legend() {
+  <section class="legend">
+    <p>
+      <Icon name={icons.flower}/>
+      "Each petal is a sender. It's longer if it may have more packets in flight."
+    </p>
+    <p><Icon name={icons.shell}/>"A coil is a queue. It's full when the packets reach its eye."</p>
+    <p><Icon name={icons.sparkles}/>"A spark is a packet that was turned away."</p>
+    <p><Icon name={icons.equal}/>"A stream's pale outline is its fair share."</p>
+    <details><summary>"Keys"</summary><shortcuts.Sheet commands={commands.all}/></details>
+  </section>
+}
