@@ -37,8 +37,8 @@ h2 { margin: 0 0 0.4rem; font-size: 0.72rem; font-weight: 600; letter-spacing: 0
 [role=tab] { padding-inline: 0.15rem; font-size: 0.8rem; }
 .lesson { min-height: 4.5em; margin: 0.7rem 0 0; }
 
-aside :is(table, thead, tbody, tr, div:has(> table)) { background: none; }
-aside :is(th, td) { height: auto; padding: 0.25rem 0.2rem; font-size: 0.82rem; background: none; white-space: nowrap; }
+aside :is(thead, tr, th, td) { background: none !important; }
+aside :is(th, td) { height: auto; padding: 0.25rem 0.2rem; font-size: 0.82rem; white-space: nowrap; }
 .share { display: flex; align-items: center; width: 7rem; }
 .share .name { width: 3.2rem; }
 .share .outline { width: 2rem; height: 0.6rem; outline: 1px solid color-mix(in srgb, currentcolor, white); outline-offset: -1px; }

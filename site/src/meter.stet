@@ -3,9 +3,12 @@ import ./rules/network { Event }
 import ./rules/packet { CableId, ticks_per_second }
 import ./rules/plan { Plan }
 
-// Rates are averaged over about this many seconds.
-const memory_seconds: F32 = 0.8
-const kept_each_tick: F32 = 1 - 1 / (memory_seconds * F32(ticks_per_second))
+// Rates are averaged over about this many seconds. The picture should ripple, while figures have to
+// hold still long enough to be read.
+const picture_memory: F32 = 0.8
+const figure_memory: F32 = 2.5
+
+fn kept_each_tick(memory: F32) -> F32 { 1 - 1 / (memory * F32(ticks_per_second)) }
 
 // One town's traffic on one cable. `rates` has the rate at which it entered the cable at each
 // recent tick, latest first, so it's also the stream's width all along the cable.
@@ -28,16 +31,16 @@ pub fn Meter.record(edit self, events: [Event], plan: Plan) {
   @age(plan)
   for event in events {
     match event {
-      :departed(cable, town) => @lanes.get_or_insert(cable, [])[town].rate += 1 / memory_seconds
-      :turned_away(cable) => @spills.get_or_insert(cable, 0) += 1 / memory_seconds
+      :departed(cable, town) => @lanes.get_or_insert(cable, [])[town].rate += 1 / picture_memory
+      :turned_away(cable) => @spills.get_or_insert(cable, 0) += 1 / picture_memory
       :delivered(town, ticks) => @towns[town].add_delivery(F32(ticks) / F32(ticks_per_second))
     }
   }
 }
 
 fn Reading.add_delivery(edit self, seconds: F32) {
-  @rate += 1 / memory_seconds
-  @trip_seconds += (seconds - @trip_seconds) / (@rate * memory_seconds)
+  @rate += 1 / figure_memory
+  @trip_seconds += (seconds - @trip_seconds) / (@rate * figure_memory)
 }
 
 fn Meter.fit(edit self, plan: Plan) {
@@ -52,14 +55,14 @@ fn Meter.fit(edit self, plan: Plan) {
 }
 
 fn Meter.age(edit self, plan: Plan) {
-  for edit town in @towns { town.rate *= kept_each_tick }
-  for _, edit spill in @spills { spill *= kept_each_tick }
+  for edit town in @towns { town.rate *= kept_each_tick(figure_memory) }
+  for _, edit spill in @spills { spill *= kept_each_tick(picture_memory) }
   for id, edit lanes in @lanes {
     ticks = plan.wiring.ticks_along(plan.wiring.cable(id))
     for edit lane in lanes {
       lane.rates.push_front(lane.rate)
       while lane.rates.size > ticks + 1 { lane.rates.pop_back() }
-      lane.rate *= kept_each_tick
+      lane.rate *= kept_each_tick(picture_memory)
     }
   }
 }

@@ -5,7 +5,7 @@ fn is_near(measured: F32, expected: F32) -> Bool { (measured - expected).abs() <
 test "steady traffic is measured at its rate, for its own town and cable" {
   plan = Plan(fork())
   var meter = Meter()
-  for _ in 0..600 {
+  for _ in 0..1200 {
     meter.record([:departed(2, 1), :departed(2, 1), :delivered(1, 150), :turned_away(0)], plan)
   }
 

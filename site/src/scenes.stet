@@ -15,7 +15,7 @@ pub fn Scene.lesson(self) -> Str {
       "Senders speed up until a queue overflows. Each one that's hit by a spark halves its pace."
     :bottleneck => "Shrink the big coil, and more sparks fly. Stretch it, and every trip takes longer, but no more gets through."
     :near_and_far => "Coral is near, so it speeds up sooner and takes too much. Stretch the coil that they share, and the gap slowly narrows."
-    :long_road => "Coral has three queues to get through, and the others have one each. Can you win it a fair share?"
+    :long_road => "Coral has three crowded queues to get through, and the others have one each. Can you win it a fair share?"
   }
 }
 
@@ -80,12 +80,16 @@ fn near_and_far(edit wiring: Wiring) {
 
 fn long_road(edit wiring: Wiring) {
   stops =
-    [(330, 450), (700, 520), (1070, 430), (1440, 500)].map(((x, y)) => junction(edit wiring, x, y))
-  join(edit wiring, town(edit wiring, 50, 580, 50, stops[3]), stops[0], 200, 60)
-  for k, (x, y) in [(170, 170), (560, 190), (930, 120)] {
-    join(edit wiring, town(edit wiring, x, y, 50, stops[k + 1]), stops[k], 280, 60)
+    [(330, 470), (700, 490), (1070, 450), (1440, 500)].map(((x, y)) => junction(edit wiring, x, y))
+  (north_end, south_end) = (junction(edit wiring, 780, 230), junction(edit wiring, 1170, 790))
+  join(edit wiring, town(edit wiring, 90, 700, 50, stops[3]), stops[0], 200, 60)
+  for k, (x, y, end) in [(150, 170, north_end), (530, 820, south_end), (1020, 110, stops[3])] {
+    join(edit wiring, town(edit wiring, x, y, 50, end), stops[k], 250, 60)
     join(edit wiring, stops[k], stops[k + 1], 220, 220)
   }
+
+  join(edit wiring, stops[1], north_end, 230, 40)
+  join(edit wiring, stops[2], south_end, 230, 40)
 }
 
 fn junction(edit wiring: Wiring, x: Int, y: Int) -> JunctionId {

@@ -47,7 +47,7 @@ pub fn Coil.new(mouth: Gate, side: F32, clearance: F32, limit: QueueLimit) -> Co
 
   Coil {
     eye,
-    crown: eye + (outward * 0.8 + mouth.heading * 0.6) * (radius + 30),
+    crown: eye + (outward * 0.8 + mouth.heading * 0.6) * (radius + 42),
     radius,
     track: Track(corners, 5),
   }

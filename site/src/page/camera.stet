@@ -6,6 +6,7 @@ import ../rules/wiring { Wiring }
 
 // This leaves room for the senders around a town, and for a coil to be stretched.
 const margin: F32 = 135
+const toolbar_height: F32 = 60
 
 // The placement that shows the whole of a wiring, in the middle of a canvas.
 pub fn fit(wiring: Wiring, canvas_size: Vec2) -> Placement {
@@ -14,9 +15,10 @@ pub fn fit(wiring: Wiring, canvas_size: Vec2) -> Placement {
     (low, high) = (low.min(to_vec(junction)), high.max(to_vec(junction)))
   }
 
-  scales = canvas_size / (high - low + 2 * margin)
+  room = vec2(canvas_size.x, max(canvas_size.y - toolbar_height, 1))
+  scales = room / (high - low + 2 * margin)
   scale = min(scales.x, scales.y)
-  origin = (canvas_size - (low + high) * scale) / 2
+  origin = (room - (low + high) * scale) / 2
   Placement { x: F64(origin.x), y: F64(origin.y), scale: F64(scale) }
 }
 

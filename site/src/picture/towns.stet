@@ -69,11 +69,10 @@ fn receiver(edit shapes: Shapes, world: World, town: Size) {
   hub = world.layout.hubs[all[town].destination]
   count = all.count(other => other.destination == all[town].destination)
   rank = all[..town].count(other => other.destination == all[town].destination)
-  if rank == 0 {
-    shapes.dot(hub.at, hub.radius * 0.85, colors.well.with_alpha(0.96))
-  }
+  if rank == 0 { shapes.dot(hub.at, hub.radius * 0.85, colors.well.opaque()) }
 
   radius = hub.radius * 0.8 * (1 - F32(rank) / F32(count + 1))
   glow = 0.25 + tanh(world.meter.reading(town).rate / 80)
+  shapes.dot(hub.at, radius, (color_of(town) * (glow * 0.1)).opaque())
   shapes.ring(hub.at, radius, 2.6, (color_of(town) * glow).opaque())
 }
