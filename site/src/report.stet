@@ -22,11 +22,7 @@ fn census(senders: [Sender]) -> Census {
   claim result.made == result.waiting + result.traveling + result.returning + result.delivered
 
   var total = Census {}
-  for sender in senders {
-    invariant total.missing() == 0
-
-    total.add(sender)
-  }
+  for sender in senders { total.add(sender) }
 
   total
 }

@@ -57,12 +57,14 @@ pub fn share_out(streams: [Stream], capacities: Map<CableId, Size>) -> List<Int>
     invariant shares.size == streams.size
       and is_rising.size == streams.size
       and stopped_by.size == streams.size
-    invariant level >= 0
     invariant every k in 0..streams.size {
       0 <= shares[k] <= level and (shares[k] == level or not is_rising[k])
     }
 
+    // The shares fit after every round, since a rise is only kept if it overloads nothing.
     invariant every cable, capacity in capacities { load(streams, shares, cable) <= capacity }
+
+    // The cable that stopped a stream stopped all of its others too, so it stays a bottleneck.
     invariant every k in 0..streams.size {
       if not is_rising[k] and streams[k].uses_any(capacities) {
         capacities.get(stopped_by[k]) is some(capacity)

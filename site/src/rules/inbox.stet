@@ -31,9 +31,5 @@ pub fn Inbox.accept(edit self, number: Int) {
 fn add_range(edit numbers: Set<Int>, from: Int, to: Int) {
   claim every n: Int { numbers.has(n) == ((old numbers).has(n) or from <= n < to) }
 
-  for next in from..to {
-    invariant every n: Int { numbers.has(n) == ((old numbers).has(n) or from <= n < next) }
-
-    numbers.add(next)
-  }
+  for next in from..to { numbers.add(next) }
 }

@@ -60,8 +60,9 @@ pub fn Sender.deliver(edit self, index: Size) {
   claim old @allowance <= @allowance <= old @allowance + 1
 
   number = @in_flight[index].number
+
+  // The packet is in flight, and it's only in one place, so it hasn't been delivered.
   prove @in_flight.count(packet => packet.number == number) >= 1
-  prove @at_home.count(other => other == number) >= 0
   @delivered.accept(number)
   _ = @in_flight.swap_remove(index)
   @credit += 1
