@@ -13,6 +13,7 @@ pub type Plan {
   pub readonly shares: List<Int>,
 }
   claim @shares.size == @streams.size and @streams.size == @wiring.towns.size
+  claim every k, stream in @streams { stream.senders == @wiring.towns[k].senders }
   claim every share in @shares { share >= 0 }
   // The fair shares never add up to more than a cable can carry.
   claim every id, cable in @wiring.cables {
@@ -20,6 +21,8 @@ pub type Plan {
   }
 
 pub fn Plan.new(take wiring: Wiring) -> Plan {
+  claim identical(result.wiring, wiring)
+
   signposts = wiring.towns.map(town => routes.signposts_to(town.destination, wiring))
   streams = List.filled_by(wiring.towns.size, k => {
     town = wiring.towns[k]

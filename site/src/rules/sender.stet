@@ -57,7 +57,11 @@ pub fn Sender.deliver(edit self, index: Size) {
   require index < @in_flight.size
   claim @delivered.has(old @in_flight[index].number)
   claim @in_flight.size == old @in_flight.size - 1
-  claim old @allowance <= @allowance <= old @allowance + 1
+  claim if old @credit + 1 < old @allowance {
+    @allowance == old @allowance and @credit == old @credit + 1
+  } else {
+    @allowance == min(old @allowance + 1, max_allowance) and @credit == 0
+  }
 
   number = @in_flight[index].number
 
