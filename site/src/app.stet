@@ -10,6 +10,7 @@ import ./page/panel { Panel }
 import ./page/pointer
 import ./page/stage
 import ./page/toolbar { Toolbar }
+import ./picture/painter { Painter }
 
 // A hidden tab gets no frames, and the world doesn't try to catch up afterward.
 const longest_frame_ms = 100.0
@@ -33,11 +34,12 @@ task find_gpu {
 task play {
   run while @has_gpu == true and @screen is some(canvas)
 
+  var painter = Painter()
   var last_frame = await Window.next_frame()
   loop {
     now = await Window.next_frame()
     stage.advance(F32(min(now - last_frame, longest_frame_ms) / 1000.0))
-    stage.draw(canvas, pointer.marks())
+    stage.draw(canvas, edit painter, pointer.marks())
     last_frame = now
   }
 }

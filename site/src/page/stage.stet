@@ -5,9 +5,8 @@ import shading { Vec2, vec2 }
 import extra/gestures { Motion, Placement }
 import ../hand/edits
 import ../hand/target { Target }
-import ../picture/layers
 import ../picture/marks { Marks }
-import ../picture/picture
+import ../picture/painter { Painter }
 import ../report { Report }
 import ../rules/packet { CableId }
 import ../rules/wiring { Cable, Capacity, JunctionId, QueueLimit, Wiring }
@@ -67,11 +66,11 @@ pub fn set_pace(chosen: Pace) { @pace = chosen }
 
 pub fn advance(seconds: F32) { @world.advance(seconds * @pace.speed) }
 
-pub fn draw(canvas: HTMLCanvasElement, marks: Marks) {
+pub fn draw(canvas: HTMLCanvasElement, edit painter: Painter, marks: Marks) {
   graphics.resize_to_display(canvas)
   @canvas_size = vec2(F32(max(canvas.client_width, 1)), F32(max(canvas.client_height, 1)))
 
-  picture.draw(canvas, camera.visible(@placement, @canvas_size), layers.of(@world, marks))
+  painter.paint(canvas, camera.visible(@placement, @canvas_size), @world, marks)
 }
 
 // ## Looking around

@@ -5,11 +5,18 @@ import graphics { Fragment, Frame, RenderPass, Sampler, Texture }
 import shading {
   Camera2d, Rgb, black, direction, fract, noise, rgb, smoothstep, tanh, transparent, vec2,
 }
-import ./shapes { Shapes }
+import ./shapes { BandSlice, Shapes, Stroke }
 
 const grid_spacing: F32 = 40
 
-pub fn draw(canvas: HTMLCanvasElement, camera: Camera2d, layers: [Shapes]) {
+// Shapes that have been sent to the GPU, and can be drawn many times.
+pub type Layer { slices: gpu.Buffer<BandSlice>, strokes: gpu.Buffer<Stroke> }
+
+pub fn Layer.new(shapes: Shapes) -> Layer {
+  Layer { slices: gpu.Buffer.of(shapes.slices), strokes: gpu.Buffer.of(shapes.strokes) }
+}
+
+pub fn draw(canvas: HTMLCanvasElement, camera: Camera2d, backdrop: [Layer], foreground: [Layer]) {
   var frame = Frame.new(canvas)
   pixel_size = camera.size.y / F32(frame.height)
   aspect = camera.size.x / camera.size.y
@@ -21,7 +28,8 @@ pub fn draw(canvas: HTMLCanvasElement, camera: Camera2d, layers: [Shapes]) {
     sampler: Sampler { repeats: false },
     (edit pass) => {
       pass.camera = camera
-      for shapes in layers { draw_shapes(edit pass, shapes, camera, pixel_size) }
+      for layer in backdrop { layer.draw(edit pass, camera, pixel_size) }
+      for layer in foreground { layer.draw(edit pass, camera, pixel_size) }
     },
   )
   glow = frame.render_to_texture(
@@ -44,18 +52,17 @@ pub fn draw(canvas: HTMLCanvasElement, camera: Camera2d, layers: [Shapes]) {
   })
 }
 
-fn draw_shapes(edit pass: RenderPass, shapes: Shapes, camera: Camera2d, pixel_size: F32) {
-  slices = gpu.Buffer.of(shapes.slices)
+fn Layer.draw(self, edit pass: RenderPass, camera: Camera2d, pixel_size: F32) {
   pass.draw(
     :triangle_strip,
     4,
-    slices.size,
+    @slices.size,
     :premultiplied,
-    (corner, k) => (try slices.items().get(k)).corner(corner, camera, pixel_size),
-    (_, crossing, k) => (try slices.items().get(k)).color_at(crossing, pixel_size),
+    (corner, k) => (try @slices.items().get(k)).corner(corner, camera, pixel_size),
+    (_, crossing, k) => (try @slices.items().get(k)).color_at(crossing, pixel_size),
   )
   pass.draw_quads(
-    gpu.Buffer.of(shapes.strokes),
+    @strokes,
     :premultiplied,
     stroke => stroke.quad(pixel_size),
     (pixel, stroke) => stroke.color_at(pixel, pixel_size),

@@ -1,0 +1,41 @@
+// Draws the world from back to front.
+import browser
+import shading { Camera2d }
+import ../rules/wiring { Wiring }
+import ../world { World }
+import ./cables
+import ./marks { Marks }
+import ./packets
+import ./picture { Layer }
+import ./shapes { Shapes }
+import ./sparks
+import ./streams
+import ./towns
+
+// The cables have most of the picture's slices, so they stay on the GPU until the wiring changes.
+pub type Painter { wiring: Wiring = Wiring {}, backdrop: List<Layer> = [] }
+
+pub fn Painter.new() -> Painter { Painter {} }
+
+pub fn Painter.paint(
+  edit self,
+  canvas: HTMLCanvasElement,
+  camera: Camera2d,
+  world: World,
+  marks: Marks,
+) {
+  if @wiring != world.plan().wiring {
+    @wiring = world.plan().wiring
+    @backdrop = cables.layers(world.layout, @wiring).map(shapes => Layer(shapes))
+  }
+
+  var traffic = Shapes {}, sky = Shapes {}
+  petals = towns.petals(world)
+  streams.draw(edit traffic, world)
+  packets.draw(edit traffic, edit sky, world, petals, marks.followed)
+  towns.draw(edit traffic, world, petals)
+  sparks.draw_eyes(edit sky, world)
+  marks.draw(edit sky, world.layout, petals)
+
+  picture.draw(canvas, camera, @backdrop, [Layer(traffic), Layer(sky)])
+}
