@@ -72,8 +72,9 @@ pub fn Meter.reading(self, town: Size) -> Reading { @towns.get(town) else Readin
 // How many packets a second a cable's queue is turning away.
 pub fn Meter.spill(self, cable: CableId) -> F32 { @spills.get(cable) else 0 }
 
-// The rate at which a town's packets entered a cable, some ticks ago. It was 0 before either
-// existed.
+// The rate at which a town's packets entered a cable, some ticks ago. A cable that has just been
+// lengthened reaches back before its oldest rate, and goes on at that one.
 pub fn Meter.rate(self, cable: CableId, town: Size, ticks_ago: Int) -> F32 {
-  @lanes.get(cable)?.get(town)?.rates.get(ticks_ago) else 0
+  lane = @lanes.get(cable)?.get(town) else return 0
+  lane.rates.get(min(ticks_ago, lane.rates.size - 1)) else 0
 }

@@ -24,3 +24,11 @@ test "a burst moves down the cable with its packets" {
   expect meter.rate(shared_cable, 0, 30) > meter.rate(shared_cable, 0, 29)
   expect meter.rate(shared_cable, 0, 31) == 0
 }
+
+test "a stream has no gap when its cable is lengthened" {
+  plan = Plan(fork())
+  var meter = Meter()
+  for _ in 0..600 { meter.record([:departed(shared_cable, 0)], plan) }
+
+  expect is_near(meter.rate(shared_cable, 0, 400), 60)
+}
