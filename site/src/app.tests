@@ -1,8 +1,9 @@
 // These look in the picture. The world is the same on every run, so a twin of it says where to
 // look.
 import shading { vec2 }
-import test_tabs { open_tab }
-import ./looking { brightness, is_coral, is_sky }
+import test_tabs { TestColor, css, open_tab, wait }
+import ./layout/track { Track }
+import ./looking { Viewer, brightness, is_coral, is_sky }
 import ./picture/packets
 import ./picture/sparks
 import ./picture/towns
@@ -66,7 +67,51 @@ test "sparks, beads and pulses are drawn where their packets are" {
   expect spark_count > 0 and bead_count > 0 and pulse_count > 0
 }
 
+// The colors at this distance to one side of a lane, at several places along it.
+fn beside(viewer: Viewer, lane: Track, distance: F32) -> List<TestColor> {
+  List.filled_by(5, k => viewer.color(lane.points[6 + k] + lane.across(6 + k) * distance))
+}
+
+// Both towns' fair shares are 150 packets a second, so each outline is 18 from the middle of its
+// lane.
+test "a starved stream leaves its outline empty, and a greedy one spills over it" {
+  set_time_limit(5m)
+  (viewer, twin) = (looking.open(:near_and_far), stage.under_way(:near_and_far))
+  viewer.draw()
+
+  starved = twin.layout.lane(2, 1)
+  expect beside(viewer, starved, 0).all(is_sky)
+  expect beside(viewer, starved, 14).all(color => brightness(color) < 90)
+  expect beside(viewer, starved, 18).all(color => color.r > 130)
+  expect beside(viewer, starved, -18).all(color => color.r > 130)
+  expect beside(viewer, starved, 23).all(color => brightness(color) < 90)
+
+  greedy = twin.layout.lane(0, 0)
+  expect beside(viewer, greedy, 22).all(color => is_coral(color) and color.r > 130)
+}
+
+test "the world is drawn again after the GPU has been lost" {
+  set_time_limit(5m)
+  viewer = looking.open()
+  viewer.draw()
+  viewer.tab.lose_gpu(missing_for: 1s)
+  wait(2050ms)
+  viewer.draw()
+  expect is_coral(viewer.color(vec2(150, 170)))
+  expect brightness(viewer.color(vec2(820, 515))) > 50
+}
+
+test "on a phone, the controls and every column of the table fit" {
+  set_time_limit(3m)
+  tab = open_tab("/")
+  tab.resize(390, 800)
+  for part in [".toolbar", "aside", "html"] { expect not tab.overflows_horizontally(css(part)) }
+  trip = tab.bounding_box(css("th", text: "Trip"))
+  expect trip.x + trip.width <= 390.0
+}
+
 test "a browser without WebGPU is told so" {
+  set_time_limit(3m)
   tab = open_tab("/")
   expect tab.is_visible("This page needs a browser that has WebGPU.")
 }

@@ -10,17 +10,18 @@ pub fn is_coral(color: TestColor) -> Bool { color.r > color.b + 20 and color.b >
 
 pub fn is_sky(color: TestColor) -> Bool { color.b > color.r + 50 and color.b > color.g > color.r }
 
-pub data Viewer { tab: BrowserTab, scene: Scene = :delta }
+pub data Viewer { tab: BrowserTab, scene: Scene }
 
 // Opens the page, paused. The GPU is slow in a test, so it only draws when it's told to.
-pub fn open() -> Viewer {
+pub fn open(scene: Scene = :delta) -> Viewer {
   tab = open_blank_tab()
   tab.add_gpu()
   tab.resize(1300, 720)
   tab.visit("/")
   tab.set_gpu_drawing(false)
   tab.click("Pause")
-  Viewer { tab }
+  if scene != :delta { tab.click(scene.title) }
+  Viewer { tab, scene }
 }
 
 pub fn Viewer.draw(self) {
@@ -29,7 +30,7 @@ pub fn Viewer.draw(self) {
   @tab.set_gpu_drawing(false)
 }
 
-fn Viewer.on_canvas(self, place: Vec2) -> (F64, F64) {
+pub fn Viewer.on_canvas(self, place: Vec2) -> (F64, F64) {
   box = @tab.bounding_box(css("canvas"))
   camera.to_canvas(camera.fit(@scene.wiring(), vec2(F32(box.width), F32(box.height))), place)
 }

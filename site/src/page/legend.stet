@@ -12,6 +12,7 @@ pub view Legend() {
     <p><Icon name={icons.shell}/>"A coil is a queue. It's full when the packets reach its eye."</p>
     <p><Icon name={icons.sparkles}/>"A spark is a packet that was turned away."</p>
     <p><Icon name={icons.equal}/>"A stream's pale outline is its fair share."</p>
+    <p><Icon name={icons.circle_dot}/>"Rings follow the packets of the sender in the chart."</p>
     <details><summary>"Keys"</summary><shortcuts.Sheet commands={commands.all}/></details>
   </section>
 }

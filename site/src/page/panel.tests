@@ -9,6 +9,7 @@ fn numbers(tab: BrowserTab, selector: Str) -> List<Int> {
 // Coral, Sky and Lime split 150. Orchid gets what Sky and Lime leave of 220. Aqua's 40 senders and
 // Violet's 30 split the 190 that Coral leaves of 240, rounded down.
 test "the table has each town's fair share, and what it really gets" {
+  set_time_limit(3m)
   tab = open_tab("/")
   expect tab.texts(css(".share .name")) == ["Coral", "Sky", "Lime", "Aqua", "Orchid", "Violet"]
   expect numbers(tab, "td:nth-child(3)") == [50, 50, 50, 108, 120, 81]
@@ -22,6 +23,7 @@ test "the table has each town's fair share, and what it really gets" {
 }
 
 test "the ledger accounts for every packet" {
+  set_time_limit(3m)
   tab = open_tab("/")
   counts = numbers(tab, ".ledger dd")
   expect tab.texts(css(".made")) == ["All {counts.sum().with_commas()} packets"]

@@ -1,6 +1,6 @@
 import shading { vec2 }
 import test_tabs { css }
-import ../looking { brightness }
+import ../looking { brightness, is_coral }
 import ../picture/towns
 
 with test_tabs
@@ -57,4 +57,25 @@ test "a town can be added and moved, a sender followed, and the view panned" {
   viewer.draw()
   heart = viewer.color(vec2(320, 380))
   expect heart.g > 150 and heart.g > heart.r + 50 and heart.g > heart.b + 40
+}
+
+test "a second finger zooms, and lets go of the cable that the first one held" {
+  set_time_limit(5m)
+  viewer = looking.open()
+  viewer.draw()
+  (x, y) = viewer.on_canvas(vec2(300, 482))
+  viewer.tab.finger_down(css("canvas"), x, y)
+  viewer.tab.finger_down(css("canvas"), x, y + 200.0, finger: 2)
+  viewer.tab.finger_move(css("canvas"), x, y + 100.0, finger: 2)
+  viewer.draw()
+  expect viewer.fair_shares() == "50 50 50 108 120 81"
+
+  // Everything is now half as far from the first finger.
+  expect is_coral(viewer.color(vec2(225, 326)))
+  expect not is_coral(viewer.color(vec2(150, 170)))
+
+  viewer.tab.cancel_touch()
+  viewer.tab.click("Show everything")
+  viewer.draw()
+  expect is_coral(viewer.color(vec2(150, 170)))
 }
