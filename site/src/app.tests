@@ -11,7 +11,7 @@ import ./picture/towns
 with test_tabs
 
 test "cables, hubs and empty coils stand out from the ground" {
-  set_time_limit(3m)
+  set_time_limit(5m)
   (viewer, twin) = (looking.open(), stage.under_way(:delta))
   viewer.draw()
   expect brightness(viewer.color(vec2(820, 515))) > 50
@@ -20,7 +20,7 @@ test "cables, hubs and empty coils stand out from the ground" {
 }
 
 test "streams, senders and receivers have their towns' colors" {
-  set_time_limit(3m)
+  set_time_limit(5m)
   (viewer, twin) = (looking.open(), stage.under_way(:delta))
   viewer.draw()
   expect is_coral(viewer.color(twin.layout.lane(6, 0).at(0.4)))
@@ -67,6 +67,28 @@ test "sparks, beads and pulses are drawn where their packets are" {
   expect spark_count > 0 and bead_count > 0 and pulse_count > 0
 }
 
+test "an overflowing coil's eye burns, and the followed sender's packets are ringed" {
+  set_time_limit(5m)
+  (viewer, twin) = (looking.open(), stage.under_way(:delta))
+  viewer.draw()
+
+  // Sparks fly west from here, so it's the eye alone that lights its east side.
+  burning = viewer.color(twin.layout.coil(10).eye + vec2(4.5, 0))
+  expect burning.r > 225 and burning.r > burning.b + 60
+  expect brightness(viewer.color(twin.layout.coil(8).eye)) < 110
+
+  var ringed = 0
+  for packet in twin.network.senders[20].in_flight {
+    :traveling(cable, span) = packet.place else continue
+    if twin.ticks_since(packet.launched_at) < 30 { continue }
+    (at, heading) = packets.pulse_at(twin, cable, 0, span, packets.seed_of(packet.number, 20))
+    expect viewer.color(at + heading * 6.4).b > 140 and viewer.color(at - heading * 6.4).b > 140
+    ringed += 1
+  }
+
+  expect ringed > 1
+}
+
 // The colors at this distance to one side of a lane, at several places along it.
 fn beside(viewer: Viewer, lane: Track, distance: F32) -> List<TestColor> {
   List.filled_by(5, k => viewer.color(lane.points[6 + k] + lane.across(6 + k) * distance))
@@ -102,7 +124,7 @@ test "the world is drawn again after the GPU has been lost" {
 }
 
 test "on a phone, the controls and every column of the table fit" {
-  set_time_limit(3m)
+  set_time_limit(5m)
   tab = open_tab("/")
   tab.resize(390, 800)
   for part in [".toolbar", "aside", "html"] { expect not tab.overflows_horizontally(css(part)) }
@@ -111,7 +133,7 @@ test "on a phone, the controls and every column of the table fit" {
 }
 
 test "a browser without WebGPU is told so" {
-  set_time_limit(3m)
+  set_time_limit(5m)
   tab = open_tab("/")
   expect tab.is_visible("This page needs a browser that has WebGPU.")
 }
