@@ -22,29 +22,95 @@ main.dark {
 .stage .alert { position: absolute; top: 45%; left: 50%; translate: -50%; }
 
 .labels { position: absolute; inset: 0; overflow: clip; pointer-events: none; }
-.labels button { position: absolute; translate: -50% -50%; min-height: 0; padding: 0.1rem 0.2rem; border: 0; background: none; box-shadow: none; font-size: 0.72rem; font-variant-numeric: tabular-nums; white-space: nowrap; color: #c5cff0; transition: opacity 600ms; }
+.labels button {
+  position: absolute;
+  translate: -50% -50%;
+  min-height: 0;
+  padding: 0.1rem 0.2rem;
+  border: 0;
+  background: none;
+  box-shadow: none;
+  font-size: 0.72rem;
+  font-variant-numeric: tabular-nums;
+  white-space: nowrap;
+  color: #c5cff0;
+  transition: opacity 600ms;
+}
 .labels .town { font-size: 0.66rem; font-weight: 700; color: #070b1a; }
 .labels .idle:not(:focus), .crowded button:not(:focus) { opacity: 0; }
 
-.toolbar { position: absolute; inset: auto 0 0; display: flex; flex-wrap: wrap; gap: 0.5rem 1rem; align-items: center; padding: 0.8rem 1rem; pointer-events: none; }
-.hint { flex-basis: 100%; margin: 0; color: #b9c4e6; text-shadow: 0 0 6px #070b1a; }
+.toolbar {
+  position: absolute;
+  inset: auto 0 0;
+  display: flex;
+  flex-wrap: wrap;
+  gap: 0.5rem 1rem;
+  align-items: center;
+  padding: 0.8rem 1rem;
+  pointer-events: none;
+}
+.hint { flex-basis: 100%; margin: 0; color: #b9c4e6; }
+.hint span {
+  padding: 0.2rem 0.4rem;
+  border-radius: var(--radius);
+  background: #070b1acc;
+  box-decoration-break: clone;
+}
 .toolbar .segmented { pointer-events: auto; }
 
-aside { display: flex; flex-direction: column; gap: 1.2rem; width: 340px; padding: 1.2rem; overflow-y: auto; background: #0a0f22; border-left: 1px solid #1c2542; font-variant-numeric: tabular-nums; }
+aside {
+  display: flex;
+  flex-direction: column;
+  gap: 1.2rem;
+  width: 340px;
+  padding: 1.2rem;
+  overflow-y: auto;
+  background: #0a0f22;
+  border-left: 1px solid #1c2542;
+  font-variant-numeric: tabular-nums;
+}
 h1 { margin: 0; font: italic 400 1.35rem/1.2 Georgia, serif; }
-h2 { margin: 0 0 0.4rem; font-size: 0.72rem; font-weight: 600; letter-spacing: 0.08em; text-transform: uppercase; color: var(--muted-foreground); }
+h2 {
+  margin: 0 0 0.4rem;
+  font-size: 0.72rem;
+  font-weight: 600;
+  letter-spacing: 0.08em;
+  text-transform: uppercase;
+  color: var(--muted-foreground);
+}
 [role=tablist] { gap: 0; justify-content: space-between; }
 [role=tab] { padding-inline: 0.15rem; font-size: 0.8rem; }
 .lesson { min-height: 4.5em; margin: 0.7rem 0 0; }
 
 aside :is(thead, tr, th, td) { background: none !important; }
-aside :is(th, td) { height: auto; padding: 0.25rem 0.2rem; font-size: 0.82rem; white-space: nowrap; }
+aside :is(th, td) {
+  height: auto;
+  padding: 0.25rem 0.2rem;
+  font-size: 0.82rem;
+  white-space: nowrap;
+}
 .share { display: flex; align-items: center; width: 7rem; }
 .share .name { width: 3.2rem; }
-.share .outline { width: 2rem; height: 0.6rem; outline: 1px solid color-mix(in srgb, currentcolor, white); outline-offset: -1px; }
-.share .fill { display: block; height: 100%; background: color-mix(in srgb, currentcolor 70%, transparent); transition: width 250ms linear; }
+.share .outline {
+  width: 2rem;
+  height: 0.6rem;
+  outline: 1px solid color-mix(in srgb, currentcolor, white);
+  outline-offset: -1px;
+}
+.share .fill {
+  display: block;
+  height: 100%;
+  background: color-mix(in srgb, currentcolor 70%, transparent);
+  transition: width 250ms linear;
+}
 
-.sawtooth { display: block; width: 100%; border-bottom: 1px solid #2a3558; fill: none; stroke-linejoin: round; }
+.sawtooth {
+  display: block;
+  width: 100%;
+  border-bottom: 1px solid #2a3558;
+  fill: none;
+  stroke-linejoin: round;
+}
 .sawtooth .own { stroke: currentcolor; stroke-width: 1.8; }
 .sawtooth .average { stroke: var(--muted-foreground); stroke-dasharray: 2 3; }
 .caption { display: flex; justify-content: space-between; margin: 0.3rem 0 0; font-size: 0.75rem; }

@@ -6,7 +6,7 @@ import ./stage { Pace }
 
 pub view Toolbar() {
   <div class="toolbar">
-    <p class="hint">{pointer.hint(pointer.tool, pointer.hovered)}</p>
+    <p class="hint"><span>{pointer.hint(pointer.tool, pointer.hovered)}</span></p>
     <div class="segmented" role="group" aria-label="Tool">
       for tool in Tool.all {
         <button aria-pressed={pointer.tool == tool} on.click={pointer.choose(tool)}>
