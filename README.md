@@ -46,10 +46,10 @@ The brief left these choices open.
 - **A sender never launches beyond its current allowance,** which rises and halves as is said above.
   (`sender.stet`)
 - **The fair shares never add up to more than a cable can carry,** after any rewiring. (`plan.stet`)
-- **The shares are max-min fair, for the routes that they're given.** Each stream that has a route
-  crosses a cable on which no sender gets more than its own do, and which hasn't room to give all
-  its senders another packet a minute. They're worked out without looking at any packet.
-  (`fair.stet`)
+- **The shares are max-min fair, for the routes and capacities that they're given.** Each stream
+  that has a route crosses a cable on which no sender gets more than its own do, and which hasn't
+  room to give all its senders another packet a minute. They're worked out without looking at any
+  packet. (`fair.stet`)
 - A queue's length never passes its limit, it refuses a newcomer only when it's full, and it lets
   packets go at its cable's capacity unless it runs empty. (`queue.stet`)
 
