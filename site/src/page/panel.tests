@@ -36,3 +36,30 @@ test "the ledger accounts for every packet" {
   expect tab.texts(css(".allowance"))
     == ["Allowed {senders[20].allowance}, with {senders[20].in_flight.size} in flight"]
 }
+
+// Opens a scene, and sets one cable's capacity. Without a GPU, the world stands still.
+fn pinched(scene: Str, cable: Str, capacity: Int) -> BrowserTab {
+  tab = open_tab("/")
+  tab.click(scene)
+  tab.press_in(cable, "enter")
+  tab.type("Capacity", "{capacity}")
+  tab
+}
+
+fn fair_column(tab: BrowserTab) -> Text { tab.texts(css("td:nth-child(3)")).join(" ") }
+
+test "Fair has one decimal place, and is rounded down" {
+  set_time_limit(3m)
+  tab = pinched("One cable", "Cable 5", 10)
+  expect tab.has_text(css(".inspector"), "Carries 10 packets a second")
+  expect fair_column(tab) == "2.5 2.5 2.5 2.5"
+  tab.type("Capacity", "150")
+  expect fair_column(tab) == "37.5 37.5 37.5 37.5"
+
+  // Each of a town's 50 senders has 8 packets a minute, which is 6.67 a second in all.
+  tab.type("Capacity", "27")
+  expect fair_column(tab) == "6.6 6.6 6.6 6.6"
+
+  expect fair_column(pinched("Near and far", "Cable 5", 99)) == "49.5 49.5"
+  expect fair_column(pinched("Delta", "Cable 7", 50)) == "16.6 16.6 16.6 127.3 186.6 95.5"
+}
