@@ -2,6 +2,7 @@
 import fields
 import shading { Vec2 }
 import ./picture/colors { hue_of }
+import ./rules/fair { Stream }
 import ./rules/packet { CableId }
 import ./rules/sender { Sender }
 import ./rules/wiring { Capacity, QueueLimit }
@@ -46,21 +47,44 @@ fn Census.add(edit self, sender: Sender) {
   }
 }
 
+pub type Tenths = Decimal(1)
+
 // How one town is doing. Its rates are in packets a second.
-pub data Standing { town: Size, name: Text, gets: Int, fair: Int, trip_seconds: F64 }
+pub data Standing { town: Size, name: Text, gets: Int, fair: Tenths, trip_seconds: F64 }
 pub Standing is fields.Fields
 
 fn standings(world: World) -> List<Standing> {
+  spec plan = world.plan()
+  claim result.size == plan.streams.size
+
+  // A Fair figure is never above the town's share, and is less than 0.1 below it. A share is in
+  // packets a minute, and there are six of those in a tenth of a packet a second.
+  claim every k, row in result {
+    row.town == k and 0 <= plan.shares[k] * plan.streams[k].senders - 6 * row.fair.units < 6
+  }
+
+  // The Fair figures of the towns that cross a cable never add up to more than it carries.
+  claim every id, cable in plan.wiring.cables {
+    fair_tenths_on(id, result, plan.streams) <= 10 * cable.capacity
+  }
+
   List.filled_by(world.plan().streams.size, town => {
     reading = world.meter.reading(town)
     Standing {
       town,
       name: hue_of(town).title,
       gets: reading.rate.round().to_int_clamped(),
-      fair: world.plan().fair_rate(town).round().to_int_clamped(),
+      fair: Tenths(world.plan().fair_rate(town).round().to_int_clamped()),
       trip_seconds: F64(reading.trip_seconds),
     }
   })
+}
+
+spec fn fair_tenths_on(cable: CableId, rows: [Standing], streams: [Stream]) -> Int {
+  require rows.size == streams.size
+
+  range_list(0, rows.size)
+    .sum(k => if streams[k].route.has(cable) { rows[k].fair.units } else { 0 })
 }
 
 // The sender that's being followed, with its own allowances and its town's, latest first.
