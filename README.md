@@ -35,6 +35,8 @@ The brief left these choices open.
   rejected too.
 - Fair means max-min fair among senders, in whole packets a minute. A town's share is the sum of its
   senders'.
+- The table's Fair is a town's share in packets a second, rounded down to one decimal place. Gets is
+  rounded to the nearest whole number.
 - There can be 8 towns and 32 cables. A scene opens 36 seconds in, and nothing is saved.
 
 ## What's proved
@@ -46,6 +48,8 @@ The brief left these choices open.
 - **A sender never launches beyond its current allowance,** which rises and halves as is said above.
   (`sender.stet`)
 - **The fair shares never add up to more than a cable can carry,** after any rewiring. (`plan.stet`)
+- **Nor do the table's Fair figures,** for the towns that cross the cable. Each is never above its
+  town's share, and is less than 0.1 below it. Printing them is only tested. (`report.stet`)
 - **The shares are max-min fair, for the routes and capacities that they're given.** Each stream
   that has a route crosses a cable on which no sender gets more than its own do, and which hasn't
   room to give all its senders another packet a minute. They're worked out without looking at any

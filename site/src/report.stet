@@ -74,7 +74,7 @@ fn standings(world: World) -> List<Standing> {
       town,
       name: hue_of(town).title,
       gets: reading.rate.round().to_int_clamped(),
-      fair: Tenths(world.plan().fair_rate(town).round().to_int_clamped()),
+      fair: Tenths.units(world.plan().town_share(town) / 6),
       trip_seconds: F64(reading.trip_seconds),
     }
   })

@@ -14,7 +14,7 @@ test "keys choose the pace and the tool, cut a cable and start over" {
 
   tab.press_in("Cable 1", "enter")
   tab.press("x")
-  expect tab.texts(css("td:nth-child(3)"))[0] == "0"
+  expect tab.texts(css("td:nth-child(3)"))[0] == "0.0"
   tab.click("Start over")
-  expect tab.texts(css("td:nth-child(3)"))[0] == "50"
+  expect tab.texts(css("td:nth-child(3)"))[0] == "50.0"
 }

@@ -16,10 +16,10 @@ test "a cable can be chosen from the keyboard, resized and cut" {
   expect tab.is_visible("120 waiting, which adds 0.5 s to a trip.")
 
   tab.type("Capacity", "110")
-  expect viewer.fair_shares() == "40 55 55 40 111 30"
+  expect viewer.fair_shares() == "40.0 54.6 54.6 40.0 110.6 30.0"
 
   tab.click("Cut")
-  expect viewer.fair_shares() == "0 73 73 0 73 0"
+  expect viewer.fair_shares() == "0.0 73.3 73.3 0.0 73.3 0.0"
   expect not tab.is_visible(css(".inspector"))
 
   // Only Sky, Lime and Orchid can still get through.

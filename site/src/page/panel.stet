@@ -50,7 +50,6 @@ view Standings(rows: List<Standing>) {
       view cell(row, field) {
         match field {
           "name" => <Share row={row}/>
-          "fair" => "{row.fair.to_int(:down)}"
           "trip_seconds" => if row.gets == 0 { "–" } else { "{row.trip_seconds.to_fixed(1)} s" }
           else => "{@table.cell_text(row, field)}"
         }
@@ -61,7 +60,7 @@ view Standings(rows: List<Standing>) {
 
 // As in the picture, what a town gets is drawn over the outline of its fair share.
 view Share(row: Standing) {
-  live percent = min(row.gets * 100 / max(row.fair.to_int(:down), 1), 190)
+  live percent = min(row.gets * 1000 / max(row.fair.units, 10), 190)
 
   <span class="share" style.color={hue_of(row.town).css}>
     <span class="name">{row.name}</span>

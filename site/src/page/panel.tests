@@ -6,17 +6,19 @@ fn numbers(tab: BrowserTab, selector: Str) -> List<Int> {
   tab.texts(css(selector)).map(text => text.replace(",", "").to_int() else panic("not a number"))
 }
 
+fn fair_column(tab: BrowserTab) -> Text { tab.texts(css("td:nth-child(3)")).join(" ") }
+
 // Coral, Sky and Lime split 150. Orchid gets what Sky and Lime leave of 220. Aqua's 40 senders and
 // Violet's 30 split the 190 that Coral leaves of 240, rounded down.
 test "the table has each town's fair share, and what it really gets" {
   set_time_limit(3m)
   tab = open_tab("/")
   expect tab.texts(css(".share .name")) == ["Coral", "Sky", "Lime", "Aqua", "Orchid", "Violet"]
-  expect numbers(tab, "td:nth-child(3)") == [50, 50, 50, 108, 120, 81]
+  expect fair_column(tab) == "50.0 50.0 50.0 108.0 120.0 81.0"
 
   tab.click("Near and far")
   expect tab.has_text(css(".lesson"), "Coral is near")
-  expect numbers(tab, "td:nth-child(3)") == [150, 150]
+  expect fair_column(tab) == "150.0 150.0"
   [near, far] = numbers(tab, "td:nth-child(2)") else panic("there are two towns")
   expect near > 150 > far and 240 < near + far <= 305
   expect tab.texts(css("td:nth-child(4)")).map(trip => trip.first_bytes(2)) == ["1.", "5."]
@@ -45,8 +47,6 @@ fn pinched(scene: Str, cable: Str, capacity: Int) -> BrowserTab {
   tab.type("Capacity", "{capacity}")
   tab
 }
-
-fn fair_column(tab: BrowserTab) -> Text { tab.texts(css("td:nth-child(3)")).join(" ") }
 
 test "Fair has one decimal place, and is rounded down" {
   set_time_limit(3m)

@@ -36,5 +36,8 @@ pub fn Plan.new(take wiring: Wiring) -> Plan {
   Plan { wiring, signposts, streams, shares }
 }
 
-// The fair share of a whole town, in packets a second.
-pub fn Plan.fair_rate(self, town: Size) -> F32 { F32(@shares[town] * @streams[town].senders) / 60 }
+// The fair share of a whole town, in packets a minute.
+pub fn Plan.town_share(self, town: Size) -> Int { @shares[town] * @streams[town].senders }
+
+// The same, in packets a second.
+pub fn Plan.fair_rate(self, town: Size) -> F32 { F32(@town_share(town)) / 60 }
