@@ -36,7 +36,8 @@ The brief left these choices open.
 - Fair means max-min fair among senders, in whole packets a minute. A town's share is the sum of its
   senders'.
 - The table's Fair is a town's share in packets a second, rounded down to one decimal place. Gets is
-  rounded to the nearest whole number.
+  rounded to the nearest whole number. The bar beside a town's name compares the two before either
+  is rounded.
 - There can be 8 towns and 32 cables. A scene opens 36 seconds in, and nothing is saved.
 
 ## What's proved

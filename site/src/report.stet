@@ -50,7 +50,16 @@ fn Census.add(edit self, sender: Sender) {
 pub type Tenths = Decimal(1)
 
 // How one town is doing. Its rates are in packets a second.
-pub data Standing { town: Size, name: Text, gets: Int, fair: Tenths, trip_seconds: F64 }
+// `percent_of_fair` compares what it gets with its share, before either is rounded.
+pub data Standing {
+  town: Size,
+  name: Text,
+  gets: Int,
+  fair: Tenths,
+  percent_of_fair: F64,
+  trip_seconds: F64,
+}
+
 pub Standing is fields.Fields
 
 fn standings(world: World) -> List<Standing> {
@@ -75,9 +84,16 @@ fn standings(world: World) -> List<Standing> {
       name: hue_of(town).title,
       gets: reading.rate.round().to_int_clamped(),
       fair: Tenths.units(world.plan().town_share(town) / 6),
+      percent_of_fair: percent_of(world.plan().fair_rate(town), reading.rate),
       trip_seconds: F64(reading.trip_seconds),
     }
   })
+}
+
+// A measured rate fades without reaching 0. So where there's no share, it's compared with one
+// packet a second, and the percentage fades too.
+fn percent_of(share: F32, rate: F32) -> F64 {
+  F64(100 * rate / if share > 0 { share } else { 1 })
 }
 
 spec fn fair_tenths_on(cable: CableId, rows: [Standing], streams: [Stream]) -> Int {

@@ -60,7 +60,7 @@ view Standings(rows: List<Standing>) {
 
 // As in the picture, what a town gets is drawn over the outline of its fair share.
 view Share(row: Standing) {
-  live percent = min(row.gets * 1000 / max(row.fair.units, 10), 190)
+  live percent = min(row.percent_of_fair, 190)
 
   <span class="share" style.color={hue_of(row.town).css}>
     <span class="name">{row.name}</span>

@@ -1,4 +1,4 @@
-import test_tabs { BrowserTab, css, open_tab }
+import test_tabs { BrowserTab, css, in_row, open_tab }
 
 with test_tabs
 
@@ -62,4 +62,13 @@ test "Fair has one decimal place, and is rounded down" {
 
   expect fair_column(pinched("Near and far", "Cable 5", 99)) == "49.5 49.5"
   expect fair_column(pinched("Delta", "Cable 7", 50)) == "16.6 16.6 16.6 127.3 186.6 95.5"
+}
+
+test "a bar is drawn from figures that haven't been rounded" {
+  set_time_limit(3m)
+  tab = pinched("Near and far", "Cable 5", 99)
+  gets = F64(stage.under_way(:near_and_far).meter.reading(1).rate)
+  style = tab.attribute(in_row("Sky", css(".fill")), "style") else ""
+  percent = style.replace("width:", "").replace("%;", "").trim().to_float() else panic("no width")
+  expect (percent - 100 * gets / 49.5).abs() < 0.01
 }
