@@ -79,3 +79,30 @@ test "a second finger zooms, and lets go of the cable that the first one held" {
   viewer.draw()
   expect is_coral(viewer.color(vec2(150, 170)))
 }
+
+test "a town's Trip reads \"no route\" for as long as it has none" {
+  set_time_limit(5m)
+  viewer = looking.open(:bottleneck)
+  (tab, trips) = (viewer.tab, css("td:nth-child(4)"))
+  (left, right) = (vec2(520, 450), vec2(1030, 450))
+  viewer.draw()
+  expect tab.texts(trips).all(trip => trip.ends_with(" s"))
+
+  // The world is paused, so the towns still get what they did.
+  tab.press_in("Cable 5", "enter")
+  tab.click("Cut")
+  expect viewer.fair_shares() == "0.0 0.0 0.0 0.0"
+  expect tab.texts(trips) == ["no route", "no route", "no route", "no route"]
+  expect not tab.overflows_horizontally(css("td"))
+
+  viewer.drag(right, left)
+  viewer.play(15s)
+  expect tab.is_visible("Cable 8") and viewer.fair_shares() == "0.0 0.0 0.0 0.0"
+  expect tab.texts(trips) == ["no route", "no route", "no route", "no route"]
+
+  // Nothing has been delivered for a while, so there's no trip to time yet.
+  tab.click("Cut")
+  viewer.drag(left, right)
+  expect viewer.fair_shares() == "30.0 30.0 30.0 30.0"
+  expect tab.texts(trips) == ["–", "–", "–", "–"]
+}
