@@ -62,6 +62,10 @@ pub data Standing {
 
 pub Standing is fields.Fields
 
+pub fn Standing.trip(self) -> Text {
+  if @gets == 0 { "–" } else { "{@trip_seconds.to_fixed(1)} s" }
+}
+
 fn standings(world: World) -> List<Standing> {
   spec plan = world.plan()
   claim result.size == plan.streams.size

@@ -1,5 +1,5 @@
 import ./rules/samples { fork, shared_cable }
-import ./rules/wiring { Cable }
+import ./rules/wiring { Cable, Town, Wiring }
 
 // The fork, some seconds after its shared cable was given this capacity.
 fn running(capacity: Capacity, seconds: F32) -> World {
@@ -29,4 +29,39 @@ test "the bar of a town that has no share drains as its last packets arrive" {
   expect standings(world).all(row => row.percent_of_fair > 100)
   world.advance(30)
   expect standings(world).all(row => row.percent_of_fair < 1)
+}
+
+type Pick = Int where 0 <= it < 4
+type Step = wait(ticks: u8) | cut(from: Pick, to: Pick) | lay(from: Pick, to: Pick)
+
+// This knows nothing of the plan's routes.
+fn can_reach(town: Town, wiring: Wiring) -> Bool {
+  var reached: List<Size> = [town.home]
+  for _ in wiring.junctions {
+    for _, cable in wiring.cables {
+      if reached.has(cable.from) and not reached.has(cable.to) { reached.push(cable.to) }
+    }
+  }
+
+  reached.has(town.destination)
+}
+
+test "after any rewiring, \"no route\" marks just the towns that can't reach their receivers" (
+  steps: List<Step>,
+) {
+  set_time_limit(2m)
+  var world = running(90, 3)
+  for step in steps {
+    var wiring = copy world.plan().wiring
+    match step {
+      :wait(ticks) => world.advance(F32(ticks) / 60)
+      :cut(from, to) =>
+        wiring.cables.retain((_, cable) => not (cable.touches(from) and cable.touches(to)))
+      :lay(from, to) => _ = wiring.lay(Cable { from, to }) catch _ { continue }
+    }
+
+    world.rewire(wiring)
+    expect standings(world).map(row => row.trip() == "no route")
+      == wiring.towns.map(town => not can_reach(town, wiring))
+  }
 }

@@ -50,7 +50,7 @@ view Standings(rows: List<Standing>) {
       view cell(row, field) {
         match field {
           "name" => <Share row={row}/>
-          "trip_seconds" => if row.gets == 0 { "–" } else { "{row.trip_seconds.to_fixed(1)} s" }
+          "trip_seconds" => "{row.trip()}"
           else => "{@table.cell_text(row, field)}"
         }
       }
