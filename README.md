@@ -37,7 +37,7 @@ The brief left these choices open.
   senders'.
 - The table's Fair is a town's share in packets a second, rounded down to one decimal place. Gets is
   rounded to the nearest whole number. The bar beside a town's name compares the two before either
-  is rounded.
+  is rounded. Trip reads "no route" for as long as a town can't reach its receiver.
 - There can be 8 towns and 32 cables. A scene opens 36 seconds in, and nothing is saved.
 
 ## What's proved
@@ -63,6 +63,7 @@ The brief left these choices open.
 - That routes are the shortest, that packets follow them and take the right time, and that rejected
   ones get through in the end. It isn't proved that the code never panics, or that its loops end.
 - That each place in a queue holds exactly one packet, through generated runs of edits.
+- That "no route" marks just the towns that have none, through generated rewirings.
 - That each packet is counted under the right heading, and that the measured rates are right.
 - What the scenes say about long queues, near towns and long roads.
 - All that's drawn, including that an outline is as wide as the share that was proved. Tests open

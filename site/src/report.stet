@@ -57,12 +57,14 @@ pub data Standing {
   gets: Int,
   fair: Tenths,
   percent_of_fair: F64,
+  has_route: Bool,
   trip_seconds: F64,
 }
 
 pub Standing is fields.Fields
 
 pub fn Standing.trip(self) -> Text {
+  if not @has_route { return "no route" }
   if @gets == 0 { "–" } else { "{@trip_seconds.to_fixed(1)} s" }
 }
 
@@ -89,6 +91,7 @@ fn standings(world: World) -> List<Standing> {
       gets: reading.rate.round().to_int_clamped(),
       fair: Tenths.units(world.plan().town_share(town) / 6),
       percent_of_fair: percent_of(world.plan().fair_rate(town), reading.rate),
+      has_route: not world.plan().streams[town].route.is_empty(),
       trip_seconds: F64(reading.trip_seconds),
     }
   })
