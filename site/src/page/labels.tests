@@ -1,0 +1,69 @@
+import shading { Vec2, vec2 }
+import test_tabs { BoundingBox, BrowserTab }
+import ../layout/coil { Coil }
+import ../looking
+import ../rules/wiring { Cable }
+import ../world { World }
+
+with test_tabs
+
+const bead_radius: F32 = 2.6
+
+fn middle(box: BoundingBox) -> Vec2 {
+  vec2(F32(box.x + box.width / 2), F32(box.y + box.height / 2))
+}
+
+fn distance(box: BoundingBox, spot: Vec2) -> F32 {
+  reach = vec2(F32(box.width), F32(box.height)) / 2
+  (spot.max(middle(box) - reach).min(middle(box) + reach) - spot).length()
+}
+
+// The part of a label that its digits fill, which are 8 pixels tall.
+fn digits(box: BoundingBox) -> BoundingBox {
+  BoundingBox { x: box.x + 3, y: box.y + box.height / 2 - 4, width: box.width - 6, height: 8 }
+}
+
+// How the world lies on the page, which the names of its first two towns give away.
+data Lens { origin: Vec2, scale: F32 }
+
+fn lens(tab: BrowserTab, twin: World) -> Lens {
+  homes = twin.plan().wiring.towns.map(town => twin.layout.hubs[town.home].at)
+  (coral, sky) = (middle(tab.bounding_box("Follow Coral")), middle(tab.bounding_box("Follow Sky")))
+  scale = (coral - sky).length() / (homes[0] - homes[1]).length()
+  Lens { origin: coral - homes[0] * scale, scale }
+}
+
+// A count is within a few pixels of the packets in its coil's outer turn, and covers no place where
+// a packet can wait.
+fn expect_beside_rim(tab: BrowserTab, twin: World, id: Int) {
+  Lens { origin, scale } = lens(tab, twin)
+  (count, spiral) = (tab.bounding_box("Cable {id + 1}"), twin.layout.coil(id))
+  past_rim =
+    distance(digits(count), origin + spiral.eye * scale) - (spiral.radius + bead_radius) * scale
+  expect past_rim < 6
+  expect spiral.track.points.all(at => distance(count, origin + at * scale) > bead_radius * scale)
+}
+
+fn stretch(tab: BrowserTab, edit twin: World, id: Int, queue_limit: Int) {
+  tab.press_in("Cable {id + 1}", "enter")
+  tab.type("Queue", "{queue_limit}")
+  var wiring = copy twin.plan().wiring
+  wiring.cables[id] = Cable { ..wiring.cable(id), queue_limit }
+  twin.rewire(wiring)
+}
+
+test "a queue's count is beside its coil's rim, however far that's stretched" {
+  set_time_limit(5m)
+  viewer = looking.open()
+  viewer.draw()
+  expect viewer.tab.texts("Cable 7") == ["27 / 200"]
+  expect_beside_rim(viewer.tab, stage.under_way(:delta), 6)
+
+  viewer.tab.click("One cable")
+  var twin = stage.under_way(:bottleneck)
+  for limit in [20, 360, 1200] {
+    stretch(viewer.tab, edit twin, 4, limit)
+    expect viewer.tab.texts("Cable 5") == ["20 / {limit}"]
+    expect_beside_rim(viewer.tab, twin, 4)
+  }
+}
