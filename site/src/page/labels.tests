@@ -1,8 +1,8 @@
 import shading { Vec2, vec2 }
-import test_tabs { BoundingBox, BrowserTab }
-import ../layout/coil { Coil }
+import test_tabs { BoundingBox, BrowserTab, css, open_tab }
 import ../looking
 import ../rules/wiring { Cable }
+import ../scenes { Scene }
 import ../world { World }
 
 with test_tabs
@@ -65,5 +65,26 @@ test "a queue's count is beside its coil's rim, however far that's stretched" {
     stretch(viewer.tab, edit twin, 4, limit)
     expect viewer.tab.texts("Cable 5") == ["20 / {limit}"]
     expect_beside_rim(viewer.tab, twin, 4)
+  }
+}
+
+// Between them, the scenes have coils on every side of a cable. The wheel ends at the closest zoom.
+test "every count is beside its own coil's rim, at any size and any zoom" {
+  set_time_limit(5m)
+  tab = open_tab("/")
+  for round, scene in Scene.all {
+    tab.click(scene.title)
+    var twin = World(scene.wiring())
+    cable_count = twin.plan().wiring.cables.size
+    for id in 0..cable_count {
+      stretch(tab, edit twin, id, [4, 150, 1200][(id + round) % 3])
+    }
+
+    for turns in [0, 3, 6] {
+      for _ in 0..turns { tab.scroll_by(css("canvas"), 0, -400) }
+      for id in 0..cable_count { expect_beside_rim(tab, twin, id) }
+    }
+
+    expect lens(tab, twin).scale > 4.99
   }
 }
