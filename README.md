@@ -65,6 +65,8 @@ The brief left these choices open.
 - That each place in a queue holds exactly one packet, through generated runs of edits.
 - That "no route" marks just the towns that have none, through generated rewirings.
 - That each packet is counted under the right heading, and that the measured rates are right.
+- That each queue's count sits just outside its coil's rim and covers none of its packets, in every
+  scene, at several sizes and zooms.
 - What the scenes say about long queues, near towns and long roads.
 - All that's drawn, including that an outline is as wide as the share that was proved. Tests open
   the page with a GPU and look for cables, coils, streams, outlines, petals, pulses, beads and

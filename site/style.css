@@ -24,7 +24,6 @@ main.dark {
 .labels { position: absolute; inset: 0; overflow: clip; pointer-events: none; }
 .labels button {
   position: absolute;
-  translate: -50% -50%;
   min-height: 0;
   padding: 0.1rem 0.2rem;
   border: 0;
@@ -36,6 +35,7 @@ main.dark {
   color: #c5cff0;
   transition: opacity 600ms;
 }
+.labels .count { padding-block: 0; line-height: 1.2; background: #070b1acc; }
 .labels .town { font-size: 0.66rem; font-weight: 700; color: #070b1a; }
 .labels .idle:not(:focus), .crowded button:not(:focus) { opacity: 0; }
 

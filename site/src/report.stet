@@ -1,6 +1,7 @@
 // The figures that the page shows in words and charts.
 import fields
 import shading { Vec2 }
+import ./layout/track { Gate }
 import ./picture/colors { hue_of }
 import ./rules/fair { Stream }
 import ./rules/packet { CableId }
@@ -140,7 +141,7 @@ pub data Gauge {
   queue_limit: QueueLimit,
   waiting: Int,
   is_on_a_route: Bool,
-  label_at: Vec2,
+  crown: Gate,
 }
 
 pub fn Gauge.wait_seconds(self) -> F64 { F64(@waiting) / F64(@capacity) }
@@ -152,7 +153,7 @@ fn gauges(world: World) -> List<Gauge> {
     queue_limit: cable.queue_limit,
     waiting: world.network.fabric.queue(id).length(),
     is_on_a_route: world.plan().streams.any(stream => stream.route.has(id)),
-    label_at: world.layout.coil(id).crown,
+    crown: world.layout.coil(id).crown,
   })
 }
 

@@ -1,7 +1,7 @@
 // A queue is drawn as a fiddlehead. Its front is where the stem meets the cable, and it fills
 // inward, so a queue is full when its packets reach the eye.
 import math { pi, tau }
-import shading { Vec2, cos, sin, sqrt }
+import shading { Vec2, cos, direction, sin, sqrt }
 import ../rules/wiring { QueueLimit, max_queue, min_queue }
 import ./track { Gate, Track, sweep }
 
@@ -11,8 +11,11 @@ pub const pitch: F32 = 10.5
 const eye_radius: F32 = 6
 const area_per_packet: F32 = 3.6 * pitch
 
-// The crown is just outside the coil, on the side away from its cable.
-pub data Coil { eye: Vec2, crown: Vec2, radius: F32, track: Track }
+// How far a packet sticks out from the coil that it's on.
+const overhang: F32 = 2.6
+
+// The crown is on the coil's rim, just clear of its packets, and heads away from its cable.
+pub data Coil { eye: Vec2, crown: Gate, radius: F32, track: Track }
 
 pub fn radius_for(limit: QueueLimit) -> F32 {
   sqrt(eye_radius * eye_radius + F32(limit) * area_per_packet / pi)
@@ -45,10 +48,17 @@ pub fn Coil.new(mouth: Gate, side: F32, clearance: F32, limit: QueueLimit) -> Co
     angle += 0.08
   }
 
+  heading = compass_point(outward)
   Coil {
     eye,
-    crown: eye + (outward * 0.8 + mouth.heading * 0.6) * (radius + 42),
+    crown: Gate { at: eye + heading * (radius + overhang), heading },
     radius,
     track: Track(corners, 5),
   }
+}
+
+// The nearest of the eight directions in which a label can touch a circle with the middle of an
+// edge, or with a corner.
+fn compass_point(heading: Vec2) -> Vec2 {
+  direction((heading.y.atan2(heading.x) / (tau / 8)).round() * (tau / 8))
 }

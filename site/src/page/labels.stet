@@ -1,6 +1,6 @@
 // The words that lie over the picture. The pointer goes straight through them, but they're buttons,
 // so that a cable or a town can be chosen from the keyboard.
-import shading { Vec2 }
+import shading { Vec2, round }
 import ./camera
 import ./stage
 
@@ -11,7 +11,9 @@ pub view Labels() {
   <div class="labels" class.crowded={stage.placement.scale < least_scale}>
     for gauge in stage.figures.gauges key gauge.id {
       <Label
-        at={gauge.label_at}
+        at={gauge.crown.at}
+        toward={gauge.crown.heading}
+        class="count"
         aria-label="Cable {gauge.id + 1}"
         class.idle={gauge.waiting < 5}
         on.click={stage.select(:cable(gauge.id))}
@@ -32,8 +34,18 @@ pub view Labels() {
   </div>
 }
 
-view Label(at: Vec2, children: view(), ...button) {
+// A label is centered on its place, or lies wholly to one side of it, toward a point of the
+// compass. It's moved by its own size, which stays the same when the picture is zoomed.
+view Label(at: Vec2, toward: Vec2 = Vec2.zero(), children: view(), ...button) {
   live spot = camera.to_canvas(stage.placement, at)
+  live shift = (toward.map(round) - 1) * 50
 
-  <button style.left="{@spot.0}px" style.top="{@spot.1}px" ...>children()</button>
+  <button
+    style.left="{@spot.0}px"
+    style.top="{@spot.1}px"
+    style.translate="{@shift.x}% {@shift.y}%"
+    ...
+  >
+    children()
+  </button>
 }
