@@ -2,6 +2,10 @@ import shading { Vec2 }
 import test_tabs { TestColor }
 import ../looking { Viewer, is_sky }
 import ../page/stage
+import ../scenes { Scene }
+import ./packets
+import ./sparks
+import ./towns
 
 // An outline is this near to white where it's plain to see. Sky's pulses are about 140.
 const pale = 150
@@ -45,4 +49,40 @@ test "Sky's outline can be traced along the long road, and its stream spills pas
     expect is_sky(viewer.color(lane.points[k] + lane.across(k) * 17))
     expect is_sky(viewer.color(lane.points[k] - lane.across(k) * 17))
   }
+}
+
+// Where the sparks and their tails are, which fly over everything.
+fn sparkles(twin: World) -> List<Vec2> {
+  petals = towns.petals(twin)
+  var found = List<Vec2>()
+  for k, sender in twin.network.senders {
+    for packet in sender.in_flight {
+      :returning(from, queue, span) = packet.place else continue
+      flight = sparks.flight(twin, from, queue, petals[k].tip, packets.seed_of(packet.number, k))
+      for back in 0..=16 {
+        found.push(flight.at(twin.progress(span) - F32(back) * 0.005))
+      }
+    }
+  }
+
+  found
+}
+
+test "every stream that takes more than its share has an unbroken outline" with test_tabs {
+  set_time_limit(5m)
+  scene = each(Scene.all)
+  (viewer, twin) = (looking.open(scene), stage.under_way(scene))
+  viewer.draw()
+  var greedy_count = 0
+  covered = sparkles(twin)
+  for town in 0..twin.plan().streams.size {
+    if twin.meter.reading(town).rate <= twin.plan().fair_rate(town) { continue }
+    greedy_count += 1
+    for (at, outward) in edges(twin, town, 6) {
+      if covered.any(sparkle => (sparkle - at).length() < 7) { continue }
+      expect line_at(viewer, at, outward) > pale
+    }
+  }
+
+  expect greedy_count > 0
 }
