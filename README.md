@@ -5,7 +5,8 @@ Congestion control that you can watch breathe, written in Stet and drawn in the 
 Each flower is a town of senders, and each petal is a sender whose length shows its *allowance*:
 how many packets it may have in flight. The petals creep outward and the spiral queues fill, until
 one overflows. Rejected packets fall home as sparks, and the petals that they hit snap back. Each
-town's stream is drawn at its measured width, over a pale outline of its fair share.
+town's stream is drawn at its measured width, with a pale outline of its fair share. The outline
+shows through a stream that spills past it, and runs over its pulses.
 
     stet run     # serves it on port 8080, for a browser that has WebGPU
     stet test
@@ -70,8 +71,8 @@ The brief left these choices open.
 - What the scenes say about long queues, near towns and long roads.
 - All that's drawn, including that an outline is as wide as the share that was proved. Tests open
   the page with a GPU and look for cables, coils, streams, outlines, petals, pulses, beads and
-  sparks. They also drag things, and read the panel. That GPU is software, so the frame rate on a
-  real one hasn't been measured.
+  sparks. They trace the outline of each stream that takes too much, drag things, and read the
+  panel, with its bars. That GPU is software, so the frame rate on a real one hasn't been measured.
 
 ## The code
 

@@ -29,13 +29,13 @@ pub fn Painter.paint(
     @backdrop = cables.layers(world.layout, @wiring).map(shapes => Layer(shapes))
   }
 
-  var traffic = Shapes {}, sky = Shapes {}
+  var traffic = Shapes {}, raised = Shapes {}, sky = Shapes {}
   petals = towns.petals(world)
-  streams.draw(edit traffic, world)
+  streams.draw(edit traffic, edit raised, world, pixel_size: camera.size.y / F32(canvas.height))
   packets.draw(edit traffic, edit sky, world, petals, marks.followed)
-  towns.draw(edit traffic, world, petals)
+  towns.draw(edit raised, world, petals)
   sparks.draw_eyes(edit sky, world)
   marks.draw(edit sky, world.layout, petals)
 
-  picture.draw(canvas, camera, @backdrop, [Layer(traffic), Layer(sky)])
+  picture.draw(canvas, camera, @backdrop, [Layer(traffic), Layer(raised), Layer(sky)])
 }

@@ -6,8 +6,9 @@ import ../layout/track { Track }
 // A cross section of a band.
 pub data Rib { at: Vec2, across: Vec2, half_width: F32 }
 
-// The part of a band between two ribs. `edge` is the color of a hairline down each side.
-pub data BandSlice { from: Rib, to: Rib, fill: Rgba, edge: Rgba }
+// The part of a band between two ribs. `edge` is the color of a hairline down each side, which
+// `edge_weight` thickens.
+pub data BandSlice { from: Rib, to: Rib, fill: Rgba, edge: Rgba, edge_weight: F32 }
 
 // With a `hole`, a stroke is a ring. Its `halo` is how far its light reaches past its edge.
 pub data Stroke { from: Vec2, to: Vec2, radius: F32, color: Rgba, hole: F32 = -9, halo: F32 = 0 }
@@ -22,6 +23,7 @@ pub fn Shapes.band(
   half_width: fn(F32) -> F32,
   fill: Rgba = transparent,
   edge: Rgba = transparent,
+  edge_weight: F32 = 1,
 ) {
   var last: Rib? = none
   for k, at in track.points {
@@ -31,7 +33,10 @@ pub fn Shapes.band(
       half_width: half_width(F32(k) / F32(track.points.size - 1)),
     }
 
-    if last is some(from) { @slices.push(BandSlice { from, to: rib, fill, edge }) }
+    if last is some(from) {
+      @slices.push(BandSlice { from, to: rib, fill, edge, edge_weight })
+    }
+
     last = rib
   }
 }
@@ -55,14 +60,14 @@ pub data Crossing { offset: F32, half_width: F32 }
 
 pub fn BandSlice.corner(self, corner: Size, camera: Camera2d, pixel_size: F32) -> (Vec4, Crossing) {
   rib = if corner < 2 { @from } else { @to }
-  reach = rib.half_width + 2 * pixel_size
+  reach = rib.half_width + 2 * @edge_weight * pixel_size
   offset = if corner % 2 == 0 { reach } else { -reach }
   (camera.project(rib.at + rib.across * offset), Crossing { offset, half_width: rib.half_width })
 }
 
 pub fn BandSlice.color_at(self, crossing: Crossing, pixel_size: F32) -> Rgba {
   depth = (crossing.half_width - crossing.offset.abs()) / pixel_size
-  hairline = (0.5 + 0.45 / pixel_size).clamp(0.9, 2)
+  hairline = (0.5 + 0.45 / pixel_size).clamp(0.9, 2) * @edge_weight
   cover(@fill, saturate(depth + 0.5)) + cover(@edge, saturate(hairline - depth.abs()))
 }
 

@@ -1,5 +1,5 @@
-// Each town's stream, drawn at its measured width over the outline of its fair share.
-import shading { Rgba, white }
+// Each town's stream, drawn at its measured width, and the outline of its fair share.
+import shading { Rgba, smoothstep, white }
 import ../layout/layout { stream_width_per_rate }
 import ../layout/track { Track }
 import ../rules/packet { CableId }
@@ -7,23 +7,34 @@ import ../world { World }
 import ./colors { color_of }
 import ./shapes { Shapes }
 
-pub fn draw(edit shapes: Shapes, world: World) {
+// Outlines go in `raised`, which is drawn over the pulses. `pixel_size` is in the world's units.
+pub fn draw(edit shapes: Shapes, edit raised: Shapes, world: World, pixel_size: F32) {
   for town, stream in world.plan().streams {
     if stream.route.first() is some(first) { spring(edit shapes, world, first, town) }
-    for cable in stream.route {
-      outline(edit shapes, world, cable, town)
-      flow(edit shapes, world, cable, town)
-    }
+    for cable in stream.route { flow(edit shapes, world, cable, town) }
+  }
+
+  for town in 0..world.plan().streams.size {
+    outline(edit shapes, edit raised, world, town, pixel_size)
   }
 }
 
-fn outline(edit shapes: Shapes, world: World, cable: CableId, town: Size) {
+// Each edge is a pale line in a dark groove, so it looks the same in a stream as on a bare cable.
+// An outline that's only a few pixels wide is fainter, or it would hide its stream.
+fn outline(edit shapes: Shapes, edit raised: Shapes, world: World, town: Size, pixel_size: F32) {
   half_width = world.plan().fair_rate(town) * stream_width_per_rate / 2
-  edge = color_of(town).mix(white, 0.55).opaque()
-  shapes.band(world.layout.lane(cable, town), _ => half_width, edge: edge)
+  strength = smoothstep(1, 5, half_width / pixel_size)
+  groove = colors.well.with_alpha(0.9 * strength)
+  faint = color_of(town).mix(white, 0.55).with_alpha(0.6)
+  line = faint.mix((color_of(town).mix(white, 0.7) * 1.5).opaque(), strength)
+  for cable in world.plan().streams[town].route {
+    lane = world.layout.lane(cable, town)
+    shapes.band(lane, _ => half_width, edge: groove, edge_weight: 2.2)
+    raised.band(lane, _ => half_width, edge: line)
+  }
 }
 
-// A stream is see-through, so that its outline still shows when it takes more than its share.
+// A stream is see-through, so that those that cross can both be seen.
 fn water(town: Size) -> Rgba { (color_of(town) * 0.75).with_alpha(0.4) }
 
 // The short stretch from the heart of a town to its first cable.

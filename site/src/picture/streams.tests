@@ -86,3 +86,14 @@ test "every stream that takes more than its share has an unbroken outline" with 
 
   expect greedy_count > 0
 }
+
+test "a narrow outline lets its stream's color through" with test_tabs {
+  set_time_limit(5m)
+  (viewer, twin) = (looking.open(), stage.under_way(:delta))
+  viewer.tab.press_in("Cable 7", "enter")
+  viewer.tab.type("Capacity", "45")
+  viewer.draw()
+  for k in 8..14 {
+    expect is_sky(viewer.color(twin.layout.lane(1, 1).points[k]))
+  }
+}
