@@ -14,18 +14,36 @@ pub type Queue {
   claim 0 <= @back - @front <= @limit
   claim 0 <= @effort < ticks_per_second
 
-pub fn Queue.new(limit: QueueLimit) -> Queue { Queue { limit } }
+pub fn Queue.new(limit: QueueLimit) -> Queue {
+  claim result.limit == limit and result.length() == 0
+
+  Queue { limit }
+}
 
 pub fn Queue.length(self) -> Int { @back - @front }
 
-pub fn Queue.has_called(self, ticket: Int) -> Bool { ticket < @front }
+// How many are ahead of a ticket. It's negative once the ticket has been called.
+pub spec fn Queue.ahead_of(self, ticket: Int) -> Int { ticket - @front }
 
-pub fn Queue.has_canceled(self, ticket: Int) -> Bool { ticket >= @back }
+pub spec fn Queue.holds(self, ticket: Int) -> Bool { 0 <= @ahead_of(ticket) < @back - @front }
+
+pub fn Queue.has_called(self, ticket: Int) -> Bool {
+  claim result == (@ahead_of(ticket) < 0)
+
+  ticket < @front
+}
+
+pub fn Queue.has_canceled(self, ticket: Int) -> Bool {
+  claim result == not (@holds(ticket) or @has_called(ticket))
+
+  ticket >= @back
+}
 
 pub fn Queue.take_ticket(edit self) -> Int? {
   // Only a full queue turns a packet away, and any other puts it last.
   claim (result is none) == (old @length() == @limit)
   claim if result is some(ticket) { ticket == old @back and @length() == old @length() + 1 }
+  claim identical(self, Queue { ..old self, back: old @back + Int(result is not none) })
 
   if @length() == @limit { return none }
   @back += 1
@@ -39,6 +57,10 @@ pub fn Queue.call_tickets(edit self, capacity: Capacity) {
   claim @work_done() - old @work_done() <= capacity
   claim @work_done() - old @work_done() == capacity or @length() == 0
 
+  // Tickets only leave by being called, in order, and none is called before the cable has time.
+  claim @back == old @back and @limit == old @limit and @front >= old @front
+  claim @length() == max(old @length() - (old @effort + capacity) / ticks_per_second, 0)
+
   effort = @effort + capacity
   @front = min(@front + effort / ticks_per_second, @back)
   @effort = effort % ticks_per_second
@@ -46,6 +68,13 @@ pub fn Queue.call_tickets(edit self, capacity: Capacity) {
 
 // Cancels the tickets that no longer fit. Their holders have to leave before any more are taken.
 pub fn Queue.resize(edit self, limit: QueueLimit) {
+  // Those that have waited longest stay, as many as fit, and each keeps its place in the line.
+  claim every ticket: Int {
+    @holds(ticket) == ((old self).holds(ticket) and (old self).ahead_of(ticket) < limit)
+  }
+
+  claim @limit == limit and @front == old @front and @effort == old @effort
+
   @limit = limit
   @back = min(@back, @front + limit)
 }

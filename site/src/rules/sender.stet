@@ -28,8 +28,29 @@ pub type Sender {
   }
   claim @made == @at_home.size + @in_flight.size + @delivered.count
   claim @made >= 0
+  claim 0 <= @credit < @allowance
+  claim every method { @remembers(old self) }
+  // No method adds to those in flight beyond the allowance.
+  claim every method { @in_flight.size <= max(old @in_flight.size, @allowance) }
 
-pub fn Sender.new(town: Size) -> Sender { Sender { town, delivered: Inbox() } }
+// It's the same sender later on, and has forgotten no packet that it made and no delivery.
+pub spec fn Sender.remembers(self, earlier: Sender) -> Bool {
+  @town == earlier.town and @made >= earlier.made and every number: Int {
+    if earlier.delivered.has(number) { @delivered.has(number) }
+  }
+}
+
+// These are all that the next rise and the next halving depend on.
+pub spec fn Sender.has_pace_of(self, other: Sender) -> Bool {
+  @allowance == other.allowance and @credit == other.credit and @halved_at == other.halved_at
+}
+
+pub fn Sender.new(town: Size) -> Sender {
+  claim result.town == town and result.made == 0
+  claim result.allowance == 1 and result.halved_at is none
+
+  Sender { town, delivered: Inbox() }
+}
 
 // This is negative for a while after a halving, until enough packets have landed.
 pub fn Sender.room(self) -> Int { @allowance - @in_flight.size }
@@ -37,8 +58,9 @@ pub fn Sender.room(self) -> Int { @allowance - @in_flight.size }
 // Sends a packet that came back, or else a new one. No other method adds to those in flight.
 pub fn Sender.launch(edit self, place: Place, now: Tick) {
   proved require @room() > 0
-  claim @in_flight.size == old @in_flight.size + 1
-  claim @in_flight.size <= @allowance and @allowance == old @allowance
+  spec sent = Packet { number: (old @at_home).last() else old @made, launched_at: now, place }
+  claim @in_flight == old @in_flight + [sent] and @in_flight.size <= @allowance
+  claim @has_pace_of(old self) and identical(@delivered, old @delivered)
 
   var number = @made
   if @at_home.pop() is some(returned) { number = returned } else { @made += 1 }
@@ -47,7 +69,11 @@ pub fn Sender.launch(edit self, place: Place, now: Tick) {
 
 pub fn Sender.move(edit self, index: Size, place: Place) {
   require index < @in_flight.size
-  claim @in_flight.size == old @in_flight.size and @allowance == old @allowance
+  claim identical(self, Sender { ..old self, in_flight: @in_flight })
+  claim @in_flight.size == old @in_flight.size
+  claim every k, packet in old @in_flight {
+    @in_flight[k] == if k == index { Packet { ..packet, place } } else { packet }
+  }
 
   @in_flight[index].place = place
 }
@@ -55,8 +81,12 @@ pub fn Sender.move(edit self, index: Size, place: Place) {
 // Additive increase: a whole allowance of deliveries earns room for one more packet.
 pub fn Sender.deliver(edit self, index: Size) {
   require index < @in_flight.size
-  claim @delivered.has(old @in_flight[index].number)
-  claim @in_flight.size == old @in_flight.size - 1
+  claim every other: Int {
+    @delivered.has(other) == (other == old @in_flight[index].number or (old @delivered).has(other))
+  }
+
+  claim is_without(@in_flight, old @in_flight, index)
+  claim @at_home == old @at_home and @halved_at == old @halved_at
   claim if old @credit + 1 < old @allowance {
     @allowance == old @allowance and @credit == old @credit + 1
   } else {
@@ -80,12 +110,12 @@ pub fn Sender.deliver(edit self, index: Size) {
 // overflow, so it doesn't halve the allowance again.
 pub fn Sender.take_back(edit self, index: Size, now: Tick) {
   require index < @in_flight.size
-  claim @at_home.has(old @in_flight[index].number)
-  claim @in_flight.size == old @in_flight.size - 1
+  claim @at_home == old @at_home + [old @in_flight[index].number]
+  claim is_without(@in_flight, old @in_flight, index) and identical(@delivered, old @delivered)
   claim if old @halved_at is some(then) and old @in_flight[index].launched_at < then {
-    @allowance == old @allowance
+    @has_pace_of(old self)
   } else {
-    @allowance == max(old @allowance / 2, 1)
+    @allowance == max(old @allowance / 2, 1) and @credit == 0 and @halved_at == now
   }
 
   packet = @in_flight.swap_remove(index)
@@ -95,4 +125,11 @@ pub fn Sender.take_back(edit self, index: Size, now: Tick) {
   @allowance = max(@allowance / 2, 1)
   @credit = 0
   @halved_at = now
+}
+
+// One packet has gone, and the last has taken its place in the list.
+spec fn is_without(now: [Packet], before: [Packet], index: Int) -> Bool {
+  now.size == before.size - 1 and every k, packet in now {
+    packet == before[if k == index { now.size } else { k }]
+  }
 }
