@@ -70,7 +70,7 @@ fn nearest_way_in(place: Vec2, plan: Plan, layout: Layout) -> (JunctionId, Junct
   var ways = List<(JunctionId, JunctionId)>()
   for k, town in plan.wiring.towns {
     ways.push((town.destination, town.destination))
-    for junction, signpost in plan.signposts[k] {
+    for junction, signpost in plan.signposts[k].cables {
       is_town = plan.wiring.towns.any(other => other.home == junction)
       if signpost is not none and not is_town { ways.push((junction, town.destination)) }
     }

@@ -51,7 +51,7 @@ fn lane(
   pipe = layout.pipe(id)
   offset = offsets.get((id, town)) else 0
   junction = plan.wiring.cable(id).to
-  end = if plan.signposts[town][junction] is some(next) {
+  end = if plan.signposts[town].cables[junction] is some(next) {
     layout.pipe(next).mouth.shifted(offsets.get((next, town)) else 0)
   } else {
     Gate { at: layout.hubs[junction].at, heading: pipe.outlet.heading }.shifted(offset * 0.6)

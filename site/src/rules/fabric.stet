@@ -48,7 +48,7 @@ pub fn Fabric.next_move(edit self, place: Place, town: Size) -> Move {
 // Puts a packet that's at a junction in the queue for its next cable, or else sends it home.
 pub fn Fabric.forward(edit self, junction: JunctionId, town: Size) -> Place {
   here = @plan.wiring.junctions[junction]
-  cable = @plan.signposts[town][junction] else return @fall(here, none, town)
+  cable = @plan.signposts[town].cables[junction] else return @fall(here, none, town)
   ticket = @queue(cable).take_ticket() else return @fall(here, cable, town)
   :waiting(cable, ticket, @now)
 }

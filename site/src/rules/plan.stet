@@ -14,6 +14,13 @@ pub type Plan {
 }
   claim @shares.size == @streams.size and @streams.size == @wiring.towns.size
   claim every k, stream in @streams { stream.senders == @wiring.towns[k].senders }
+  claim @signposts.size == @wiring.towns.size
+  // Each route is a shortest way from its town to its receiver, and the signposts point along it.
+  claim every k, town in @wiring.towns {
+    routes.is_shortest(@streams[k].route, town.home, town.destination, @wiring)
+      and @signposts[k].are_right(town.destination, @wiring)
+      and @signposts[k].point_along(@streams[k].route, @wiring)
+  }
   claim every share in @shares { share >= 0 }
   // The fair shares never add up to more than a cable can carry.
   claim every id, cable in @wiring.cables {
@@ -26,7 +33,7 @@ pub fn Plan.new(take wiring: Wiring) -> Plan {
   signposts = wiring.towns.map(town => routes.signposts_to(town.destination, wiring))
   streams = List.filled_by(wiring.towns.size, k => {
     town = wiring.towns[k]
-    Stream { senders: town.senders, route: routes.follow(signposts[k], town.home, wiring) }
+    Stream { senders: town.senders, route: signposts[k].follow(town, wiring) }
   })
 
   var capacities = Map<CableId, Size>()

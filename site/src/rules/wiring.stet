@@ -45,8 +45,20 @@ pub table Refusal | reason: Str {
 }
 
 pub fn distance(a: Point, b: Point) -> Int {
-  (across, down) = (F64(a.x - b.x), F64(a.y - b.y))
-  (across * across + down * down).sqrt().to_int_clamped()
+  claim never panics
+  claim result >= 0
+
+  (across, down) = (F64(a.x) - F64(b.x), F64(a.y) - F64(b.y))
+  (across * across + down * down).sqrt().to_int_clamped(0, Int.max_value())
+}
+
+// How many ticks a packet spends on a cable, which is what makes one way shorter than another.
+pub spec fn Wiring.length_of(self, id: CableId) -> Int {
+  claim result >= 1
+
+  cable = @cables.get(id) else return 1
+  (some(from), some(to)) = (@junctions.get(cable.from), @junctions.get(cable.to)) else return 1
+  1 + distance(from, to) / cable_speed
 }
 
 pub fn Wiring.ticks_along(self, cable: Cable) -> Int {
