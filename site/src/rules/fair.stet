@@ -14,6 +14,8 @@ pub spec fn load(streams: [Stream], shares: [Int], cable: CableId) -> Int {
 }
 
 pub fn Stream.senders_on(self, cable: CableId) -> Size {
+  claim if any id in @route { id == cable } { result == @senders } else { result == 0 }
+
   if @route.has(cable) { @senders } else { 0 }
 }
 
@@ -37,6 +39,10 @@ spec fn crowd(streams: [Stream], cable: CableId) -> Int {
   range_list(0, streams.size).sum(k => streams[k].senders_on(cable))
 }
 
+pub spec fn everyone(streams: [Stream]) -> Int {
+  range_list(0, streams.size).sum(k => streams[k].senders)
+}
+
 // The share of each sender, for each stream.
 pub fn share_out(streams: [Stream], capacities: Map<CableId, Size>) -> List<Int> {
   claim result.size == streams.size
@@ -47,6 +53,8 @@ pub fn share_out(streams: [Stream], capacities: Map<CableId, Size>) -> List<Int>
   claim every k, stream in streams {
     if stream.uses_any(capacities) {
       any cable, capacity in capacities { is_bottleneck(cable, capacity, k, streams, result) }
+    } else {
+      result[k] == 0
     }
   }
 
@@ -59,6 +67,10 @@ pub fn share_out(streams: [Stream], capacities: Map<CableId, Size>) -> List<Int>
       and stopped_by.size == streams.size
     invariant every k in 0..streams.size {
       0 <= shares[k] <= level and (shares[k] == level or not is_rising[k])
+    }
+
+    invariant every k in 0..streams.size {
+      streams[k].uses_any(capacities) or (shares[k] == 0 and not is_rising[k])
     }
 
     // The shares fit after every round, since a rise is only kept if it overloads nothing.
@@ -143,4 +155,29 @@ fn add_up(streams: [Stream], shares: [Int], cable: CableId) -> Int {
   var total = 0
   for k, stream in streams { total += stream.senders_on(cable) * shares[k] }
   total
+}
+
+// A stream gets as much of its bottleneck as it would if every sender shared that equally.
+pub proof fn is_due_an_even_split(k: Int, streams: [Stream], shares: [Int]) {
+  require shares.size == streams.size and 0 <= k < streams.size and shares[k] >= 0
+  claim every cable: CableId {
+    every capacity: Int {
+      if is_bottleneck(cable, capacity, k, streams, shares) {
+        (shares[k] + 1) * everyone(streams) > capacity
+      }
+    }
+  } by {
+    load_is_bounded(streams, shares, cable, shares[k], streams.size)
+  }
+}
+
+proof fn load_is_bounded(streams: [Stream], shares: [Int], cable: CableId, most: Int, count: Int) {
+  require shares.size == streams.size and 0 <= count <= streams.size and most >= 0
+  claim if every j, other in streams { other.senders_on(cable) == 0 or shares[j] <= most } {
+    range_list(0, count).sum(k => streams[k].senders_on(cable) * shares[k])
+        + range_list(0, count).sum(k => streams[k].senders_on(cable))
+      <= (most + 1) * range_list(0, count).sum(k => streams[k].senders)
+  }
+
+  if count > 0 { load_is_bounded(streams, shares, cable, most, count - 1) }
 }

@@ -3,7 +3,7 @@
 import ./fair { Stream }
 import ./packet { CableId }
 import ./routes { Signposts }
-import ./wiring { Wiring }
+import ./wiring { Wiring, min_capacity }
 
 // Each list has an item for each town. A share is for one sender, in packets a minute.
 pub type Plan {
@@ -26,6 +26,23 @@ pub type Plan {
   claim every id, cable in @wiring.cables {
     fair.load(@streams, @shares, id) <= 60 * cable.capacity
   }
+  // They're max-min fair: each town that has a route is held back by one of its cables.
+  claim every k, stream in @streams {
+    if stream.route.is_empty() {
+      @shares[k] == 0
+    } else {
+      stream.senders == 0 or any id, cable in @wiring.cables {
+        fair.is_bottleneck(id, 60 * cable.capacity, k, @streams, @shares)
+      }
+    }
+  }
+  // So nobody is starved. Each is due as much as if everyone shared the narrowest cable there can
+  // be.
+  claim every k, stream in @streams {
+    if stream.senders > 0 and not stream.route.is_empty() {
+      (@shares[k] + 1) * fair.everyone(@streams) > 60 * min_capacity
+    }
+  }
 
 pub fn Plan.new(take wiring: Wiring) -> Plan {
   claim identical(result.wiring, wiring)
@@ -36,11 +53,40 @@ pub fn Plan.new(take wiring: Wiring) -> Plan {
     Stream { senders: town.senders, route: signposts[k].follow(town, wiring) }
   })
 
+  capacities = capacities_of(wiring)
+  shares = fair.share_out(streams, capacities)
+  prove every k, stream in streams {
+    if stream.senders > 0 and not stream.route.is_empty() {
+      any id, cable in wiring.cables {
+        fair.is_bottleneck(id, 60 * cable.capacity, k, streams, shares)
+      }
+    }
+  } by {
+    prove capacities.has(stream.route[0]) and stream.senders_on(stream.route[0]) > 0
+    prove any id, capacity in capacities { fair.is_bottleneck(id, capacity, k, streams, shares) }
+  }
+
+  prove every k in 0..streams.size {
+    if streams[k].senders > 0 and not streams[k].route.is_empty() {
+      (shares[k] + 1) * fair.everyone(streams) > 60 * min_capacity
+    }
+  } by {
+    fair.is_due_an_even_split(k, streams, shares)
+  }
+
+  Plan { wiring, signposts, streams, shares }
+}
+
+// In packets a minute.
+fn capacities_of(wiring: Wiring) -> Map<CableId, Size> {
+  claim every id, cable in wiring.cables { result.get(id) == 60 * cable.capacity }
+  claim every id, capacity in result {
+    wiring.cables.get(id) is some(cable) and capacity == 60 * cable.capacity
+  }
+
   var capacities = Map<CableId, Size>()
   for id, cable in wiring.cables { capacities[id] = 60 * cable.capacity }
-
-  shares = fair.share_out(streams, capacities)
-  Plan { wiring, signposts, streams, shares }
+  capacities
 }
 
 // The fair share of a whole town, in packets a minute.
