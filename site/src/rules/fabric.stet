@@ -1,4 +1,5 @@
 // The cables and their queues, which decide where each packet goes next.
+import ./journey
 import ./packet { CableId, Place, Point, Span, Tick }
 import ./plan { Plan }
 import ./queue { Queue }
@@ -13,25 +14,76 @@ pub type Fabric {
   queues: Map<CableId, Queue> = Map(),
   pub readonly now: Tick = 0,
 }
+  // Each cable has a queue, as long as the wiring says.
+  claim every id, cable in @plan.wiring.cables {
+    @queues.get(id) is some(queue) and queue.limit == cable.queue_limit
+  }
+  claim every id, _ in @queues { @plan.wiring.cables.has(id) }
+
+pub spec fn Fabric.holds(self, cable: CableId, ticket: Int) -> Bool {
+  @queues.get(cable) is some(queue) and queue.holds(ticket)
+}
+
+pub spec fn Fabric.has_called(self, cable: CableId, ticket: Int) -> Bool {
+  @queues.get(cable) is some(queue) and queue.ahead_of(ticket) < 0
+}
+
+// It's still the same tick, and nothing has happened but that some tickets may have been taken.
+pub spec fn Fabric.is_in_tick_of(self, earlier: Fabric) -> Bool {
+  identical(@plan, earlier.plan) and @now == earlier.now and every id, queue in earlier.queues {
+    @queues.get(id) is some(later)
+      and later.front == queue.front
+      and later.effort == queue.effort
+      and later.length() >= queue.length()
+  }
+}
 
 pub type Move = stay | go(Place) | arrive | land_at_home
 
 pub fn Fabric.new(wiring: Wiring) -> Fabric {
+  claim identical(result.plan.wiring, wiring)
+
   var fabric = Fabric { plan: Plan(Wiring {}) }
   fabric.rewire(wiring)
   fabric
 }
 
-pub fn Fabric.queue(self, cable: CableId) -> edit Queue {
+pub fn Fabric.queue(self, cable: CableId) -> read Queue {
   @queues.get(cable) else panic("no such queue")
 }
 
 pub fn Fabric.tick(edit self) {
+  claim identical(@plan, old @plan) and @now == old @now + 1
+
+  // Each queue has had one tick of its own cable's time.
+  claim every id, cable in @plan.wiring.cables {
+    @queues[id].is_served(old @queues[id], cable.capacity)
+  }
+
   @now += 1
-  for id, edit queue in @queues { queue.call_tickets(@plan.wiring.cable(id).capacity) }
+  for id, edit queue in @queues {
+    invariant every other: CableId { @queues.has(other) == (old @queues).has(other) }
+    invariant every other, cable in @plan.wiring.cables {
+      if _rest.has(other) {
+        @queues[other] == old @queues[other]
+      } else {
+        @queues[other].is_served(old @queues[other], cable.capacity)
+      }
+    }
+
+    queue.call_tickets(@plan.wiring.cable(id).capacity)
+  }
 }
 
 pub fn Fabric.next_move(edit self, place: Place, town: Size) -> Move {
+  claim @is_in_tick_of(old self)
+  claim match result {
+    :stay => journey.is_step(place, place, town, old self)
+    :go(next) => journey.is_step(place, next, town, old self)
+    :arrive => journey.has_arrived(place, town, old self)
+    :land_at_home => journey.is_back_home(place, old self)
+  }
+
   match place {
     :waiting(cable, ticket, _) if @queue(cable).has_called(ticket) =>
       :go(:traveling(cable, @span_of(@plan.wiring.ticks_along(@plan.wiring.cable(cable)))))
@@ -47,9 +99,17 @@ pub fn Fabric.next_move(edit self, place: Place, town: Size) -> Move {
 
 // Puts a packet that's at a junction in the queue for its next cable, or else sends it home.
 pub fn Fabric.forward(edit self, junction: JunctionId, town: Size) -> Place {
+  claim @is_in_tick_of(old self) and journey.sets_out(result, junction, town, old self)
+
+  // It's only turned away from a queue that's full.
+  claim if result is :returning(_, some(id), _) {
+    @queues[id].length() == @plan.wiring.cables[id].queue_limit
+  }
+
   here = @plan.wiring.junctions[junction]
   cable = @plan.signposts[town].cables[junction] else return @fall(here, none, town)
-  ticket = @queue(cable).take_ticket() else return @fall(here, cable, town)
+  edit queue = @queues.get(cable) else panic("no such queue")
+  ticket = queue.take_ticket() else return @fall(here, cable, town)
   :waiting(cable, ticket, @now)
 }
 
@@ -63,9 +123,29 @@ fn Fabric.span_of(self, ticks: Int) -> Span { Span { since: @now, until: @now + 
 // ## Rewiring
 
 pub fn Fabric.rewire(edit self, wiring: Wiring) {
+  claim identical(@plan.wiring, wiring) and @now == old @now
+
+  // A queue keeps those that still fit in it, in their places, and a new one is empty.
+  claim every id, cable in wiring.cables {
+    @queues[id].is_resized((old @queues).get(id) else Queue(cable.queue_limit), cable.queue_limit)
+  }
+
   @plan = Plan(wiring)
   @queues.retain((id, _) => wiring.cables.has(id))
   for id, cable in wiring.cables {
+    invariant every other, _ in @queues { wiring.cables.has(other) }
+    invariant every other, laid in wiring.cables {
+      if _rest.has(other) {
+        @queues.get(other) == (old @queues).get(other)
+      } else {
+        @queues.get(other) is some(queue)
+          and queue.is_resized(
+            (old @queues).get(other) else Queue(laid.queue_limit),
+            laid.queue_limit,
+          )
+      }
+    }
+
     @queues.get_or_insert(id, Queue(cable.queue_limit)).resize(cable.queue_limit)
   }
 }
@@ -73,6 +153,8 @@ pub fn Fabric.rewire(edit self, wiring: Wiring) {
 // Where a packet is just after a rewiring. It falls home if its cable has been cut, or its queue
 // has become too short for it.
 pub fn Fabric.resettle(self, place: Place, town: Size, before: Wiring) -> Place {
+  claim journey.is_resettled(place, result, self)
+
   match place {
     :waiting(id, _, _) if not @queues.has(id) =>
       @fall(before.junctions[before.cable(id).from], none, town)

@@ -52,18 +52,31 @@ pub fn Queue.take_ticket(edit self) -> Int? {
 
 spec fn Queue.work_done(self) -> Int { @front * ticks_per_second + @effort }
 
+// In a tick, tickets only leave by being called, in order, and as many as the cable has time for.
+pub spec fn Queue.is_served(self, earlier: Queue, capacity: Capacity) -> Bool {
+  due = earlier.work_done() + capacity
+  @limit == earlier.limit
+    and @back == earlier.back
+    and @front == min(due.floor_div(ticks_per_second), @back)
+    and @effort == due.floor_mod(ticks_per_second)
+}
+
 // Calls the tickets that the cable has time for in one tick. Idle time isn't saved up.
 pub fn Queue.call_tickets(edit self, capacity: Capacity) {
   claim @work_done() - old @work_done() <= capacity
   claim @work_done() - old @work_done() == capacity or @length() == 0
-
-  // Tickets only leave by being called, in order, and none is called before the cable has time.
-  claim @back == old @back and @limit == old @limit and @front >= old @front
-  claim @length() == max(old @length() - (old @effort + capacity) / ticks_per_second, 0)
+  claim @is_served(old self, capacity)
 
   effort = @effort + capacity
   @front = min(@front + effort / ticks_per_second, @back)
   @effort = effort % ticks_per_second
+}
+
+pub spec fn Queue.is_resized(self, earlier: Queue, limit: QueueLimit) -> Bool {
+  @limit == limit
+    and @front == earlier.front
+    and @effort == earlier.effort
+    and @length() == min(earlier.length(), limit)
 }
 
 // Cancels the tickets that no longer fit. Their holders have to leave before any more are taken.
@@ -73,7 +86,7 @@ pub fn Queue.resize(edit self, limit: QueueLimit) {
     @holds(ticket) == ((old self).holds(ticket) and (old self).ahead_of(ticket) < limit)
   }
 
-  claim @limit == limit and @front == old @front and @effort == old @effort
+  claim @is_resized(old self, limit)
 
   @limit = limit
   @back = min(@back, @front + limit)
