@@ -15,6 +15,7 @@ pub type World {
   pub readonly layout: Layout,
   pub readonly spare: F32 = 0,
 }
+  claim every method { @network.remembers(old @network) }
 
 pub fn World.new(wiring: Wiring) -> World {
   network = Network(wiring)
@@ -28,6 +29,9 @@ pub fn World.first_sender(self, town: Size) -> Size {
 }
 
 pub fn World.rewire(edit self, wiring: Wiring) {
+  require wiring.keeps_towns_of(@plan().wiring)
+  claim identical(@plan().wiring, wiring)
+
   @network.rewire(wiring)
   @layout = Layout(@plan())
 }

@@ -1,7 +1,8 @@
 // Where a packet may be from one moment to the next. None of this runs. It's what the fabric and
 // the network are proved to do, so keep it apart from their code.
 import ./fabric { Fabric }
-import ./packet { CableId, Place, Span }
+import ./packet { CableId, Packet, Place }
+import ./sender { Sender }
 import ./wiring { JunctionId }
 
 // ## One packet, in one tick
@@ -53,9 +54,58 @@ pub spec fn is_step(from: Place, to: Place, town: Size, fabric: Fabric) -> Bool 
   }
 }
 
-// ## One packet, in a rewiring
+// ## One sender, in one tick
 
-// It stays where it is, unless its cable has been cut or it's past the end of its queue.
+pub spec fn goes_on(earlier: Packet, later: Packet, town: Size, fabric: Fabric) -> Bool {
+  later.number == earlier.number
+    and later.launched_at == earlier.launched_at
+    and is_step(earlier.place, later.place, town, fabric)
+}
+
+// What has become of these packets of a sender's, which it had in flight before.
+pub spec fn has_moved(packets: [Packet], before: Sender, after: Sender, fabric: Fabric) -> Bool {
+  town = before.town
+  after.remembers(before)
+    // A packet is delivered when it reaches its receiver, and at no other time.
+    and (every number: Int {
+      after.delivered.has(number)
+        == (before.delivered.has(number) or any packet in packets {
+          packet.number == number and has_arrived(packet.place, town, fabric)
+        })
+    })
+    // Every packet that hasn't landed goes on.
+    and (every packet in packets {
+      has_arrived(packet.place, town, fabric)
+        or is_back_home(packet.place, fabric)
+        or any later in after.in_flight { goes_on(packet, later, town, fabric) }
+    })
+    // Only a delivery raises the allowance, and only a packet that gets home lowers it.
+    and (after.allowance <= before.allowance
+      or any packet in packets { has_arrived(packet.place, town, fabric) })
+    and ((after.allowance >= before.allowance and after.halved_at == before.halved_at)
+      or (after.halved_at == fabric.now
+        and any packet in packets { is_back_home(packet.place, fabric) }))
+}
+
+pub spec fn is_just_launched(packet: Packet, sender: Sender, fabric: Fabric) -> Bool {
+  packet.launched_at == fabric.now
+    and sender.in_flight.size <= sender.allowance
+    and fabric.plan.wiring.towns.get(sender.town) is some(town)
+    and sets_out(packet.place, town.home, sender.town, fabric)
+}
+
+// A packet that's in flight after a tick has come one step, or has just been launched from its own
+// town, within its sender's allowance.
+pub spec fn has_had_turn(before: Sender, after: Sender, fabric: Fabric) -> Bool {
+  has_moved(before.in_flight, before, after, fabric) and every packet in after.in_flight {
+    is_just_launched(packet, after, fabric)
+      or any earlier in before.in_flight { goes_on(earlier, packet, before.town, fabric) }
+  }
+}
+
+// ## A rewiring
+
+// A packet stays where it is, unless its cable has been cut or it's past the end of its queue.
 pub spec fn is_resettled(from: Place, to: Place, fabric: Fabric) -> Bool {
   is_stranded = match from {
     :waiting(id, ticket, _) => not (fabric.holds(id, ticket) or fabric.has_called(id, ticket))
@@ -64,4 +114,17 @@ pub spec fn is_resettled(from: Place, to: Place, fabric: Fabric) -> Bool {
   }
 
   if is_stranded { begins_to_fall(to, fabric) } else { to == from }
+}
+
+pub spec fn is_kept(earlier: Packet, later: Packet, fabric: Fabric) -> Bool {
+  later.number == earlier.number
+    and later.launched_at == earlier.launched_at
+    and is_resettled(earlier.place, later.place, fabric)
+}
+
+// A rewiring launches nothing, delivers nothing and loses nothing.
+pub spec fn is_rewired(before: Sender, after: Sender, fabric: Fabric) -> Bool {
+  after.has_books_of(before)
+    and after.in_flight.size == before.in_flight.size
+    and every k, packet in before.in_flight { is_kept(packet, after.in_flight[k], fabric) }
 }

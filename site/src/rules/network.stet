@@ -1,20 +1,38 @@
 // The senders and the fabric together, moved on a tick at a time.
 import random
 import ./fabric { Fabric }
+import ./journey
 import ./packet { CableId, Place }
 import ./sender { Sender }
-import ./wiring { Wiring }
+import ./wiring { Town, Wiring }
 
 // A sender that has room for one packet waits about this long to launch it. Without that jitter,
 // packets would travel in clumps, and a full queue would favor those with lucky timing.
 const hesitation_ticks = 12
 
-// The senders are in the order of their towns.
 pub type Network {
   pub readonly fabric: Fabric,
-  pub readonly senders: List<Sender> = [],
-  turns: List<Size> = [],
+  pub readonly senders: List<Sender>,
+  turns: List<Size>,
   rng: random.Rng,
+}
+  // Each town has just as many senders as the wiring says, which its fair share is worked out for.
+  claim @senders.map(sender => Int(sender.town)) == seats(@fabric.plan.wiring.towns)
+  // Each sender has one turn in a tick.
+  claim @turns.size == @senders.size
+  claim every k: Size { @turns.count_of(k) == Int(k < @senders.size) }
+  claim every method { @remembers(old self) }
+
+// No sender has been replaced, or has forgotten a packet.
+pub spec fn Network.remembers(self, earlier: Network) -> Bool {
+  @senders.size >= earlier.senders.size
+    and every k, sender in earlier.senders { @senders[k].remembers(sender) }
+}
+
+// The town of each sender in turn.
+spec fn seats(towns: [Town]) -> [Int] {
+  last = towns.last() else return []
+  seats(towns[..towns.size - 1]) + range_list(0, last.senders).map(_ => towns.size - 1)
 }
 
 // What happened in a tick, for anyone who's measuring.
@@ -24,52 +42,175 @@ pub type Event =
   | delivered(town: Size, trip_ticks: Int)
 
 pub fn Network.new(wiring: Wiring) -> Network {
-  var network = Network { fabric: Fabric(wiring), rng: random.new(1) }
-  network.populate(0)
-  network
+  claim identical(result.fabric.plan.wiring, wiring)
+  claim every sender in result.senders { sender.made == 0 }
+
+  var senders = List<Sender>(), turns = List<Size>()
+  populate(edit senders, wiring.towns, 0)
+  add_turns(edit turns, senders.size)
+  Network { fabric: Fabric(wiring), senders, turns, rng: random.new(1) }
 }
 
-fn Network.populate(edit self, first_town: Size) {
-  for town in first_town..@fabric.plan.wiring.towns.size {
-    for _ in 0..@fabric.plan.wiring.towns[town].senders {
-      @turns.push(@senders.size)
-      @senders.push(Sender(town))
+// Adds the senders of the towns from `first` on.
+fn populate(edit senders: List<Sender>, towns: [Town], first: Size) {
+  proved require first <= towns.size
+    and senders.map(sender => Int(sender.town)) == seats(towns[..first])
+  claim senders.map(sender => Int(sender.town)) == seats(towns)
+  claim senders.size >= old senders.size and every k, sender in senders {
+    if k < old senders.size { identical(sender, old senders[k]) } else { sender.made == 0 }
+  }
+
+  for town in first..towns.size {
+    invariant senders.map(sender => Int(sender.town)) == seats(towns[..town])
+    invariant senders.size >= old senders.size and every k, sender in senders {
+      if k < old senders.size { identical(sender, old senders[k]) } else { sender.made == 0 }
     }
+
+    senders.grow_by(towns[town].senders, Sender(town))
   }
 }
 
-// The new wiring has to keep the old one's junctions and towns, and may add more.
+fn add_turns(edit turns: List<Size>, count: Size) {
+  proved require turns.size <= count and every k: Size { turns.count_of(k) == Int(k < turns.size) }
+  claim turns.size == count and every k: Size { turns.count_of(k) == Int(k < count) }
+
+  while turns.size < count {
+    invariant turns.size <= count and every k: Size { turns.count_of(k) == Int(k < turns.size) }
+
+    turns.push(turns.size)
+  }
+}
+
 pub fn Network.rewire(edit self, wiring: Wiring) {
+  proved require wiring.keeps_towns_of(@fabric.plan.wiring)
+  claim identical(@fabric.plan.wiring, wiring) and @fabric.now == old @fabric.now
+  claim every k, sender in @senders {
+    if k < old @senders.size {
+      journey.is_rewired(old @senders[k], sender, @fabric)
+    } else {
+      sender.made == 0
+    }
+  }
+
   before = @fabric.plan.wiring
   @fabric.rewire(wiring)
-  for edit sender in @senders {
-    for index in 0..sender.in_flight.size {
-      sender.move(index, @fabric.resettle(sender.in_flight[index].place, sender.town, before))
+  for done, edit sender in @senders {
+    invariant @senders.size == old @senders.size and every k, was in old @senders {
+      if k < done {
+        journey.is_rewired(was, @senders[k], @fabric)
+      } else {
+        identical(@senders[k], was)
+      }
     }
+
+    resettle(edit sender, @fabric, before)
   }
 
-  @populate(before.towns.size)
+  populate(edit @senders, wiring.towns, before.towns.size)
+  add_turns(edit @turns, @senders.size)
+}
+
+fn resettle(edit sender: Sender, fabric: Fabric, before: Wiring) {
+  claim journey.is_rewired(old sender, sender, fabric)
+
+  for index in 0..sender.in_flight.size {
+    invariant sender.has_books_of(old sender) and sender.in_flight.size == old sender.in_flight.size
+    invariant every k, packet in old sender.in_flight {
+      if k < index {
+        journey.is_kept(packet, sender.in_flight[k], fabric)
+      } else {
+        sender.in_flight[k] == packet
+      }
+    }
+
+    sender.move(index, fabric.resettle(sender.in_flight[index].place, sender.town, before))
+  }
 }
 
 // The senders take turns in a new order each tick, so that none is always first to a free place.
 pub fn Network.tick(edit self) -> ignorable List<Event> {
+  claim identical(@fabric.plan, old @fabric.plan) and @fabric.now == old @fabric.now + 1
+  claim @senders.size == old @senders.size
+  claim every k, sender in old @senders { journey.has_had_turn(sender, @senders[k], @fabric) }
+
   var events = List<Event>()
   @fabric.tick()
   @rng.shuffle(edit @turns)
-  for turn in @turns {
-    edit sender = @senders[turn]
-    move_packets(edit sender, edit @fabric, edit events)
-    if sender.room() > 0 and @rng.below(hesitation_ticks) < sender.room() {
-      launch(edit sender, edit @fabric, edit events)
+  spec start = @fabric
+  for done, turn in @turns {
+    invariant @senders.size == old @senders.size and @fabric.is_in_tick_of(start)
+    invariant every k, sender in old @senders {
+      if @turns[..done].count_of(k) > 0 {
+        journey.has_had_turn(sender, @senders[k], start)
+      } else {
+        identical(@senders[k], sender)
+      }
     }
+
+    prove @turns[..done + 1].count_of(turn) <= 1
+    take_turn(edit @senders[turn], edit @fabric, edit @rng, edit events)
   }
 
   events
 }
 
+fn take_turn(
+  edit sender: Sender,
+  edit fabric: Fabric,
+  edit rng: random.Rng,
+  edit events: List<Event>,
+) {
+  claim fabric.is_in_tick_of(old fabric)
+  claim journey.has_had_turn(old sender, sender, old fabric)
+
+  move_packets(edit sender, edit fabric, edit events)
+  if sender.room() > 0 and rng.below(hesitation_ticks) < sender.room() {
+    launch(edit sender, edit fabric, edit events)
+  }
+}
+
 fn move_packets(edit sender: Sender, edit fabric: Fabric, edit events: List<Event>) {
+  spec packets = old sender.in_flight
+  claim fabric.is_in_tick_of(old fabric)
+  claim journey.has_moved(packets, old sender, sender, old fabric)
+  claim every packet in sender.in_flight {
+    any earlier in packets { journey.goes_on(earlier, packet, sender.town, old fabric) }
+  }
+
   // This goes backward, since the last packet takes the place of one that lands.
   for index in reverse 0..sender.in_flight.size {
+    invariant fabric.is_in_tick_of(old fabric) and sender.remembers(old sender)
+    invariant index <= sender.in_flight.size
+      and every k in 0..index { sender.in_flight[k] == packets[k] }
+    invariant every number: Int {
+      sender.delivered.has(number)
+        == ((old sender).delivered.has(number) or any k in index..packets.size {
+          packets[k].number == number
+            and journey.has_arrived(packets[k].place, sender.town, old fabric)
+        })
+    }
+
+    invariant every k in index..packets.size {
+      journey.has_arrived(packets[k].place, sender.town, old fabric)
+        or journey.is_back_home(packets[k].place, old fabric)
+        or any j in index..sender.in_flight.size {
+          journey.goes_on(packets[k], sender.in_flight[j], sender.town, old fabric)
+        }
+    }
+
+    invariant every j in index..sender.in_flight.size {
+      any k in index..packets.size {
+        journey.goes_on(packets[k], sender.in_flight[j], sender.town, old fabric)
+      }
+    }
+
+    invariant sender.allowance <= old sender.allowance
+      or any packet in packets { journey.has_arrived(packet.place, sender.town, old fabric) }
+    invariant (sender.allowance >= old sender.allowance
+        and sender.halved_at == old sender.halved_at)
+      or (sender.halved_at == fabric.now
+        and any packet in packets { journey.is_back_home(packet.place, old fabric) })
+
     match fabric.next_move(sender.in_flight[index].place, sender.town) {
       :stay => {}
       :go(place) => {

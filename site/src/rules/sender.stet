@@ -45,6 +45,15 @@ pub spec fn Sender.has_pace_of(self, other: Sender) -> Bool {
   @allowance == other.allowance and @credit == other.credit and @halved_at == other.halved_at
 }
 
+// Nothing differs, apart from what's in flight.
+pub spec fn Sender.has_books_of(self, other: Sender) -> Bool {
+  @has_pace_of(other)
+    and @town == other.town
+    and @made == other.made
+    and @at_home == other.at_home
+    and identical(@delivered, other.delivered)
+}
+
 pub fn Sender.new(town: Size) -> Sender {
   claim result.town == town and result.made == 0
   claim result.allowance == 1 and result.halved_at is none
@@ -69,8 +78,7 @@ pub fn Sender.launch(edit self, place: Place, now: Tick) {
 
 pub fn Sender.move(edit self, index: Size, place: Place) {
   require index < @in_flight.size
-  claim identical(self, Sender { ..old self, in_flight: @in_flight })
-  claim @in_flight.size == old @in_flight.size
+  claim @has_books_of(old self) and @in_flight.size == old @in_flight.size
   claim every k, packet in old @in_flight {
     @in_flight[k] == if k == index { Packet { ..packet, place } } else { packet }
   }

@@ -36,6 +36,11 @@ pub data Wiring {
   next_cable: CableId = 0,
 }
 
+// A town's senders can't be taken away with their packets, so towns are only ever added.
+pub fn Wiring.keeps_towns_of(self, earlier: Wiring) -> Bool {
+  @towns.size >= earlier.towns.size and @towns[..earlier.towns.size] == earlier.towns
+}
+
 pub table Refusal | reason: Str {
   same_junction   | "Drag farther to draw a cable."
   already_joined  | "Those two are joined already."
