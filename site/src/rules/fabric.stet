@@ -40,8 +40,19 @@ pub spec fn Fabric.is_in_tick_of(self, earlier: Fabric) -> Bool {
 
 pub type Move = stay | go(Place) | arrive | land_at_home
 
+// One ticket has been taken if the place is in a queue, and otherwise none.
+pub spec fn Fabric.has_issued(self, place: Place, earlier: Fabric) -> Bool {
+  every cable: CableId {
+    every ticket: Int {
+      Int(@holds(cable, ticket))
+        == Int(earlier.holds(cable, ticket)) + Int(journey.has_ticket(place, cable, ticket))
+    }
+  }
+}
+
 pub fn Fabric.new(wiring: Wiring) -> Fabric {
   claim identical(result.plan.wiring, wiring)
+  claim every _, queue in result.queues { queue.length() == 0 }
 
   var fabric = Fabric { plan: Plan(Wiring {}) }
   fabric.rewire(wiring)
@@ -84,6 +95,8 @@ pub fn Fabric.next_move(edit self, place: Place, town: Size) -> Move {
     :land_at_home => journey.is_back_home(place, old self)
   }
 
+  claim if result is :go(next) { @has_issued(next, old self) } else { identical(self, old self) }
+
   match place {
     :waiting(cable, ticket, _) if @queue(cable).has_called(ticket) =>
       :go(:traveling(cable, @span_of(@plan.wiring.ticks_along(@plan.wiring.cable(cable)))))
@@ -100,6 +113,7 @@ pub fn Fabric.next_move(edit self, place: Place, town: Size) -> Move {
 // Puts a packet that's at a junction in the queue for its next cable, or else sends it home.
 pub fn Fabric.forward(edit self, junction: JunctionId, town: Size) -> Place {
   claim @is_in_tick_of(old self) and journey.sets_out(result, junction, town, old self)
+  claim @has_issued(result, old self)
 
   // It's only turned away from a queue that's full.
   claim if result is :returning(_, some(id), _) {

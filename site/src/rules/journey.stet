@@ -28,7 +28,9 @@ pub spec fn signpost(junction: JunctionId, town: Size, fabric: Fabric) -> CableI
 // It has just joined the queue that's signposted at this junction, or begun to fall from there.
 pub spec fn sets_out(place: Place, junction: JunctionId, town: Size, fabric: Fabric) -> Bool {
   match place {
-    :waiting(id, _, since) => signpost(junction, town, fabric) == id and since == fabric.now
+    :waiting(id, ticket, since) => signpost(junction, town, fabric) == id
+      and since == fabric.now
+      and not fabric.has_called(id, ticket)
     :traveling(_, _) => false
     :returning(from, queue, _) => begins_to_fall(place, fabric)
       and fabric.plan.wiring.junctions.get(junction) == from
@@ -62,9 +64,20 @@ pub spec fn goes_on(earlier: Packet, later: Packet, town: Size, fabric: Fabric) 
     and is_step(earlier.place, later.place, town, fabric)
 }
 
-// What has become of these packets of a sender's, which it had in flight before.
-pub spec fn has_moved(packets: [Packet], before: Sender, after: Sender, fabric: Fabric) -> Bool {
-  town = before.town
+// Only a delivery raises the allowance, and only a packet that gets home lowers it. If there's
+// neither, nothing that it depends on changes.
+pub spec fn has_cause_for_pace(before: Sender, after: Sender, fabric: Fabric) -> Bool {
+  has_delivered = any packet in before.in_flight { has_arrived(packet.place, before.town, fabric) }
+  has_taken_back = any packet in before.in_flight { is_back_home(packet.place, fabric) }
+  (has_delivered or after.allowance <= before.allowance)
+    and ((has_taken_back and after.halved_at == fabric.now)
+      or (after.allowance >= before.allowance and after.halved_at == before.halved_at))
+    and (has_delivered or has_taken_back or after.has_pace_of(before))
+}
+
+// What has become of the packets that a sender had in flight before.
+pub spec fn has_moved(before: Sender, after: Sender, fabric: Fabric) -> Bool {
+  (packets, town) = (before.in_flight, before.town)
   after.remembers(before)
     // A packet is delivered when it reaches its receiver, and at no other time.
     and (every number: Int {
@@ -79,12 +92,7 @@ pub spec fn has_moved(packets: [Packet], before: Sender, after: Sender, fabric: 
         or is_back_home(packet.place, fabric)
         or any later in after.in_flight { goes_on(packet, later, town, fabric) }
     })
-    // Only a delivery raises the allowance, and only a packet that gets home lowers it.
-    and (after.allowance <= before.allowance
-      or any packet in packets { has_arrived(packet.place, town, fabric) })
-    and ((after.allowance >= before.allowance and after.halved_at == before.halved_at)
-      or (after.halved_at == fabric.now
-        and any packet in packets { is_back_home(packet.place, fabric) }))
+    and has_cause_for_pace(before, after, fabric)
 }
 
 pub spec fn is_just_launched(packet: Packet, sender: Sender, fabric: Fabric) -> Bool {
@@ -97,7 +105,7 @@ pub spec fn is_just_launched(packet: Packet, sender: Sender, fabric: Fabric) -> 
 // A packet that's in flight after a tick has come one step, or has just been launched from its own
 // town, within its sender's allowance.
 pub spec fn has_had_turn(before: Sender, after: Sender, fabric: Fabric) -> Bool {
-  has_moved(before.in_flight, before, after, fabric) and every packet in after.in_flight {
+  has_moved(before, after, fabric) and every packet in after.in_flight {
     is_just_launched(packet, after, fabric)
       or any earlier in before.in_flight { goes_on(earlier, packet, before.town, fabric) }
   }
@@ -127,4 +135,31 @@ pub spec fn is_rewired(before: Sender, after: Sender, fabric: Fabric) -> Bool {
   after.has_books_of(before)
     and after.in_flight.size == before.in_flight.size
     and every k, packet in before.in_flight { is_kept(packet, after.in_flight[k], fabric) }
+}
+
+// ## Tickets
+
+pub spec fn has_ticket(place: Place, cable: CableId, ticket: Int) -> Bool {
+  place is :waiting(id, own, _) and id == cable and own == ticket
+}
+
+// How many of a sender's packets are waiting with this ticket.
+pub spec fn holders(sender: Sender, cable: CableId, ticket: Int) -> Int {
+  sender.in_flight.count(packet => has_ticket(packet.place, cable, ticket))
+}
+
+// The sender's packets hold each ticket that has been taken since, and no other new one.
+pub spec fn took_the_tickets(
+  before: Sender,
+  after: Sender,
+  earlier: Fabric,
+  later: Fabric,
+) -> Bool {
+  every cable: CableId {
+    every ticket: Int {
+      earlier.has_called(cable, ticket)
+        or holders(after, cable, ticket) - holders(before, cable, ticket)
+          == Int(later.holds(cable, ticket)) - Int(earlier.holds(cable, ticket))
+    }
+  }
 }

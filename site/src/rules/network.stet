@@ -2,9 +2,11 @@
 import random
 import ./fabric { Fabric }
 import ./journey
-import ./packet { CableId, Place }
+import ./packet { CableId, Packet, Place }
 import ./sender { Sender }
 import ./wiring { Town, Wiring }
+
+part proofs/network
 
 // A sender that has room for one packet waits about this long to launch it. Without that jitter,
 // packets would travel in clumps, and a full queue would favor those with lucky timing.
@@ -21,12 +23,22 @@ pub type Network {
   // Each sender has one turn in a tick.
   claim @turns.size == @senders.size
   claim every k: Size { @turns.count_of(k) == Int(k < @senders.size) }
+  // Each place in a queue holds exactly one packet, and no other packet is waiting in one.
+  claim every cable: CableId {
+    every ticket: Int {
+      holders(@senders, cable, ticket) == Int(@fabric.holds(cable, ticket))
+    }
+  }
   claim every method { @remembers(old self) }
 
 // No sender has been replaced, or has forgotten a packet.
 pub spec fn Network.remembers(self, earlier: Network) -> Bool {
   @senders.size >= earlier.senders.size
     and every k, sender in earlier.senders { @senders[k].remembers(sender) }
+}
+
+spec fn holders(senders: [Sender], cable: CableId, ticket: Int) -> Int {
+  senders.sum(sender => journey.holders(sender, cable, ticket))
 }
 
 // The town of each sender in turn.
@@ -48,6 +60,7 @@ pub fn Network.new(wiring: Wiring) -> Network {
   var senders = List<Sender>(), turns = List<Size>()
   populate(edit senders, wiring.towns, 0)
   add_turns(edit turns, senders.size)
+  proof new_senders_hold_nothing(senders)
   Network { fabric: Fabric(wiring), senders, turns, rng: random.new(1) }
 }
 
@@ -108,6 +121,7 @@ pub fn Network.rewire(edit self, wiring: Wiring) {
 
   populate(edit @senders, wiring.towns, before.towns.size)
   add_turns(edit @turns, @senders.size)
+  proof rewiring_keeps_tickets(old @senders, @senders, old @fabric, @fabric)
 }
 
 fn resettle(edit sender: Sender, fabric: Fabric, before: Wiring) {
@@ -147,10 +161,18 @@ pub fn Network.tick(edit self) -> ignorable List<Event> {
       }
     }
 
+    invariant every cable: CableId {
+      every ticket: Int {
+        start.has_called(cable, ticket)
+          or holders(@senders, cable, ticket) == Int(@fabric.holds(cable, ticket))
+      }
+    }
+
     prove @turns[..done + 1].count_of(turn) <= 1
     take_turn(edit @senders[turn], edit @fabric, edit @rng, edit events)
   }
 
+  proof called_tickets_are_given_up(old @senders, @senders, start, @fabric)
   events
 }
 
@@ -162,6 +184,7 @@ fn take_turn(
 ) {
   claim fabric.is_in_tick_of(old fabric)
   claim journey.has_had_turn(old sender, sender, old fabric)
+  claim journey.took_the_tickets(old sender, sender, old fabric, fabric)
 
   move_packets(edit sender, edit fabric, edit events)
   if sender.room() > 0 and rng.below(hesitation_ticks) < sender.room() {
@@ -170,46 +193,20 @@ fn take_turn(
 }
 
 fn move_packets(edit sender: Sender, edit fabric: Fabric, edit events: List<Event>) {
-  spec packets = old sender.in_flight
   claim fabric.is_in_tick_of(old fabric)
-  claim journey.has_moved(packets, old sender, sender, old fabric)
+  claim journey.has_moved(old sender, sender, old fabric)
+  claim journey.took_the_tickets(old sender, sender, old fabric, fabric)
   claim every packet in sender.in_flight {
-    any earlier in packets { journey.goes_on(earlier, packet, sender.town, old fabric) }
+    any earlier in old sender.in_flight {
+      journey.goes_on(earlier, packet, sender.town, old fabric)
+    }
   }
 
   // This goes backward, since the last packet takes the place of one that lands.
   for index in reverse 0..sender.in_flight.size {
-    invariant fabric.is_in_tick_of(old fabric) and sender.remembers(old sender)
-    invariant index <= sender.in_flight.size
-      and every k in 0..index { sender.in_flight[k] == packets[k] }
-    invariant every number: Int {
-      sender.delivered.has(number)
-        == ((old sender).delivered.has(number) or any k in index..packets.size {
-          packets[k].number == number
-            and journey.has_arrived(packets[k].place, sender.town, old fabric)
-        })
-    }
-
-    invariant every k in index..packets.size {
-      journey.has_arrived(packets[k].place, sender.town, old fabric)
-        or journey.is_back_home(packets[k].place, old fabric)
-        or any j in index..sender.in_flight.size {
-          journey.goes_on(packets[k], sender.in_flight[j], sender.town, old fabric)
-        }
-    }
-
-    invariant every j in index..sender.in_flight.size {
-      any k in index..packets.size {
-        journey.goes_on(packets[k], sender.in_flight[j], sender.town, old fabric)
-      }
-    }
-
-    invariant sender.allowance <= old sender.allowance
-      or any packet in packets { journey.has_arrived(packet.place, sender.town, old fabric) }
-    invariant (sender.allowance >= old sender.allowance
-        and sender.halved_at == old sender.halved_at)
-      or (sender.halved_at == fabric.now
-        and any packet in packets { journey.is_back_home(packet.place, old fabric) })
+    invariant fabric.is_in_tick_of(old fabric)
+    invariant journey.took_the_tickets(old sender, sender, old fabric, fabric)
+    invariant has_moved_from(index, old sender, sender, old fabric)
 
     match fabric.next_move(sender.in_flight[index].place, sender.town) {
       :stay => {}

@@ -1,0 +1,153 @@
+// The steps that network.stet's claims need. None of this runs.
+part of network
+
+// What `journey.has_moved` says, when only the packets from `index` on have been moved.
+spec fn has_moved_from(index: Int, before: Sender, after: Sender, fabric: Fabric) -> Bool {
+  (packets, town) = (before.in_flight, before.town)
+  after.remembers(before)
+    and 0 <= index <= min(packets.size, after.in_flight.size)
+    and (every k in 0..index { after.in_flight[k] == packets[k] })
+    and (every number: Int {
+      after.delivered.has(number)
+        == (before.delivered.has(number) or any k in index..packets.size {
+          packets[k].number == number and journey.has_arrived(packets[k].place, town, fabric)
+        })
+    })
+    and (every k in index..packets.size {
+      journey.has_arrived(packets[k].place, town, fabric)
+        or journey.is_back_home(packets[k].place, fabric)
+        or any j in index..after.in_flight.size {
+          journey.goes_on(packets[k], after.in_flight[j], town, fabric)
+        }
+    })
+    and (every j in index..after.in_flight.size {
+      any k in index..packets.size {
+        journey.goes_on(packets[k], after.in_flight[j], town, fabric)
+      }
+    })
+    and journey.has_cause_for_pace(before, after, fabric)
+}
+
+proof fn new_senders_hold_nothing(senders: [Sender]) {
+  require every sender in senders { sender.in_flight.is_empty() }
+  claim every cable: CableId {
+    every ticket: Int { holders(senders, cable, ticket) == 0 }
+  } by {
+    sum_bounds(senders, sender => journey.holders(sender, cable, ticket), 0, 0)
+  }
+}
+
+// Once everyone has had a turn, nobody is still waiting with a ticket that has been called.
+proof fn called_tickets_are_given_up(
+  before: [Sender],
+  after: [Sender],
+  start: Fabric,
+  end: Fabric,
+) {
+  require before.size == after.size and end.is_in_tick_of(start)
+  require every k, sender in before { journey.has_had_turn(sender, after[k], start) }
+  claim every cable: CableId {
+    every ticket: Int {
+      if start.has_called(cable, ticket) { holders(after, cable, ticket) == 0 }
+    }
+  } by {
+    if start.has_called(cable, ticket) {
+      prove every k in 0..after.size { journey.holders(after[k], cable, ticket) == 0 } by {
+        called_ticket_is_given_up(before[k], after[k], start, cable, ticket)
+      }
+
+      sum_bounds(after, sender => journey.holders(sender, cable, ticket), 0, 0)
+    }
+  }
+}
+
+proof fn called_ticket_is_given_up(
+  before: Sender,
+  after: Sender,
+  fabric: Fabric,
+  cable: CableId,
+  ticket: Int,
+) {
+  require journey.has_had_turn(before, after, fabric) and fabric.has_called(cable, ticket)
+  claim journey.holders(after, cable, ticket) == 0
+
+  prove every packet in after.in_flight { not journey.has_ticket(packet.place, cable, ticket) }
+}
+
+proof fn rewiring_keeps_tickets(before: [Sender], after: [Sender], earlier: Fabric, later: Fabric) {
+  require before.size <= after.size
+  require every k, sender in after {
+    if k < before.size {
+      journey.is_rewired(before[k], sender, later)
+    } else {
+      sender.in_flight.is_empty()
+    }
+  }
+
+  require every cable: CableId {
+    every ticket: Int {
+      holders(before, cable, ticket) == Int(earlier.holds(cable, ticket))
+        and (earlier.holds(cable, ticket) or not later.holds(cable, ticket))
+        and not (earlier.holds(cable, ticket) and later.has_called(cable, ticket))
+    }
+  }
+
+  claim every cable: CableId {
+    every ticket: Int {
+      holders(after, cable, ticket) == Int(later.holds(cable, ticket))
+    }
+  } by {
+    rewired_holders(before, after, later, cable, ticket)
+  }
+}
+
+proof fn rewired_holders(
+  before: [Sender],
+  after: [Sender],
+  fabric: Fabric,
+  cable: CableId,
+  ticket: Int,
+) {
+  require before.size <= after.size
+  require every k, sender in after {
+    if k < before.size {
+      journey.is_rewired(before[k], sender, fabric)
+    } else {
+      sender.in_flight.is_empty()
+    }
+  }
+
+  claim holders(after, cable, ticket)
+    == if fabric.holds(cable, ticket) or fabric.has_called(cable, ticket) {
+      holders(before, cable, ticket)
+    } else {
+      0
+    }
+
+  if after.size > 0 {
+    last = after.size - 1
+    rewired_holders(before[..min(last, before.size)], after[..last], fabric, cable, ticket)
+    if last < before.size {
+      kept_holders(before[last].in_flight, after[last].in_flight, fabric, cable, ticket)
+    }
+  }
+}
+
+proof fn kept_holders(
+  before: [Packet],
+  after: [Packet],
+  fabric: Fabric,
+  cable: CableId,
+  ticket: Int,
+) {
+  require before.size == after.size
+    and every k, packet in before { journey.is_kept(packet, after[k], fabric) }
+  claim after.count(packet => journey.has_ticket(packet.place, cable, ticket))
+    == if fabric.holds(cable, ticket) or fabric.has_called(cable, ticket) {
+      before.count(packet => journey.has_ticket(packet.place, cable, ticket))
+    } else {
+      0
+    }
+
+  if after.size > 0 { kept_holders(before[1..], after[1..], fabric, cable, ticket) }
+}
