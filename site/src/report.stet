@@ -4,7 +4,8 @@ import shading { Vec2 }
 import ./layout/track { Gate }
 import ./picture/colors { hue_of }
 import ./rules/fair { Stream }
-import ./rules/packet { CableId }
+import ./rules/packet { CableId, Packet }
+import ./rules/routes
 import ./rules/sender { Sender }
 import ./rules/wiring { Capacity, QueueLimit }
 import ./world { World }
@@ -22,23 +23,57 @@ fn census(senders: [Sender]) -> Census {
   // Every packet is waiting, traveling, returning or delivered.
   claim result.made == senders.sum(sender => sender.made)
   claim result.made == result.waiting + result.traveling + result.returning + result.delivered
+  claim is_count_of(senders, result)
 
   var total = Census {}
-  for sender in senders { total.add(sender) }
+  for counted, sender in senders {
+    invariant total.missing() == 0 and total.made == senders[..counted].sum(other => other.made)
+    invariant is_count_of(senders[..counted], total)
+
+    total.add(sender)
+  }
 
   total
+}
+
+// Each packet is under its own heading.
+spec fn is_count_of(senders: [Sender], total: Census) -> Bool {
+  total.waiting == senders.sum(sender => sender.at_home.size + in_queues(sender.in_flight))
+    and total.traveling == senders.sum(sender => on_cables(sender.in_flight))
+    and total.returning == senders.sum(sender => in_the_air(sender.in_flight))
+    and total.delivered == senders.sum(sender => sender.delivered.count)
+}
+
+spec fn in_queues(packets: [Packet]) -> Int {
+  packets.count(packet => packet.place is :waiting(_, _, _))
+}
+
+spec fn on_cables(packets: [Packet]) -> Int {
+  packets.count(packet => packet.place is :traveling(_, _))
+}
+
+spec fn in_the_air(packets: [Packet]) -> Int {
+  packets.count(packet => packet.place is :returning(_, _, _))
 }
 
 spec fn Census.missing(self) -> Int { @made - @waiting - @traveling - @returning - @delivered }
 
 fn Census.add(edit self, sender: Sender) {
   claim @missing() == old @missing() and @made == old @made + sender.made
+  claim @waiting == old @waiting + sender.at_home.size + in_queues(sender.in_flight)
+  claim @traveling == old @traveling + on_cables(sender.in_flight)
+  claim @returning == old @returning + in_the_air(sender.in_flight)
+  claim @delivered == old @delivered + sender.delivered.count
 
   @made += sender.made
   @waiting += sender.at_home.size
   @delivered += sender.delivered.count
   for counted, packet in sender.in_flight {
     invariant @missing() == old @missing() + sender.in_flight.size - counted
+    invariant @traveling == old @traveling + on_cables(sender.in_flight[..counted])
+    invariant @returning == old @returning + in_the_air(sender.in_flight[..counted])
+    invariant @waiting
+      == old @waiting + sender.at_home.size + in_queues(sender.in_flight[..counted])
 
     match packet.place {
       :waiting(_, _, _) => @waiting += 1
@@ -82,6 +117,13 @@ fn standings(world: World) -> List<Standing> {
   // The Fair figures of the towns that cross a cable never add up to more than it carries.
   claim every id, cable in plan.wiring.cables {
     fair_tenths_on(id, result, plan.streams) <= 10 * cable.capacity
+  }
+
+  // A town is said to have a route just when some cables lead from it to its receiver.
+  claim every k, town in plan.wiring.towns {
+    town.home == town.destination
+      or result[k].has_route
+        == any way: List<CableId> { routes.is_way(way, town.home, town.destination, plan.wiring) }
   }
 
   List.filled_by(world.plan().streams.size, town => {
@@ -147,6 +189,18 @@ pub data Gauge {
 pub fn Gauge.wait_seconds(self) -> F64 { F64(@waiting) / F64(@capacity) }
 
 fn gauges(world: World) -> List<Gauge> {
+  spec cables = world.plan().wiring.cables
+  claim result.size == cables.size
+
+  // A queue's count is of its own cable's queue, and is never over the limit that's beside it.
+  claim every gauge in result {
+    cables.get(gauge.id) is some(cable)
+      and gauge.capacity == cable.capacity
+      and gauge.queue_limit == cable.queue_limit
+      and gauge.waiting == world.network.fabric.waiting_for(gauge.id)
+      and 0 <= gauge.waiting <= gauge.queue_limit
+  }
+
   world.plan().wiring.cables.map((id, cable) => Gauge {
     id,
     capacity: cable.capacity,
@@ -166,6 +220,10 @@ pub data Report {
 }
 
 pub fn Report.new(world: World, followed: Size) -> Report {
+  // The ledger is of all the senders.
+  claim is_count_of(world.network.senders, result.census)
+  claim result.census.made == world.network.senders.sum(sender => sender.made)
+
   Report {
     census: census(world.network.senders),
     standings: standings(world),

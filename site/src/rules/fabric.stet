@@ -24,6 +24,10 @@ pub spec fn Fabric.holds(self, cable: CableId, ticket: Int) -> Bool {
   @queues.get(cable) is some(queue) and queue.holds(ticket)
 }
 
+pub spec fn Fabric.waiting_for(self, cable: CableId) -> Int {
+  if @queues.get(cable) is some(queue) { queue.length() } else { 0 }
+}
+
 pub spec fn Fabric.has_called(self, cable: CableId, ticket: Int) -> Bool {
   @queues.get(cable) is some(queue) and queue.ahead_of(ticket) < 0
 }
