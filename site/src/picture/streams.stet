@@ -22,7 +22,7 @@ pub fn draw(edit shapes: Shapes, edit raised: Shapes, world: World, pixel_size: 
 // Each edge is a pale line in a dark groove, so it looks the same in a stream as on a bare cable.
 // An outline that's only a few pixels wide is fainter, or it would hide its stream.
 fn outline(edit shapes: Shapes, edit raised: Shapes, world: World, town: Size, pixel_size: F32) {
-  half_width = world.plan().fair_rate(town) * stream_width_per_rate / 2
+  half_width = outline_half_width(world, town)
   strength = smoothstep(1, 5, half_width / pixel_size)
   groove = colors.well.with_alpha(0.9 * strength)
   faint = color_of(town).mix(white, 0.55).with_alpha(0.6)
@@ -57,5 +57,22 @@ fn flow(edit shapes: Shapes, world: World, cable: CableId, town: Size) {
 
 // Half of a stream's width, at the place that its packets reach this long after entering a cable.
 pub fn half_width_at(world: World, cable: CableId, town: Size, ticks: F32) -> F32 {
-  world.meter.rate(cable, town, ticks.to_int_clamped()) * stream_width_per_rate / 2
+  half_width_for(world.meter.rate(cable, town, ticks.to_int_clamped()))
+}
+
+fn outline_half_width(world: World, town: Size) -> F32 {
+  half_width_for(world.plan().fair_rate(town))
+}
+
+fn half_width_for(rate: F32) -> F32 { rate * stream_width_per_rate / 2 }
+
+// A town that gets exactly its share never looks greedy, or starved.
+pub proof fn a_fair_stream_fills_its_outline(world: World, cable: CableId, town: Size, ticks: F32) {
+  require town < world.plan().streams.size
+  claim if identical(
+    world.meter.rate(cable, town, ticks.to_int_clamped()),
+    world.plan().fair_rate(town),
+  ) {
+    identical(half_width_at(world, cable, town, ticks), outline_half_width(world, town))
+  }
 }

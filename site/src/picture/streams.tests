@@ -1,9 +1,12 @@
 import shading { Vec2 }
 import test_tabs { TestColor }
-import ../looking { Viewer, is_sky }
+import ../looking { Viewer, brightness, is_coral, is_sky }
 import ../page/stage
+import ../rules/packet { Point }
+import ../rules/wiring { Cable, Town, Wiring }
 import ../scenes { Scene }
 import ./packets
+import ./shapes { Rib }
 import ./sparks
 import ./towns
 
@@ -96,4 +99,89 @@ test "a narrow outline lets its stream's color through" with test_tabs {
   for k in 8..14 {
     expect is_sky(viewer.color(twin.layout.lane(1, 1).points[k]))
   }
+}
+
+// The far rib of each slice that's drawn, in order.
+data Drawn { water: List<Rib>, grooves: List<Rib>, lines: List<Rib> }
+
+fn drawn(world: World) -> Drawn {
+  var low = Shapes {}, raised = Shapes {}
+  draw(edit low, edit raised, world, 1)
+  Drawn {
+    water: low.slices.filter(slice => slice.fill.a > 0).map(slice => slice.to),
+    grooves: low.slices.filter(slice => slice.fill.a == 0).map(slice => slice.to),
+    lines: raised.slices.map(slice => slice.to),
+  }
+}
+
+fn half_widths_at(ribs: [Rib], place: Vec2) -> List<F32> {
+  ribs.filter(rib => rib.at == place).map(rib => rib.half_width)
+}
+
+// The queue never empties, so the cable carries just what it can, and that's all the town's share.
+test "a town that gets exactly its share fills its outline, and no more" {
+  capacity: Int = each(60, 120, 360)
+  var wiring = Wiring { junctions: [Point { x: 0, y: 0 }, Point { x: 300, y: 0 }], next_cable: 1 }
+  wiring.cables[0] = Cable { from: 0, to: 1, capacity, queue_limit: 1200 }
+  wiring.towns = [Town { home: 0, destination: 1, senders: capacity * 3 / 2 }]
+  var world = World(wiring)
+  world.advance(8)
+
+  (ribs, expected) = (drawn(world), F32(capacity) * 0.12)
+  for place in world.layout.lane(0, 0).points[1..] {
+    for part in [ribs.water, ribs.grooves, ribs.lines] {
+      [half_width] = half_widths_at(part, place) else panic("it's drawn once")
+      expect (half_width - expected).abs() < expected * 0.002
+    }
+  }
+}
+
+// A packet a second is 0.24 wide, and the width travels down the cable with its packets.
+test "each stream is as wide as its own rate, and each outline as its own share" {
+  set_time_limit(2m)
+  world = stage.under_way(each(Scene.all))
+  (ribs, plan) = (drawn(world), world.plan())
+  var slice_count = 0
+  for town, stream in plan.streams {
+    share = F32(plan.shares[town] * stream.senders) / 60
+    for cable in stream.route {
+      places = world.layout.lane(cable, town).points
+      ticks = plan.wiring.ticks_along(plan.wiring.cable(cable))
+      slice_count += places.size - 1
+      for k in 1..places.size {
+        // Rounding can put a rib on either side of a tick.
+        ago = k * ticks / (places.size - 1)
+        rates = [world.meter.rate(cable, town, ago), world.meter.rate(cable, town, max(ago - 1, 0))]
+        expect half_widths_at(ribs.water, places[k])
+          .any(half => rates.any(rate => (half - rate * 0.12).abs() < 0.001))
+        expect half_widths_at(ribs.lines, places[k])
+          .any(half => (half - share * 0.12).abs() < 0.001)
+      }
+    }
+  }
+
+  expect ribs.lines.size == slice_count and ribs.grooves == ribs.lines
+}
+
+test "on the screen, a stream ends where its rate says" with test_tabs {
+  set_time_limit(5m)
+  (viewer, twin) = (looking.open(:near_and_far), stage.under_way(:near_and_far))
+  viewer.draw()
+  lane = twin.layout.lane(0, 0)
+  ticks = twin.plan().wiring.ticks_along(twin.plan().wiring.cable(0))
+  covered = sparkles(twin)
+  var seen = 0
+  for k in 4..12 {
+    half_width = twin.meter.rate(0, 0, k * ticks / (lane.points.size - 1)) * 0.12
+    for outward in [lane.across(k), lane.across(k) * -1] {
+      edge = lane.points[k] + outward * half_width
+      if covered.any(sparkle => (sparkle - edge).length() < 12) { continue }
+      inside = viewer.color(edge - outward * 2.5)
+      expect is_coral(inside) and inside.r > 130
+      expect brightness(viewer.color(edge + outward * 2.5)) < 100
+      seen += 1
+    }
+  }
+
+  expect seen >= 4
 }
