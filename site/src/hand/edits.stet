@@ -44,6 +44,8 @@ pub fn junction_near(place: Vec2, layout: Layout, except: JunctionId? = none) ->
 }
 
 pub fn move_junction(edit wiring: Wiring, junction: JunctionId, place: Vec2, layout: Layout) {
+  claim identical(wiring, Wiring { ..old wiring, junctions: wiring.junctions })
+
   if junction_near(place, layout, except: junction) is none {
     wiring.junctions[junction] = to_point(place)
   }
@@ -51,11 +53,16 @@ pub fn move_junction(edit wiring: Wiring, junction: JunctionId, place: Vec2, lay
 
 // A cable that ends on open ground gets a new junction there.
 pub fn draw_cable(edit wiring: Wiring, from: JunctionId, place: Vec2, layout: Layout) -> CableId {
+  claim wiring.towns == old wiring.towns
+
   to = junction_near(place, layout) else wiring.add_junction(to_point(place))
   wiring.lay(Cable { from, to })
 }
 
 pub fn found_town(edit wiring: Wiring, place: Vec2, plan: Plan, layout: Layout) {
+  claim wiring.keeps_towns_of(old wiring)
+  claim if succeeds { wiring.towns.size == old wiring.towns.size + 1 <= max_towns }
+
   if wiring.towns.size >= max_towns { fail Refusal.too_many_towns }
   if junction_near(place, layout) is not none { fail Refusal.no_room }
 

@@ -78,6 +78,18 @@ pub fn Wiring.add_junction(edit self, at: Point) -> JunctionId {
 pub fn Cable.touches(self, junction: JunctionId) -> Bool { @from == junction or @to == junction }
 
 pub fn Wiring.lay(edit self, cable: Cable) -> CableId {
+  claim if fails {
+    identical(self, old self)
+  } else {
+    result == old @next_cable
+      and @next_cable == result + 1
+      and @cables.get(result) == cable
+      and @towns == old @towns
+      and @junctions == old @junctions
+      and @cables.size <= max_cables
+      and every id: CableId { id == result or @cables.get(id) == (old @cables).get(id) }
+  }
+
   if cable.from == cable.to { fail Refusal.same_junction }
   if @cables.any((_, other) => other.touches(cable.from) and other.touches(cable.to)) {
     fail Refusal.already_joined
@@ -90,6 +102,13 @@ pub fn Wiring.lay(edit self, cable: Cable) -> CableId {
   @next_cable - 1
 }
 
-pub fn Wiring.cut(edit self, cable: CableId) { @cables.retain((id, _) => id != cable) }
+pub fn Wiring.cut(edit self, cable: CableId) {
+  claim identical(self, Wiring { ..old self, cables: @cables })
+  claim every id: CableId {
+    @cables.get(id) == if id == cable { none } else { (old @cables).get(id) }
+  }
+
+  @cables.retain((id, _) => id != cable)
+}
 
 pub fn Wiring.cable(self, id: CableId) -> Cable { @cables.get(id) else panic("no such cable") }

@@ -1,0 +1,117 @@
+// A student who tries anything, through the same edits that the pointer makes.
+import shading { Vec2, vec2 }
+import ./hand/edits
+import ./hand/target
+import ./picture/cables
+import ./picture/packets
+import ./picture/shapes { Shapes }
+import ./picture/sparks
+import ./picture/streams
+import ./picture/towns
+import ./report { Report }
+import ./rules/samples { fork, shared_cable }
+import ./rules/wiring { Cable, Capacity, QueueLimit }
+
+// Places are on a grid that the fork's junctions are on too, so that things often coincide.
+data Spot { column: Column, row: Row }
+type Column = Int where -2 <= it <= 9
+type Row = Int where -4 <= it <= 4
+
+fn Spot.place(self) -> Vec2 { vec2(F32(@column * 120), F32(@row * 90)) }
+
+// A number picks one of the junctions or cables that there are.
+type Gesture =
+  | wait(ticks: u8)
+  | draw(from: u8, to: Spot)
+  | move(junction: u8, to: Spot)
+  | found(at: Spot)
+  | resize(cable: u8, capacity: Capacity, limit: QueueLimit)
+  | cut(cable: u8)
+
+type Gestures = List<Gesture> where it.size <= 12
+
+fn World.perform(edit self, gesture: Gesture) {
+  var wiring = copy @plan().wiring
+  hubs = List.filled_by(@layout.hubs.size, k => k).filter(k => @layout.hubs[k].is_used)
+  ids = wiring.cables.keys()
+  match gesture {
+    :wait(ticks) => return @advance(F32(ticks) / 100)
+    :draw(from, to) => _ = edits.draw_cable(
+      edit wiring,
+      hubs[Int(from) % hubs.size],
+      to.place(),
+      @layout,
+    ) catch _ {
+      return
+    }
+    :move(junction, to) =>
+      edits.move_junction(edit wiring, hubs[Int(junction) % hubs.size], to.place(), @layout)
+    :found(at) => edits.found_town(edit wiring, at.place(), @plan(), @layout) catch _ { return }
+    :resize(pick, capacity, queue_limit) => {
+      id = ids.get(Int(pick) % max(ids.size, 1)) else return
+      wiring.cables[id] = Cable { ..wiring.cable(id), capacity, queue_limit }
+    }
+    :cut(pick) => wiring.cut(ids.get(Int(pick) % max(ids.size, 1)) else return)
+  }
+
+  @rewire(wiring)
+}
+
+fn is_somewhere(place: Vec2) -> Bool { place.length() < 100_000 }
+
+// A NaN isn't a panic, and a GPU may draw anything for one.
+fn expect_drawable(world: World) {
+  var shapes = Shapes {}, sky = Shapes {}
+  petals = towns.petals(world)
+  streams.draw(edit shapes, edit sky, world, 1)
+  packets.draw(edit shapes, edit sky, world, petals, 0)
+  towns.draw(edit shapes, world, petals)
+  sparks.draw_eyes(edit sky, world)
+  for layer in [shapes, sky] + cables.layers(world.layout, world.plan().wiring) {
+    expect layer.strokes.all(it => is_somewhere(it.from) and is_somewhere(it.to) and it.radius > 0)
+    expect layer.slices.all(it => is_somewhere(it.to.at + it.to.across) and it.to.half_width >= 0)
+  }
+}
+
+// Where they enter a cable, the outlines lie side by side, and none sticks out of it.
+fn expect_outlines_fit(world: World) {
+  for id, pipe in world.layout.pipes {
+    var spans = List<(F32, F32)>()
+    for town, stream in world.plan().streams {
+      if not stream.route.has(id) { continue }
+      middle = (world.layout.lane(id, town).at(0) - pipe.mouth.at).dot(pipe.track.across(0))
+      half_width = world.plan().fair_rate(town) * 0.12
+      expect middle.abs() + half_width < pipe.half_width
+      expect spans.all(((other, its_half)) => (other - middle).abs() > half_width + its_half)
+      spans.push((middle, half_width))
+    }
+  }
+}
+
+test "whatever the student does, the world goes on and can be drawn" (gestures: Gestures) {
+  set_time_limit(5m)
+  var world = World(fork())
+  world.perform(:resize(shared_cable, 10, 4))
+  world.advance(1.5)
+  for gesture in gestures {
+    world.perform(gesture)
+
+    // A paused world is drawn before its next tick, and a slow one between ticks.
+    for seconds in [0.0, 0.025] {
+      world.advance(F32(seconds))
+      expect_drawable(world)
+      rows = Report(world, world.network.senders.size - 1).standings
+      expect rows.all(row => row.percent_of_fair >= 0 and row.trip_seconds >= 0)
+    }
+
+    expect_outlines_fit(world)
+    _ = target.at(vec2(500, 0), 12, world)
+  }
+}
+
+test "a second is sixty ticks, however it's cut into frames" {
+  var world = World(fork())
+  frames: Int = each(1, 7, 60, 144)
+  for _ in 0..frames { world.advance(1.005 / F32(frames)) }
+  expect world.network.fabric.now == 60 and (world.spare - 0.3).abs() < 0.01
+}
