@@ -116,3 +116,80 @@ test "whatever the student does, each place in a queue holds exactly one packet"
     }
   }
 }
+
+// What a tick did, worked out from where each packet was before it and where it is now.
+fn happenings(before: Network, after: Network) -> List<Event> {
+  var found = List<Event>()
+  now = after.fabric.now
+  for k, sender in after.senders {
+    for packet in before.senders[k].in_flight {
+      if sender.delivered.has(packet.number) {
+        found.push(:delivered(sender.town, now - packet.launched_at))
+      }
+    }
+
+    for packet in sender.in_flight {
+      match packet.place {
+        :traveling(cable, span) if span.since == now => found.push(:departed(cable, sender.town))
+        :returning(_, some(cable), span) if span.since == now => found.push(:turned_away(cable))
+        else => {}
+      }
+    }
+  }
+
+  found
+}
+
+type Meddlings = List<Meddling> where it.size <= 6
+
+// The meter knows nothing but the events, so every measured rate rests on this.
+test "a tick's events are just what happened to its packets" (meddlings: Meddlings) {
+  set_time_limit(2m)
+  var network = Network(fork())
+  network.meddle(:stretch(shared_cable, 4))
+  network.run(150)
+  for meddling in meddlings + [:wait(0)] {
+    network.meddle(meddling)
+    for _ in 0..12 {
+      before = copy network
+      events = network.tick()
+      expected = happenings(before, network)
+      expect events.size == expected.size
+      for event in events {
+        expect events.count(it => it == event) == expected.count(it => it == event)
+      }
+    }
+  }
+}
+
+test "a sender that has a route soon uses its room, and one that has none launches nothing" {
+  var wiring = fork()
+  wiring.cut(0)
+  var network = Network(wiring)
+  network.run(100)
+  expect network.senders.all(sender => sender.made == Int(sender.town == 1))
+}
+
+test "once the student leaves it alone, every packet that has a way gets through" (
+  meddlings: Meddlings,
+) {
+  set_time_limit(2m)
+  var wiring = fork()
+  for edit town in wiring.towns { town.senders = 3 }
+  var network = Network(wiring)
+  network.run(400)
+  for meddling in meddlings { network.meddle(meddling) }
+
+  var owed = List<(Size, Int)>()
+  for k, sender in network.senders {
+    if network.fabric.plan.streams[sender.town].route.is_empty() { continue }
+    for number in 0..sender.made { owed.push((k, number)) }
+  }
+
+  for _ in 0..120 {
+    owed.retain(((k, number)) => not network.senders[k].delivered.has(number))
+    if not owed.is_empty() { network.run(60) }
+  }
+
+  expect owed.is_empty()
+}
