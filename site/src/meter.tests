@@ -1,6 +1,6 @@
 import ./rules/samples { fork, shared_cable }
 
-fn is_near(measured: F32, expected: F32) -> Bool { (measured - expected).abs() < expected * 0.02 }
+fn is_near(measured: F32, expected: F32) -> Bool { (measured - expected).abs() < expected * 0.002 }
 
 test "steady traffic is measured at its rate, for its own town and cable" {
   plan = Plan(fork())
@@ -31,4 +31,23 @@ test "a stream has no gap when its cable is lengthened" {
   for _ in 0..600 { meter.record([:departed(shared_cable, 0)], plan) }
 
   expect is_near(meter.rate(shared_cable, 0, 400), 60)
+}
+
+test "a town's trip is the average of its recent packets'" {
+  plan = Plan(fork())
+  var meter = Meter()
+  for _ in 0..600 { meter.record([:delivered(0, 600)], plan) }
+  for _ in 0..1800 { meter.record([:delivered(0, 60), :delivered(0, 180)], plan) }
+
+  expect is_near(meter.reading(0).trip_seconds, 2)
+}
+
+test "a burst is remembered to the very end of its cable" {
+  plan = Plan(fork())
+  var meter = Meter()
+  meter.record([:departed(shared_cable, 0)], plan)
+
+  // The cable takes 101 ticks.
+  for _ in 0..102 { meter.record([], plan) }
+  expect meter.rate(shared_cable, 0, 101) == 1.25 and meter.rate(shared_cable, 0, 100) < 1.25
 }

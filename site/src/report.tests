@@ -65,3 +65,47 @@ test "after any rewiring, \"no route\" marks just the towns that can't reach the
       == wiring.towns.map(town => not can_reach(town, wiring))
   }
 }
+
+// Each town has a cable to itself, whose queue is never empty, and never turns a packet away.
+fn side_by_side() -> World {
+  var wiring = fork()
+  wiring.cut(shared_cable)
+  wiring.cables[0] = Cable { from: 0, to: 2, capacity: 60, queue_limit: 1200 }
+  wiring.cables[1] = Cable { from: 1, to: 2, capacity: 120, queue_limit: 1200 }
+  _ = wiring.lay(Cable { from: 3, to: 0 }) catch _ { panic("this can be laid") }
+  wiring.towns = [
+    Town { home: 0, destination: 2, senders: 2 },
+    Town { home: 1, destination: 2, senders: 3 },
+  ]
+  var world = World(wiring)
+  world.advance(200)
+  world
+}
+
+// Every allowance ends at 64. A sender hesitates, and only launches 30 or 40 a second when it has
+// room for 6 or 8 more. So by Little's law, the trips take 2 * 58 / 60 and 3 * 56 / 120 seconds.
+test "Gets and Trip are what the cables and the allowances come to" {
+  rows = standings(side_by_side())
+  expect rows.map(row => (row.gets, row.trip())) == [(60, "1.9 s"), (120, "1.4 s")]
+  expect rows.all(row => (row.percent_of_fair - 100).abs() < 0.2)
+}
+
+test "a gauge says whether its own cable is on a route" {
+  expect gauges(side_by_side()).map(gauge => (gauge.id, gauge.is_on_a_route))
+    == [(0, true), (1, true), (3, false)]
+}
+
+test "the chart has the followed sender's allowances, and its own town's average" {
+  var wiring = fork()
+  wiring.towns.push(Town { home: 2, destination: 3, senders: 5 })
+  var world = World(wiring), own = List<F64>(), average = List<F64>()
+  for _ in 0..40 {
+    world.advance(0.5)
+    own.insert(0, F64(world.network.senders[33].allowance))
+    average.insert(0, F64(world.network.senders[30..].sum(sender => Int(sender.allowance))) / 5)
+  }
+
+  followed = Report(world, 33).followed
+  expect (followed.town, followed.seat) == (2, 3)
+  expect followed.own == own and followed.average == average and own != average
+}

@@ -1,0 +1,43 @@
+// The proofs say when a packet falls home. These say from where, and for how long.
+import ./samples { fork, shared_cable }
+
+fn after(ticks: Int) -> Fabric {
+  var fabric = Fabric(fork())
+  for _ in 0..ticks { fabric.tick() }
+  fabric
+}
+
+// The fork's junction 2 is 300 from either town, which adds 37 ticks to the least fall, of 150.
+const junction = Point { x: 240, y: 0 }
+const fall = Span { since: 25, until: 212 }
+
+test "a full queue turns a packet away at its own junction" {
+  var fabric = after(25)
+  for ticket in 0..100 {
+    expect fabric.forward(2, 0) == :waiting(shared_cable, ticket, 25)
+  }
+
+  expect fabric.forward(2, 0) == :returning(junction, shared_cable, fall)
+}
+
+test "a shrunk queue keeps its first packets, and turns away the rest" {
+  var fabric = after(25), wiring = fork()
+  places = List.filled_by(6, _ => fabric.forward(2, 0))
+  wiring.cables[shared_cable] = Cable { ..wiring.cable(shared_cable), queue_limit: 4 }
+  fabric.rewire(wiring)
+  expect places.map(place => fabric.resettle(place, 0, fork()))
+    == places[..4] + List.filled(2, Place.returning(junction, shared_cable, fall))
+}
+
+test "a packet on a cable that's cut falls from where it had got to" {
+  var fabric = after(25), wiring = fork()
+  queued = fabric.forward(2, 0)
+  wiring.cut(shared_cable)
+  fabric.rewire(wiring)
+  expect fabric.resettle(queued, 0, fork()) == :returning(junction, none, fall)
+  expect fabric.forward(2, 0) == :returning(junction, none, fall)
+
+  // It's a quarter of the way along, and 429 from home.
+  expect fabric.resettle(:traveling(shared_cable, Span { since: 0, until: 100 }), 0, fork())
+    == :returning(Point { x: 390, y: 0 }, none, Span { since: 25, until: 228 })
+}
