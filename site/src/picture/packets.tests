@@ -2,6 +2,10 @@
 import shading { vec2 }
 import ../rules/packet { Point }
 import ../rules/samples { fork, shared_cable }
+import ../page/stage
+import ../scenes { Scene }
+import ./shapes { Stroke }
+import ./towns
 
 test "a queue's first bead is at its cable, and its last is at the eye" {
   world = World(fork())
@@ -22,4 +26,54 @@ test "a spark flies from the eye that rejected it to its sender" {
   path = sparks.flight(world, Point { x: 240, y: 0 }, shared_cable, sender, 7)
   expect path.at(0) == world.layout.coil(shared_cable).eye
   expect (path.at(1) - sender).length() < 0.1
+}
+
+// Which town's color this is nearest to, whatever its brightness.
+fn town_of(stroke: Stroke) -> Size {
+  light = stroke.color.rgb()
+  List.filled_by(8, town => town).min_by(town => {
+    own = color_of(town)
+    gap = light / (light.r + light.g + light.b) - own / (own.r + own.g + own.b)
+    ((gap.r.abs() + gap.g.abs() + gap.b.abs()) * 1000).to_int_clamped()
+  }) else panic("there are colors")
+}
+
+test "every packet in flight is drawn once: in its town's color, or as a spark bound for its sender" {
+  set_time_limit(2m)
+  world = stage.under_way(each(Scene.all))
+  petals = towns.petals(world)
+  var shapes = Shapes {}, sky = Shapes {}
+  draw(edit shapes, edit sky, world, petals, 20)
+
+  var owners = List<Size>(), heads = List<Vec2>()
+  for k, sender in world.network.senders {
+    for packet in sender.in_flight {
+      if packet.place is :returning(from, queue, span) {
+        path = sparks.flight(world, from, queue, petals[k].tip, seed_of(packet.number, k))
+        heads.push(path.at(world.progress(span)))
+      } else {
+        owners.push(sender.town)
+      }
+    }
+  }
+
+  expect shapes.strokes.map(town_of) == owners
+  expect sky.strokes.filter(stroke => stroke.halo > 0).map(stroke => stroke.from) == heads
+  expect sky.strokes.count(stroke => stroke.hole > 0) == world.network.senders[20].in_flight.size
+}
+
+test "pulses fill their stream, and don't make it look wider" {
+  var world = World(fork())
+  world.advance(20)
+  (lane, now) = (world.layout.lane(shared_cable, 1), world.network.fabric.now)
+  span = Span { since: now - 50, until: now + 50 }
+  farthest = List
+      .filled_by(
+        200,
+        seed => (pulse_at(world, shared_cable, 1, span, seed).0 - lane.at(0.5)).length(),
+      )
+      .max()
+    else 0
+  half_width = world.meter.rate(shared_cable, 1, 50) * 0.12
+  expect half_width > 4 and half_width - 2 < farthest < half_width - 1
 }

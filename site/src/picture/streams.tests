@@ -134,6 +134,9 @@ test "a town that gets exactly its share fills its outline, and no more" {
       expect (half_width - expected).abs() < expected * 0.002
     }
   }
+
+  // Nor is the stretch inside the town any wider.
+  expect ribs.water.all(rib => rib.half_width < expected * 1.002)
 }
 
 // A packet a second is 0.24 wide, and the width travels down the cable with its packets.
@@ -161,6 +164,20 @@ test "each stream is as wide as its own rate, and each outline as its own share"
   }
 
   expect ribs.lines.size == slice_count and ribs.grooves == ribs.lines
+}
+
+test "each stream has its own town's color" {
+  set_time_limit(2m)
+  world = stage.under_way(:delta)
+  var low = Shapes {}, raised = Shapes {}
+  draw(edit low, edit raised, world, 1)
+  for town, stream in world.plan().streams {
+    for cable in stream.route {
+      place = world.layout.lane(cable, town).points[3]
+      fills = low.slices.filter(slice => slice.to.at == place and slice.fill.a > 0)
+      expect fills.map(slice => slice.fill.rgb()) == [color_of(town) * 0.75]
+    }
+  }
 }
 
 test "on the screen, a stream ends where its rate says" with test_tabs {
