@@ -98,6 +98,8 @@ pub spec fn has_moved(before: Sender, after: Sender, fabric: Fabric) -> Bool {
 pub spec fn is_just_launched(packet: Packet, sender: Sender, fabric: Fabric) -> Bool {
   packet.launched_at == fabric.now
     and sender.in_flight.size <= sender.allowance
+    and fabric.plan.streams.get(sender.town) is some(stream)
+    and not stream.route.is_empty()
     and fabric.plan.wiring.towns.get(sender.town) is some(town)
     and sets_out(packet.place, town.home, sender.town, fabric)
 }

@@ -55,7 +55,7 @@ pub type Event =
 
 pub fn Network.new(wiring: Wiring) -> Network {
   claim identical(result.fabric.plan.wiring, wiring)
-  claim every sender in result.senders { sender.made == 0 }
+  claim every sender in result.senders { sender.is_new() }
 
   var senders = List<Sender>(), turns = List<Size>()
   populate(edit senders, wiring.towns, 0)
@@ -70,13 +70,13 @@ fn populate(edit senders: List<Sender>, towns: [Town], first: Size) {
     and senders.map(sender => Int(sender.town)) == seats(towns[..first])
   claim senders.map(sender => Int(sender.town)) == seats(towns)
   claim senders.size >= old senders.size and every k, sender in senders {
-    if k < old senders.size { identical(sender, old senders[k]) } else { sender.made == 0 }
+    if k < old senders.size { identical(sender, old senders[k]) } else { sender.is_new() }
   }
 
   for town in first..towns.size {
     invariant senders.map(sender => Int(sender.town)) == seats(towns[..town])
     invariant senders.size >= old senders.size and every k, sender in senders {
-      if k < old senders.size { identical(sender, old senders[k]) } else { sender.made == 0 }
+      if k < old senders.size { identical(sender, old senders[k]) } else { sender.is_new() }
     }
 
     senders.grow_by(towns[town].senders, Sender(town))
@@ -101,7 +101,7 @@ pub fn Network.rewire(edit self, wiring: Wiring) {
     if k < old @senders.size {
       journey.is_rewired(old @senders[k], sender, @fabric)
     } else {
-      sender.made == 0
+      sender.is_new()
     }
   }
 
@@ -208,18 +208,26 @@ fn move_packets(edit sender: Sender, edit fabric: Fabric, edit events: List<Even
     invariant journey.took_the_tickets(old sender, sender, old fabric, fabric)
     invariant has_moved_from(index, old sender, sender, old fabric)
 
-    match fabric.next_move(sender.in_flight[index].place, sender.town) {
-      :stay => {}
-      :go(place) => {
-        report(place, sender.town, edit events)
-        sender.move(index, place)
-      }
-      :arrive => {
-        events.push(:delivered(sender.town, fabric.now - sender.in_flight[index].launched_at))
-        sender.deliver(index)
-      }
-      :land_at_home => sender.take_back(index, fabric.now)
+    move_packet(edit sender, index, edit fabric, edit events)
+  }
+}
+
+fn move_packet(edit sender: Sender, index: Size, edit fabric: Fabric, edit events: List<Event>) {
+  proved require index < sender.in_flight.size
+  claim fabric.is_in_tick_of(old fabric)
+  claim journey.took_the_tickets(old sender, sender, old fabric, fabric)
+
+  match fabric.next_move(sender.in_flight[index].place, sender.town) {
+    :stay => {}
+    :go(place) => {
+      report(place, sender.town, edit events)
+      sender.move(index, place)
     }
+    :arrive => {
+      events.push(:delivered(sender.town, fabric.now - sender.in_flight[index].launched_at))
+      sender.deliver(index)
+    }
+    :land_at_home => sender.take_back(index, fabric.now)
   }
 }
 

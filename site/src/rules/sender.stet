@@ -54,9 +54,12 @@ pub spec fn Sender.has_books_of(self, other: Sender) -> Bool {
     and identical(@delivered, other.delivered)
 }
 
+pub spec fn Sender.is_new(self) -> Bool {
+  @made == 0 and @in_flight.is_empty() and @allowance == 1 and @halved_at is none
+}
+
 pub fn Sender.new(town: Size) -> Sender {
-  claim result.town == town and result.made == 0
-  claim result.allowance == 1 and result.halved_at is none
+  claim result.town == town and result.is_new()
 
   Sender { town, delivered: Inbox() }
 }
