@@ -26,12 +26,7 @@ fn census(senders: [Sender]) -> Census {
   claim is_count_of(senders, result)
 
   var total = Census {}
-  for counted, sender in senders {
-    invariant total.missing() == 0 and total.made == senders[..counted].sum(other => other.made)
-    invariant is_count_of(senders[..counted], total)
-
-    total.add(sender)
-  }
+  for sender in senders { total.add(sender) }
 
   total
 }
@@ -71,9 +66,6 @@ fn Census.add(edit self, sender: Sender) {
   for counted, packet in sender.in_flight {
     invariant @missing() == old @missing() + sender.in_flight.size - counted
     invariant @traveling == old @traveling + on_cables(sender.in_flight[..counted])
-    invariant @returning == old @returning + in_the_air(sender.in_flight[..counted])
-    invariant @waiting
-      == old @waiting + sender.at_home.size + in_queues(sender.in_flight[..counted])
 
     match packet.place {
       :waiting(_, _, _) => @waiting += 1

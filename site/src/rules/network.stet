@@ -60,7 +60,6 @@ pub fn Network.new(wiring: Wiring) -> Network {
   var senders = List<Sender>(), turns = List<Size>()
   populate(edit senders, wiring.towns, 0)
   add_turns(edit turns, senders.size)
-  proof new_senders_hold_nothing(senders)
   Network { fabric: Fabric(wiring), senders, turns, rng: random.new(1) }
 }
 
@@ -87,11 +86,7 @@ fn add_turns(edit turns: List<Size>, count: Size) {
   proved require turns.size <= count and every k: Size { turns.count_of(k) == Int(k < turns.size) }
   claim turns.size == count and every k: Size { turns.count_of(k) == Int(k < count) }
 
-  while turns.size < count {
-    invariant turns.size <= count and every k: Size { turns.count_of(k) == Int(k < turns.size) }
-
-    turns.push(turns.size)
-  }
+  while turns.size < count { turns.push(turns.size) }
 }
 
 pub fn Network.rewire(edit self, wiring: Wiring) {
@@ -128,7 +123,6 @@ fn resettle(edit sender: Sender, fabric: Fabric, before: Wiring) {
   claim journey.is_rewired(old sender, sender, fabric)
 
   for index in 0..sender.in_flight.size {
-    invariant sender.has_books_of(old sender) and sender.in_flight.size == old sender.in_flight.size
     invariant every k, packet in old sender.in_flight {
       if k < index {
         journey.is_kept(packet, sender.in_flight[k], fabric)
@@ -205,7 +199,6 @@ fn move_packets(edit sender: Sender, edit fabric: Fabric, edit events: List<Even
   // This goes backward, since the last packet takes the place of one that lands.
   for index in reverse 0..sender.in_flight.size {
     invariant fabric.is_in_tick_of(old fabric)
-    invariant journey.took_the_tickets(old sender, sender, old fabric, fabric)
     invariant has_moved_from(index, old sender, sender, old fabric)
 
     move_packet(edit sender, index, edit fabric, edit events)

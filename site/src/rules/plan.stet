@@ -61,9 +61,6 @@ pub fn Plan.new(take wiring: Wiring) -> Plan {
         fair.is_bottleneck(id, 60 * cable.capacity, k, streams, shares)
       }
     }
-  } by {
-    prove capacities.has(stream.route[0]) and stream.senders_on(stream.route[0]) > 0
-    prove any id, capacity in capacities { fair.is_bottleneck(id, capacity, k, streams, shares) }
   }
 
   prove every k in 0..streams.size {

@@ -82,6 +82,8 @@ pub fn signposts_to(destination: JunctionId, wiring: Wiring) -> Signposts {
   var has_improved = true
   while has_improved {
     invariant signposts.point_toward(destination, wiring)
+
+    // A round that improves nothing has looked at every cable, and found no short cut.
     invariant has_improved or every id, _ in wiring.cables { signposts.is_no_short_cut(id, wiring) }
 
     has_improved = false

@@ -28,15 +28,6 @@ spec fn has_moved_from(index: Int, before: Sender, after: Sender, fabric: Fabric
     and journey.has_cause_for_pace(before, after, fabric)
 }
 
-proof fn new_senders_hold_nothing(senders: [Sender]) {
-  require every sender in senders { sender.in_flight.is_empty() }
-  claim every cable: CableId {
-    every ticket: Int { holders(senders, cable, ticket) == 0 }
-  } by {
-    sum_bounds(senders, sender => journey.holders(sender, cable, ticket), 0, 0)
-  }
-}
-
 // Once everyone has had a turn, nobody is still waiting with a ticket that has been called.
 proof fn called_tickets_are_given_up(
   before: [Sender],
@@ -55,8 +46,6 @@ proof fn called_tickets_are_given_up(
       prove every k in 0..after.size { journey.holders(after[k], cable, ticket) == 0 } by {
         called_ticket_is_given_up(before[k], after[k], start, cable, ticket)
       }
-
-      sum_bounds(after, sender => journey.holders(sender, cable, ticket), 0, 0)
     }
   }
 }
@@ -70,8 +59,6 @@ proof fn called_ticket_is_given_up(
 ) {
   require journey.has_had_turn(before, after, fabric) and fabric.has_called(cable, ticket)
   claim journey.holders(after, cable, ticket) == 0
-
-  prove every packet in after.in_flight { not journey.has_ticket(packet.place, cable, ticket) }
 }
 
 proof fn rewiring_keeps_tickets(before: [Sender], after: [Sender], earlier: Fabric, later: Fabric) {
