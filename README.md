@@ -43,36 +43,71 @@ The brief left these choices open.
 
 ## What's proved
 
+Each proof is about calls that return. It isn't proved that the code never panics, or that all its
+loops end.
+
+**Packets**
+
 - **Every packet is waiting, traveling, returning or delivered.** Each one that a sender has made is
-  in exactly one place, and the ledger's four counts add up to the number made. One that's at home,
-  to be sent again, counts as waiting. (`sender.stet`, `report.stet`)
-- **None is delivered twice.** A receiver is never handed a packet that it has had. (`inbox.stet`)
+  in exactly one place. The ledger counts each under its own heading, so its four counts add up to
+  the number made. One that's at home, to be sent again, counts as waiting. (`sender.stet`,
+  `report.stet`)
+- **None is delivered twice.** A receiver is never handed a packet that it has had, and no tick or
+  rewiring makes a sender forget a packet or a delivery. (`inbox.stet`, `network.stet`,
+  `world.stet`)
+- **A packet is delivered when it reaches its receiver, and at no other time.** It starts at its own
+  town, and at each junction it joins the signposted queue or falls home. It leaves a queue when its
+  turn comes, and spends its cable's length in ticks on the cable. (`journey.stet`, `network.stet`)
+- **A rewiring sends home just the packets whose cable was cut, or that no longer fit their queue.**
+  Those that have waited longest keep their places, and nothing else about a sender changes.
+  (`network.stet`, `fabric.stet`, `queue.stet`)
 - **A sender never launches beyond its current allowance,** which rises and halves as is said above.
-  (`sender.stet`)
-- **The fair shares never add up to more than a cable can carry,** after any rewiring. (`plan.stet`)
-- **Nor do the table's Fair figures,** for the towns that cross the cable. Each is never above its
-  town's share, and is less than 0.1 below it. Printing them is only tested. (`report.stet`)
-- **The shares are max-min fair, for the routes and capacities that they're given.** Each stream
-  that has a route crosses a cable on which no sender gets more than its own do, and which hasn't
-  room to give all its senders another packet a minute. They're worked out without looking at any
-  packet. (`fair.stet`)
-- A queue's length never passes its limit, it refuses a newcomer only when it's full, and it lets
-  packets go at its cable's capacity unless it runs empty. (`queue.stet`)
+  It sends the packets that came back before any new one. (`sender.stet`, `network.stet`)
+- Each place in a queue holds exactly one packet. A queue's length never passes its limit, it
+  refuses a newcomer only when it's full, and it lets packets go in order, at its cable's capacity
+  unless it runs empty. (`queue.stet`, `fabric.stet`, `network.stet`)
+
+**Routes and shares,** after any rewiring
+
+- **A town's route leads to its receiver, and no other way takes fewer ticks.** It's empty only if
+  no cables are needed or none lead there, and the table's rows know which towns have a way. The
+  signposts point along it. Measuring the distance between two junctions is only tested.
+  (`routes.stet`, `plan.stet`, `report.stet`)
+- **The fair shares never add up to more than a cable can carry.** They're worked out for the
+  senders that the network really has, without looking at any packet. (`plan.stet`, `network.stet`)
+- **They're max-min fair.** Each town that has a route crosses a cable on which no sender gets more
+  than its own do, and which hasn't room to give all its senders another packet a minute. So nobody
+  is due less than an even split, among all the senders, of the narrowest cable that there can be,
+  rounded down. A town with no route is due nothing. (`plan.stet`)
+- **The table's Fair figures fit every cable too.** Each is never above its town's share, and is
+  less than 0.1 below it. (`report.stet`)
+- A stream whose measured rate is its fair rate is given the same width as its outline. Drawing
+  those widths is only tested. (`streams.stet`)
+
+## What's checked as it runs
+
+- That a rewiring keeps every town, with its senders. The proofs about rewiring rest on that.
+  (`world.stet`)
 
 ## What's only tested
 
-- That routes are the shortest, that packets follow them and take the right time, and that rejected
-  ones get through in the end. It isn't proved that the code never panics, or that its loops end.
-- That each place in a queue holds exactly one packet, through generated runs of edits.
-- That "no route" marks just the towns that have none, through generated rewirings.
-- That each packet is counted under the right heading, and that the measured rates are right.
+- That a sender with room does launch, and that every packet that has a way gets through in the end,
+  through generated runs of edits.
+- How long a rejected packet takes to fall home, and where a stranded one falls from.
+- That a tick's events are just what happened to its packets, and that the rates, trips and charts
+  that are measured are right.
+- That the world goes on and can be drawn, through generated gestures, and that the outlines then
+  lie side by side within their cables.
+- That the page passes your edits to the world that it has, and prints the figures that were proved,
+  including "no route".
 - That each queue's count sits just outside its coil's rim and covers none of its packets, in every
   scene, at several sizes and zooms.
 - What the scenes say about long queues, near towns and long roads.
-- All that's drawn, including that an outline is as wide as the share that was proved. Tests open
-  the page with a GPU and look for cables, coils, streams, outlines, petals, pulses, beads and
-  sparks. They trace the outline of each stream that takes too much, drag things, and read the
-  panel, with its bars. That GPU is software, so the frame rate on a real one hasn't been measured.
+- All that's drawn. In every scene, tests measure each stream against its rate and each outline
+  against its share, and find one shape for each packet in flight. Others open the page with a GPU
+  and look for cables, coils, streams, outlines, petals, pulses, beads and sparks. They find a
+  stream's edge, trace the outline of each that takes too much, drag things, and read the panel,
+  with its bars. That GPU is software, so the frame rate on a real one hasn't been measured.
 
 ## The code
 
@@ -81,6 +116,7 @@ It's all in site/src.
 | | |
 |-|-|
 | rules/ | The network, whose state is whole numbers. Start with sender.stet and network.stet. |
+| rules/journey.stet | Where a packet may go next. It never runs, and the network is proved to keep to it. |
 | world.stet | The network with its meter, history and layout. scenes.stet has those to start from. |
 | layout/ | Where the hubs, cables, lanes and coils go. |
 | picture/ | The shapes for each of those, and the shaders. |
