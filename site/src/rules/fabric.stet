@@ -54,6 +54,12 @@ pub spec fn Fabric.has_issued(self, place: Place, earlier: Fabric) -> Bool {
   }
 }
 
+// A packet is only turned away from a queue that's full.
+spec fn Fabric.has_cause_for(self, place: Place) -> Bool {
+  :returning(_, some(id), _) = place else return true
+  @plan.wiring.cables.get(id) is some(cable) and @waiting_for(id) == cable.queue_limit
+}
+
 pub fn Fabric.new(wiring: Wiring) -> Fabric {
   claim identical(result.plan.wiring, wiring)
   claim every _, queue in result.queues { queue.length() == 0 }
@@ -99,7 +105,11 @@ pub fn Fabric.next_move(edit self, place: Place, town: Size) -> Move {
     :land_at_home => journey.is_back_home(place, old self)
   }
 
-  claim if result is :go(next) { @has_issued(next, old self) } else { identical(self, old self) }
+  claim if result is :go(next) {
+    @has_issued(next, old self) and @has_cause_for(next)
+  } else {
+    identical(self, old self)
+  }
 
   match place {
     :waiting(cable, ticket, _) if @queue(cable).has_called(ticket) =>
@@ -118,11 +128,7 @@ pub fn Fabric.next_move(edit self, place: Place, town: Size) -> Move {
 pub fn Fabric.forward(edit self, junction: JunctionId, town: Size) -> Place {
   claim @is_in_tick_of(old self) and journey.sets_out(result, junction, town, old self)
   claim @has_issued(result, old self)
-
-  // It's only turned away from a queue that's full.
-  claim if result is :returning(_, some(id), _) {
-    @queues[id].length() == @plan.wiring.cables[id].queue_limit
-  }
+  claim @has_cause_for(result)
 
   here = @plan.wiring.junctions[junction]
   cable = @plan.signposts[town].cables[junction] else return @fall(here, none, town)
@@ -140,13 +146,16 @@ fn Fabric.span_of(self, ticks: Int) -> Span { Span { since: @now, until: @now + 
 
 // ## Rewiring
 
+// A queue keeps those that still fit in it, in their places, and a new one is empty.
+pub spec fn Fabric.is_resized(self, earlier: Fabric) -> Bool {
+  every id, cable in @plan.wiring.cables {
+    @queues[id].is_resized(earlier.queues.get(id) else Queue(cable.queue_limit), cable.queue_limit)
+  }
+}
+
 pub fn Fabric.rewire(edit self, wiring: Wiring) {
   claim identical(@plan.wiring, wiring) and @now == old @now
-
-  // A queue keeps those that still fit in it, in their places, and a new one is empty.
-  claim every id, cable in wiring.cables {
-    @queues[id].is_resized((old @queues).get(id) else Queue(cable.queue_limit), cable.queue_limit)
-  }
+  claim @is_resized(old self)
 
   @plan = Plan(wiring)
   @queues.retain((id, _) => wiring.cables.has(id))

@@ -92,6 +92,7 @@ fn add_turns(edit turns: List<Size>, count: Size) {
 pub fn Network.rewire(edit self, wiring: Wiring) {
   proved require wiring.keeps_towns_of(@fabric.plan.wiring)
   claim identical(@fabric.plan.wiring, wiring) and @fabric.now == old @fabric.now
+  claim @fabric.is_resized(old @fabric)
   claim every k, sender in @senders {
     if k < old @senders.size {
       journey.is_rewired(old @senders[k], sender, @fabric)
