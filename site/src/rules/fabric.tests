@@ -1,5 +1,6 @@
 // The proofs say when a packet falls home. These say from where, and for how long.
 import ./samples { fork, shared_cable }
+import ./wiring { min_queue }
 
 fn after(ticks: Int) -> Fabric {
   var fabric = Fabric(fork())
@@ -40,4 +41,24 @@ test "a packet on a cable that's cut falls from where it had got to" {
   // It's a quarter of the way along, and 429 from home.
   expect fabric.resettle(:traveling(shared_cable, Span { since: 0, until: 100 }), 0, fork())
     == :returning(Point { x: 390, y: 0 }, none, Span { since: 25, until: 228 })
+}
+
+test "a cable with the shortest queue can carry all the shares that are outlined on it" {
+  var wiring = fork()
+  wiring.cables[shared_cable] = Cable {
+    ..wiring.cable(shared_cable),
+    capacity: 400,
+    queue_limit: min_queue,
+  }
+
+  var fabric = Fabric(wiring)
+  expect fabric.plan.town_share(0) + fabric.plan.town_share(1) == 400 * 60
+
+  // It's offered 600 packets in a second.
+  for _ in 0..60 {
+    for _ in 0..10 { _ = fabric.forward(2, 0) }
+    fabric.tick()
+  }
+
+  expect fabric.queue(shared_cable).front == 400
 }
