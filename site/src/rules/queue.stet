@@ -67,6 +67,9 @@ pub fn Queue.call_tickets(edit self, capacity: Capacity) {
   claim @work_done() - old @work_done() == capacity or @length() == 0
   claim @is_served(old self, capacity)
 
+  // A cable that's offered enough carries all of its capacity, however short its queue is.
+  claim if old @length() == @limit { @work_done() - old @work_done() == capacity }
+
   effort = @effort + capacity
   @front = min(@front + effort / ticks_per_second, @back)
   @effort = effort % ticks_per_second
