@@ -32,6 +32,8 @@ The brief left these choices open.
   As in TCP, packets that left before the last halving don't halve it again. After a halving it may
   have more in flight than it's allowed, and then it launches nothing.
 - A cable runs one way, and every packet takes the shortest route, however crowded that is.
+- Time passes in ticks, 60 to a second, and a packet spends at least one in each queue. So a queue
+  holds at least 7, which is what the fastest cable can take in a tick.
 - Packets on a cable that's cut, or past the end of a queue that's shrunk, or with no way on, are
   rejected too.
 - Fair means max-min fair among senders, in whole packets a minute. A town's share is the sum of its
@@ -65,7 +67,8 @@ loops end.
   It sends the packets that came back before any new one. (`sender.stet`, `network.stet`)
 - Each place in a queue holds exactly one packet. A queue's length never passes its limit, it
   refuses a newcomer only when it's full, and it lets packets go in order, at its cable's capacity
-  unless it runs empty. (`queue.stet`, `fabric.stet`, `network.stet`)
+  unless it runs empty. Even the shortest keeps its cable at capacity, if it's kept full.
+  (`queue.stet`, `fabric.stet`, `network.stet`)
 
 **Routes and shares,** after any rewiring
 

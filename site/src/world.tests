@@ -10,7 +10,7 @@ import ./picture/streams
 import ./picture/towns
 import ./report { Report }
 import ./rules/samples { fork, shared_cable }
-import ./rules/wiring { Cable, Capacity, QueueLimit }
+import ./rules/wiring { Cable, Capacity, QueueLimit, min_queue }
 
 // Places are on a grid that the fork's junctions are on too, so that things often coincide.
 data Spot { column: Column, row: Row }
@@ -91,7 +91,7 @@ fn expect_outlines_fit(world: World) {
 test "whatever the student does, the world goes on and can be drawn" (gestures: Gestures) {
   set_time_limit(5m)
   var world = World(fork())
-  world.perform(:resize(shared_cable, 10, 4))
+  world.perform(:resize(shared_cable, 10, min_queue))
   world.advance(1.5)
   for gesture in gestures {
     world.perform(gesture)

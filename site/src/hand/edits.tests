@@ -28,7 +28,7 @@ test "a coil grows when it's pulled out, and shrinks when it's pushed in" {
   world = World(fork())
   (pipe, eye) = (world.layout.pipe(shared_cable), world.layout.coil(shared_cable).eye)
   expect stretched(100, pipe, Drag { from: eye, to: eye }) == 100
-  expect stretched(100, pipe, Drag { from: eye, to: pipe.mouth.at }) == 4
+  expect stretched(100, pipe, Drag { from: eye, to: pipe.mouth.at }) == 7
   expect 200 < stretched(100, pipe, Drag { from: eye, to: pipe.mouth.at.mix(eye, 1.5) }) < 400
 }
 

@@ -77,7 +77,7 @@ test "every count is beside its own coil's rim, at any size and any zoom" {
     var twin = World(scene.wiring())
     cable_count = twin.plan().wiring.cables.size
     for id in 0..cable_count {
-      stretch(tab, edit twin, id, [4, 150, 1200][(id + round) % 3])
+      stretch(tab, edit twin, id, [7, 150, 1200][(id + round) % 3])
     }
 
     for turns in [0, 3, 6] {

@@ -23,11 +23,11 @@ test "a full queue turns a packet away at its own junction" {
 
 test "a shrunk queue keeps its first packets, and turns away the rest" {
   var fabric = after(25), wiring = fork()
-  places = List.filled_by(6, _ => fabric.forward(2, 0))
-  wiring.cables[shared_cable] = Cable { ..wiring.cable(shared_cable), queue_limit: 4 }
+  places = List.filled_by(9, _ => fabric.forward(2, 0))
+  wiring.cables[shared_cable] = Cable { ..wiring.cable(shared_cable), queue_limit: 7 }
   fabric.rewire(wiring)
   expect places.map(place => fabric.resettle(place, 0, fork()))
-    == places[..4] + List.filled(2, Place.returning(junction, shared_cable, fall))
+    == places[..7] + List.filled(2, Place.returning(junction, shared_cable, fall))
 }
 
 test "a packet on a cable that's cut falls from where it had got to" {

@@ -1,5 +1,5 @@
 import ./samples { fork, shared_cable }
-import ./wiring { Cable, Capacity, QueueLimit, Town }
+import ./wiring { Cable, Capacity, QueueLimit, Town, min_queue }
 
 fn Network.run(edit self, ticks: Int) -> ignorable List<Event> {
   var events = List<Event>()
@@ -146,7 +146,7 @@ type Meddlings = List<Meddling> where it.size <= 6
 test "a tick's events are just what happened to its packets" (meddlings: Meddlings) {
   set_time_limit(2m)
   var network = Network(fork())
-  network.meddle(:stretch(shared_cable, 4))
+  network.meddle(:stretch(shared_cable, min_queue))
   network.run(150)
   for meddling in meddlings + [:wait(0)] {
     network.meddle(meddling)

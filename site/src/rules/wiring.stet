@@ -1,12 +1,14 @@
 // What the student has built: junctions, the cables between them, and towns of senders.
-import ./packet { CableId, Point }
+import ./packet { CableId, Point, ticks_per_second }
 
 pub const min_capacity = 10
 pub const max_capacity = 400
-pub const min_queue = 4
 pub const max_queue = 1200
 pub const max_cables = 32
 pub const max_towns = 8
+
+// Every packet passes through its cable's queue, which has to last the fastest cable for a tick.
+pub const min_queue = max_capacity.ceil_div(ticks_per_second)
 
 // How far a packet travels in a tick.
 const cable_speed = 6
