@@ -1,7 +1,9 @@
 import shading { vec2 }
 import test_tabs { css }
-import ../looking { brightness, is_coral }
+import ../looking { Viewer, brightness, is_coral }
 import ../picture/towns
+import ../scenes { Scene }
+import ../world { World }
 
 with test_tabs
 
@@ -105,4 +107,24 @@ test "a town's Trip reads \"no route\" for as long as it has none" {
   viewer.drag(left, right)
   expect viewer.fair_shares() == "30.0 30.0 30.0 30.0"
   expect tab.texts(trips) == ["–", "–", "–", "–"]
+}
+
+fn capacity_shown(viewer: Viewer) -> Int {
+  viewer.tab.value("Capacity").to_int() else panic("not a number")
+}
+
+test "a cable that's grabbed near its middle widens steadily" {
+  set_time_limit(5m)
+  (viewer, track) =
+    (looking.open(:bottleneck), World(Scene.bottleneck.wiring()).layout.pipe(0).track)
+  viewer.draw()
+  k = track.points.size / 3
+  (from, outward) = (track.points[k] - track.across(k) * 2, track.across(k) * -1)
+  viewer.hold(from, from + outward * 15)
+  capacities = List.filled_by(8, step => {
+    viewer.point_at(from + outward * F32(18 + 3 * step))
+    capacity_shown(viewer)
+  })
+
+  expect capacities == capacities.sorted() and capacities[0] > 130
 }
