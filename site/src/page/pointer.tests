@@ -1,7 +1,8 @@
-import shading { vec2 }
+import shading { Vec2, vec2 }
 import test_tabs { css }
 import ../looking { Viewer, brightness, is_coral }
 import ../picture/towns
+import ../rules/wiring { max_capacity }
 import ../scenes { Scene }
 import ../world { World }
 
@@ -127,4 +128,38 @@ test "a cable that's grabbed near its middle widens steadily" {
   })
 
   expect capacities == capacities.sorted() and capacities[0] > 130
+}
+
+// Drags something out and back through the same places, and expects the same settings at each.
+fn expect_to_retrace(viewer: Viewer, slider: Str, setting: Int, from: Vec2, way: Vec2) {
+  viewer.hold(from, from + way * 20)
+  settings = [20.0, 30.0, 40.0, 30.0, 20.0, 0.0].map(distance => {
+    viewer.point_at(from + way * F32(distance))
+    viewer.tab.value(slider)
+  })
+
+  viewer.tab.pointer_up()
+  expect settings[0] == settings[4] and settings[1] == settings[3]
+  expect settings[0] != "{setting}" and settings[5] == "{setting}"
+}
+
+test "what a drag sets depends on where the pointer is, and not on how it got there" {
+  set_time_limit(5m)
+  scene = each(Scene.all)
+  (viewer, twin) = (looking.open(scene), World(scene.wiring()))
+  viewer.draw()
+  for id, cable in scene.wiring().cables {
+    (pipe, eye) = (twin.layout.pipe(id), twin.layout.coil(id).eye)
+    k = pipe.track.points.size / 3
+    across = pipe.track.across(k)
+
+    // A cable that's at its widest can only be pinched.
+    way: F32 = if cable.capacity == max_capacity { -1 } else { 1 }
+    for side in [across, across * -1] {
+      expect_to_retrace(viewer, "Capacity", cable.capacity, pipe.track.points[k] + side, side * way)
+    }
+
+    outward = (eye - pipe.mouth.at).normalize_or_zero()
+    expect_to_retrace(viewer, "Queue", cable.queue_limit, eye, outward)
+  }
 }
