@@ -4,6 +4,7 @@ import extra/gestures
 import widgets/toasts
 import ../hand/edits { Drag }
 import ../hand/target { Target }
+import ../layout/layout { Pipe }
 import ../picture/marks { Marks }
 import ../rules/packet { CableId }
 import ../rules/wiring { Capacity, JunctionId, QueueLimit }
@@ -18,10 +19,11 @@ pub table Tool | title: Str {
   found        | "Add a town"
 }
 
-// What the pointer is holding, and how large it was when it was grabbed.
+// What the pointer is holding, as it was when it was grabbed. A drag is measured against that,
+// since the drag itself moves things.
 type Grip =
-  | coil(cable: CableId, limit: QueueLimit)
-  | cable(cable: CableId, capacity: Capacity)
+  | coil(cable: CableId, limit: QueueLimit, pipe: Pipe)
+  | cable(cable: CableId, capacity: Capacity, pipe: Pipe)
   | new_cable(from: JunctionId)
   | hub(junction: JunctionId, start: Vec2)
   | ground
@@ -51,11 +53,11 @@ pub fn press(event: PointerEvent) {
 }
 
 fn grab(thing: Target) -> Grip {
-  wiring = stage.world.plan().wiring
+  (wiring, layout) = (stage.world.plan().wiring, stage.world.layout)
   match thing {
-    :coil(id) => :coil(id, wiring.cable(id).queue_limit)
-    :cable(id) => :cable(id, wiring.cable(id).capacity)
-    :hub(junction) if @tool == :move => :hub(junction, stage.world.layout.hubs[junction].at)
+    :coil(id) => :coil(id, wiring.cable(id).queue_limit, layout.pipe(id))
+    :cable(id) => :cable(id, wiring.cable(id).capacity, layout.pipe(id))
+    :hub(junction) if @tool == :move => :hub(junction, layout.hubs[junction].at)
     :hub(junction) => :new_cable(junction)
     :sender(_) | :ground => :ground
   }
@@ -66,13 +68,11 @@ pub fn move(event: PointerEvent) {
   motion = @pointers.move(event) else return
   @drag.to = place_of(event)
 
-  // The cable that's held may have been cut since, from the keyboard.
-  pipes = stage.world.layout.pipes
   match @grip {
-    :coil(id, limit) =>
-      stage.set_queue_limit(id, edits.stretched(limit, pipes.get(id) else return, @drag))
-    :cable(id, capacity) =>
-      stage.set_capacity(id, edits.pinched(capacity, pipes.get(id) else return, @drag))
+    // The cable that's held may have been cut since, from the keyboard.
+    :coil(id, _, _) | :cable(id, _, _) if not stage.world.plan().wiring.cables.has(id) => {}
+    :coil(id, limit, pipe) => stage.set_queue_limit(id, edits.stretched(limit, pipe, @drag))
+    :cable(id, capacity, pipe) => stage.set_capacity(id, edits.pinched(capacity, pipe, @drag))
     :hub(junction, start) => stage.move_junction(junction, start + @drag.to - @drag.from)
     :new_cable(_) => {}
     :ground => stage.pan_and_zoom(motion)

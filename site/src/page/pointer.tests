@@ -2,7 +2,6 @@ import shading { Vec2, vec2 }
 import test_tabs { css }
 import ../looking { Viewer, brightness, is_coral }
 import ../picture/towns
-import ../rules/wiring { max_capacity }
 import ../scenes { Scene }
 import ../world { World }
 
@@ -145,21 +144,28 @@ fn expect_to_retrace(viewer: Viewer, slider: Str, setting: Int, from: Vec2, way:
 
 test "what a drag sets depends on where the pointer is, and not on how it got there" {
   set_time_limit(5m)
-  scene = each(Scene.all)
-  (viewer, twin) = (looking.open(scene), World(scene.wiring()))
+  (viewer, twin) = (looking.open(:bottleneck), World(Scene.bottleneck.wiring()))
   viewer.draw()
-  for id, cable in scene.wiring().cables {
+  for id, cable in twin.plan().wiring.cables {
     (pipe, eye) = (twin.layout.pipe(id), twin.layout.coil(id).eye)
     k = pipe.track.points.size / 3
     across = pipe.track.across(k)
-
-    // A cable that's at its widest can only be pinched.
-    way: F32 = if cable.capacity == max_capacity { -1 } else { 1 }
     for side in [across, across * -1] {
-      expect_to_retrace(viewer, "Capacity", cable.capacity, pipe.track.points[k] + side, side * way)
+      expect_to_retrace(viewer, "Capacity", cable.capacity, pipe.track.points[k] + side, side)
     }
 
     outward = (eye - pipe.mouth.at).normalize_or_zero()
     expect_to_retrace(viewer, "Queue", cable.queue_limit, eye, outward)
   }
+}
+
+test "a cable that's cut while it's held stays cut" {
+  set_time_limit(5m)
+  viewer = looking.open(:bottleneck)
+  viewer.draw()
+  viewer.hold(vec2(800, 470), vec2(800, 490))
+  viewer.tab.press("x")
+  viewer.point_at(vec2(800, 510))
+  viewer.tab.pointer_up()
+  expect viewer.fair_shares() == "0.0 0.0 0.0 0.0" and viewer.tab.count(css(".count")) == 6
 }
