@@ -2,6 +2,7 @@ import shading { vec2 }
 import ../picture/towns
 import ../rules/packet { Point }
 import ../rules/samples { fork, shared_cable }
+import ../scenes { Scene }
 import ../world { World }
 import ./target
 
@@ -12,6 +13,14 @@ test "each kind of thing can be pointed at" {
   expect target.at(vec2(600, 35), 12, world) == :ground
   expect target.at(world.layout.coil(1).eye, 12, world) == :coil(1)
   expect target.at(towns.petals(world)[14].tip, 3, world) == :sender(14)
+}
+
+test "a stretched coil doesn't hide the town or the coil that it has grown over" {
+  var wiring = Scene.bottleneck.wiring()
+  wiring.cables[2] = Cable { ..wiring.cable(2), queue_limit: 1200 }
+  world = World(wiring)
+  expect target.at(world.layout.hubs[7].at, 12, world) == :hub(7)
+  expect target.at(world.layout.coil(3).eye, 12, world) == :coil(3)
 }
 
 test "a cable is pinched from either side, and stays within its limits" {

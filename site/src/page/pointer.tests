@@ -169,3 +169,13 @@ test "a cable that's cut while it's held stays cut" {
   viewer.tab.pointer_up()
   expect viewer.fair_shares() == "0.0 0.0 0.0 0.0" and viewer.tab.count(css(".count")) == 6
 }
+
+test "a sender that has been beaten down can be followed by clicking its petal" {
+  set_time_limit(5m)
+  (viewer, twin) = (looking.open(:near_and_far), stage.under_way(:near_and_far))
+  viewer.draw()
+  seat = twin.network.senders[91..].find_where(sender => sender.allowance == 1)
+    else panic("Sky has such senders")
+  viewer.tap(towns.petals(twin)[91 + seat].tip)
+  expect viewer.tab.is_visible("Sky's sender {seat + 2}")
+}
