@@ -1,7 +1,7 @@
 // A student who tries anything, through the same edits that the pointer makes.
 import shading { Vec2, vec2 }
 import ./hand/edits
-import ./hand/target
+import ./hand/target { Target }
 import ./picture/cables
 import ./picture/packets
 import ./picture/shapes { Shapes }
@@ -106,6 +106,48 @@ test "whatever the student does, the world goes on and can be drawn" (gestures: 
 
     expect_outlines_fit(world)
     _ = target.at(vec2(500, 0), 12, world)
+  }
+}
+
+data Disc { thing: Target, middle: Vec2, radius: F32 }
+
+fn discs(world: World) -> List<Disc> {
+  var all = world.layout.coils.map((id, coil) => Disc {
+    thing: :coil(id),
+    middle: coil.eye,
+    radius: coil.radius,
+  })
+
+  for junction, hub in world.layout.hubs {
+    if hub.is_used {
+      all.push(Disc { thing: :hub(junction), middle: hub.at, radius: hub.radius })
+    }
+  }
+
+  for sender, petal in towns.petals(world) {
+    all.push(Disc { thing: :sender(sender), middle: petal.tip, radius: 0 })
+  }
+
+  all
+}
+
+// The slack is larger the farther out the student has zoomed.
+test "pointing at the middle of something picks it, or a smaller thing that's there too" (
+  gestures: Gestures,
+  slack: u8,
+) {
+  set_time_limit(5m)
+  var world = World(fork())
+  for gesture in gestures { world.perform(gesture) }
+
+  all = discs(world)
+  for meant in all {
+    thing = target.at(meant.middle, F32(slack) + 2, world)
+    expect all.any(picked => {
+      distance = (picked.middle - meant.middle).length()
+      picked.thing == thing
+        and (distance == 0 or (picked.radius < meant.radius and distance < picked.radius + 4))
+    })
   }
 }
 
