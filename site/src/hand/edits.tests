@@ -15,6 +15,14 @@ test "each kind of thing can be pointed at" {
   expect target.at(towns.petals(world)[14].tip, 3, world) == :sender(14)
 }
 
+test "a near miss picks the nearest thing, and a drag takes no notice of petals" {
+  world = World(fork())
+  (pipe, petal) = (world.layout.pipe(shared_cable), towns.petals(world)[14])
+  expect target.at(pipe.track.at(0.3) + vec2(0, 25), 200, world) == :cable(shared_cable)
+  expect target.at(petal.root.mix(petal.tip, 3), 50, world) == :sender(14)
+  expect target.handle_at(petal.tip, 50, world.layout) == :hub(1)
+}
+
 test "a stretched coil doesn't hide the town or the coil that it has grown over" {
   var wiring = Scene.bottleneck.wiring()
   wiring.cables[2] = Cable { ..wiring.cable(2), queue_limit: 1200 }

@@ -1,36 +1,84 @@
 // What's under the pointer.
 import shading { Vec2 }
+import ../layout/layout { Layout }
 import ../picture/towns
 import ../rules/packet { CableId }
 import ../rules/wiring { JunctionId }
 import ../world { World }
 
+// A petal's tip, with the brightest part of its halo.
+const tip_radius: F32 = 4
+
 pub type Target = coil(CableId) | hub(JunctionId) | cable(CableId) | sender(Size) | ground
 
-// A near miss counts, if it's within `slack` and nothing was hit squarely.
-pub fn at(place: Vec2, slack: F32, world: World) -> Target {
-  hit = within(0, place, world)
-  if hit != :ground { hit } else { within(slack, place, world) }
+// `radius` is half a thing's width, and `distance` is from its middle to the pointer.
+data Candidate { thing: Target, radius: F32, distance: F32 }
+
+fn Candidate.gap(self) -> F32 { @distance - @radius }
+
+// Smaller things come first, so that none is lost under a larger one. Cables come last of all.
+fn Candidate.is_before(self, other: Candidate) -> Bool {
+  if (@thing is :cable(_)) != (other.thing is :cable(_)) { return other.thing is :cable(_) }
+  @radius < other.radius or (@radius == other.radius and @distance < other.distance)
 }
 
-fn within(slack: F32, place: Vec2, world: World) -> Target {
-  for id, coil in world.layout.coils {
-    if (coil.eye - place).length() < coil.radius + slack { return :coil(id) }
-  }
-
-  for junction, hub in world.layout.hubs {
-    if hub.is_used and (hub.at - place).length() < hub.radius + slack { return :hub(junction) }
-  }
-
-  for id, pipe in world.layout.pipes {
-    if pipe.track.distance_to(place) < pipe.half_width + slack { return :cable(id) }
-  }
-
-  var nearest = Target.ground, least = slack
+// What a click would choose.
+pub fn at(place: Vec2, slack: F32, world: World) -> Target {
+  var candidates = handles(place, world.layout)
   for sender, petal in towns.petals(world) {
-    distance = (petal.tip - place).length()
-    if distance < least { (nearest, least) = (:sender(sender), distance) }
+    candidates.push(Candidate {
+      thing: :sender(sender),
+      radius: tip_radius,
+      distance: (petal.tip - place).length(),
+    })
   }
 
-  nearest
+  pick(candidates, slack)
+}
+
+// What a drag would hold. Petals can't be dragged, so they don't get in the way.
+pub fn handle_at(place: Vec2, slack: F32, layout: Layout) -> Target {
+  pick(handles(place, layout), slack)
+}
+
+fn handles(place: Vec2, layout: Layout) -> List<Candidate> {
+  var all = List<Candidate>()
+  for id, coil in layout.coils {
+    all.push(Candidate {
+      thing: :coil(id),
+      radius: coil.radius,
+      distance: (coil.eye - place).length(),
+    })
+  }
+
+  for junction, hub in layout.hubs {
+    if not hub.is_used { continue }
+    all.push(Candidate {
+      thing: :hub(junction),
+      radius: hub.radius,
+      distance: (hub.at - place).length(),
+    })
+  }
+
+  for id, pipe in layout.pipes {
+    all.push(Candidate {
+      thing: :cable(id),
+      radius: pipe.half_width,
+      distance: pipe.track.distance_to(place),
+    })
+  }
+
+  all
+}
+
+// The nearest miss counts, if it's within `slack` and nothing was hit squarely.
+fn pick(candidates: [Candidate], slack: F32) -> Target {
+  var hit: Candidate? = none, nearest = Target.ground, least = slack
+  for candidate in candidates {
+    if candidate.gap() < least { (nearest, least) = (candidate.thing, candidate.gap()) }
+    if candidate.gap() >= 0 or (hit is some(best) and not candidate.is_before(best)) { continue }
+    hit = candidate
+  }
+
+  hit?.thing else nearest
 }

@@ -38,9 +38,9 @@ pub fn choose(chosen: Tool) { @tool = chosen }
 
 fn place_of(event: PointerEvent) -> Vec2 { camera.to_world(stage.placement, event.x, event.y) }
 
-fn hover(event: PointerEvent) {
-  @hovered = target.at(place_of(event), F32(slack_pixels / stage.placement.scale), stage.world)
-}
+fn slack() -> F32 { F32(slack_pixels / stage.placement.scale) }
+
+fn hover(event: PointerEvent) { @hovered = target.at(place_of(event), slack(), stage.world) }
 
 pub fn press(event: PointerEvent) {
   if event.button != 0 { return }
@@ -49,12 +49,12 @@ pub fn press(event: PointerEvent) {
   @drag = Drag { from: place_of(event), to: place_of(event) }
 
   // A second finger lets go of whatever the first one held, and the two then pan and zoom.
-  @grip = if @pointers.count() > 1 { :ground } else { grab(@hovered) }
+  @grip = if @pointers.count() > 1 { :ground } else { grab(place_of(event)) }
 }
 
-fn grab(thing: Target) -> Grip {
+fn grab(place: Vec2) -> Grip {
   (wiring, layout) = (stage.world.plan().wiring, stage.world.layout)
-  match thing {
+  match target.handle_at(place, slack(), layout) {
     :coil(id) => :coil(id, wiring.cable(id).queue_limit, layout.pipe(id))
     :cable(id) => :cable(id, wiring.cable(id).capacity, layout.pipe(id))
     :hub(junction) if @tool == :move => :hub(junction, layout.hubs[junction].at)
