@@ -1,0 +1,31 @@
+import test_tabs { css }
+import ../looking
+
+test "Show everything makes no room for a junction whose last cable was cut" with test_tabs {
+  set_time_limit(5m)
+  viewer = looking.open(:bottleneck)
+  viewer.draw()
+  tab = viewer.tab
+  before = tab.bounding_boxes(css(".town"))
+  for _ in 0..3 { tab.scroll_by(css("canvas"), 0, 400) }
+  coral = tab.bounding_box("Follow Coral")
+  tab.point_at(css("canvas"), coral.x + coral.width / 2, coral.y + coral.height / 2)
+  tab.pointer_down()
+  tab.point_at(css("canvas"), 940.0, 20.0)
+  tab.pointer_up()
+  tab.click("Cut")
+  tab.click("Show everything")
+  expect tab.bounding_boxes(css(".town")) == before
+}
+
+test "Show everything shows a coil that has been stretched off the screen" with test_tabs {
+  set_time_limit(5m)
+  viewer = looking.open(:near_and_far)
+  viewer.draw()
+  tab = viewer.tab
+  tab.press_in("Cable 3", "enter")
+  tab.type("Queue", "1200")
+  expect tab.bounding_box("Cable 3").x < 0
+  tab.click("Show everything")
+  expect tab.bounding_box("Cable 3").x >= 0
+}
