@@ -2,6 +2,7 @@
 import shading { Vec2, vec2 }
 import ./hand/edits
 import ./hand/target { Target }
+import ./page/camera
 import ./picture/cables
 import ./picture/packets
 import ./picture/shapes { Shapes }
@@ -148,6 +149,28 @@ test "pointing at the middle of something picks it, or a smaller thing that's th
       picked.thing == thing
         and (distance == 0 or (picked.radius < meant.radius and distance < picked.radius + 4))
     })
+  }
+}
+
+test "the view that shows everything has all that's drawn, and little else" (gestures: Gestures) {
+  set_time_limit(5m)
+  var world = World(fork())
+  for gesture in gestures { world.perform(gesture) }
+
+  all = discs(world)
+  var low = all[0].middle, high = low
+  for disc in all {
+    (low, high) = (low.min(disc.middle - disc.radius), high.max(disc.middle + disc.radius))
+  }
+
+  for size in [vec2(960, 720), vec2(390, 480)] {
+    placement = camera.fit(world.plan().wiring, size)
+
+    // The toolbar has the last 60 pixels.
+    before = low - camera.to_world(placement, 0, 0)
+    after = camera.to_world(placement, F64(size.x), F64(size.y) - 60) - high
+    expect before.x > 0 and before.y > 0 and after.x > 0 and after.y > 0
+    expect max(before.x, after.x) < 150 or max(before.y, after.y) < 150
   }
 }
 
