@@ -1,7 +1,8 @@
 // Helpers for tests that open the page with a GPU, and look at places in its world.
 import shading { Vec2, vec2 }
 import test_tabs { BrowserTab, TestColor, css, open_blank_tab, wait }
-import ./page/camera
+import ./page/camera { Bounds }
+import ./page/stage
 import ./scenes { Scene }
 
 pub fn brightness(color: TestColor) -> Int { max(color.r, max(color.g, color.b)) }
@@ -10,7 +11,7 @@ pub fn is_coral(color: TestColor) -> Bool { color.r > color.b + 20 and color.b >
 
 pub fn is_sky(color: TestColor) -> Bool { color.b > color.r + 50 and color.b > color.g > color.r }
 
-pub data Viewer { tab: BrowserTab, scene: Scene }
+pub data Viewer { tab: BrowserTab, bounds: Bounds }
 
 // Opens the page, paused. The GPU is slow in a test, so it only draws when it's told to.
 pub fn open(scene: Scene = :delta) -> Viewer {
@@ -21,7 +22,7 @@ pub fn open(scene: Scene = :delta) -> Viewer {
   tab.set_gpu_drawing(false)
   tab.click("Pause")
   if scene != :delta { tab.click(scene.title) }
-  Viewer { tab, scene }
+  Viewer { tab, bounds: camera.bounds_of(stage.under_way(scene)) }
 }
 
 pub fn Viewer.draw(self) {
@@ -32,7 +33,7 @@ pub fn Viewer.draw(self) {
 
 pub fn Viewer.on_canvas(self, place: Vec2) -> (F64, F64) {
   box = @tab.bounding_box(css("canvas"))
-  camera.to_canvas(camera.fit(@scene.wiring(), vec2(F32(box.width), F32(box.height))), place)
+  camera.to_canvas(camera.fit(@bounds, vec2(F32(box.width), F32(box.height))), place)
 }
 
 pub fn Viewer.color(self, place: Vec2) -> TestColor {

@@ -164,7 +164,7 @@ test "the view that shows everything has all that's drawn, and little else" (ges
   }
 
   for size in [vec2(960, 720), vec2(390, 480)] {
-    placement = camera.fit(world.plan().wiring, size)
+    placement = camera.fit(camera.bounds_of(world), size)
 
     // The toolbar has the last 60 pixels.
     before = low - camera.to_world(placement, 0, 0)

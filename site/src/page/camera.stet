@@ -1,22 +1,46 @@
 // Which part of the world the canvas shows. Positions on the canvas are in CSS pixels.
 import shading { Camera2d, Vec2, vec2 }
 import extra/gestures { Placement }
-import ../layout/layout { to_vec }
-import ../rules/wiring { Wiring }
+import ../picture/towns
+import ../world { World }
 
-// This leaves room for the senders around a town, and for a coil to be stretched.
-const margin: F32 = 135
+// A hub has room for its senders to grow, and a coil for the count that's beside it.
+const hub_margin: F32 = 135
+const count_margin: F32 = 110
+const least_margin: F32 = 10
 const toolbar_height: F32 = 60
 
-// The placement that shows the whole of a wiring, in the middle of a canvas.
-pub fn fit(wiring: Wiring, canvas_size: Vec2) -> Placement {
-  var low = to_vec(wiring.junctions[0]), high = low
-  for junction in wiring.junctions {
-    (low, high) = (low.min(to_vec(junction)), high.max(to_vec(junction)))
+pub data Bounds { low: Vec2, high: Vec2 }
+
+fn Bounds.include(edit self, at: Vec2, margin: F32) {
+  (@low, @high) = (@low.min(at - margin), @high.max(at + margin))
+}
+
+// The part of the world in which anything is drawn.
+pub fn bounds_of(world: World) -> Bounds {
+  start = world.layout.hubs[world.plan().wiring.towns[0].home].at
+  var bounds = Bounds { low: start, high: start }
+  for hub in world.layout.hubs {
+    if hub.is_used {
+      bounds.include(hub.at, max(hub_margin, hub.radius + least_margin))
+    }
   }
 
+  for _, coil in world.layout.coils {
+    bounds.include(coil.eye, coil.radius + least_margin)
+    bounds.include(coil.crown.at + coil.crown.heading * count_margin, 0)
+  }
+
+  for petal in towns.petals(world) { bounds.include(petal.tip, least_margin) }
+
+  bounds
+}
+
+// The placement that shows all that's within some bounds, in the middle of a canvas.
+pub fn fit(bounds: Bounds, canvas_size: Vec2) -> Placement {
+  Bounds { low, high } = bounds
   room = vec2(canvas_size.x, max(canvas_size.y - toolbar_height, 1))
-  scales = room / (high - low + 2 * margin)
+  scales = room / (high - low)
   scale = min(scales.x, scales.y)
   origin = (room - (low + high) * scale) / 2
   Placement { x: F64(origin.x), y: F64(origin.y), scale: F64(scale) }

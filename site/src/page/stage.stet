@@ -32,10 +32,11 @@ pub var world = under_way(:delta)
 pub var selected: CableId? = none
 pub var followed: Size = first_followed
 pub var figures = Report(@world, first_followed)
+var framed = camera.bounds_of(@world)
 var chosen_placement: Placement? = none
 var canvas_size = vec2(800, 600)
 
-pub live placement = @chosen_placement else camera.fit(@scene.wiring(), @canvas_size)
+pub live placement = @chosen_placement else camera.fit(@framed, @canvas_size)
 
 pub fn under_way(start: Scene) -> World {
   var started = World(start.wiring())
@@ -58,7 +59,7 @@ pub fn open(chosen: Scene) {
   @world = under_way(chosen)
   @followed = first_followed
   @selected = none
-  @chosen_placement = none
+  show_all()
   refresh()
 }
 
@@ -82,7 +83,8 @@ pub fn pan_and_zoom(motion: Motion) {
 }
 
 pub fn show_all() {
-  @chosen_placement = camera.fit(@world.plan().wiring, @canvas_size)
+  @framed = camera.bounds_of(@world)
+  @chosen_placement = none
 }
 
 pub fn select(thing: Target) {
