@@ -1,4 +1,5 @@
-import test_tabs { css, open_tab }
+import random
+import test_tabs { BrowserTab, css, open_tab }
 
 with test_tabs
 
@@ -27,4 +28,31 @@ test "a look at another scene doesn't undo the student's edits" {
   tab.press_in("Delta", "right")
   tab.press("left")
   expect tab.texts(css("td:nth-child(3)")) == ["16.6", "16.6", "16.6", "127.3", "186.6", "95.5"]
+}
+
+// All the figures of a world. Without a GPU, it stands still.
+fn figures(tab: BrowserTab) -> List<Text> { tab.texts(css(".count, td, .ledger dd")) }
+
+test "each scene is as it was left, until it's started over" {
+  set_time_limit(5m)
+  tab = open_tab("/")
+  var scene = Scene.delta, fresh = Map<Scene, List<Text>>(), left = Map<Scene, List<Text>>()
+  var rng = random.new(1)
+  for _ in 0..30 {
+    if not fresh.has(scene) { fresh[scene] = figures(tab) }
+    if rng.below(4) == 0 {
+      tab.click("Start over")
+      expect figures(tab) == fresh[scene]
+    } else {
+      tab.press_in("Cable {1 + rng.below(5)}", "enter")
+      tab.type(["Queue", "Capacity"][rng.below(2)], "{10 + rng.below(100)}")
+    }
+
+    left[scene] = figures(tab)
+    scene = Scene.all[rng.below(Scene.all.size)]
+    tab.click(scene.title)
+    if left.get(scene) is some(expected) { expect figures(tab) == expected }
+  }
+
+  expect fresh.size == Scene.all.size
 }
