@@ -41,7 +41,8 @@ The brief left these choices open.
 - The table's Fair is a town's share in packets a second, rounded down to one decimal place. Gets is
   rounded to the nearest whole number. The bar beside a town's name compares the two before either
   is rounded. Trip reads "no route" for as long as a town can't reach its receiver.
-- There can be 8 towns and 32 cables. A scene opens 36 seconds in, and nothing is saved.
+- There can be 8 towns and 32 cables. A scene opens 36 seconds in. It stays as you leave it while
+  you look at the others, until you start it over or reload the page. Nothing is saved.
 
 ## What's proved
 

@@ -30,7 +30,7 @@ pub fn run(order: Order) {
     :toggle(pace) => stage.set_pace(if stage.pace == pace { :normal } else { pace })
     :cut => stage.cut_selected()
     :show_all => stage.show_all()
-    :start_over => open(stage.scene)
+    :start_over => start_over()
   }
 }
 
@@ -38,4 +38,9 @@ pub fn run(order: Order) {
 pub fn open(scene: Scene) {
   pointer.let_go()
   stage.open(scene)
+}
+
+fn start_over() {
+  pointer.let_go()
+  stage.start_over()
 }

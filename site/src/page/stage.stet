@@ -32,6 +32,7 @@ pub var world = under_way(:delta)
 pub var selected: CableId? = none
 pub var followed: Size = first_followed
 pub var figures = Report(@world, first_followed)
+var shelved = Map<Scene, World>()
 var framed = camera.bounds_of(@world)
 var chosen_placement: Placement? = none
 var canvas_size = vec2(800, 600)
@@ -54,9 +55,17 @@ task refresh_figures {
 
 fn refresh() { @figures = Report(@world, @followed) }
 
+// The scene that's left stands still until the student comes back to it.
 pub fn open(chosen: Scene) {
+  @shelved[@scene] = @world
   @scene = chosen
-  @world = under_way(chosen)
+  show(@shelved.swap_remove(chosen) else under_way(chosen))
+}
+
+pub fn start_over() { show(under_way(@scene)) }
+
+fn show(take shown: World) {
+  @world = shown
   @followed = first_followed
   @selected = none
   show_all()
