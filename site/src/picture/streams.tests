@@ -166,6 +166,20 @@ test "each stream is as wide as its own rate, and each outline as its own share"
   expect ribs.lines.size == slice_count and ribs.grooves == ribs.lines
 }
 
+test "a stream is drawn on its old way for as long as its packets go that way" {
+  set_time_limit(2m)
+  var world = stage.under_way(:bottleneck), wiring = copy world.plan().wiring
+  _ = wiring.lay(Cable { from: 0, to: 2 })
+  world.rewire(wiring)
+  world.advance(0.5)
+  start = world.layout.lane(4, 0).points[1]
+  expect not world.plan().streams[0].route.has(4) and world.meter.rate(4, 0, 0) > 40
+  expect half_widths_at(drawn(world).water, start).any(half => half > 40 * 0.12)
+
+  world.advance(10)
+  expect half_widths_at(drawn(world).water, start).is_empty()
+}
+
 test "each stream has its own town's color" {
   set_time_limit(2m)
   world = stage.under_way(:delta)
