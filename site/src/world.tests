@@ -4,6 +4,7 @@ import ./hand/edits
 import ./hand/target { Target }
 import ./page/camera
 import ./picture/cables
+import ./picture/colors { color_of }
 import ./picture/packets
 import ./picture/shapes { Shapes }
 import ./picture/sparks
@@ -89,6 +90,21 @@ fn expect_outlines_fit(world: World) {
   }
 }
 
+// Wherever a packet a second is measured, that town's stream is drawn, on its route or off it.
+fn expect_streams_drawn(world: World) {
+  var shapes = Shapes {}, raised = Shapes {}
+  streams.draw(edit shapes, edit raised, world, 1)
+  wiring = world.plan().wiring
+  for id, cable in wiring.cables {
+    for town in 0..wiring.towns.size {
+      rates = List.filled_by(wiring.ticks_along(cable), ago => world.meter.rate(id, town, ago))
+      if rates.all(rate => rate < 1) { continue }
+      (end, color) = (world.layout.lane(id, town).points[0], color_of(town) * 0.75)
+      expect shapes.slices.any(slice => slice.from.at == end and slice.fill.rgb() == color)
+    }
+  }
+}
+
 test "whatever the student does, the world goes on and can be drawn" (gestures: Gestures) {
   set_time_limit(5m)
   var world = World(fork())
@@ -106,6 +122,7 @@ test "whatever the student does, the world goes on and can be drawn" (gestures: 
     }
 
     expect_outlines_fit(world)
+    expect_streams_drawn(world)
     _ = target.at(vec2(500, 0), 12, world)
   }
 }
