@@ -78,3 +78,10 @@ pub fn Meter.rate(self, cable: CableId, town: Size, ticks_ago: Int) -> F32 {
   lane = @lanes.get(cable)?.get(town) else return 0
   lane.rates.get(min(ticks_ago, lane.rates.size - 1)) else 0
 }
+
+// Whether a town has any traffic along a cable. A rate fades without reaching 0, and a lone packet
+// raises it to more than 1.
+pub fn Meter.is_flowing(self, cable: CableId, town: Size) -> Bool {
+  lane = @lanes.get(cable)?.get(town) else return false
+  lane.rates.any(rate => rate >= 1)
+}

@@ -11,7 +11,13 @@ import ./shapes { Shapes }
 pub fn draw(edit shapes: Shapes, edit raised: Shapes, world: World, pixel_size: F32) {
   for town, stream in world.plan().streams {
     if stream.route.first() is some(first) { spring(edit shapes, world, first, town) }
-    for cable in stream.route { flow(edit shapes, world, cable, town) }
+
+    // After a route has changed, the old way still has its queues to work through.
+    for cable, _ in world.plan().wiring.cables {
+      if stream.route.has(cable) or world.meter.is_flowing(cable, town) {
+        flow(edit shapes, world, cable, town)
+      }
+    }
   }
 
   for town in 0..world.plan().streams.size {
