@@ -1,6 +1,9 @@
 import shading { Vec2, vec2 }
 import test_tabs { css }
 import ../looking { Viewer }
+import ../picture/towns
+import ./pointer { Tool }
+import ./stage
 
 with test_tabs
 
@@ -43,4 +46,65 @@ test "a cable that was cut from the keyboard can be drawn again from it" {
   typist.press_at(vec2(520, 450), "space")
   typist.press_at(vec2(1030, 450), "space")
   expect viewer.fair_shares() == "30.0 30.0 30.0 30.0"
+}
+
+fn coral_from_sky(viewer: Viewer) -> F64 {
+  viewer.tab.bounding_box("Follow Coral").x - viewer.tab.bounding_box("Follow Sky").x
+}
+
+// The match has to name every tool, so a new one needs its keys too.
+test "every tool can be used from the keyboard" {
+  set_time_limit(5m)
+  viewer = looking.open(:bottleneck)
+  viewer.draw()
+  var typist = Typist(viewer)
+  for tool in Tool.all {
+    viewer.tab.press_in(tool.title, "enter")
+    viewer.tab.focus("Crosshair")
+    match tool {
+      :draw => {
+        typist.press_at(vec2(520, 450), "space")
+        typist.press_at(vec2(520, 250), "escape")
+        expect not viewer.tab.is_visible("Cable 8")
+        typist.press_at(vec2(300, 110), "space")
+        typist.press_at(vec2(500, 110), "space")
+        expect viewer.tab.is_visible("Cable 8")
+      }
+      :move => {
+        before = coral_from_sky(viewer)
+        typist.press_at(vec2(300, 110), "space")
+        for key in ["left", "left", "space", "left"] { viewer.tab.press(key) }
+        typist.x -= 48
+        expect (coral_from_sky(viewer) - (before - 32)).abs() < 1
+      }
+      :found => {
+        typist.press_at(vec2(300, 110), "enter")
+        expect viewer.tab.is_visible("A town needs more room than that.")
+        typist.press_at(vec2(450, -20), "enter")
+        expect viewer.tab.is_visible("Follow Orchid")
+      }
+    }
+  }
+}
+
+test "the keyboard can zoom, and follow any sender" {
+  set_time_limit(5m)
+  (viewer, twin) = (looking.open(:bottleneck), stage.under_way(:bottleneck))
+  viewer.draw()
+  var typist = Typist(viewer)
+  typist.press_at(towns.petals(twin)[75].tip, "enter")
+  expect any sender in 70..=82 { viewer.tab.is_visible("Sky's sender {sender - 49}") }
+
+  before = coral_from_sky(viewer)
+  viewer.tab.press("+")
+  expect coral_from_sky(viewer) > before * 1.1
+}
+
+test "a drag that the mouse begins goes on when the crosshair loses the focus to it" {
+  set_time_limit(5m)
+  viewer = looking.open(:bottleneck)
+  viewer.draw()
+  viewer.tab.focus("Crosshair")
+  viewer.drag(vec2(520, 450), vec2(1300, 260))
+  expect viewer.tab.is_visible("Cable 8")
 }
