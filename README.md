@@ -19,6 +19,8 @@ shows through a stream that spills past it, and runs over its pulses.
 - Click a cable for its sliders, or to cut it. Move junctions, and add towns.
 - Click the tip of a petal to follow that sender's packets, and see its sawtooth.
 - Pause, slow or speed up time. Drag the ground to pan, and zoom by the wheel or two fingers.
+- With only a keyboard, press Tab to get a crosshair. The arrows aim it, + and − zoom, Enter clicks,
+  and Space picks something up or puts it down.
 - Try the scenes. After the delta, they show bufferbloat, a near town's advantage, and a route
   through several bottlenecks.
 

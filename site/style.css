@@ -21,6 +21,35 @@ main.dark {
 .stage canvas.over-something { cursor: pointer; }
 .stage .alert { position: absolute; top: 45%; left: 50%; translate: -50%; }
 
+/* It only shows while it has the focus, and the pointer goes straight through it. */
+.crosshair {
+  position: absolute;
+  top: 50%;
+  left: 50%;
+  z-index: 1;
+  width: 24px;
+  height: 24px;
+  translate: -50% -50%;
+  border-radius: 50%;
+  outline: 2px solid white;
+  outline-offset: 0;
+  background: radial-gradient(white 2px, transparent 3px);
+  pointer-events: none;
+}
+.crosshair:not(:focus) { opacity: 0; }
+.crosshair span {
+  position: absolute;
+  top: 4rem;
+  left: 50%;
+  width: 16rem;
+  translate: -50%;
+  padding: 0.2rem 0.4rem;
+  border-radius: var(--radius);
+  background: #070b1acc;
+  font-size: 0.8rem;
+  text-align: center;
+}
+
 .labels { position: absolute; inset: 0; overflow: clip; pointer-events: none; }
 .labels button {
   position: absolute;

@@ -5,6 +5,7 @@ import extra/gestures
 import widgets/toasts
 import widgets/tooltips
 import ./page/commands
+import ./page/crosshair { Crosshair }
 import ./page/labels { Labels }
 import ./page/panel { Panel }
 import ./page/pointer
@@ -59,6 +60,7 @@ view Page() {
         on.pointerleave={pointer.let_go()}
         on.wheel.prevent={stage.pan_and_zoom(gestures.wheel(event, always_zooms: true))}
       ></canvas>
+      <Crosshair/>
       <Labels/>
       <Toolbar/>
       if @has_gpu == false {

@@ -2,6 +2,7 @@ import shading { Vec2, vec2 }
 import test_tabs { css }
 import ../looking { Viewer }
 import ../picture/towns
+import ./camera
 import ./pointer { Tool }
 import ./stage
 
@@ -92,8 +93,14 @@ test "the keyboard can zoom, and follow any sender" {
   (viewer, twin) = (looking.open(:bottleneck), stage.under_way(:bottleneck))
   viewer.draw()
   var typist = Typist(viewer)
-  typist.press_at(towns.petals(twin)[75].tip, "enter")
-  expect any sender in 70..=82 { viewer.tab.is_visible("Sky's sender {sender - 49}") }
+  tips = towns.petals(twin)[50..100].map(petal => petal.tip)
+  typist.press_at(tips[25], "enter")
+
+  // The arrows stop a few pixels from that tip, where another may be nearer.
+  place = camera.to_world(camera.fit(viewer.bounds, vec2(960, 720)), typist.x, typist.y)
+  distances = tips.map(tip => (tip - place).length())
+  seat = distances.find_where(own => distances.all(other => own <= other)) else panic("no tips")
+  expect seat > 0 and viewer.tab.is_visible("Sky's sender {seat + 1}")
 
   before = coral_from_sky(viewer)
   viewer.tab.press("+")

@@ -1,4 +1,4 @@
-// Turns the pointer's presses and drags into changes to the world.
+// Turns presses and drags, of a pointer or of the keyboard's crosshair, into changes to the world.
 import shading { Vec2 }
 import extra/gestures
 import widgets/toasts
@@ -36,25 +36,62 @@ var drag = Drag { from: Vec2.zero(), to: Vec2.zero() }
 
 pub fn choose(chosen: Tool) { @tool = chosen }
 
+// ## A mouse or a finger
+
 fn place_of(event: PointerEvent) -> Vec2 { camera.to_world(stage.placement, event.x, event.y) }
-
-fn slack() -> F32 { F32(slack_pixels / stage.placement.scale) }
-
-fn hover(event: PointerEvent) { @hovered = target.at(place_of(event), slack(), stage.world) }
 
 pub fn press(event: PointerEvent) {
   if event.button != 0 { return }
   @pointers.press(event)
-  hover(event)
-  @drag = Drag { from: place_of(event), to: place_of(event) }
+  hover(place_of(event))
+  grab(place_of(event))
 
   // A second finger lets go of whatever the first one held, and the two then pan and zoom.
-  @grip = if @pointers.count() > 1 { :ground } else { grab(place_of(event)) }
+  if @pointers.count() > 1 { @grip = :ground }
 }
 
-fn grab(place: Vec2) -> Grip {
+pub fn move(event: PointerEvent) {
+  if @pointers.count() == 0 { hover(place_of(event)) }
+  motion = @pointers.move(event) else return
+  if @grip is :ground { stage.pan_and_zoom(motion) } else { pull(place_of(event)) }
+}
+
+pub fn lift(event: PointerEvent) {
+  if @pointers.lift(event) { tap(place_of(event)) } else { put_down(place_of(event)) }
+}
+
+pub fn cancel(event: PointerEvent) {
+  @pointers.cancel(event)
+  let_go()
+}
+
+// ## The crosshair
+
+pub fn aim(place: Vec2) { if @grip is :ground { hover(place) } else { pull(place) } }
+
+// The picture may have moved since it was aimed.
+pub fn click(place: Vec2) {
+  hover(place)
+  tap(place)
+}
+
+pub fn pick_up_or_put_down(place: Vec2) {
+  if @grip is :ground { grab(place) } else { put_down(place) }
+}
+
+// It may have lost the focus to a press of the mouse, whose drag has just begun.
+pub fn lose_focus() { if @pointers.count() == 0 { let_go() } }
+
+// ## Either
+
+fn slack() -> F32 { F32(slack_pixels / stage.placement.scale) }
+
+fn hover(place: Vec2) { @hovered = target.at(place, slack(), stage.world) }
+
+fn grab(place: Vec2) {
   (wiring, layout) = (stage.world.plan().wiring, stage.world.layout)
-  match target.handle_at(place, slack(), layout) {
+  @drag = Drag { from: place, to: place }
+  @grip = match target.handle_at(place, slack(), layout) {
     :coil(id) => :coil(id, wiring.cable(id).queue_limit, layout.pipe(id))
     :cable(id) => :cable(id, wiring.cable(id).capacity, layout.pipe(id))
     :hub(junction) if @tool == :move => :hub(junction, layout.hubs[junction].at)
@@ -63,48 +100,28 @@ fn grab(place: Vec2) -> Grip {
   }
 }
 
-pub fn move(event: PointerEvent) {
-  if @pointers.count() == 0 { hover(event) }
-  motion = @pointers.move(event) else return
-  @drag.to = place_of(event)
-
+fn pull(place: Vec2) {
+  @drag.to = place
   match @grip {
     // The cable that's held may have been cut since, from the keyboard.
     :coil(id, _, _) | :cable(id, _, _) if not stage.world.plan().wiring.cables.has(id) => {}
     :coil(id, limit, pipe) => stage.set_queue_limit(id, edits.stretched(limit, pipe, @drag))
     :cable(id, capacity, pipe) => stage.set_capacity(id, edits.pinched(capacity, pipe, @drag))
     :hub(junction, start) => stage.move_junction(junction, start + @drag.to - @drag.from)
-    :new_cable(_) => {}
-    :ground => stage.pan_and_zoom(motion)
+    :new_cable(_) | :ground => {}
   }
 }
 
-pub fn lift(event: PointerEvent) {
-  is_tap = @pointers.lift(event)
-  held = replace(edit @grip, :ground)
-  {
-    if is_tap {
-      tap(place_of(event))
-    } else if held is :new_cable(from) {
-      stage.draw_cable(from, place_of(event))
-    }
-  } catch refusal {
-    toasts.show(refusal.reason)
-  }
+fn put_down(place: Vec2) {
+  :new_cable(from) = replace(edit @grip, :ground) else return
+  stage.draw_cable(from, place) catch refusal { toasts.show(refusal.reason) }
 }
 
 fn tap(place: Vec2) {
-  if @tool == :found {
-    stage.found_town(place)
-    @tool = :draw
-  } else {
-    stage.select(@hovered)
-  }
-}
-
-pub fn cancel(event: PointerEvent) {
-  @pointers.cancel(event)
-  let_go()
+  @grip = :ground
+  if @tool != :found { return stage.select(@hovered) }
+  stage.found_town(place) catch refusal { return toasts.show(refusal.reason) }
+  @tool = :draw
 }
 
 pub fn let_go() {

@@ -35,7 +35,7 @@ pub var figures = Report(@world, first_followed)
 var shelved = Map<Scene, World>()
 var framed = camera.bounds_of(@world)
 var chosen_placement: Placement? = none
-var canvas_size = vec2(800, 600)
+pub var canvas_size = vec2(800, 600)
 
 pub live placement = @chosen_placement else camera.fit(@framed, @canvas_size)
 
