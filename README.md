@@ -33,16 +33,19 @@ The brief left these choices open.
 - A sender halves its allowance when a rejected packet gets home, and later sends that packet again.
   As in TCP, packets that left before the last halving don't halve it again. After a halving it may
   have more in flight than it's allowed, and then it launches nothing.
-- A cable runs one way, and every packet takes the shortest route, however crowded that is.
+- A cable runs one way, and two junctions can have only one between them. Every packet takes the
+  shortest route, however crowded that is.
 - Time passes in ticks, 60 to a second, and a packet spends at least one in each queue. So a queue
   holds at least 7, which is what the fastest cable can take in a tick.
 - Packets on a cable that's cut, or past the end of a queue that's shrunk, or with no way on, are
   rejected too.
 - Fair means max-min fair among senders, in whole packets a minute. A town's share is the sum of its
-  senders'.
+  senders'. So on a very narrow cable the shares fall well short: 200 senders on one that carries 13
+  a second are due 10 in all.
 - The table's Fair is a town's share in packets a second, rounded down to one decimal place. Gets is
   rounded to the nearest whole number. The bar beside a town's name compares the two before either
-  is rounded. Trip reads "no route" for as long as a town can't reach its receiver.
+  is rounded. Trip is timed from a packet's last launch, and reads "no route" for as long as a town
+  can't reach its receiver.
 - There can be 8 towns and 32 cables. A scene opens 36 seconds in. It stays as you leave it while
   you look at the others, until you start it over or reload the page. Nothing is saved.
 
@@ -62,7 +65,8 @@ loops end.
   `world.stet`)
 - **A packet is delivered when it reaches its receiver, and at no other time.** It starts at its own
   town, and at each junction it joins the signposted queue or falls home. It leaves a queue when its
-  turn comes, and spends its cable's length in ticks on the cable. (`journey.stet`, `network.stet`)
+  turn comes, and crosses the cable in the time set by its length at that moment. (`journey.stet`,
+  `network.stet`)
 - **A rewiring sends home just the packets whose cable was cut, or that no longer fit their queue.**
   Those that have waited longest keep their places, and nothing else about a sender changes.
   (`network.stet`, `fabric.stet`, `queue.stet`)
@@ -75,10 +79,10 @@ loops end.
 
 **Routes and shares,** after any rewiring
 
-- **A town's route leads to its receiver, and no other way takes fewer ticks.** It's empty only if
-  no cables are needed or none lead there, and the table's rows know which towns have a way. The
-  signposts point along it. Measuring the distance between two junctions is only tested.
-  (`routes.stet`, `plan.stet`, `report.stet`)
+- **A town's route leads to its receiver, and no other way is shorter,** in ticks spent on cables.
+  It's empty only if no cables are needed or none lead there, and the table's rows know which towns
+  have a way. The signposts point along it. Measuring the distance between two junctions is only
+  tested. (`routes.stet`, `plan.stet`, `report.stet`)
 - **The fair shares never add up to more than a cable can carry.** They're worked out for the
   senders that the network really has, without looking at any packet. (`plan.stet`, `network.stet`)
 - **They're max-min fair.** Each town that has a route crosses a cable on which no sender gets more
@@ -103,9 +107,12 @@ loops end.
 - That a tick's events are just what happened to its packets, and that the rates, trips and charts
   that are measured are right.
 - That the world goes on and can be drawn, through generated gestures, and that the outlines then
-  lie side by side within their cables.
+  lie side by side within their cables. A stream is then drawn wherever its town has traffic, every
+  petal, hub and coil can be pointed at, and Show everything fits them all.
 - That the page passes your edits to the world that it has, and prints the figures that were proved,
   including "no route".
+- That a drag of a cable or a coil can be retraced, that every tool works from the keyboard, and
+  that each scene stays as you left it.
 - That each queue's count sits just outside its coil's rim and covers none of its packets, in every
   scene, at several sizes and zooms.
 - What the scenes say about long queues, near towns and long roads.
