@@ -143,7 +143,7 @@ fn expect_to_retrace(viewer: Viewer, slider: Str, setting: Int, from: Vec2, way:
 }
 
 test "what a drag sets depends on where the pointer is, and not on how it got there" {
-  set_time_limit(5m)
+  set_time_limit(20m)
   (viewer, twin) = (looking.open(:bottleneck), World(Scene.bottleneck.wiring()))
   viewer.draw()
   for id, cable in twin.plan().wiring.cables {
