@@ -67,7 +67,9 @@ pub fn cancel(event: PointerEvent) {
 
 // ## The crosshair
 
-pub fn aim(place: Vec2) { if @grip is :ground { hover(place) } else { pull(place) } }
+pub fn aim(place: Vec2) {
+  if @grip is :ground { hover(place) } else { pull(place) }
+}
 
 // The picture may have moved since it was aimed.
 pub fn click(place: Vec2) {
@@ -80,7 +82,9 @@ pub fn pick_up_or_put_down(place: Vec2) {
 }
 
 // It may have lost the focus to a press of the mouse, whose drag has just begun.
-pub fn lose_focus() { if @pointers.count() == 0 { let_go() } }
+pub fn lose_focus() {
+  if @pointers.count() == 0 { let_go() }
+}
 
 // ## Either
 
