@@ -16,7 +16,7 @@ test "a cable can be chosen from the keyboard, resized and cut" {
   expect tab.is_visible("120 waiting, which adds 0.5 s to a trip.")
 
   tab.type("Capacity", "110")
-  expect viewer.fair_shares() == "40.0 54.6 54.6 40.0 110.6 30.0"
+  expect viewer.fair_shares() == "40.0 55.0 55.0 40.0 110.0 30.0"
 
   tab.click("Cut")
   expect viewer.fair_shares() == "0.0 73.3 73.3 0.0 73.3 0.0"

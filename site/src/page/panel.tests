@@ -14,7 +14,7 @@ test "the table has each town's fair share, and what it really gets" {
   set_time_limit(3m)
   tab = open_tab("/")
   expect tab.texts(css(".share .name")) == ["Coral", "Sky", "Lime", "Aqua", "Orchid", "Violet"]
-  expect fair_column(tab) == "50.0 50.0 50.0 108.0 120.0 81.0"
+  expect fair_column(tab) == "50.0 50.0 50.0 108.5 120.0 81.4"
 
   tab.click("Near and far")
   expect tab.has_text(css(".lesson"), "Coral is near")
@@ -56,12 +56,24 @@ test "Fair has one decimal place, and is rounded down" {
   tab.type("Capacity", "150")
   expect fair_column(tab) == "37.5 37.5 37.5 37.5"
 
-  // Each of a town's 50 senders has 8 packets a minute, which is 6.67 a second in all.
+  tab.type("Capacity", "13")
+  expect fair_column(tab) == "3.2 3.2 3.2 3.2"
   tab.type("Capacity", "27")
-  expect fair_column(tab) == "6.6 6.6 6.6 6.6"
+  expect fair_column(tab) == "6.7 6.7 6.7 6.7"
 
   expect fair_column(pinched("Near and far", "Cable 5", 99)) == "49.5 49.5"
-  expect fair_column(pinched("Delta", "Cable 7", 50)) == "16.6 16.6 16.6 127.3 186.6 95.5"
+  expect fair_column(pinched("Delta", "Cable 7", 50)) == "16.6 16.6 16.6 127.6 186.6 95.7"
+}
+
+test "a share that's a whole number of tenths reads as just that" {
+  set_time_limit(3m)
+  tab = pinched("Near and far", "Cable 5", 100)
+  expect fair_column(tab) == "50.0 50.0"
+  tab.type("Capacity", "11")
+  expect fair_column(tab) == "5.5 5.5"
+
+  expect fair_column(pinched("Delta", "Cable 10", 11)) == "4.0 73.0 73.0 4.0 74.0 3.0"
+  expect fair_column(pinched("Long road", "Cable 5", 31)) == "15.5 204.5 15.5 204.5"
 }
 
 test "a bar is drawn from figures that haven't been rounded" {

@@ -34,7 +34,7 @@ test "a pinched cable is narrower, and a stretched coil is larger" {
   expect viewer.tab.has_text(css(".hint"), "Pull this coil")
   viewer.drag(eye, pipe.mouth.at.mix(eye, 2.6))
   viewer.drag(edge, edge + vec2(0, 60))
-  expect viewer.fair_shares() == "3.3 3.3 3.3 134.6 200.0 101.0"
+  expect viewer.fair_shares() == "3.3 3.3 3.3 135.2 200.0 101.4"
 
   // The streams take a few seconds to narrow, and until then they light up the ground.
   viewer.play(5s)
@@ -51,7 +51,7 @@ test "a town can be added and moved, a sender followed, and the view panned" {
 
   viewer.tab.click("Add a town")
   viewer.tap(vec2(370, 220))
-  expect viewer.fair_shares().starts_with("37.3 37.3 37.3 ") and viewer.tab.is_visible("Fern")
+  expect viewer.fair_shares().starts_with("37.5 37.5 37.5 ") and viewer.tab.is_visible("Fern")
 
   viewer.tab.click("Move")
   viewer.drag(vec2(370, 220), vec2(420, 280))
@@ -70,7 +70,7 @@ test "a second finger zooms, and lets go of the cable that the first one held" {
   viewer.tab.finger_down(css("canvas"), x, y + 200.0, finger: 2)
   viewer.tab.finger_move(css("canvas"), x, y + 100.0, finger: 2)
   viewer.draw()
-  expect viewer.fair_shares() == "50.0 50.0 50.0 108.0 120.0 81.0"
+  expect viewer.fair_shares() == "50.0 50.0 50.0 108.5 120.0 81.4"
 
   // Everything is now half as far from the first finger.
   expect is_coral(viewer.color(vec2(225, 326)))

@@ -139,6 +139,13 @@ test "a town that gets exactly its share fills its outline, and no more" {
   expect ribs.water.all(rib => rib.half_width < expected * 1.002)
 }
 
+test "four equal towns on a cable that carries 13 each have the outline of a stream of 3.25" {
+  var wiring = Scene.bottleneck.wiring()
+  wiring.cables[4] = Cable { ..wiring.cable(4), capacity: 13 }
+  lines = drawn(World(wiring)).lines
+  expect not lines.is_empty() and lines.all(rib => (rib.half_width - 3.25 * 0.12).abs() < 0.00001)
+}
+
 // A packet a second is 0.24 wide, and the width travels down the cable with its packets.
 test "each stream is as wide as its own rate, and each outline as its own share" {
   set_time_limit(2m)
