@@ -1,5 +1,8 @@
+import ./rules/packet { Point }
+import ./rules/paper
 import ./rules/samples { fork, shared_cable }
-import ./rules/wiring { Cable, Town, Wiring }
+import ./rules/wiring { Cable, Town, Wiring, max_cables, max_capacity, max_towns, min_capacity }
+import ./scenes { Scene }
 
 // The fork, some seconds after its shared cable was given this capacity.
 fn running(capacity: Capacity, seconds: F32) -> World {
@@ -29,6 +32,69 @@ test "the bar of a town that has no share drains as its last packets arrive" {
   expect standings(world).all(row => row.percent_of_fair > 100)
   world.advance(30)
   expect standings(world).all(row => row.percent_of_fair < 1)
+}
+
+// The outlines and the bars are drawn from `fair_rate`, an F32, which has about seven digits.
+fn expect_shares_as_on_paper(wiring: Wiring) {
+  world = World(wiring)
+  rows = standings(world)
+  for town, share in paper.town_shares(world.plan()) {
+    expect rows[town].fair.units == share.in_parts(10)
+    expect (F64(world.plan().fair_rate(town)) - F64(share.in_parts(100_000)) / 100_000).abs()
+      < 0.0001
+  }
+}
+
+test "Fair is the share on paper, at every setting of each scene's Cable 5" {
+  set_time_limit(5m)
+  var wiring = each(Scene.all).wiring()
+  for capacity in min_capacity..=max_capacity {
+    wiring.cables[4] = Cable { ..wiring.cable(4), capacity }
+    expect_shares_as_on_paper(wiring)
+  }
+}
+
+type Senders = Int where 1 <= it <= 90
+
+// A number picks one of the junctions that there are.
+test "Fair is the share on paper, whatever the cables and the towns" (
+  scene: Scene,
+  capacities: List<Capacity>,
+  cables: List<(u8, u8)>,
+  towns: List<(u8, u8, Senders)>,
+) {
+  set_time_limit(5m)
+  var wiring = scene.wiring()
+  count = wiring.junctions.size
+  for (from, to) in cables {
+    _ = wiring.lay(Cable { from: Int(from) % count, to: Int(to) % count }) catch _ { continue }
+  }
+
+  for (home, end, senders) in towns {
+    wiring.towns.push(Town { home: Int(home) % count, destination: Int(end) % count, senders })
+  }
+
+  wiring.towns.truncate(max_towns)
+  for id, capacity in capacities {
+    if edit wiring.cables.get(id) is some(cable) { cable.capacity = capacity }
+  }
+
+  expect_shares_as_on_paper(wiring)
+}
+
+// Each town shares a cable with the next, and leaves it an awkward fraction.
+test "Fair is the share on paper, with the most towns and cables that there can be" {
+  var wiring = Wiring { junctions: List.filled_by(max_cables + 1, k => Point { x: 200 * k, y: 0 }) }
+  for from in 0..max_cables {
+    _ = wiring.lay(Cable { from, to: from + 1, capacity: min(101 + 37 * from, max_capacity) })
+  }
+
+  for k, senders in [89, 83, 79, 73, 71, 67, 61, 59] {
+    wiring.towns.push(Town { home: max(k - 1, 0), destination: k + 1, senders })
+  }
+
+  wiring.towns[max_towns - 1].destination = max_cables
+  expect_shares_as_on_paper(wiring)
 }
 
 type Pick = Int where 0 <= it < 4

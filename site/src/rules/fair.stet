@@ -19,8 +19,7 @@ pub fn Stream.senders_on(self, cable: CableId) -> Size {
   if @route.has(cable) { @senders } else { 0 }
 }
 
-// A stream's bottleneck is a cable on which nobody gets more than it does, and which hasn't room to
-// give each of its senders one more packet a minute.
+// A stream's bottleneck is a cable that's exactly full, and on which nobody gets more than it does.
 pub spec fn is_bottleneck(
   cable: CableId,
   capacity: Int,
@@ -31,7 +30,7 @@ pub spec fn is_bottleneck(
   require shares.size == streams.size and 0 <= k < streams.size
 
   streams[k].senders_on(cable) > 0
-    and load(streams, shares, cable) + crowd(streams, cable) > capacity
+    and load(streams, shares, cable) == capacity
     and every j, other in streams { other.senders_on(cable) == 0 or shares[j] <= shares[k] }
 }
 
