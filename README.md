@@ -39,9 +39,9 @@ The brief left these choices open.
   holds at least 7, which is what the fastest cable can take in a tick.
 - Packets on a cable that's cut, or past the end of a queue that's shrunk, or with no way on, are
   rejected too.
-- Fair means max-min fair among senders, in whole packets a minute. A town's share is the sum of its
-  senders'. So on a very narrow cable the shares fall well short: 200 senders on one that carries 13
-  a second are due 10 in all.
+- Fair means max-min fair among senders, worked out exactly, with fractions. A town's share is the
+  sum of its senders'. The outlines and the bars use it to about seven digits, which is within a
+  ten-thousandth of a packet a second.
 - The table's Fair is a town's share in packets a second, rounded down to one decimal place. Gets is
   rounded to the nearest whole number. The bar beside a town's name compares the two before either
   is rounded. Trip is timed from a packet's last launch, and reads "no route" for as long as a town
@@ -85,14 +85,14 @@ loops end.
   tested. (`routes.stet`, `plan.stet`, `report.stet`)
 - **The fair shares never add up to more than a cable can carry.** They're worked out for the
   senders that the network really has, without looking at any packet. (`plan.stet`, `network.stet`)
-- **They're max-min fair.** Each town that has a route crosses a cable on which no sender gets more
-  than its own do, and which hasn't room to give all its senders another packet a minute. So nobody
-  is due less than an even split, among all the senders, of the narrowest cable that there can be,
-  rounded down. A town with no route is due nothing. (`plan.stet`)
+- **They're exactly max-min fair.** Each town that has a route crosses a cable that the shares fill
+  with nothing to spare, and on which no sender gets more than its own do. So nobody is due less
+  than an even split, among all the senders, of the narrowest cable that there can be. A town with
+  no route is due nothing. (`plan.stet`)
 - **The table's Fair figures fit every cable too.** Each is never above its town's share, and is
   less than 0.1 below it. (`report.stet`)
-- A stream whose measured rate is its fair rate is given the same width as its outline. Drawing
-  those widths is only tested. (`streams.stet`)
+- A stream whose measured rate is its fair rate is given the same width as its outline. Turning
+  a share into that rate, and drawing those widths, are only tested. (`streams.stet`)
 
 ## What's checked as it runs
 
@@ -103,6 +103,8 @@ loops end.
 
 - That a sender with room does launch, and that every packet that has a way gets through in the end,
   through generated runs of edits.
+- That Fair, and the rate behind each outline and bar, agree with a slow model that works as a
+  student does on paper, and that the fractions don't overflow with 8 towns and 32 cables.
 - How long a rejected packet takes to fall home, and where a stranded one falls from.
 - That a tick's events are just what happened to its packets, and that the rates, trips and charts
   that are measured are right.

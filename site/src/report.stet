@@ -3,7 +3,7 @@ import fields
 import shading { Vec2 }
 import ./layout/track { Gate }
 import ./picture/colors { hue_of }
-import ./rules/fair { Stream }
+import ./rules/fair { Shares, Stream }
 import ./rules/packet { CableId, Packet }
 import ./rules/routes
 import ./rules/sender { Sender }
@@ -100,15 +100,18 @@ fn standings(world: World) -> List<Standing> {
   spec plan = world.plan()
   claim result.size == plan.streams.size
 
-  // A Fair figure is never above the town's share, and is less than 0.1 below it. A share is in
-  // packets a minute, and there are six of those in a tenth of a packet a second.
+  // A Fair figure is never above the town's share, and is less than 0.1 below it.
   claim every k, row in result {
-    row.town == k and 0 <= plan.shares[k] * plan.streams[k].senders - 6 * row.fair.units < 6
+    share = plan.shares.numerators[k] * plan.streams[k].senders
+    row.town == k
+      and 0 <= 10 * share - row.fair.units * plan.shares.denominator < plan.shares.denominator
   }
 
   // The Fair figures of the towns that cross a cable never add up to more than it carries.
   claim every id, cable in plan.wiring.cables {
     fair_tenths_on(id, result, plan.streams) <= 10 * cable.capacity
+  } by {
+    rounding_down_adds_nothing(id, result, plan.streams, plan.shares, result.size)
   }
 
   // A town is said to have a route just when some cables lead from it to its receiver.
@@ -124,7 +127,7 @@ fn standings(world: World) -> List<Standing> {
       town,
       name: hue_of(town).title,
       gets: reading.rate.round().to_int_clamped(),
-      fair: Tenths.units(world.plan().town_share(town) / 6),
+      fair: Tenths.units(Int(10 * world.plan().town_share(town) / world.plan().shares.denominator)),
       percent_of_fair: percent_of(world.plan().fair_rate(town), reading.rate),
       has_route: not world.plan().streams[town].route.is_empty(),
       trip_seconds: F64(reading.trip_seconds),
@@ -143,6 +146,29 @@ spec fn fair_tenths_on(cable: CableId, rows: [Standing], streams: [Stream]) -> I
 
   range_list(0, rows.size)
     .sum(k => if streams[k].route.has(cable) { rows[k].fair.units } else { 0 })
+}
+
+proof fn rounding_down_adds_nothing(
+  cable: CableId,
+  rows: [Standing],
+  streams: [Stream],
+  shares: Shares,
+  count: Int,
+) {
+  require rows.size == streams.size and shares.numerators.size == streams.size
+  require 0 <= count <= streams.size
+  require every k, row in rows {
+    row.fair.units * shares.denominator <= 10 * shares.numerators[k] * streams[k].senders
+  }
+
+  spec tenths =
+    range_list(0, count).sum(k => if streams[k].route.has(cable) { rows[k].fair.units } else { 0 })
+  claim tenths * shares.denominator
+    <= 10 * range_list(0, count).sum(k => streams[k].senders_on(cable) * shares.numerators[k])
+
+  if count > 0 {
+    rounding_down_adds_nothing(cable, rows, streams, shares, count - 1)
+  }
 }
 
 // The sender that's being followed, with its own allowances and its town's, latest first.

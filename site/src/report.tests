@@ -13,12 +13,12 @@ fn running(capacity: Capacity, seconds: F32) -> World {
   world
 }
 
-// The 30 senders have 22 packets a minute each, so the towns' shares are 3.67 and 7.33 a second.
+// The 30 senders split 11 packets a second, so the towns' shares are 3.67 and 7.33 a second.
 test "a bar compares what a town gets with its share, before either is rounded" {
   world = running(11, 20)
   rows = standings(world)
   expect rows.map(row => "{row.fair}") == ["3.6", "7.3"]
-  for k, share in [220.0 / 60, 440.0 / 60] {
+  for k, share in [11.0 / 3, 22.0 / 3] {
     rate = F64(world.meter.reading(k).rate)
     expect (F64(rows[k].gets) - rate).abs() <= 0.5
     expect (rows[k].percent_of_fair - 100 * rate / share).abs() < 0.01

@@ -24,7 +24,7 @@ fn outcome(scene: Scene, cable: Int, queue_limit: QueueLimit) -> Outcome {
 
 test "every town in every scene has a way through" {
   plan = Network(each(Scene.all).wiring()).fabric.plan
-  expect plan.shares.all(share => share > 0)
+  expect plan.shares.numerators.all(share => share > 0)
 }
 
 test "on one cable, a longer queue buys fewer sparks with longer trips" {

@@ -27,7 +27,7 @@ test "a look at another scene doesn't undo the student's edits" {
   tab.type("Capacity", "50")
   tab.press_in("Delta", "right")
   tab.press("left")
-  expect tab.texts(css("td:nth-child(3)")) == ["16.6", "16.6", "16.6", "127.3", "186.6", "95.5"]
+  expect tab.texts(css("td:nth-child(3)")) == ["16.6", "16.6", "16.6", "127.6", "186.6", "95.7"]
 }
 
 // All the figures of a world. Without a GPU, it stands still.

@@ -3,6 +3,7 @@ import test_tabs { TestColor }
 import ../looking { Viewer, brightness, is_coral, is_sky }
 import ../page/stage
 import ../rules/packet { Point }
+import ../rules/paper
 import ../rules/wiring { Cable, Town, Wiring }
 import ../scenes { Scene }
 import ./packets
@@ -153,7 +154,7 @@ test "each stream is as wide as its own rate, and each outline as its own share"
   (ribs, plan) = (drawn(world), world.plan())
   var slice_count = 0
   for town, stream in plan.streams {
-    share = F32(plan.shares[town] * stream.senders) / 60
+    share = F32(paper.town_shares(plan)[town].in_parts(10_000)) / 10_000
     for cable in stream.route {
       places = world.layout.lane(cable, town).points
       ticks = plan.wiring.ticks_along(plan.wiring.cable(cable))

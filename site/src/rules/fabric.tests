@@ -52,7 +52,8 @@ test "a cable with the shortest queue can carry all the shares that are outlined
   }
 
   var fabric = Fabric(wiring)
-  expect fabric.plan.town_share(0) + fabric.plan.town_share(1) == 400 * 60
+  expect fabric.plan.town_share(0) + fabric.plan.town_share(1)
+    == 400 * fabric.plan.shares.denominator
 
   // It's offered 600 packets in a second.
   for _ in 0..60 {

@@ -1,18 +1,18 @@
 // A wiring, with the routes and the fair shares that follow from it. A plan can't be edited, so
 // its shares can't go out of date.
-import ./fair { Stream }
+import ./fair { Shares, Stream }
 import ./packet { CableId }
 import ./routes { Signposts }
 import ./wiring { Wiring, min_capacity }
 
-// Each list has an item for each town. A share is for one sender, in packets a minute.
+// Each list has an item for each town. A share is for one sender.
 pub type Plan {
   pub readonly wiring: Wiring,
   pub readonly signposts: List<Signposts>,
   pub readonly streams: List<Stream>,
-  pub readonly shares: List<Int>,
+  pub readonly shares: Shares,
 }
-  claim @shares.size == @streams.size and @streams.size == @wiring.towns.size
+  claim @shares.numerators.size == @streams.size and @streams.size == @wiring.towns.size
   claim every k, stream in @streams { stream.senders == @wiring.towns[k].senders }
   claim @signposts.size == @wiring.towns.size
   // Each route is a shortest way from its town to its receiver, and the signposts point along it.
@@ -21,18 +21,18 @@ pub type Plan {
       and @signposts[k].are_right(town.destination, @wiring)
       and @signposts[k].point_along(@streams[k].route, @wiring)
   }
-  claim every share in @shares { share >= 0 }
+  claim @shares.denominator > 0 and every share in @shares.numerators { share >= 0 }
   // The fair shares never add up to more than a cable can carry.
   claim every id, cable in @wiring.cables {
-    fair.load(@streams, @shares, id) <= 60 * cable.capacity
+    fair.load(@streams, @shares.numerators, id) <= cable.capacity * @shares.denominator
   }
   // They're max-min fair: each town that has a route is held back by one of its cables.
   claim every k, stream in @streams {
     if stream.route.is_empty() {
-      @shares[k] == 0
+      @shares.numerators[k] == 0
     } else {
       stream.senders == 0 or any id, cable in @wiring.cables {
-        fair.is_bottleneck(id, 60 * cable.capacity, k, @streams, @shares)
+        fair.is_bottleneck(id, cable.capacity, k, @streams, @shares)
       }
     }
   }
@@ -40,7 +40,7 @@ pub type Plan {
   // be.
   claim every k, stream in @streams {
     if stream.senders > 0 and not stream.route.is_empty() {
-      (@shares[k] + 1) * fair.everyone(@streams) > 60 * min_capacity
+      @shares.numerators[k] * fair.everyone(@streams) >= min_capacity * @shares.denominator
     }
   }
 
@@ -57,15 +57,13 @@ pub fn Plan.new(take wiring: Wiring) -> Plan {
   shares = fair.share_out(streams, capacities)
   prove every k, stream in streams {
     if stream.senders > 0 and not stream.route.is_empty() {
-      any id, cable in wiring.cables {
-        fair.is_bottleneck(id, 60 * cable.capacity, k, streams, shares)
-      }
+      any id, cable in wiring.cables { fair.is_bottleneck(id, cable.capacity, k, streams, shares) }
     }
   }
 
   prove every k in 0..streams.size {
     if streams[k].senders > 0 and not streams[k].route.is_empty() {
-      (shares[k] + 1) * fair.everyone(streams) > 60 * min_capacity
+      shares.numerators[k] * fair.everyone(streams) >= min_capacity * shares.denominator
     }
   } by {
     fair.is_due_an_even_split(k, streams, shares)
@@ -74,20 +72,23 @@ pub fn Plan.new(take wiring: Wiring) -> Plan {
   Plan { wiring, signposts, streams, shares }
 }
 
-// In packets a minute.
 fn capacities_of(wiring: Wiring) -> Map<CableId, Size> {
-  claim every id, cable in wiring.cables { result.get(id) == 60 * cable.capacity }
+  claim every id, cable in wiring.cables { result.get(id) == cable.capacity }
   claim every id, capacity in result {
-    wiring.cables.get(id) is some(cable) and capacity == 60 * cable.capacity
+    wiring.cables.get(id) is some(cable) and capacity == cable.capacity
   }
 
   var capacities = Map<CableId, Size>()
-  for id, cable in wiring.cables { capacities[id] = 60 * cable.capacity }
+  for id, cable in wiring.cables { capacities[id] = cable.capacity }
   capacities
 }
 
-// The fair share of a whole town, in packets a minute.
-pub fn Plan.town_share(self, town: Size) -> Int { @shares[town] * @streams[town].senders }
+// The fair share of a whole town, over the shares' denominator.
+pub fn Plan.town_share(self, town: Size) -> i128 {
+  @shares.numerators[town] * @streams[town].senders
+}
 
 // The same, in packets a second.
-pub fn Plan.fair_rate(self, town: Size) -> F32 { F32(@town_share(town)) / 60 }
+pub fn Plan.fair_rate(self, town: Size) -> F32 {
+  F32(F64(@town_share(town)) / F64(@shares.denominator))
+}

@@ -25,7 +25,7 @@ test "a cable that runs the wrong way is no route" {
   var wiring = fork()
   wiring.cut(shared_cable)
   _ = wiring.lay(Cable { from: 3, to: 2 })
-  expect Plan(wiring).shares == [0, 0]
+  expect Plan(wiring).shares.numerators == [0, 0]
 }
 
 test "a cable needs two junctions that aren't joined yet" {
