@@ -1,9 +1,11 @@
 // Helpers for tests that open the page with a GPU, and look at places in its world.
 import shading { Vec2, vec2 }
-import test_tabs { BrowserTab, TestColor, css, open_blank_tab, wait }
+import test_tabs { BoundingBox, BrowserTab, TestColor, css, open_blank_tab, wait }
 import ./page/camera { Bounds }
 import ./page/stage
+import ./rules/wiring { Cable }
 import ./scenes { Scene }
+import ./world { World }
 
 pub fn brightness(color: TestColor) -> Int { max(color.r, max(color.g, color.b)) }
 
@@ -66,4 +68,26 @@ pub fn Viewer.play(self, time: Duration) {
   @tab.click("Fast")
   wait(time / 5)
   @tab.click("Pause")
+}
+
+pub fn middle(box: BoundingBox) -> Vec2 {
+  vec2(F32(box.x + box.width / 2), F32(box.y + box.height / 2))
+}
+
+// How the world lies on the page, which the names of its first two towns give away.
+pub data Lens { origin: Vec2, scale: F32 }
+
+pub fn lens(tab: BrowserTab, twin: World) -> Lens {
+  homes = twin.plan().wiring.towns.map(town => twin.layout.hubs[town.home].at)
+  (coral, sky) = (middle(tab.bounding_box("Follow Coral")), middle(tab.bounding_box("Follow Sky")))
+  scale = (coral - sky).length() / (homes[0] - homes[1]).length()
+  Lens { origin: coral - homes[0] * scale, scale }
+}
+
+pub fn stretch(tab: BrowserTab, edit twin: World, id: Int, queue_limit: Int) {
+  tab.press_in("Cable {id + 1}", "enter")
+  tab.type("Queue", "{queue_limit}")
+  var wiring = copy twin.plan().wiring
+  wiring.cables[id] = Cable { ..wiring.cable(id), queue_limit }
+  twin.rewire(wiring)
 }

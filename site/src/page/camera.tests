@@ -1,5 +1,6 @@
-import test_tabs { css }
-import ../looking
+import test_tabs { css, wait }
+import ../looking { Lens, lens }
+import ../scenes { Scene }
 
 test "Show everything makes no room for a junction whose last cable was cut" with test_tabs {
   set_time_limit(5m)
@@ -28,4 +29,18 @@ test "Show everything shows a coil that has been stretched off the screen" with 
   expect tab.bounding_box("Cable 3").x < 0
   tab.click("Show everything")
   expect tab.bounding_box("Cable 3").x >= 0
+}
+
+test "on a phone, the whole coil of Near and far's Cable 4 is above the hint" with test_tabs {
+  set_time_limit(5m)
+  (tab, twin) = (looking.open().tab, World(Scene.near_and_far.wiring()))
+  tab.resize(360, 640)
+  for button in ["Near and far", "Show everything"] {
+    tab.click(button)
+    wait(34ms)
+    Lens { origin, scale } = lens(tab, twin)
+    coil = twin.layout.coil(3)
+    expect F64(origin.y + (coil.eye.y + coil.radius) * scale)
+      < tab.bounding_box(css(".hint span")).y
+  }
 }

@@ -1,17 +1,12 @@
 import shading { Vec2, vec2 }
 import test_tabs { BoundingBox, BrowserTab, css, open_tab }
-import ../looking
-import ../rules/wiring { Cable }
+import ../looking { Lens, lens, middle, stretch }
 import ../scenes { Scene }
 import ../world { World }
 
 with test_tabs
 
 const bead_radius: F32 = 2.6
-
-fn middle(box: BoundingBox) -> Vec2 {
-  vec2(F32(box.x + box.width / 2), F32(box.y + box.height / 2))
-}
 
 fn distance(box: BoundingBox, spot: Vec2) -> F32 {
   reach = vec2(F32(box.width), F32(box.height)) / 2
@@ -23,16 +18,6 @@ fn digits(box: BoundingBox) -> BoundingBox {
   BoundingBox { x: box.x + 3, y: box.y + box.height / 2 - 4, width: box.width - 6, height: 8 }
 }
 
-// How the world lies on the page, which the names of its first two towns give away.
-data Lens { origin: Vec2, scale: F32 }
-
-fn lens(tab: BrowserTab, twin: World) -> Lens {
-  homes = twin.plan().wiring.towns.map(town => twin.layout.hubs[town.home].at)
-  (coral, sky) = (middle(tab.bounding_box("Follow Coral")), middle(tab.bounding_box("Follow Sky")))
-  scale = (coral - sky).length() / (homes[0] - homes[1]).length()
-  Lens { origin: coral - homes[0] * scale, scale }
-}
-
 // A count is within a few pixels of the packets in its coil's outer turn, and covers no place where
 // a packet can wait.
 fn expect_beside_rim(tab: BrowserTab, twin: World, id: Int) {
@@ -42,14 +27,6 @@ fn expect_beside_rim(tab: BrowserTab, twin: World, id: Int) {
     distance(digits(count), origin + spiral.eye * scale) - (spiral.radius + bead_radius) * scale
   expect past_rim < 6
   expect spiral.track.points.all(at => distance(count, origin + at * scale) > bead_radius * scale)
-}
-
-fn stretch(tab: BrowserTab, edit twin: World, id: Int, queue_limit: Int) {
-  tab.press_in("Cable {id + 1}", "enter")
-  tab.type("Queue", "{queue_limit}")
-  var wiring = copy twin.plan().wiring
-  wiring.cables[id] = Cable { ..wiring.cable(id), queue_limit }
-  twin.rewire(wiring)
 }
 
 test "a queue's count is beside its coil's rim, however far that's stretched" {
