@@ -1,8 +1,10 @@
 // Helpers for tests that open the page with a GPU, and look at places in its world.
 import shading { Vec2, vec2 }
 import test_tabs { BoundingBox, BrowserTab, TestColor, css, open_blank_tab, wait }
+import ./hand/target { Target }
 import ./page/camera { Bounds }
 import ./page/stage
+import ./picture/towns
 import ./rules/wiring { Cable }
 import ./scenes { Scene }
 import ./world { World }
@@ -90,4 +92,27 @@ pub fn stretch(tab: BrowserTab, edit twin: World, id: Int, queue_limit: Int) {
   var wiring = copy twin.plan().wiring
   wiring.cables[id] = Cable { ..wiring.cable(id), queue_limit }
   twin.rewire(wiring)
+}
+
+pub data Disc { thing: Target, middle: Vec2, radius: F32 }
+
+// Every coil, hub and petal's tip.
+pub fn discs(world: World) -> List<Disc> {
+  var all = world.layout.coils.map((id, coil) => Disc {
+    thing: :coil(id),
+    middle: coil.eye,
+    radius: coil.radius,
+  })
+
+  for junction, hub in world.layout.hubs {
+    if hub.is_used {
+      all.push(Disc { thing: :hub(junction), middle: hub.at, radius: hub.radius })
+    }
+  }
+
+  for sender, petal in towns.petals(world) {
+    all.push(Disc { thing: :sender(sender), middle: petal.tip, radius: 0 })
+  }
+
+  all
 }

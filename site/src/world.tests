@@ -1,7 +1,8 @@
 // A student who tries anything, through the same edits that the pointer makes.
 import shading { Vec2, vec2 }
 import ./hand/edits
-import ./hand/target { Target }
+import ./hand/target
+import ./looking { discs }
 import ./page/camera
 import ./picture/cables
 import ./picture/colors { color_of }
@@ -125,28 +126,6 @@ test "whatever the student does, the world goes on and can be drawn" (gestures: 
     expect_streams_drawn(world)
     _ = target.at(vec2(500, 0), 12, world)
   }
-}
-
-data Disc { thing: Target, middle: Vec2, radius: F32 }
-
-fn discs(world: World) -> List<Disc> {
-  var all = world.layout.coils.map((id, coil) => Disc {
-    thing: :coil(id),
-    middle: coil.eye,
-    radius: coil.radius,
-  })
-
-  for junction, hub in world.layout.hubs {
-    if hub.is_used {
-      all.push(Disc { thing: :hub(junction), middle: hub.at, radius: hub.radius })
-    }
-  }
-
-  for sender, petal in towns.petals(world) {
-    all.push(Disc { thing: :sender(sender), middle: petal.tip, radius: 0 })
-  }
-
-  all
 }
 
 // The slack is larger the farther out the student has zoomed.

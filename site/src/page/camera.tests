@@ -1,6 +1,8 @@
-import test_tabs { css, wait }
-import ../looking { Lens, lens }
+import test_tabs { BrowserTab, css, wait }
+import ../looking { Lens, discs, lens, stretch }
 import ../scenes { Scene }
+import ./pointer { Tool }
+import ./stage
 
 test "Show everything makes no room for a junction whose last cable was cut" with test_tabs {
   set_time_limit(5m)
@@ -43,4 +45,74 @@ test "on a phone, the whole coil of Near and far's Cable 4 is above the hint" wi
     expect F64(origin.y + (coil.eye.y + coil.radius) * scale)
       < tab.bounding_box(css(".hint span")).y
   }
+}
+
+// Every petal, hub and coil is on the canvas, and above all that the page shows along its bottom.
+fn expect_in_the_clear(tab: BrowserTab, twin: World) {
+  Lens { origin, scale } = lens(tab, twin)
+  canvas = tab.bounding_box(css("canvas"))
+  covers = tab.bounding_boxes(css(".hint span, .toolbar .segmented"))
+  floor = covers.map(box => box.y).min() else panic("there's no toolbar")
+  for disc in discs(twin) {
+    low = origin + (disc.middle - disc.radius) * scale
+    high = origin + (disc.middle + disc.radius) * scale
+    expect F64(low.x) > canvas.x and F64(high.x) < canvas.x + canvas.width
+    expect F64(low.y) > canvas.y and F64(high.y) < floor
+  }
+}
+
+test "a scene as it opens, and Show everything, keep all of it clear of the toolbar"
+    with test_tabs {
+  set_time_limit(10m)
+  tab = looking.open().tab
+  for scene in Scene.all {
+    tab.click(scene.title)
+    opened = stage.under_way(scene)
+    for (width, height) in [(360, 640), (390, 780), (640, 360), (1300, 720)] {
+      tab.resize(width, height)
+      wait(34ms)
+      expect_in_the_clear(tab, opened)
+    }
+
+    var twin = opened
+    stretch(tab, edit twin, 4, 1200)
+    for (width, height) in [(360, 640), (390, 780), (640, 360), (1300, 720)] {
+      tab.resize(width, height)
+      wait(34ms)
+      tab.click("Show everything")
+      expect_in_the_clear(tab, twin)
+    }
+  }
+}
+
+// The hint changes with the tool and with what's pointed at, and some take more lines than others.
+test "whichever hint shows, in a window of any width, the picture is clear of it and holds still"
+    with test_tabs {
+  set_time_limit(10m)
+  (tab, twin) = (looking.open().tab, stage.under_way(:delta))
+  places = [twin.layout.coil(6).eye, twin.layout.hubs[0].at]
+  var uneven_count = 0
+  for width in 280..=880 by 60 {
+    tab.resize(width, 520)
+    tab.click("Add a town")
+    wait(34ms)
+    tab.click("Show everything")
+    first = lens(tab, twin)
+    var heights = Set<Int>()
+    for tool in Tool.all {
+      tab.click(tool.title)
+      for place in places {
+        spot = first.origin + place * first.scale
+        tab.point_at(css("canvas"), F64(spot.x), F64(spot.y))
+        wait(34ms)
+        expect lens(tab, twin) == first
+        expect_in_the_clear(tab, twin)
+        heights.add(tab.bounding_box(css(".hint span")).height.to_int_clamped())
+      }
+    }
+
+    if heights.size > 1 { uneven_count += 1 }
+  }
+
+  expect uneven_count > 0
 }
