@@ -78,8 +78,10 @@ main.dark {
   padding: 0.8rem 1rem;
   pointer-events: none;
 }
-.hint { flex-basis: 100%; margin: 0; color: #b9c4e6; }
-.hint span {
+.hints { display: grid; flex-basis: 100%; align-items: end; }
+.hints p { grid-area: 1 / 1; margin: 0; color: #b9c4e6; }
+.hints .unseen { visibility: hidden; }
+.hints span {
   padding: 0.2rem 0.4rem;
   border-radius: var(--radius);
   background: #070b1acc;

@@ -17,6 +17,7 @@ import ./picture/painter { Painter }
 const longest_frame_ms = 100.0
 
 var screen: HTMLCanvasElement? = none
+var toolbar: HTMLElement? = none
 var has_gpu: Bool? = none
 
 // A browser may take its GPU away, as after a long sleep, and then have none for a while.
@@ -33,14 +34,14 @@ task find_gpu {
 }
 
 task play {
-  run while @has_gpu == true and @screen is some(canvas)
+  run while @has_gpu == true and @screen is some(canvas) and @toolbar is some(toolbar)
 
   var painter = Painter()
   var last_frame = await Window.next_frame()
   loop {
     now = await Window.next_frame()
     stage.advance(F32(min(now - last_frame, longest_frame_ms) / 1000.0))
-    stage.draw(canvas, edit painter, pointer.marks())
+    stage.draw(canvas, toolbar, edit painter, pointer.marks())
     last_frame = now
   }
 }
@@ -62,7 +63,7 @@ view Page() {
       ></canvas>
       <Crosshair/>
       <Labels/>
-      <Toolbar/>
+      <Toolbar on.mount={@toolbar = element}/>
       if @has_gpu == false {
         <p class="alert">"This page needs a browser that has WebGPU."</p>
       }

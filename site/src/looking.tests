@@ -1,6 +1,7 @@
 // Helpers for tests that open the page with a GPU, and look at places in its world.
 import shading { Vec2, vec2 }
 import test_tabs { BoundingBox, BrowserTab, TestColor, css, open_blank_tab, wait }
+import extra/gestures { Placement }
 import ./hand/target { Target }
 import ./page/camera { Bounds }
 import ./page/stage
@@ -35,10 +36,13 @@ pub fn Viewer.draw(self) {
   @tab.set_gpu_drawing(false)
 }
 
-pub fn Viewer.on_canvas(self, place: Vec2) -> (F64, F64) {
-  box = @tab.bounding_box(css("canvas"))
-  camera.to_canvas(camera.fit(@bounds, vec2(F32(box.width), F32(box.height))), place)
+// How the scene lies on the canvas as it opens.
+pub fn Viewer.placement(self) -> Placement {
+  toolbar = @tab.bounding_box(css(".toolbar"))
+  camera.fit(@bounds, vec2(F32(toolbar.width), F32(toolbar.y.round())))
 }
+
+pub fn Viewer.on_canvas(self, place: Vec2) -> (F64, F64) { camera.to_canvas(@placement(), place) }
 
 pub fn Viewer.color(self, place: Vec2) -> TestColor {
   (x, y) = @on_canvas(place)

@@ -159,12 +159,10 @@ test "the view that shows everything has all that's drawn, and little else" (ges
     (low, high) = (low.min(disc.middle - disc.radius), high.max(disc.middle + disc.radius))
   }
 
-  for size in [vec2(960, 720), vec2(390, 480)] {
-    placement = camera.fit(camera.bounds_of(world), size)
-
-    // The toolbar has the last 60 pixels.
+  for room in [vec2(960, 660), vec2(390, 420), vec2(640, 130)] {
+    placement = camera.fit(camera.bounds_of(world), room)
     before = low - camera.to_world(placement, 0, 0)
-    after = camera.to_world(placement, F64(size.x), F64(size.y) - 60) - high
+    after = camera.to_world(placement, F64(room.x), F64(room.y)) - high
     expect before.x > 0 and before.y > 0 and after.x > 0 and after.y > 0
     expect max(before.x, after.x) < 150 or max(before.y, after.y) < 150
   }

@@ -8,7 +8,6 @@ import ../world { World }
 const hub_margin: F32 = 135
 const count_margin: F32 = 110
 const least_margin: F32 = 10
-const toolbar_height: F32 = 60
 
 pub data Bounds { low: Vec2, high: Vec2 }
 
@@ -36,10 +35,10 @@ pub fn bounds_of(world: World) -> Bounds {
   bounds
 }
 
-// The placement that shows all that's within some bounds, in the middle of a canvas.
-pub fn fit(bounds: Bounds, canvas_size: Vec2) -> Placement {
+// The placement that shows all that's within some bounds, in the middle of the room that there is
+// at the top of a canvas.
+pub fn fit(bounds: Bounds, room: Vec2) -> Placement {
   Bounds { low, high } = bounds
-  room = vec2(canvas_size.x, max(canvas_size.y - toolbar_height, 1))
   scales = room / (high - low)
   scale = min(scales.x, scales.y)
   origin = (room - (low + high) * scale) / 2

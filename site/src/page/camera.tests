@@ -116,3 +116,18 @@ test "whichever hint shows, in a window of any width, the picture is clear of it
 
   expect uneven_count > 0
 }
+
+test "in a low window, dragging the ground moves the picture and doesn't zoom it" with test_tabs {
+  set_time_limit(5m)
+  (tab, twin) = (looking.open().tab, World(Scene.delta.wiring()))
+  tab.resize(640, 360)
+  wait(34ms)
+  before = lens(tab, twin)
+  tab.point_at(css("canvas"), 40.0, 40.0)
+  tab.pointer_down()
+  tab.point_at(css("canvas"), 90.0, 40.0)
+  tab.pointer_up()
+  after = lens(tab, twin)
+  expect (after.scale - before.scale).abs() < 0.001
+  expect (after.origin.x - before.origin.x - 50).abs() < 0.5
+}

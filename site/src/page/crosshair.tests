@@ -97,7 +97,7 @@ test "the keyboard can zoom, and follow any sender" {
   typist.press_at(tips[25], "enter")
 
   // The arrows stop a few pixels from that tip, where another may be nearer.
-  place = camera.to_world(camera.fit(viewer.bounds, vec2(960, 720)), typist.x, typist.y)
+  place = camera.to_world(viewer.placement(), typist.x, typist.y)
   distances = tips.map(tip => (tip - place).length())
   seat = distances.find_where(own => distances.all(other => own <= other)) else panic("no tips")
   expect seat > 0 and viewer.tab.is_visible("Sky's sender {seat + 1}")

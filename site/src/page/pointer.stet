@@ -142,12 +142,22 @@ pub fn marks() -> Marks {
   }
 }
 
-pub table hint(held: Tool, under: Target) -> Str {
-  :found | _          => "Click on open ground to add a town of senders."
-  _      | :coil(_)   => "Pull this coil outward to stretch its queue, or push it in."
-  _      | :cable(_)  => "Drag this cable's edge inward to pinch it, or outward to widen it."
-  _      | :sender(_) => "Click this sender to follow its packets."
-  :draw  | :hub(_)    => "Drag from here to draw a cable. It runs the way that you draw it."
-  :move  | _          => "Drag a junction or a town. Longer cables take longer to cross."
-  :draw  | :ground    => "Stretch a coil, pinch a cable, or drag a new one from a junction."
+pub table Hint | text: Str {
+  found        | "Click on open ground to add a town of senders."
+  stretch      | "Pull this coil outward to stretch its queue, or push it in."
+  pinch        | "Drag this cable's edge inward to pinch it, or outward to widen it."
+  follow       | "Click this sender to follow its packets."
+  draw         | "Drag from here to draw a cable. It runs the way that you draw it."
+  move         | "Drag a junction or a town. Longer cables take longer to cross."
+  explore      | "Stretch a coil, pinch a cable, or drag a new one from a junction."
+}
+
+pub table hint(held: Tool, under: Target) -> Hint {
+  :found | _          => :found
+  _      | :coil(_)   => :stretch
+  _      | :cable(_)  => :pinch
+  _      | :sender(_) => :follow
+  :draw  | :hub(_)    => :draw
+  :move  | _          => :move
+  :draw  | :ground    => :explore
 }

@@ -37,7 +37,11 @@ var framed = camera.bounds_of(@world)
 var chosen_placement: Placement? = none
 pub var canvas_size = vec2(800, 600)
 
-pub live placement = @chosen_placement else camera.fit(@framed, @canvas_size)
+// The size of the part of the canvas that's above the hint and the toolbar.
+var room = vec2(800, 540)
+
+live fitted = camera.fit(@framed, @room)
+pub live placement = @chosen_placement else @fitted
 
 pub fn under_way(start: Scene) -> World {
   var started = World(start.wiring())
@@ -76,9 +80,10 @@ pub fn set_pace(chosen: Pace) { @pace = chosen }
 
 pub fn advance(seconds: F32) { @world.advance(seconds * @pace.speed) }
 
-pub fn draw(canvas: HTMLCanvasElement, edit painter: Painter, marks: Marks) {
+pub fn draw(canvas: HTMLCanvasElement, toolbar: HTMLElement, edit painter: Painter, marks: Marks) {
   graphics.resize_to_display(canvas)
   @canvas_size = vec2(F32(max(canvas.client_width, 1)), F32(max(canvas.client_height, 1)))
+  @room = vec2(@canvas_size.x, F32(max(toolbar.offset_top, 1)))
 
   painter.paint(canvas, camera.visible(@placement, @canvas_size), @world, marks)
 }
@@ -87,7 +92,9 @@ pub fn draw(canvas: HTMLCanvasElement, edit painter: Painter, marks: Marks) {
 
 pub fn pan_and_zoom(motion: Motion) {
   var moved = @placement
-  moved.follow(motion, min_scale: 0.15, max_scale: 5.0)
+
+  // In a low window, the whole network only fits at less than the usual least scale.
+  moved.follow(motion, min_scale: min(0.15, @fitted.scale), max_scale: 5.0)
   @chosen_placement = moved
 }
 

@@ -1,12 +1,17 @@
 // The buttons along the bottom of the picture.
 import icons { Icon }
 import ./commands
-import ./pointer { Tool }
+import ./pointer { Hint, Tool }
 import ./stage { Pace }
 
-pub view Toolbar() {
-  <div class="toolbar">
-    <p class="hint"><span>{pointer.hint(pointer.tool, pointer.hovered)}</span></p>
+pub view Toolbar(...div) {
+  <div class="toolbar" ...>
+    // The picture is fitted above the toolbar, and mustn't move as the pointer goes over it. So
+    // all the hints lie here unseen, and keep room for the one that takes the most lines.
+    <div class="hints">
+      for hint in Hint.all { <p class="unseen"><span>{hint.text}</span></p> }
+      <p class="hint"><span>{pointer.hint(pointer.tool, pointer.hovered).text}</span></p>
+    </div>
     <div class="segmented" role="group" aria-label="Tool">
       for tool in Tool.all {
         <button aria-pressed={pointer.tool == tool} on.click={pointer.choose(tool)}>
