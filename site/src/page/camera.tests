@@ -1,5 +1,6 @@
 import test_tabs { BrowserTab, css, wait }
 import ../looking { Lens, discs, lens, stretch }
+import ../rules/wiring { Cable }
 import ../scenes { Scene }
 import ./pointer { Tool }
 import ./stage
@@ -130,4 +131,16 @@ test "in a low window, dragging the ground moves the picture and doesn't zoom it
   after = lens(tab, twin)
   expect (after.scale - before.scale).abs() < 0.001
   expect (after.origin.x - before.origin.x - 50).abs() < 0.5
+}
+
+test "what was fitted stays in view as the world plays on, and its petals grow" {
+  set_time_limit(5m)
+  var world = stage.under_way(each(Scene.all)), wiring = copy world.plan().wiring
+  wiring.cables[4] = Cable { ..wiring.cable(4), queue_limit: 1200 }
+  world.rewire(wiring)
+  Bounds { low, high } = bounds_of(world)
+  for _ in 0..120 {
+    world.advance(1)
+    expect discs(world).all(disc => disc.middle.max(low).min(high) == disc.middle)
+  }
 }
