@@ -47,8 +47,8 @@ The brief left these choices open.
   is rounded. Trip is timed from a packet's last launch, and reads "no route" for as long as a town
   can't reach its receiver.
 - A scene as it opens, and Show everything, fit the network above the hint and the toolbar. They
-  leave room for the hint that takes the most lines in that window, so the picture holds still as
-  the hint changes.
+  leave room for the petals to grow, and for the hint that takes the most lines in that window, so
+  the picture holds still as the hint changes.
 - There can be 8 towns and 32 cables. A scene opens 36 seconds in. It stays as you leave it while
   you look at the others, until you start it over or reload the page. Nothing is saved.
 
@@ -115,7 +115,7 @@ loops end.
   lie side by side within their cables. A stream is then drawn wherever its town has traffic, every
   petal, hub and coil can be pointed at, and Show everything fits them all.
 - That every petal, hub and coil is then on the canvas and above the hint and the toolbar, in
-  windows from a phone's to a desktop's, whichever hint shows.
+  windows from a phone's to a desktop's, whichever hint shows and however the petals grow.
 - That the page passes your edits to the world that it has, and prints the figures that were proved,
   including "no route".
 - That a drag of a cable or a coil can be retraced, that every tool works from the keyboard, and

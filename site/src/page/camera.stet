@@ -4,7 +4,7 @@ import extra/gestures { Placement }
 import ../picture/towns
 import ../world { World }
 
-// A hub has room for its senders to grow, and a coil for the count that's beside it.
+// A hub has some ground around it, and a coil has room for the count that's beside it.
 const hub_margin: F32 = 135
 const count_margin: F32 = 110
 const least_margin: F32 = 10
@@ -15,7 +15,7 @@ fn Bounds.include(edit self, at: Vec2, margin: F32) {
   (@low, @high) = (@low.min(at - margin), @high.max(at + margin))
 }
 
-// The part of the world in which anything is drawn.
+// The part of the world in which anything is drawn, or will be as the petals grow.
 pub fn bounds_of(world: World) -> Bounds {
   start = world.layout.hubs[world.plan().wiring.towns[0].home].at
   var bounds = Bounds { low: start, high: start }
@@ -30,7 +30,7 @@ pub fn bounds_of(world: World) -> Bounds {
     bounds.include(coil.crown.at + coil.crown.heading * count_margin, 0)
   }
 
-  for petal in towns.petals(world) { bounds.include(petal.tip, least_margin) }
+  for petal in towns.petals(world) { bounds.include(petal.farthest, least_margin) }
 
   bounds
 }

@@ -8,8 +8,10 @@ import ./shapes { Shapes }
 
 // The petals fan out over this angle, away from the town's cable.
 const fan_angle: F32 = 3.7
+const longest_petal: F32 = 125
 
-pub data Petal { heart: Vec2, root: Vec2, tip: Vec2 }
+// Its tip never grows past `farthest`.
+pub data Petal { heart: Vec2, root: Vec2, tip: Vec2, farthest: Vec2 }
 
 // The way that a new packet takes: down the petal, through the flower's heart, and on to a goal.
 pub fn Petal.toward(self, goal: Vec2, progress: F32) -> Vec2 {
@@ -26,7 +28,12 @@ pub fn petals(world: World) -> List<Petal> {
       outward = hub.heading.rotate(direction(angle)) * -1
       root = hub.at + outward * (hub.radius + 4)
       length = petal_length(world.network.senders[all.size], world)
-      all.push(Petal { heart: hub.at, root, tip: root + outward * length })
+      all.push(Petal {
+        heart: hub.at,
+        root,
+        tip: root + outward * length,
+        farthest: root + outward * longest_petal,
+      })
     }
   }
 
@@ -36,7 +43,7 @@ pub fn petals(world: World) -> List<Petal> {
 // The longest petals are foreshortened, so that they stay out of the way.
 fn petal_length(sender: Sender, world: World) -> F32 {
   allowance = F32(sender.allowance) * mix(1, 2, shock(sender, world, 18))
-  125 * tanh(allowance / 22)
+  longest_petal * tanh(allowance / 22)
 }
 
 // This is 1 when a sender halves its allowance, and fades to 0 over some ticks.
