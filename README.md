@@ -104,8 +104,8 @@ loops end.
 
 ## What's only tested
 
-- That a sender with room does launch, and that every packet that has a way gets through in the end,
-  through generated runs of edits.
+- That a sender that has room and a route goes on to use all of that room, at every allowance.
+- That every packet that has a way gets through in the end, through generated runs of edits.
 - That Fair, and the rate behind each outline and bar, agree with a slow model that works as a
   student does on paper, and that the fractions don't overflow with 8 towns and 32 cables.
 - How long a rejected packet takes to fall home, and where a stranded one falls from.

@@ -1,4 +1,6 @@
+import ./packet { Point }
 import ./samples { fork, shared_cable }
+import ./sender { max_allowance }
 import ./wiring { Cable, Capacity, QueueLimit, Town, min_queue }
 
 fn Network.run(edit self, ticks: Int) -> ignorable List<Event> {
@@ -168,6 +170,39 @@ test "a sender that has a route soon uses its room, and one that has none launch
   var network = Network(wiring)
   network.run(100)
   expect network.senders.all(sender => sender.made == Int(sender.town == 1))
+}
+
+// A town of one sender, on a cable that's too long and too wide to turn any packet away.
+fn lone_sender() -> Wiring {
+  var wiring = Wiring { junctions: [Point { x: 0, y: 0 }, Point { x: 3000, y: 0 }], next_cable: 1 }
+  wiring.cables[0] = Cable { from: 0, to: 1, capacity: 400, queue_limit: 1200 }
+  wiring.towns = [Town { home: 0, destination: 1, senders: 1 }]
+  wiring
+}
+
+test "a lone sender has just its allowance in flight at some tick, at each one from 1 to 16" {
+  var network = Network(lone_sender()), filled = List<Int>()
+  for _ in 0..12_000 {
+    network.tick()
+    (allowance, in_flight) = (Int(network.senders[0].allowance), network.in_flight())
+    if in_flight == allowance <= 16 and not filled.has(allowance) { filled.push(allowance) }
+  }
+
+  expect filled == List.filled_by(16, k => k + 1)
+}
+
+// Time stands still, so no packet lands to make more room or to change the allowance.
+test "given turns enough, a sender uses all of its room, whatever its allowance" {
+  allowance: Int = each(1..=max_allowance)
+  var sender = Sender(0), fabric = Fabric(lone_sender())
+  while sender.allowance < allowance {
+    sender.launch(:waiting(0, 0, 0), 0)
+    sender.deliver(0)
+  }
+
+  var rng = random.new(1), events = List<Event>()
+  for _ in 0..400 { take_turn(edit sender, edit fabric, edit rng, edit events) }
+  expect sender.allowance == allowance and sender.in_flight.size == allowance
 }
 
 test "once the student leaves it alone, every packet that has a way gets through" (
