@@ -78,6 +78,7 @@ pub fn share_out(streams: [Stream], capacities: Map<CableId, Size>) -> Shares {
       streams[k].uses_any(capacities) or (shares.numerators[k] == 0 and not is_rising[k])
     }
 
+    // The shares fit after every round, since they only rise until the first cable is full.
     invariant every cable, capacity in capacities {
       load(streams, shares.numerators, cable) <= capacity * shares.denominator
     }
