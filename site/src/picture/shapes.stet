@@ -67,7 +67,9 @@ pub fn BandSlice.corner(self, corner: Size, camera: Camera2d, pixel_size: F32) -
 
 pub fn BandSlice.color_at(self, crossing: Crossing, pixel_size: F32) -> Rgba {
   depth = (crossing.half_width - crossing.offset.abs()) / pixel_size
-  hairline = (0.5 + 0.45 / pixel_size).clamp(0.9, 2) * @edge_weight
+
+  // A line that's less than a pixel wide would fade wherever it fell between two.
+  hairline = (0.5 + 0.45 / pixel_size).clamp(1, 2) * @edge_weight
   cover(@fill, saturate(depth + 0.5)) + cover(@edge, saturate(hairline - depth.abs()))
 }
 
