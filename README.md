@@ -114,8 +114,9 @@ loops end.
 - That the world goes on and can be drawn, through generated gestures, and that the outlines then
   lie side by side within their cables. A stream is then drawn wherever its town has traffic, every
   petal, hub and coil can be pointed at, and Show everything fits them all.
-- That every petal, hub and coil is then on the canvas and above the hint and the toolbar, in
-  windows from a phone's to a desktop's, whichever hint shows and however the petals grow.
+- That as a scene opens, and after Show everything, every petal, hub and coil is on the canvas and
+  above the hint and the toolbar, in windows from a phone's to a desktop's. They stay so as the hint
+  changes and the petals grow.
 - That the page passes your edits to the world that it has, and prints the figures that were proved,
   including "no route".
 - That a drag of a cable or a coil can be retraced, that every tool works from the keyboard, and
