@@ -17,6 +17,7 @@ shows through a stream that spills past it, and runs over its pulses.
 - **Stretch a queue** by pulling its coil outward, and **pinch a cable** by dragging its edge.
 - **Draw a cable** by dragging from a junction to another, or to open ground.
 - Click a cable for its sliders, or to cut it. Move junctions, and add towns.
+- **Choose its queue's kind** there too, or press Q, and see what each town has waiting and is losing.
 - Click the tip of a petal to follow that sender's packets, and see its sawtooth.
 - Pause, slow or speed up time. Drag the ground to pan, and zoom by the wheel or two fingers.
 - With only a keyboard, press Tab to get a crosshair. The arrows aim it, + and − zoom, Enter clicks,
@@ -51,6 +52,25 @@ The brief left these choices open.
   the picture holds still as the hint changes.
 - There can be 8 towns and 32 cables. A scene opens 36 seconds in. It stays as you leave it while
   you look at the others, until you start it over or reload the page. Nothing is saved.
+
+### The three kinds of queue
+
+Every scene opens with only First come queues, and a new cable has one.
+
+- **First come** lets packets go in the order they came, and turns a newcomer away when it's full.
+- **Early drop** does the same, but may also turn a newcomer away by chance. The chance is nil up to
+  a quarter full, and rises from there in a straight line toward one half at full. It's also nil
+  while fewer than 7 are waiting.
+- **Take turns** keeps a line for each town, and together they hold no more than the limit. The
+  cable serves the towns that have packets waiting in proportion to their senders, and each town's
+  packets in the order they came. A town with nothing waiting saves up no turns. When there's a
+  packet too many, counting the newcomer, the town that has the most waiting for each of its senders
+  loses its newest. Of towns that tie, the one whose newest came last loses. Shrinking the queue
+  sheds packets by the same rule, one after another.
+- A packet that's dropped early or pushed out falls home from that coil in the same tick, like any
+  other spark.
+- Changing a queue's kind turns nobody away. Back in First come or Early drop, those that are
+  waiting leave in the order they came. Routes, Fair and the outlines don't depend on the kind.
 
 ## What's proved
 
