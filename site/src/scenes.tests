@@ -48,3 +48,40 @@ test "the town on the long road gets the least" {
   delivered = outcome(:long_road, 2, 220).delivered
   expect delivered[1..].all(other => other > 2 * delivered[0])
 }
+
+// A number that depends on where every packet was, and since when, at each second of a minute. On
+// the way, Cable 5's queue is shrunk and stretched, and then Cable 1 is cut.
+fn fingerprint(scene: Scene) -> Int {
+  var wiring = scene.wiring(), network = Network(wiring), print = 0
+  for second in 0..60 {
+    if second is 40 | 45 {
+      wiring.cables[4] = Cable {
+        ..wiring.cable(4),
+        queue_limit: if second == 40 { 9 } else { 500 },
+      }
+    }
+
+    if second == 55 { wiring.cut(0) }
+    network.rewire(wiring)
+    for _ in 0..60 { network.tick() }
+    for sender in network.senders {
+      for packet in sender.in_flight {
+        place = match packet.place {
+          :waiting(cable, _, since) => 100 * since + cable
+          :traveling(cable, span) => 100 * span.until + cable + 50
+          :returning(_, _, span) => 100 * span.until + 99
+        }
+
+        print = (print * 31 + place + packet.number) % 1_000_000_007
+      }
+    }
+  }
+
+  print
+}
+
+// These were recorded when First come was the only kind of queue.
+test "while every queue is First come, each packet moves as it always has" {
+  set_time_limit(2m)
+  expect Scene.all.map(fingerprint) == [986818789, 770121388, 222162611, 627125329]
+}
