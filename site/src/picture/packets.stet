@@ -1,6 +1,6 @@
 // Every packet in flight: a pulse on a cable, a bead in a coil, or a spark on its way home.
 import shading { Rgb, Vec2, random, smoothstep, white }
-import ../rules/packet { CableId, Packet, Span, Tick, ticks_per_second }
+import ../rules/packet { CableId, Packet, Span, Tick, Ticket, ticks_per_second }
 import ../world { World }
 import ./colors { color_of }
 import ./marks
@@ -75,10 +75,10 @@ pub fn pulse_at(world: World, cable: CableId, town: Size, span: Span, seed: Int)
   )
 }
 
-pub fn bead_at(world: World, cable: CableId, ticket: Int, since: Tick) -> Vec2 {
+pub fn bead_at(world: World, cable: CableId, ticket: Ticket, since: Tick) -> Vec2 {
   queue = world.network.fabric.queue(cable)
   served = F32(queue.effort) + world.spare * F32(world.plan().wiring.cable(cable).capacity)
-  place_in_line = F32(ticket - queue.front + 1) - served / F32(ticks_per_second)
+  place_in_line = F32(queue.line.ahead_of(ticket) + 1) - served / F32(ticks_per_second)
   track = world.layout.coil(cable).track
   track.at(0).mix(
     track.at(place_in_line / F32(queue.limit)),

@@ -8,10 +8,12 @@ import ./shapes { Stroke }
 import ./towns
 
 test "a queue's first bead is at its cable, and its last is at the eye" {
-  world = World(fork())
-  mouth = world.layout.pipe(shared_cable).mouth.at
-  expect (bead_at(world, shared_cable, 0, -99) - mouth).length() < 8
-  expect (bead_at(world, shared_cable, 99, -99) - world.layout.coil(shared_cable).eye).length() < 8
+  var world = World(fork())
+  while world.network.fabric.queue(shared_cable).length() < 100 { world.advance(0.01) }
+  tickets = world.network.fabric.queue(shared_cable).line.tickets
+  (mouth, eye) = (world.layout.pipe(shared_cable).mouth.at, world.layout.coil(shared_cable).eye)
+  expect (bead_at(world, shared_cable, tickets[0], -99) - mouth).length() < 8
+  expect (bead_at(world, shared_cable, tickets[99], -99) - eye).length() < 8
 }
 
 test "a pulse runs from the start of its cable to the end" {

@@ -1,6 +1,6 @@
 // The cables and their queues, which decide where each packet goes next.
 import ./journey
-import ./packet { CableId, Place, Point, Span, Tick }
+import ./packet { CableId, Place, Point, Span, Tick, Ticket }
 import ./plan { Plan }
 import ./queue { Queue }
 import ./wiring { Cable, JunctionId, Wiring, distance }
@@ -20,7 +20,7 @@ pub type Fabric {
   }
   claim every id, _ in @queues { @plan.wiring.cables.has(id) }
 
-pub spec fn Fabric.holds(self, cable: CableId, ticket: Int) -> Bool {
+pub spec fn Fabric.holds(self, cable: CableId, ticket: Ticket) -> Bool {
   @queues.get(cable) is some(queue) and queue.holds(ticket)
 }
 
@@ -28,17 +28,14 @@ pub spec fn Fabric.waiting_for(self, cable: CableId) -> Int {
   if @queues.get(cable) is some(queue) { queue.length() } else { 0 }
 }
 
-pub spec fn Fabric.has_called(self, cable: CableId, ticket: Int) -> Bool {
-  @queues.get(cable) is some(queue) and queue.ahead_of(ticket) < 0
+pub spec fn Fabric.has_called(self, cable: CableId, ticket: Ticket) -> Bool {
+  @queues.get(cable) is some(queue) and queue.has_called(ticket)
 }
 
 // It's still the same tick, and nothing has happened but that some tickets may have been taken.
 pub spec fn Fabric.is_in_tick_of(self, earlier: Fabric) -> Bool {
   identical(@plan, earlier.plan) and @now == earlier.now and every id, queue in earlier.queues {
-    @queues.get(id) is some(later)
-      and later.front == queue.front
-      and later.effort == queue.effort
-      and later.length() >= queue.length()
+    @queues.get(id) is some(later) and later.is_in_tick_of(queue)
   }
 }
 
@@ -47,7 +44,7 @@ pub type Move = stay | go(Place) | arrive | land_at_home
 // One ticket has been taken if the place is in a queue, and otherwise none.
 pub spec fn Fabric.has_issued(self, place: Place, earlier: Fabric) -> Bool {
   every cable: CableId {
-    every ticket: Int {
+    every ticket: Ticket {
       Int(@holds(cable, ticket))
         == Int(earlier.holds(cable, ticket)) + Int(journey.has_ticket(place, cable, ticket))
     }
@@ -133,7 +130,7 @@ pub fn Fabric.forward(edit self, junction: JunctionId, town: Size) -> Place {
   here = @plan.wiring.junctions[junction]
   cable = @plan.signposts[town].cables[junction] else return @fall(here, none, town)
   edit queue = @queues.get(cable) else panic("no such queue")
-  ticket = queue.take_ticket() else return @fall(here, cable, town)
+  ticket = queue.take_ticket(town) else return @fall(here, cable, town)
   :waiting(cable, ticket, @now)
 }
 
@@ -159,6 +156,7 @@ pub fn Fabric.rewire(edit self, wiring: Wiring) {
 
   @plan = Plan(wiring)
   @queues.retain((id, _) => wiring.cables.has(id))
+  senders = wiring.towns.map(town => town.senders)
   for id, cable in wiring.cables {
     invariant every other, _ in @queues { wiring.cables.has(other) }
     invariant every other, laid in wiring.cables {
@@ -173,7 +171,7 @@ pub fn Fabric.rewire(edit self, wiring: Wiring) {
       }
     }
 
-    @queues.get_or_insert(id, Queue(cable.queue_limit)).resize(cable.queue_limit)
+    @queues.get_or_insert(id, Queue(cable.queue_limit)).resize(cable.queue_limit, senders)
   }
 }
 

@@ -14,8 +14,8 @@ const fall = Span { since: 25, until: 212 }
 
 test "a full queue turns a packet away at its own junction" {
   var fabric = after(25)
-  for ticket in 0..100 {
-    expect fabric.forward(2, 0) == :waiting(shared_cable, ticket, 25)
+  for number in 0..100 {
+    expect fabric.forward(2, 0) == :waiting(shared_cable, Ticket { number, town: 0 }, 25)
   }
 
   expect fabric.forward(2, 0) == :returning(junction, shared_cable, fall)
@@ -51,7 +51,7 @@ test "a cable with the shortest queue can carry all the shares that are outlined
     queue_limit: min_queue,
   }
 
-  var fabric = Fabric(wiring)
+  var fabric = Fabric(wiring), sent = 0
   expect fabric.plan.town_share(0) + fabric.plan.town_share(1)
     == 400 * fabric.plan.shares.denominator
 
@@ -59,7 +59,8 @@ test "a cable with the shortest queue can carry all the shares that are outlined
   for _ in 0..60 {
     for _ in 0..10 { _ = fabric.forward(2, 0) }
     fabric.tick()
+    sent += fabric.queue(shared_cable).called.size
   }
 
-  expect fabric.queue(shared_cable).front == 400
+  expect sent == 400
 }

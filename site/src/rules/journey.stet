@@ -1,7 +1,7 @@
 // Where a packet may be from one moment to the next. None of this runs. It's what the fabric and
 // the network are proved to do, so keep it apart from their code.
 import ./fabric { Fabric }
-import ./packet { CableId, Packet, Place }
+import ./packet { CableId, Packet, Place, Ticket }
 import ./sender { Sender }
 import ./wiring { JunctionId }
 
@@ -29,6 +29,7 @@ pub spec fn signpost(junction: JunctionId, town: Size, fabric: Fabric) -> CableI
 pub spec fn sets_out(place: Place, junction: JunctionId, town: Size, fabric: Fabric) -> Bool {
   match place {
     :waiting(id, ticket, since) => signpost(junction, town, fabric) == id
+      and ticket.town == town
       and since == fabric.now
       and not fabric.has_called(id, ticket)
     :traveling(_, _) => false
@@ -141,12 +142,12 @@ pub spec fn is_rewired(before: Sender, after: Sender, fabric: Fabric) -> Bool {
 
 // ## Tickets
 
-pub spec fn has_ticket(place: Place, cable: CableId, ticket: Int) -> Bool {
+pub spec fn has_ticket(place: Place, cable: CableId, ticket: Ticket) -> Bool {
   place is :waiting(id, own, _) and id == cable and own == ticket
 }
 
 // How many of a sender's packets are waiting with this ticket.
-pub spec fn holders(sender: Sender, cable: CableId, ticket: Int) -> Int {
+pub spec fn holders(sender: Sender, cable: CableId, ticket: Ticket) -> Int {
   sender.in_flight.count(packet => has_ticket(packet.place, cable, ticket))
 }
 
@@ -158,7 +159,7 @@ pub spec fn took_the_tickets(
   later: Fabric,
 ) -> Bool {
   every cable: CableId {
-    every ticket: Int {
+    every ticket: Ticket {
       earlier.has_called(cable, ticket)
         or holders(after, cable, ticket) - holders(before, cable, ticket)
           == Int(later.holds(cable, ticket)) - Int(earlier.holds(cable, ticket))

@@ -2,7 +2,7 @@
 import random
 import ./fabric { Fabric }
 import ./journey
-import ./packet { CableId, Packet, Place }
+import ./packet { CableId, Packet, Place, Ticket }
 import ./sender { Sender }
 import ./wiring { Town, Wiring }
 
@@ -25,7 +25,7 @@ pub type Network {
   claim every k: Size { @turns.count_of(k) == Int(k < @senders.size) }
   // Each place in a queue holds exactly one packet, and no other packet is waiting in one.
   claim every cable: CableId {
-    every ticket: Int {
+    every ticket: Ticket {
       holders(@senders, cable, ticket) == Int(@fabric.holds(cable, ticket))
     }
   }
@@ -37,7 +37,7 @@ pub spec fn Network.remembers(self, earlier: Network) -> Bool {
     and every k, sender in earlier.senders { @senders[k].remembers(sender) }
 }
 
-spec fn holders(senders: [Sender], cable: CableId, ticket: Int) -> Int {
+spec fn holders(senders: [Sender], cable: CableId, ticket: Ticket) -> Int {
   senders.sum(sender => journey.holders(sender, cable, ticket))
 }
 
@@ -157,7 +157,7 @@ pub fn Network.tick(edit self) -> ignorable List<Event> {
     }
 
     invariant every cable: CableId {
-      every ticket: Int {
+      every ticket: Ticket {
         start.has_called(cable, ticket)
           or holders(@senders, cable, ticket) == Int(@fabric.holds(cable, ticket))
       }

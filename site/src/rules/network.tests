@@ -87,15 +87,18 @@ fn Network.meddle(edit self, meddling: Meddling) {
   @rewire(wiring)
 }
 
-fn Network.tickets_held(self, cable: CableId) -> List<Int> {
-  var tickets = List<Int>()
+fn Network.tickets_held(self, cable: CableId) -> List<Ticket> {
+  var tickets = List<Ticket>()
   for sender in @senders {
     for packet in sender.in_flight {
-      if packet.place is :waiting(id, ticket, _) and id == cable { tickets.push(ticket) }
+      if packet.place is :waiting(id, ticket, _) and id == cable {
+        expect ticket.town == sender.town
+        tickets.push(ticket)
+      }
     }
   }
 
-  tickets.sorted()
+  tickets.sorted_by(ticket => ticket.number)
 }
 
 test "whatever the student does, each place in a queue holds exactly one packet" (
@@ -110,7 +113,7 @@ test "whatever the student does, each place in a queue holds exactly one packet"
     for _ in 0..3 {
       for id, cable in network.fabric.plan.wiring.cables {
         queue = network.fabric.queue(id)
-        expect network.tickets_held(id) == List.filled_by(queue.length(), k => queue.front + k)
+        expect network.tickets_held(id) == queue.line.tickets
         expect queue.limit == cable.queue_limit
       }
 
@@ -196,7 +199,7 @@ test "given turns enough, a sender uses all of its room, whatever its allowance"
   allowance: Int = each(1..=max_allowance)
   var sender = Sender(0), fabric = Fabric(lone_sender())
   while sender.allowance < allowance {
-    sender.launch(:waiting(0, 0, 0), 0)
+    sender.launch(:waiting(0, Ticket { number: 0, town: 0 }, 0), 0)
     sender.deliver(0)
   }
 

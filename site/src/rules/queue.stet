@@ -1,96 +1,122 @@
 // The queue at the start of a cable works as a bakery's does. Each packet takes a numbered ticket,
 // and leaves when its number is called. So the queue holds no packets itself, and can't lose one.
-import ./packet { ticks_per_second }
+import ./line { Line }
+import ./packet { Ticket, ticks_per_second }
 import ./wiring { Capacity, QueueLimit }
 
-// The tickets from `front` up to `back` are still waiting. `effort` is the part of a packet that
-// the cable has had time for, in sixtieths.
+// `called` has the tickets that were called in this tick. `effort` is the part of a packet that the
+// cable has had time for, in sixtieths.
 pub type Queue {
   pub readonly limit: QueueLimit,
-  pub readonly front: Int = 0,
-  back: Int = 0,
+  pub readonly line: Line,
+  pub readonly called: List<Ticket> = [],
   pub readonly effort: Int = 0,
 }
-  claim 0 <= @back - @front <= @limit
+  claim @line.tickets.size <= @limit
   claim 0 <= @effort < ticks_per_second
+  claim every ticket in @called {
+    ticket.number < @line.issued and not @line.tickets.has(ticket)
+  }
 
 pub fn Queue.new(limit: QueueLimit) -> Queue {
   claim result.limit == limit and result.length() == 0
 
-  Queue { limit }
+  Queue { limit, line: Line() }
 }
 
-pub fn Queue.length(self) -> Int { @back - @front }
+pub fn Queue.length(self) -> Int { @line.tickets.size }
 
-// How many are ahead of a ticket. It's negative once the ticket has been called.
-pub spec fn Queue.ahead_of(self, ticket: Int) -> Int { ticket - @front }
+pub spec fn Queue.holds(self, ticket: Ticket) -> Bool { @line.tickets.has(ticket) }
 
-pub spec fn Queue.holds(self, ticket: Int) -> Bool { 0 <= @ahead_of(ticket) < @back - @front }
-
-pub fn Queue.has_called(self, ticket: Int) -> Bool {
-  claim result == (@ahead_of(ticket) < 0)
-
-  ticket < @front
+// It has been taken, and is no longer waiting. No ticket is given out twice.
+pub spec fn Queue.has_spent(self, ticket: Ticket) -> Bool {
+  ticket.number < @line.issued and not @holds(ticket)
 }
 
-pub fn Queue.has_canceled(self, ticket: Int) -> Bool {
+pub fn Queue.has_called(self, ticket: Ticket) -> Bool { @called.has(ticket) }
+
+pub fn Queue.has_canceled(self, ticket: Ticket) -> Bool {
   claim result == not (@holds(ticket) or @has_called(ticket))
 
-  ticket >= @back
+  not (@line.holds(ticket) or @has_called(ticket))
 }
 
-pub fn Queue.take_ticket(edit self) -> Int? {
+// It's still the same tick, and nothing has happened but that newcomers may have come.
+pub spec fn Queue.is_in_tick_of(self, earlier: Queue) -> Bool {
+  @called == earlier.called
+    and @effort == earlier.effort
+    and @length() >= earlier.length()
+    and (every ticket: Ticket {
+      if earlier.has_spent(ticket) { @has_spent(ticket) }
+    })
+    and every ticket in earlier.line.tickets { @holds(ticket) }
+}
+
+pub fn Queue.take_ticket(edit self, town: Size) -> Ticket? {
+  spec newcomer = Ticket { number: old @line.issued, town }
+  claim @is_in_tick_of(old self) and @limit == old @limit and @line.senders == old @line.senders
+
   // Only a full queue turns a packet away, and any other puts it last.
   claim (result is none) == (old @length() == @limit)
-  claim if result is some(ticket) { ticket == old @back and @length() == old @length() + 1 }
-  claim identical(self, Queue { ..old self, back: old @back + Int(result is not none) })
+  claim if result is some(ticket) {
+    ticket == newcomer and @line.tickets == old @line.tickets + [ticket]
+  } else {
+    @line.tickets == old @line.tickets
+  }
 
   if @length() == @limit { return none }
-  @back += 1
-  @back - 1
+  @line.join(town)
 }
 
-spec fn Queue.work_done(self) -> Int { @front * ticks_per_second + @effort }
+// ## Sending
+
+// What the cable has done in the tick since `earlier`, in sixtieths of a packet.
+spec fn Queue.work_since(self, earlier: Queue) -> Int {
+  @called.size * ticks_per_second + @effort - earlier.effort
+}
 
 // In a tick, tickets only leave by being called, in order, and as many as the cable has time for.
 pub spec fn Queue.is_served(self, earlier: Queue, capacity: Capacity) -> Bool {
-  due = earlier.work_done() + capacity
+  due = earlier.effort + capacity
   @limit == earlier.limit
-    and @back == earlier.back
-    and @front == min(due.floor_div(ticks_per_second), @back)
+    and @line.issued == earlier.line.issued
+    and @line.senders == earlier.line.senders
+    and @called.size == min(due.floor_div(ticks_per_second), earlier.length())
     and @effort == due.floor_mod(ticks_per_second)
+    and @called + @line.tickets == earlier.line.tickets
 }
 
 // Calls the tickets that the cable has time for in one tick. Idle time isn't saved up.
 pub fn Queue.call_tickets(edit self, capacity: Capacity) {
-  claim @work_done() - old @work_done() <= capacity
-  claim @work_done() - old @work_done() == capacity or @length() == 0
+  claim @work_since(old self) <= capacity
+  claim @work_since(old self) == capacity or @length() == 0
   claim @is_served(old self, capacity)
 
   // A cable that's offered enough carries all of its capacity, however short its queue is.
-  claim if old @length() == @limit { @work_done() - old @work_done() == capacity }
+  claim if old @length() == @limit { @work_since(old self) == capacity }
 
   effort = @effort + capacity
-  @front = min(@front + effort / ticks_per_second, @back)
+  @called.clear()
+  for _ in 0..min(effort / ticks_per_second, @line.tickets.size) { @called.push(@line.remove(0)) }
   @effort = effort % ticks_per_second
 }
 
+// ## Rewiring
+
+// Those that have waited longest stay, as many as fit, and each keeps its place in the line.
 pub spec fn Queue.is_resized(self, earlier: Queue, limit: QueueLimit) -> Bool {
   @limit == limit
-    and @front == earlier.front
+    and @called == earlier.called
     and @effort == earlier.effort
-    and @length() == min(earlier.length(), limit)
+    and @line.issued == earlier.line.issued
+    and @line.tickets == earlier.line.tickets[..min(earlier.length(), limit)]
 }
 
-// Cancels the tickets that no longer fit. Their holders have to leave before any more are taken.
-pub fn Queue.resize(edit self, limit: QueueLimit) {
-  // Those that have waited longest stay, as many as fit, and each keeps its place in the line.
-  claim every ticket: Int {
-    @holds(ticket) == ((old self).holds(ticket) and (old self).ahead_of(ticket) < limit)
-  }
-
-  claim @is_resized(old self, limit)
+// Cancels the tickets that no longer fit. `senders` has an item for each town.
+pub fn Queue.resize(edit self, limit: QueueLimit, senders: [Size]) {
+  claim @is_resized(old self, limit) and @line.senders == senders
 
   @limit = limit
-  @back = min(@back, @front + limit)
+  @line.set_towns(senders)
+  while @line.tickets.size > limit { @line.remove(@line.tickets.size - 1) }
 }

@@ -1,4 +1,6 @@
-const somewhere = Place.waiting(0, 0, 0)
+import ./packet { Ticket }
+
+const somewhere = Place.waiting(0, Ticket { number: 0, town: 0 }, 0)
 
 fn fill(edit sender: Sender, now: Tick) {
   while sender.room() > 0 { sender.launch(somewhere, now) }

@@ -38,7 +38,7 @@ proof fn called_tickets_are_given_up(
   require before.size == after.size and end.is_in_tick_of(start)
   require every k, sender in before { journey.has_had_turn(sender, after[k], start) }
   claim every cable: CableId {
-    every ticket: Int {
+    every ticket: Ticket {
       if start.has_called(cable, ticket) { holders(after, cable, ticket) == 0 }
     }
   } by {
@@ -55,7 +55,7 @@ proof fn called_ticket_is_given_up(
   after: Sender,
   fabric: Fabric,
   cable: CableId,
-  ticket: Int,
+  ticket: Ticket,
 ) {
   require journey.has_had_turn(before, after, fabric) and fabric.has_called(cable, ticket)
   claim journey.holders(after, cable, ticket) == 0
@@ -72,7 +72,7 @@ proof fn rewiring_keeps_tickets(before: [Sender], after: [Sender], earlier: Fabr
   }
 
   require every cable: CableId {
-    every ticket: Int {
+    every ticket: Ticket {
       holders(before, cable, ticket) == Int(earlier.holds(cable, ticket))
         and (earlier.holds(cable, ticket) or not later.holds(cable, ticket))
         and not (earlier.holds(cable, ticket) and later.has_called(cable, ticket))
@@ -80,7 +80,7 @@ proof fn rewiring_keeps_tickets(before: [Sender], after: [Sender], earlier: Fabr
   }
 
   claim every cable: CableId {
-    every ticket: Int {
+    every ticket: Ticket {
       holders(after, cable, ticket) == Int(later.holds(cable, ticket))
     }
   } by {
@@ -93,7 +93,7 @@ proof fn rewired_holders(
   after: [Sender],
   fabric: Fabric,
   cable: CableId,
-  ticket: Int,
+  ticket: Ticket,
 ) {
   require before.size <= after.size
   require every k, sender in after {
@@ -125,7 +125,7 @@ proof fn kept_holders(
   after: [Packet],
   fabric: Fabric,
   cable: CableId,
-  ticket: Int,
+  ticket: Ticket,
 ) {
   require before.size == after.size
     and every k, packet in before { journey.is_kept(packet, after[k], fabric) }

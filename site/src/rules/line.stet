@@ -1,0 +1,79 @@
+// The tickets that are waiting in one queue. Any of them may leave, and the rest then close up.
+import ./packet { Ticket }
+
+// `issued` is the next ticket's number. `senders` and `tallies` have an item for each town.
+pub type Line {
+  pub readonly tickets: List<Ticket> = [],
+  pub readonly issued: Int = 0,
+  pub readonly senders: List<Size> = [],
+  tallies: List<Int> = [],
+}
+  // The tickets are in the order they came, so none is there twice.
+  claim every later in 0..@tickets.size {
+    every earlier in 0..later { @tickets[earlier].number < @tickets[later].number }
+  }
+  claim every ticket in @tickets { ticket.number < @issued and ticket.town < @senders.size }
+  claim @tallies.size == @senders.size
+  claim every town, tally in @tallies { tally == count_for(town, @tickets) }
+
+pub spec fn count_for(town: Int, tickets: [Ticket]) -> Int {
+  tickets.count(ticket => ticket.town == town)
+}
+
+pub fn Line.new() -> Line {
+  claim result.tickets.is_empty() and result.issued == 0 and result.senders.is_empty()
+
+  Line {}
+}
+
+// Towns are only ever added.
+pub fn Line.set_towns(edit self, senders: [Size]) {
+  require senders.size >= @senders.size
+  claim @senders == senders and @tickets == old @tickets and @issued == old @issued
+
+  @tallies.grow_by(senders.size - @senders.size, 0)
+  @senders = senders
+}
+
+pub fn Line.waiting_from(self, town: Size) -> Int {
+  claim result == count_for(town, @tickets)
+
+  @tallies[town]
+}
+
+// How many of those that are waiting came before this ticket.
+pub fn Line.ahead_of(self, ticket: Ticket) -> Size {
+  claim every k, other in @tickets { (k < result) == (other.number < ticket.number) }
+
+  @tickets.partition_point(other => other.number < ticket.number)
+}
+
+pub fn Line.holds(self, ticket: Ticket) -> Bool {
+  claim result == @tickets.has(ticket)
+
+  @tickets.get(@ahead_of(ticket)) == ticket
+}
+
+pub fn Line.join(edit self, town: Size) -> Ticket {
+  claim result == Ticket { number: old @issued, town } and @issued == old @issued + 1
+  claim @tickets == old @tickets + [result] and @senders == old @senders
+
+  ticket = Ticket { number: @issued, town }
+  @tickets.push(ticket)
+  @issued += 1
+  @tallies[town] += 1
+  ticket
+}
+
+pub fn Line.remove(edit self, index: Size) -> ignorable Ticket {
+  require index < @tickets.size
+  claim result == old @tickets[index] and @tickets == (old @tickets).without(index)
+  claim @issued == old @issued and @senders == old @senders
+  claim every ticket: Ticket {
+    @tickets.has(ticket) == ((old @tickets).has(ticket) and ticket != result)
+  }
+
+  ticket = @tickets.remove(index)
+  @tallies[ticket.town] -= 1
+  ticket
+}
