@@ -1,15 +1,32 @@
 // Each scene's lesson has to be true of the network that it's shown beside.
 import ./rules/network { Network }
+import ./rules/wiring { QueueKind }
 
-data Outcome { delivered: List<Int>, trip_ticks: Int = 0, sparks: Int = 0 }
+data Outcome { delivered: List<Int>, trip_ticks: Int = 0, sparks: Int = 0, waiting: Int = 0 }
+
+fn Outcome.trip_seconds(self) -> F64 { F64(@trip_ticks) / F64(60 * @delivered.sum()) }
 
 // Runs a scene for four minutes with this queue on one cable, and measures the last two.
 fn outcome(scene: Scene, cable: Int, queue_limit: QueueLimit) -> Outcome {
   var wiring = scene.wiring()
   wiring.cables[cable] = Cable { ..wiring.cable(cable), queue_limit }
-  var network = Network(wiring), seen = Outcome { delivered: List.filled(wiring.towns.size, 0) }
+  measure(Network(wiring))
+}
+
+// Rewires a scene as it opens, which is 36 seconds in.
+fn opened(scene: Scene, wiring: Wiring) -> Network {
+  var network = Network(scene.wiring())
+  for _ in 0..36 * 60 { network.tick() }
+  network.rewire(wiring)
+  network
+}
+
+// Lets two minutes pass, and measures the next two. `waiting` is the average in Cable 5's queue.
+fn measure(take network: Network) -> Outcome {
+  var seen = Outcome { delivered: List.filled(network.fabric.plan.streams.size, 0) }
   for _ in 0..7200 { network.tick() }
   for _ in 0..7200 {
+    seen.waiting += network.fabric.queue(4).length()
     for event in network.tick() {
       if event is :turned_away(_) { seen.sparks += 1 }
       if event is :delivered(k, ticks) {
@@ -19,6 +36,7 @@ fn outcome(scene: Scene, cable: Int, queue_limit: QueueLimit) -> Outcome {
     }
   }
 
+  seen.waiting /= 7200
   seen
 }
 
@@ -34,6 +52,20 @@ test "on one cable, a longer queue buys fewer sparks with longer trips" {
   expect short.sparks > usual.sparks > long.sparks
   expect long.trip_ticks * 2 > usual.trip_ticks * 3
   expect (long.delivered.sum() - usual.delivered.sum()).abs() < 20
+}
+
+fn stretched(kind: QueueKind) -> Outcome {
+  var wiring = Scene.bottleneck.wiring()
+  wiring.cables[4] = Cable { ..wiring.cable(4), queue_limit: 1200, kind }
+  measure(opened(:bottleneck, wiring))
+}
+
+test "on one cable, Early drop keeps a long queue short, and as much gets through" {
+  set_time_limit(2m)
+  (bloated, cured) = (stretched(:first_come), stretched(:early_drop))
+  expect bloated.waiting > 950 and bloated.trip_seconds() > 7
+  expect 320 <= cured.waiting <= 420 and cured.trip_seconds() < 5.2
+  expect bloated.delivered.sum() >= 275 * 120 and cured.delivered.sum() >= 275 * 120
 }
 
 test "a near town takes too much, and a long queue narrows the gap" {

@@ -1,22 +1,26 @@
 // The cables and their queues, which decide where each packet goes next.
+import random
 import ./journey
 import ./packet { CableId, Place, Point, Span, Tick, Ticket }
 import ./plan { Plan }
-import ./queue { Queue }
+import ./queue { Queue, die_sides, losing_sides }
 import ./wiring { Cable, JunctionId, Wiring, distance }
 
 // A rejected packet takes this long to fall home, and a tick more for each `fall_speed` of the way.
 const least_fall_ticks = 150
 const fall_speed = 8
 
+// The dice are for Early drop, and are apart from the chances that the senders take.
 pub type Fabric {
   pub readonly plan: Plan,
   queues: Map<CableId, Queue> = Map(),
   pub readonly now: Tick = 0,
+  dice: random.Rng,
 }
-  // Each cable has a queue, as long as the wiring says.
+  // Each cable has a queue, of the length and kind that the wiring says, which knows each town's
+  // size.
   claim every id, cable in @plan.wiring.cables {
-    @queues.get(id) is some(queue) and queue.limit == cable.queue_limit
+    @queues.get(id) is some(queue) and queue.is_fit_for(cable, @plan.wiring.towns)
   }
   claim every id, _ in @queues { @plan.wiring.cables.has(id) }
 
@@ -51,17 +55,19 @@ pub spec fn Fabric.has_issued(self, place: Place, earlier: Fabric) -> Bool {
   }
 }
 
-// A packet is only turned away from a queue that's full.
+// A packet is only turned away from a queue that's full, or that has begun to drop early.
 spec fn Fabric.has_cause_for(self, place: Place) -> Bool {
   :returning(_, some(id), _) = place else return true
-  @plan.wiring.cables.get(id) is some(cable) and @waiting_for(id) == cable.queue_limit
+  queue = @queues.get(id) else return false
+  queue.length() == queue.limit
+    or (queue.kind == :early_drop and losing_sides(queue.length(), queue.limit) > 0)
 }
 
 pub fn Fabric.new(wiring: Wiring) -> Fabric {
   claim identical(result.plan.wiring, wiring)
   claim every _, queue in result.queues { queue.length() == 0 }
 
-  var fabric = Fabric { plan: Plan(Wiring {}) }
+  var fabric = Fabric { plan: Plan(Wiring {}), dice: random.new(2) }
   fabric.rewire(wiring)
   fabric
 }
@@ -130,7 +136,8 @@ pub fn Fabric.forward(edit self, junction: JunctionId, town: Size) -> Place {
   here = @plan.wiring.junctions[junction]
   cable = @plan.signposts[town].cables[junction] else return @fall(here, none, town)
   edit queue = @queues.get(cable) else panic("no such queue")
-  ticket = queue.take_ticket(town) else return @fall(here, cable, town)
+  roll = @dice.below(die_sides(queue.limit))
+  ticket = queue.take_ticket(town, roll) else return @fall(here, cable, town)
   :waiting(cable, ticket, @now)
 }
 
@@ -156,7 +163,6 @@ pub fn Fabric.rewire(edit self, wiring: Wiring) {
 
   @plan = Plan(wiring)
   @queues.retain((id, _) => wiring.cables.has(id))
-  senders = wiring.towns.map(town => town.senders)
   for id, cable in wiring.cables {
     invariant every other, _ in @queues { wiring.cables.has(other) }
     invariant every other, laid in wiring.cables {
@@ -164,6 +170,7 @@ pub fn Fabric.rewire(edit self, wiring: Wiring) {
         @queues.get(other) == (old @queues).get(other)
       } else {
         @queues.get(other) is some(queue)
+          and queue.is_fit_for(laid, wiring.towns)
           and queue.is_resized(
             (old @queues).get(other) else Queue(laid.queue_limit),
             laid.queue_limit,
@@ -171,7 +178,7 @@ pub fn Fabric.rewire(edit self, wiring: Wiring) {
       }
     }
 
-    @queues.get_or_insert(id, Queue(cable.queue_limit)).resize(cable.queue_limit, senders)
+    @queues.get_or_insert(id, Queue(cable.queue_limit)).refit(cable, wiring.towns)
   }
 }
 

@@ -1,6 +1,6 @@
 // The proofs say when a packet falls home. These say from where, and for how long.
 import ./samples { fork, shared_cable }
-import ./wiring { min_queue }
+import ./wiring { QueueKind, min_queue }
 
 fn after(ticks: Int) -> Fabric {
   var fabric = Fabric(fork())
@@ -19,6 +19,23 @@ test "a full queue turns a packet away at its own junction" {
   }
 
   expect fabric.forward(2, 0) == :returning(junction, shared_cable, fall)
+}
+
+test "an Early drop queue of 400 turns away a quarter of those that find 250 waiting" {
+  var wiring = fork()
+  wiring.cables[shared_cable] = Cable { from: 2, to: 3, queue_limit: 400, kind: :early_drop }
+  var fabric = Fabric(wiring), turned_away = 0
+  for _ in 0..10_000 {
+    while fabric.queue(shared_cable).length() > 250 { fabric.tick() }
+    while fabric.queue(shared_cable).length() < 250 { _ = fabric.forward(2, 0) }
+    if fabric.forward(2, 0) is :returning(from, queue, span) {
+      expect from == junction and queue == shared_cable
+      expect span == Span { since: fabric.now, until: fabric.now + 187 }
+      turned_away += 1
+    }
+  }
+
+  expect 2300 <= turned_away <= 2700
 }
 
 test "a shrunk queue keeps its first packets, and turns away the rest" {
@@ -49,6 +66,7 @@ test "a cable with the shortest queue can carry all the shares that are outlined
     ..wiring.cable(shared_cable),
     capacity: 400,
     queue_limit: min_queue,
+    kind: each(QueueKind.all),
   }
 
   var fabric = Fabric(wiring), sent = 0

@@ -1,7 +1,7 @@
 import ./packet { Point }
 import ./samples { fork, shared_cable }
 import ./sender { max_allowance }
-import ./wiring { Cable, Capacity, QueueLimit, Town, min_queue }
+import ./wiring { Cable, Capacity, QueueKind, QueueLimit, Town, min_queue }
 
 fn Network.run(edit self, ticks: Int) -> ignorable List<Event> {
   var events = List<Event>()
@@ -63,6 +63,7 @@ type Meddling =
   | wait(ticks: u8)
   | pinch(cable: Pick, capacity: Capacity)
   | stretch(cable: Pick, limit: QueueLimit)
+  | switch(cable: Pick, kind: QueueKind)
   | cut(cable: Pick)
   | lay(from: Pick, to: Pick)
   | drag(junction: Pick, x: u8)
@@ -78,6 +79,7 @@ fn Network.meddle(edit self, meddling: Meddling) {
     :stretch(id, limit) => if edit wiring.cables.get(id) is some(cable) {
       cable.queue_limit = limit
     }
+    :switch(id, kind) => if edit wiring.cables.get(id) is some(cable) { cable.kind = kind }
     :cut(id) => wiring.cut(id)
     :lay(from, to) => _ = wiring.lay(Cable { from, to }) catch _ { return }
     :drag(junction, x) => wiring.junctions[junction].x = x
@@ -114,7 +116,7 @@ test "whatever the student does, each place in a queue holds exactly one packet"
       for id, cable in network.fabric.plan.wiring.cables {
         queue = network.fabric.queue(id)
         expect network.tickets_held(id) == queue.line.tickets
-        expect queue.limit == cable.queue_limit
+        expect queue.length() <= queue.limit == cable.queue_limit and queue.kind == cable.kind
       }
 
       network.run(5)

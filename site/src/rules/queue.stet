@@ -2,12 +2,13 @@
 // and leaves when its number is called. So the queue holds no packets itself, and can't lose one.
 import ./line { Line }
 import ./packet { Ticket, ticks_per_second }
-import ./wiring { Capacity, QueueLimit }
+import ./wiring { Cable, Capacity, QueueKind, QueueLimit, Town, min_queue }
 
 // `called` has the tickets that were called in this tick. `effort` is the part of a packet that the
 // cable has had time for, in sixtieths.
 pub type Queue {
   pub readonly limit: QueueLimit,
+  pub readonly kind: QueueKind = :first_come,
   pub readonly line: Line,
   pub readonly called: List<Ticket> = [],
   pub readonly effort: Int = 0,
@@ -26,6 +27,10 @@ pub fn Queue.new(limit: QueueLimit) -> Queue {
 
 pub fn Queue.length(self) -> Int { @line.tickets.size }
 
+pub spec fn Queue.has_settings_of(self, other: Queue) -> Bool {
+  @limit == other.limit and @kind == other.kind and @line.senders == other.line.senders
+}
+
 pub spec fn Queue.holds(self, ticket: Ticket) -> Bool { @line.tickets.has(ticket) }
 
 // It has been taken, and is no longer waiting. No ticket is given out twice.
@@ -41,9 +46,31 @@ pub fn Queue.has_canceled(self, ticket: Ticket) -> Bool {
   not (@line.holds(ticket) or @has_called(ticket))
 }
 
+// ## Joining
+
+// A die is rolled for each newcomer, and shows a number from 0 to one less than this.
+pub fn die_sides(limit: QueueLimit) -> Int { 6 * limit }
+
+// How many of the die's sides turn a newcomer away from an Early drop queue that isn't full.
+pub fn losing_sides(waiting: Size, limit: QueueLimit) -> Int {
+  // The chance is nil up to a quarter full, and while there's too little to last the fastest cable
+  // for a tick. Otherwise it's half of the way that the queue has got from a quarter full to full.
+  claim if waiting < 7 or 4 * waiting <= limit {
+    result == 0
+  } else {
+    2 * result * (4 * limit - limit) == die_sides(limit) * (4 * waiting - limit)
+  }
+
+  // So wherever there's room, a newcomer is likelier to get in than not.
+  claim result >= 0 and if waiting < limit { 2 * result < die_sides(limit) }
+
+  if waiting < min_queue { 0 } else { max(4 * waiting - limit, 0) }
+}
+
 // It's still the same tick, and nothing has happened but that newcomers may have come.
 pub spec fn Queue.is_in_tick_of(self, earlier: Queue) -> Bool {
-  @called == earlier.called
+  @has_settings_of(earlier)
+    and @called == earlier.called
     and @effort == earlier.effort
     and @length() >= earlier.length()
     and (every ticket: Ticket {
@@ -52,12 +79,13 @@ pub spec fn Queue.is_in_tick_of(self, earlier: Queue) -> Bool {
     and every ticket in earlier.line.tickets { @holds(ticket) }
 }
 
-pub fn Queue.take_ticket(edit self, town: Size) -> Ticket? {
+pub fn Queue.take_ticket(edit self, town: Size, roll: Int) -> Ticket? {
   spec newcomer = Ticket { number: old @line.issued, town }
-  claim @is_in_tick_of(old self) and @limit == old @limit and @line.senders == old @line.senders
+  spec is_unlucky = old @kind == :early_drop and roll < losing_sides(old @length(), old @limit)
+  claim @is_in_tick_of(old self)
 
-  // Only a full queue turns a packet away, and any other puts it last.
-  claim (result is none) == (old @length() == @limit)
+  // Only a full queue or an unlucky roll turns a packet away, and otherwise it goes last.
+  claim (result is none) == (old @length() == @limit or is_unlucky)
   claim if result is some(ticket) {
     ticket == newcomer and @line.tickets == old @line.tickets + [ticket]
   } else {
@@ -65,6 +93,7 @@ pub fn Queue.take_ticket(edit self, town: Size) -> Ticket? {
   }
 
   if @length() == @limit { return none }
+  if @kind == :early_drop and roll < losing_sides(@length(), @limit) { return none }
   @line.join(town)
 }
 
@@ -78,9 +107,8 @@ spec fn Queue.work_since(self, earlier: Queue) -> Int {
 // In a tick, tickets only leave by being called, in order, and as many as the cable has time for.
 pub spec fn Queue.is_served(self, earlier: Queue, capacity: Capacity) -> Bool {
   due = earlier.effort + capacity
-  @limit == earlier.limit
+  @has_settings_of(earlier)
     and @line.issued == earlier.line.issued
-    and @line.senders == earlier.line.senders
     and @called.size == min(due.floor_div(ticks_per_second), earlier.length())
     and @effort == due.floor_mod(ticks_per_second)
     and @called + @line.tickets == earlier.line.tickets
@@ -112,11 +140,17 @@ pub spec fn Queue.is_resized(self, earlier: Queue, limit: QueueLimit) -> Bool {
     and @line.tickets == earlier.line.tickets[..min(earlier.length(), limit)]
 }
 
-// Cancels the tickets that no longer fit. `senders` has an item for each town.
-pub fn Queue.resize(edit self, limit: QueueLimit, senders: [Size]) {
-  claim @is_resized(old self, limit) and @line.senders == senders
+pub spec fn Queue.is_fit_for(self, cable: Cable, towns: [Town]) -> Bool {
+  @limit == cable.queue_limit
+    and @kind == cable.kind
+    and @line.senders == towns.map(town => town.senders)
+}
 
-  @limit = limit
-  @line.set_towns(senders)
-  while @line.tickets.size > limit { @line.remove(@line.tickets.size - 1) }
+// Takes on a cable's settings, and cancels the tickets that no longer fit.
+pub fn Queue.refit(edit self, cable: Cable, towns: [Town]) {
+  claim @is_fit_for(cable, towns) and @is_resized(old self, cable.queue_limit)
+
+  (@limit, @kind) = (cable.queue_limit, cable.kind)
+  @line.set_towns(towns.map(town => town.senders))
+  while @line.tickets.size > @limit { @line.remove(@line.tickets.size - 1) }
 }

@@ -19,12 +19,19 @@ pub type JunctionId = Size
 pub type Capacity = Int where min_capacity <= it <= max_capacity
 pub type QueueLimit = Int where min_queue <= it <= max_queue
 
+// The kind decides the order in which packets leave a queue, and which are turned away.
+pub table QueueKind | title: Str {
+  first_come        | "First come"
+  early_drop        | "Early drop"
+}
+
 // A cable runs one way, and its queue is at its start.
 pub data Cable {
   from: JunctionId,
   to: JunctionId,
   capacity: Capacity = 120,
   queue_limit: QueueLimit = 120,
+  kind: QueueKind = :first_come,
 }
 
 // A town's senders all start at one junction, and send to another.

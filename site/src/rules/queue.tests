@@ -1,0 +1,47 @@
+// The towns are Delta's Coral, Sky and Violet.
+const coral = 0
+const sky = 1
+const towns: List<Town> = [40, 40, 30].map(senders => Town { home: 0, destination: 1, senders })
+
+fn Queue.set(edit self, queue_limit: QueueLimit, kind: QueueKind) {
+  @refit(Cable { from: 0, to: 1, queue_limit, kind }, towns)
+}
+
+// A queue that holds so many packets of each town in turn.
+fn holding(limit: QueueLimit, kind: QueueKind, runs: [(Size, Int)]) -> Queue {
+  var queue = Queue(limit)
+  queue.set(limit, :first_come)
+  for (town, count) in runs {
+    for _ in 0..count { expect queue.take_ticket(town, 0) is not none }
+  }
+
+  queue.set(limit, kind)
+  queue
+}
+
+// Tries a newcomer with every roll of the die.
+fn chance_of_refusal(limit: QueueLimit, kind: QueueKind, waiting: Int) -> F64 {
+  queue = holding(limit, kind, [(coral, waiting)])
+  var refusals = 0
+  for roll in 0..die_sides(limit) {
+    var tried = copy queue
+    refusals += Int(tried.take_ticket(sky, roll) is none)
+  }
+
+  F64(refusals) / F64(die_sides(limit))
+}
+
+test "Early drop's chance rises from nil at a quarter full toward one half" {
+  expect [100, 250, 400].map(waiting => chance_of_refusal(400, :early_drop, waiting))
+    == [0.0, 0.25, 1.0]
+  expect 0 < chance_of_refusal(400, :early_drop, 101) < 0.002
+  expect 0.498 < chance_of_refusal(400, :early_drop, 399) < 0.5
+}
+
+test "Early drop's chance is nil while fewer than 7 are waiting" {
+  expect [6, 7].map(waiting => chance_of_refusal(16, :early_drop, waiting)) == [0.0, 0.125]
+}
+
+test "First come leaves nothing to chance" {
+  expect [399, 400].map(waiting => chance_of_refusal(400, :first_come, waiting)) == [0.0, 1.0]
+}
