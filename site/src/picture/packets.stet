@@ -78,7 +78,11 @@ pub fn pulse_at(world: World, cable: CableId, town: Size, span: Span, seed: Int)
 pub fn bead_at(world: World, cable: CableId, ticket: Ticket, since: Tick) -> Vec2 {
   queue = world.network.fabric.queue(cable)
   served = F32(queue.effort) + world.spare * F32(world.plan().wiring.cable(cable).capacity)
-  place_in_line = F32(queue.line.ahead_of(ticket) + 1) - served / F32(ticks_per_second)
+
+  // Beads glide toward their next places. But when towns take turns, the next to leave may be
+  // behind a bead, so it holds still until one that's ahead has gone.
+  glide = if queue.kind == :take_turns { 0 } else { served / F32(ticks_per_second) }
+  place_in_line = F32(queue.line.ahead_of(ticket) + 1) - glide
   track = world.layout.coil(cable).track
   track.at(0).mix(
     track.at(place_in_line / F32(queue.limit)),

@@ -2,6 +2,7 @@
 import shading { vec2 }
 import ../rules/packet { Point }
 import ../rules/samples { fork, shared_cable }
+import ../rules/wiring { Cable }
 import ../page/stage
 import ../scenes { Scene }
 import ./shapes { Stroke }
@@ -14,6 +15,27 @@ test "a queue's first bead is at its cable, and its last is at the eye" {
   (mouth, eye) = (world.layout.pipe(shared_cable).mouth.at, world.layout.coil(shared_cable).eye)
   expect (bead_at(world, shared_cable, tickets[0], -99) - mouth).length() < 8
   expect (bead_at(world, shared_cable, tickets[99], -99) - eye).length() < 8
+}
+
+test "when towns take turns, the beads fill the first places, and none ever moves back" {
+  var wiring = fork()
+  wiring.cables[shared_cable] = Cable { ..wiring.cable(shared_cable), kind: :take_turns }
+  var world = World(wiring), places = Map<Ticket, Int>(), overtakings = 0
+  world.advance(15)
+  track = world.layout.coil(shared_cable).track
+  for _ in 0..600 {
+    world.advance(0.007)
+    queue = world.network.fabric.queue(shared_cable)
+    overtakings += queue.called.count(ticket => queue.line.ahead_of(ticket) > 0)
+    for k, ticket in queue.line.tickets {
+      expect (bead_at(world, shared_cable, ticket, -99) - track.at(F32(k + 1) / 100)).length()
+        < 0.01
+      expect k <= places.get_or_insert(ticket, k)
+      places[ticket] = k
+    }
+  }
+
+  expect overtakings > 0
 }
 
 test "a pulse runs from the start of its cable to the end" {

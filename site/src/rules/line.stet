@@ -54,6 +54,16 @@ pub fn Line.holds(self, ticket: Ticket) -> Bool {
   @tickets.get(@ahead_of(ticket)) == ticket
 }
 
+// Where a town's oldest ticket is.
+pub fn Line.first_from(self, town: Size) -> Size {
+  claim result < @tickets.size and @tickets[result].town == town
+  claim every ticket in @tickets {
+    ticket.town != town or ticket.number >= @tickets[result].number
+  }
+
+  @tickets.find_where(ticket => ticket.town == town) else panic("that town has nothing waiting")
+}
+
 pub fn Line.join(edit self, town: Size) -> Ticket {
   claim result == Ticket { number: old @issued, town } and @issued == old @issued + 1
   claim @tickets == old @tickets + [result] and @senders == old @senders

@@ -1,7 +1,8 @@
 // The queue at the start of a cable works as a bakery's does. Each packet takes a numbered ticket,
 // and leaves when its number is called. So the queue holds no packets itself, and can't lose one.
-import ./line { Line }
+import ./line { Line, count_for }
 import ./packet { Ticket, ticks_per_second }
+import ./rota { Turn, first_turn }
 import ./wiring { Cable, Capacity, QueueKind, QueueLimit, Town, min_queue }
 
 // `called` has the tickets that were called in this tick. `effort` is the part of a packet that the
@@ -12,6 +13,7 @@ pub type Queue {
   pub readonly line: Line,
   pub readonly called: List<Ticket> = [],
   pub readonly effort: Int = 0,
+  pub readonly last_turn: Turn = first_turn,
 }
   claim @line.tickets.size <= @limit
   claim 0 <= @effort < ticks_per_second
@@ -72,6 +74,7 @@ pub spec fn Queue.is_in_tick_of(self, earlier: Queue) -> Bool {
   @has_settings_of(earlier)
     and @called == earlier.called
     and @effort == earlier.effort
+    and @last_turn == earlier.last_turn
     and @length() >= earlier.length()
     and (every ticket: Ticket {
       if earlier.has_spent(ticket) { @has_spent(ticket) }
@@ -104,6 +107,26 @@ spec fn Queue.work_since(self, earlier: Queue) -> Int {
   @called.size * ticks_per_second + @effort - earlier.effort
 }
 
+// Each town's tickets are called in the order they came. Unless the towns take turns, all are.
+spec fn are_called_in_order(called: [Ticket], left: [Ticket], kind: QueueKind) -> Bool {
+  every k, ticket in called {
+    (every j in k + 1..called.size { may_precede(ticket, called[j], kind) })
+      and every later in left { may_precede(ticket, later, kind) }
+  }
+}
+
+spec fn may_precede(ticket: Ticket, later: Ticket, kind: QueueKind) -> Bool {
+  ticket.number < later.number or (kind == :take_turns and ticket.town != later.town)
+}
+
+// Each town that still has packets waiting has had one called at each of its turns, and no more.
+pub spec fn have_had_turns(called: [Ticket], left: Line, from: Turn, to: Turn) -> Bool {
+  every town, senders in left.senders {
+    count_for(town, left.tickets) == 0
+      or count_for(town, called) == to.latest_of(town, senders) - from.latest_of(town, senders)
+  }
+}
+
 // In a tick, tickets only leave by being called, in order, and as many as the cable has time for.
 pub spec fn Queue.is_served(self, earlier: Queue, capacity: Capacity) -> Bool {
   due = earlier.effort + capacity
@@ -111,7 +134,14 @@ pub spec fn Queue.is_served(self, earlier: Queue, capacity: Capacity) -> Bool {
     and @line.issued == earlier.line.issued
     and @called.size == min(due.floor_div(ticks_per_second), earlier.length())
     and @effort == due.floor_mod(ticks_per_second)
-    and @called + @line.tickets == earlier.line.tickets
+    and @length() == earlier.length() - @called.size
+    and (every ticket: Ticket {
+      earlier.holds(ticket) == (@holds(ticket) or @has_called(ticket))
+    })
+    and are_called_in_order(@called, @line.tickets, @kind)
+    and if @kind == :take_turns {
+      have_had_turns(@called, @line, earlier.last_turn, @last_turn)
+    }
 }
 
 // Calls the tickets that the cable has time for in one tick. Idle time isn't saved up.
@@ -125,8 +155,17 @@ pub fn Queue.call_tickets(edit self, capacity: Capacity) {
 
   effort = @effort + capacity
   @called.clear()
-  for _ in 0..min(effort / ticks_per_second, @line.tickets.size) { @called.push(@line.remove(0)) }
+  for _ in 0..min(effort / ticks_per_second, @line.tickets.size) {
+    @called.push(call_next(edit @line, edit @last_turn, @kind))
+  }
+
   @effort = effort % ticks_per_second
+}
+
+fn call_next(edit line: Line, edit last_turn: Turn, kind: QueueKind) -> Ticket {
+  if kind != :take_turns { return line.remove(0) }
+  last_turn = last_turn.next(line)
+  line.remove(line.first_from(last_turn.town))
 }
 
 // ## Rewiring
@@ -136,6 +175,7 @@ pub spec fn Queue.is_resized(self, earlier: Queue, limit: QueueLimit) -> Bool {
   @limit == limit
     and @called == earlier.called
     and @effort == earlier.effort
+    and @last_turn == earlier.last_turn
     and @line.issued == earlier.line.issued
     and @line.tickets == earlier.line.tickets[..min(earlier.length(), limit)]
 }

@@ -1,6 +1,7 @@
 // The towns are Delta's Coral, Sky and Violet.
 const coral = 0
 const sky = 1
+const violet = 2
 const towns: List<Town> = [40, 40, 30].map(senders => Town { home: 0, destination: 1, senders })
 
 fn Queue.set(edit self, queue_limit: QueueLimit, kind: QueueKind) {
@@ -44,4 +45,38 @@ test "Early drop's chance is nil while fewer than 7 are waiting" {
 
 test "First come leaves nothing to chance" {
   expect [399, 400].map(waiting => chance_of_refusal(400, :first_come, waiting)) == [0.0, 1.0]
+}
+
+// The tickets that are called in so many ticks, at one a tick.
+fn Queue.send(edit self, ticks: Int) -> List<Ticket> {
+  var sent = List<Ticket>()
+  for _ in 0..ticks {
+    @call_tickets(60)
+    sent.extend(@called)
+  }
+
+  sent
+}
+
+fn towns_of(tickets: [Ticket]) -> List<Size> { tickets.map(ticket => ticket.town) }
+
+test "First come serves the packets that came first, and Take turns serves each town its part" {
+  var queue = holding(200, :first_come, [(coral, 80), (violet, 60)]), unchanged = copy queue
+  expect towns_of(unchanged.send(70)) == List.filled(70, Size(coral))
+
+  queue.set(200, :take_turns)
+  expect queue.length() == 140
+  corals = towns_of(queue.send(70)).count(town => town == coral)
+  expect 38 <= corals <= 42
+
+  queue.set(200, each(:first_come, :early_drop))
+  expect towns_of(queue.send(70))
+    == List.filled(80 - corals, Size(coral)) + List.filled(corals - 10, Size(violet))
+}
+
+test "a town with nothing waiting saves up no turns, and one that was alone owes none" {
+  var queue = holding(400, :take_turns, [(coral, 300)])
+  expect queue.send(200).size == 200
+  for _ in 0..100 { _ = queue.take_ticket(sky, 0) }
+  expect towns_of(queue.send(20)).chunks(2).all(pair => pair[0] != pair[1])
 }

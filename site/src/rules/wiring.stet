@@ -23,6 +23,7 @@ pub type QueueLimit = Int where min_queue <= it <= max_queue
 pub table QueueKind | title: Str {
   first_come        | "First come"
   early_drop        | "Early drop"
+  take_turns        | "Take turns"
 }
 
 // A cable runs one way, and its queue is at its start.

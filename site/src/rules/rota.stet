@@ -1,0 +1,48 @@
+// Whose turn it is in a Take turns queue. Turns go by a timetable, which gives a town one for each
+// of its senders in every round, evenly spaced. A town that has nothing waiting misses its turn. So
+// all that a queue has to remember is the last turn that was taken.
+import ./line { Line, count_for }
+
+// This turn comes after `number / senders` rounds.
+pub data Turn { town: Size, senders: Int, number: Int } where senders >= 1
+
+pub const first_turn = Turn { town: 0, senders: 1, number: 0 }
+
+// Turns that fall together go in the order of their towns.
+fn Turn.is_before(self, other: Turn) -> Bool {
+  (own, its) = (@number * other.senders, other.number * @senders)
+  own < its or (own == its and @town < other.town)
+}
+
+// The number of a town's latest turn by the end of this one, whether it was taken or missed.
+pub spec fn Turn.latest_of(self, town: Int, senders: Int) -> Int {
+  (@number * senders - Int(town > @town)).floor_div(@senders)
+}
+
+fn Turn.next_of(self, town: Size, senders: Size) -> Turn {
+  claim result.town == town and result.senders == senders
+  claim result.number == @latest_of(town, senders) + 1
+
+  Turn { town, senders, number: (@number * senders - Int(town > @town)).floor_div(@senders) + 1 }
+}
+
+// The next turn of a town that has packets waiting.
+pub fn Turn.next(self, line: Line) -> Turn {
+  require not line.tickets.is_empty()
+
+  // No such town misses a turn, or has one twice.
+  claim every town, senders in line.senders {
+    count_for(town, line.tickets) == 0
+      or result.latest_of(town, senders) == @latest_of(town, senders) + Int(town == result.town)
+  }
+
+  var soonest: Turn? = none
+  for town, senders in line.senders {
+    if line.waiting_from(town) == 0 { continue }
+    turn = @next_of(town, senders)
+    if soonest is some(other) and other.is_before(turn) { continue }
+    soonest = turn
+  }
+
+  soonest else panic("some town has a packet waiting")
+}
