@@ -75,6 +75,37 @@ test "a near town takes too much, and a long queue narrows the gap" {
   expect short.delivered[1] * 4 / 3 < long.delivered[1] < long.delivered[0]
 }
 
+// Sets these cables to Take turns as the scene opens. They're numbered as they are on the page.
+fn rates_taking_turns(scene: Scene, cables: [Int]) -> List<F64> {
+  var wiring = scene.wiring()
+  for cable in cables {
+    wiring.cables[cable - 1] = Cable { ..wiring.cable(cable - 1), kind: :take_turns }
+  }
+
+  measure(opened(scene, wiring)).delivered.map(count => F64(count) / 120)
+}
+
+test "Take turns wins the far town its share" {
+  set_time_limit(2m)
+  expect rates_taking_turns(:near_and_far, [])[1] < 85
+  rates = rates_taking_turns(:near_and_far, [5])
+  expect 135 <= rates[1] <= 152 and rates[0] + rates[1] >= 290
+}
+
+test "Take turns wins the town on the long road its share" {
+  set_time_limit(2m)
+  expect rates_taking_turns(:long_road, [])[0] < 55
+  expect rates_taking_turns(:long_road, [3, 5, 7]).all(rate => 103 <= rate <= 117)
+}
+
+test "when all the delta's queues take turns, every town gets its share" {
+  set_time_limit(2m)
+  rates = rates_taking_turns(:delta, List.filled_by(11, k => k + 1))
+  for town, fair in [50.0, 50.0, 50.0, 108.5, 120.0, 81.4] {
+    expect (rates[town] - fair).abs() <= 4
+  }
+}
+
 test "the town on the long road gets the least" {
   set_time_limit(2m)
   delivered = outcome(:long_road, 2, 220).delivered

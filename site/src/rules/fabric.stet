@@ -36,7 +36,11 @@ pub spec fn Fabric.has_called(self, cable: CableId, ticket: Ticket) -> Bool {
   @queues.get(cable) is some(queue) and queue.has_called(ticket)
 }
 
-// It's still the same tick, and nothing has happened but that some tickets may have been taken.
+pub spec fn Fabric.has_spent(self, cable: CableId, ticket: Ticket) -> Bool {
+  @queues.get(cable) is some(queue) and queue.has_spent(ticket)
+}
+
+// It's still the same tick, and nothing has happened but that newcomers may have come to queues.
 pub spec fn Fabric.is_in_tick_of(self, earlier: Fabric) -> Bool {
   identical(@plan, earlier.plan) and @now == earlier.now and every id, queue in earlier.queues {
     @queues.get(id) is some(later) and later.is_in_tick_of(queue)
@@ -45,12 +49,14 @@ pub spec fn Fabric.is_in_tick_of(self, earlier: Fabric) -> Bool {
 
 pub type Move = stay | go(Place) | arrive | land_at_home
 
-// One ticket has been taken if the place is in a queue, and otherwise none.
+// One ticket has been taken if the place is in a queue, and otherwise none. Any that's gone is
+// spent.
 pub spec fn Fabric.has_issued(self, place: Place, earlier: Fabric) -> Bool {
   every cable: CableId {
     every ticket: Ticket {
-      Int(@holds(cable, ticket))
-        == Int(earlier.holds(cable, ticket)) + Int(journey.has_ticket(place, cable, ticket))
+      @has_spent(cable, ticket)
+        or Int(@holds(cable, ticket))
+          == Int(earlier.holds(cable, ticket)) + Int(journey.has_ticket(place, cable, ticket))
     }
   }
 }
@@ -75,6 +81,9 @@ pub fn Fabric.new(wiring: Wiring) -> Fabric {
 pub fn Fabric.queue(self, cable: CableId) -> read Queue {
   @queues.get(cable) else panic("no such queue")
 }
+
+// Whether any packet has been pushed out of a queue in this tick, and so has to be resettled.
+pub fn Fabric.has_pushed_out(self) -> Bool { @queues.any((_, queue) => queue.has_pushed_out) }
 
 pub fn Fabric.tick(edit self) {
   claim identical(@plan, old @plan) and @now == old @now + 1
@@ -150,7 +159,7 @@ fn Fabric.span_of(self, ticks: Int) -> Span { Span { since: @now, until: @now + 
 
 // ## Rewiring
 
-// A queue keeps those that still fit in it, in their places, and a new one is empty.
+// A queue keeps as many as still fit in it, and a new one is empty.
 pub spec fn Fabric.is_resized(self, earlier: Fabric) -> Bool {
   every id, cable in @plan.wiring.cables {
     @queues[id].is_resized(earlier.queues.get(id) else Queue(cable.queue_limit), cable.queue_limit)
@@ -182,8 +191,8 @@ pub fn Fabric.rewire(edit self, wiring: Wiring) {
   }
 }
 
-// Where a packet is just after a rewiring. It falls home if its cable has been cut, or its queue
-// has become too short for it.
+// Where a packet is just after a rewiring, or at the end of a tick. It falls home if its cable has
+// been cut, or it has lost its place in its queue.
 pub fn Fabric.resettle(self, place: Place, town: Size, before: Wiring) -> Place {
   claim journey.is_resettled(place, result, self)
 

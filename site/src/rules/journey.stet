@@ -114,9 +114,9 @@ pub spec fn has_had_turn(before: Sender, after: Sender, fabric: Fabric) -> Bool 
   }
 }
 
-// ## A rewiring
+// ## A rewiring, or the end of a tick
 
-// A packet stays where it is, unless its cable has been cut or it's past the end of its queue.
+// A packet stays where it is, unless its cable has been cut or it has lost its place in its queue.
 pub spec fn is_resettled(from: Place, to: Place, fabric: Fabric) -> Bool {
   is_stranded = match from {
     :waiting(id, ticket, _) => not (fabric.holds(id, ticket) or fabric.has_called(id, ticket))
@@ -124,7 +124,11 @@ pub spec fn is_resettled(from: Place, to: Place, fabric: Fabric) -> Bool {
     :returning(_, _, _) => false
   }
 
-  if is_stranded { begins_to_fall(to, fabric) } else { to == from }
+  if not is_stranded { return to == from }
+  begins_to_fall(to, fabric)
+    and if from is :waiting(id, _, _) and fabric.plan.wiring.cables.has(id) {
+      to is :returning(_, some(queue), _) and queue == id
+    }
 }
 
 pub spec fn is_kept(earlier: Packet, later: Packet, fabric: Fabric) -> Bool {
@@ -133,11 +137,18 @@ pub spec fn is_kept(earlier: Packet, later: Packet, fabric: Fabric) -> Bool {
     and is_resettled(earlier.place, later.place, fabric)
 }
 
-// A rewiring launches nothing, delivers nothing and loses nothing.
-pub spec fn is_rewired(before: Sender, after: Sender, fabric: Fabric) -> Bool {
+// Resettling launches nothing, delivers nothing and loses nothing.
+pub spec fn has_resettled(before: Sender, after: Sender, fabric: Fabric) -> Bool {
   after.has_books_of(before)
     and after.in_flight.size == before.in_flight.size
     and every k, packet in before.in_flight { is_kept(packet, after.in_flight[k], fabric) }
+}
+
+// In a tick a sender has its turn, and then any of its packets that has been pushed out falls home.
+pub spec fn has_had_tick(before: Sender, after: Sender, fabric: Fabric) -> Bool {
+  any between: Sender {
+    has_had_turn(before, between, fabric) and has_resettled(between, after, fabric)
+  }
 }
 
 // ## Tickets
@@ -151,7 +162,8 @@ pub spec fn holders(sender: Sender, cable: CableId, ticket: Ticket) -> Int {
   sender.in_flight.count(packet => has_ticket(packet.place, cable, ticket))
 }
 
-// The sender's packets hold each ticket that has been taken since, and no other new one.
+// Spent tickets aside, the sender's packets hold each that has been taken since, and no other new
+// one.
 pub spec fn took_the_tickets(
   before: Sender,
   after: Sender,
@@ -160,7 +172,7 @@ pub spec fn took_the_tickets(
 ) -> Bool {
   every cable: CableId {
     every ticket: Ticket {
-      earlier.has_called(cable, ticket)
+      later.has_spent(cable, ticket)
         or holders(after, cable, ticket) - holders(before, cable, ticket)
           == Int(later.holds(cable, ticket)) - Int(earlier.holds(cable, ticket))
     }

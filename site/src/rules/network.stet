@@ -95,7 +95,7 @@ pub fn Network.rewire(edit self, wiring: Wiring) {
   claim @fabric.is_resized(old @fabric)
   claim every k, sender in @senders {
     if k < old @senders.size {
-      journey.is_rewired(old @senders[k], sender, @fabric)
+      journey.has_resettled(old @senders[k], sender, @fabric)
     } else {
       sender.is_new()
     }
@@ -103,25 +103,33 @@ pub fn Network.rewire(edit self, wiring: Wiring) {
 
   before = @fabric.plan.wiring
   @fabric.rewire(wiring)
-  for done, edit sender in @senders {
-    invariant @senders.size == old @senders.size and every k, was in old @senders {
-      if k < done {
-        journey.is_rewired(was, @senders[k], @fabric)
-      } else {
-        identical(@senders[k], was)
-      }
-    }
-
-    resettle(edit sender, @fabric, before)
-  }
-
+  _ = resettle_all(edit @senders, @fabric, before)
   populate(edit @senders, wiring.towns, before.towns.size)
   add_turns(edit @turns, @senders.size)
   proof rewiring_keeps_tickets(old @senders, @senders, old @fabric, @fabric)
 }
 
-fn resettle(edit sender: Sender, fabric: Fabric, before: Wiring) {
-  claim journey.is_rewired(old sender, sender, fabric)
+fn resettle_all(edit senders: [Sender], fabric: Fabric, before: Wiring) -> List<Event> {
+  claim every k, was in old senders { journey.has_resettled(was, senders[k], fabric) }
+
+  var events = List<Event>()
+  for done, edit sender in senders {
+    invariant every k, was in old senders {
+      if k < done {
+        journey.has_resettled(was, senders[k], fabric)
+      } else {
+        identical(senders[k], was)
+      }
+    }
+
+    resettle(edit sender, fabric, before, edit events)
+  }
+
+  events
+}
+
+fn resettle(edit sender: Sender, fabric: Fabric, before: Wiring, edit events: List<Event>) {
+  claim journey.has_resettled(old sender, sender, fabric)
 
   for index in 0..sender.in_flight.size {
     invariant every k, packet in old sender.in_flight {
@@ -132,7 +140,10 @@ fn resettle(edit sender: Sender, fabric: Fabric, before: Wiring) {
       }
     }
 
-    sender.move(index, fabric.resettle(sender.in_flight[index].place, sender.town, before))
+    place = fabric.resettle(sender.in_flight[index].place, sender.town, before)
+    if place == sender.in_flight[index].place { continue }
+    report(place, sender.town, edit events)
+    sender.move(index, place)
   }
 }
 
@@ -140,7 +151,7 @@ fn resettle(edit sender: Sender, fabric: Fabric, before: Wiring) {
 pub fn Network.tick(edit self) -> ignorable List<Event> {
   claim identical(@fabric.plan, old @fabric.plan) and @fabric.now == old @fabric.now + 1
   claim @senders.size == old @senders.size
-  claim every k, sender in old @senders { journey.has_had_turn(sender, @senders[k], @fabric) }
+  claim every k, sender in old @senders { journey.has_had_tick(sender, @senders[k], @fabric) }
 
   var events = List<Event>()
   @fabric.tick()
@@ -158,7 +169,7 @@ pub fn Network.tick(edit self) -> ignorable List<Event> {
 
     invariant every cable: CableId {
       every ticket: Ticket {
-        start.has_called(cable, ticket)
+        @fabric.has_spent(cable, ticket)
           or holders(@senders, cable, ticket) == Int(@fabric.holds(cable, ticket))
       }
     }
@@ -168,6 +179,12 @@ pub fn Network.tick(edit self) -> ignorable List<Event> {
   }
 
   proof called_tickets_are_given_up(old @senders, @senders, start, @fabric)
+
+  // A packet may be pushed out of a queue after its sender has had its turn.
+  if @fabric.has_pushed_out() {
+    events.append(resettle_all(edit @senders, @fabric, @fabric.plan.wiring))
+  }
+
   events
 }
 

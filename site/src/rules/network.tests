@@ -104,11 +104,13 @@ fn Network.tickets_held(self, cable: CableId) -> List<Ticket> {
 }
 
 test "whatever the student does, each place in a queue holds exactly one packet" (
+  kind: QueueKind,
   meddlings: List<Meddling>,
 ) {
   set_time_limit(2m)
   var network = Network(fork())
   network.meddle(:pinch(shared_cable, 10))
+  network.meddle(:switch(shared_cable, kind))
   network.run(80)
   for meddling in meddlings {
     network.meddle(meddling)
@@ -122,6 +124,38 @@ test "whatever the student does, each place in a queue holds exactly one packet"
       network.run(5)
     }
   }
+}
+
+test "a packet that's pushed out falls from its coil in that same tick, and halves its sender" {
+  var network = Network(fork()), pushed_out = List<(Size, Int)>()
+  network.meddle(:switch(shared_cable, :take_turns))
+  network.meddle(:stretch(shared_cable, 20))
+  network.meddle(:pinch(shared_cable, 30))
+  for _ in 0..3000 {
+    before = copy network
+    network.tick()
+    now = network.fabric.now
+    expect network.tickets_held(shared_cable) == network.fabric.queue(shared_cable).line.tickets
+    for k, sender in before.senders {
+      for packet in sender.in_flight {
+        if packet.place is not :waiting(samples.shared_cable, _, _) { continue }
+        later = network.senders[k].in_flight.first_where(it => it.number == packet.number)
+        if later?.place is some(:returning(from, queue, span)) {
+          expect from == Point { x: 240, y: 0 } and queue == shared_cable and span.since == now
+          if packet.launched_at >= (sender.halved_at else 0) { pushed_out.push((k, span.until)) }
+        }
+      }
+    }
+
+    // Another spark may have halved it while this one fell.
+    for (k, landing) in pushed_out {
+      if landing == now {
+        expect network.senders[k].halved_at is some(then) and then >= now - 187
+      }
+    }
+  }
+
+  expect pushed_out.size > 10
 }
 
 // What a tick did, worked out from where each packet was before it and where it is now.
@@ -150,10 +184,14 @@ fn happenings(before: Network, after: Network) -> List<Event> {
 type Meddlings = List<Meddling> where it.size <= 6
 
 // The meter knows nothing but the events, so every measured rate rests on this.
-test "a tick's events are just what happened to its packets" (meddlings: Meddlings) {
+test "a tick's events are just what happened to its packets" (
+  kind: QueueKind,
+  meddlings: Meddlings,
+) {
   set_time_limit(2m)
   var network = Network(fork())
   network.meddle(:stretch(shared_cable, min_queue))
+  network.meddle(:switch(shared_cable, kind))
   network.run(150)
   for meddling in meddlings + [:wait(0)] {
     network.meddle(meddling)

@@ -1,17 +1,19 @@
 // The queue at the start of a cable works as a bakery's does. Each packet takes a numbered ticket,
 // and leaves when its number is called. So the queue holds no packets itself, and can't lose one.
+import ./crowding { is_rightly_shed }
 import ./line { Line, count_for }
 import ./packet { Ticket, ticks_per_second }
 import ./rota { Turn, first_turn }
 import ./wiring { Cable, Capacity, QueueKind, QueueLimit, Town, min_queue }
 
-// `called` has the tickets that were called in this tick. `effort` is the part of a packet that the
-// cable has had time for, in sixtieths.
+// `called` and `has_pushed_out` say what has happened in this tick. `effort` is the part of a
+// packet that the cable has had time for, in sixtieths.
 pub type Queue {
   pub readonly limit: QueueLimit,
   pub readonly kind: QueueKind = :first_come,
   pub readonly line: Line,
   pub readonly called: List<Ticket> = [],
+  pub readonly has_pushed_out: Bool = false,
   pub readonly effort: Int = 0,
   pub readonly last_turn: Turn = first_turn,
 }
@@ -79,7 +81,10 @@ pub spec fn Queue.is_in_tick_of(self, earlier: Queue) -> Bool {
     and (every ticket: Ticket {
       if earlier.has_spent(ticket) { @has_spent(ticket) }
     })
-    and every ticket in earlier.line.tickets { @holds(ticket) }
+    and (@has_pushed_out or not earlier.has_pushed_out)
+    // Only Take turns ever pushes a packet out.
+    and ((@kind == :take_turns and @has_pushed_out)
+      or every ticket in earlier.line.tickets { @holds(ticket) })
 }
 
 pub fn Queue.take_ticket(edit self, town: Size, roll: Int) -> Ticket? {
@@ -87,17 +92,33 @@ pub fn Queue.take_ticket(edit self, town: Size, roll: Int) -> Ticket? {
   spec is_unlucky = old @kind == :early_drop and roll < losing_sides(old @length(), old @limit)
   claim @is_in_tick_of(old self)
 
-  // Only a full queue or an unlucky roll turns a packet away, and otherwise it goes last.
-  claim (result is none) == (old @length() == @limit or is_unlucky)
-  claim if result is some(ticket) {
-    ticket == newcomer and @line.tickets == old @line.tickets + [ticket]
+  claim result == if @holds(newcomer) { some(newcomer) } else { none }
+  claim every ticket in @line.tickets { ticket == newcomer or (old self).holds(ticket) }
+
+  // A newcomer goes last, unless the queue is full or its roll is unlucky. When a Take turns queue
+  // is full, just one packet loses its place, and it may be the newcomer.
+  claim if old @length() < @limit and not is_unlucky {
+    @line.tickets == old @line.tickets + [newcomer]
+  } else if @kind == :take_turns {
+    @length() == @limit and every ticket in old @line.tickets + [newcomer] {
+      @holds(ticket) or is_rightly_shed(ticket, @line)
+    }
   } else {
     @line.tickets == old @line.tickets
   }
 
+  if @length() == @limit and @kind == :take_turns { return @squeeze_in(town) }
   if @length() == @limit { return none }
   if @kind == :early_drop and roll < losing_sides(@length(), @limit) { return none }
   @line.join(town)
+}
+
+fn Queue.squeeze_in(edit self, town: Size) -> Ticket? {
+  ticket = @line.join(town)
+  crowding.shed(edit @line, @limit)
+  if not @line.holds(ticket) { return none }
+  @has_pushed_out = true
+  ticket
 }
 
 // ## Sending
@@ -155,6 +176,7 @@ pub fn Queue.call_tickets(edit self, capacity: Capacity) {
 
   effort = @effort + capacity
   @called.clear()
+  @has_pushed_out = false
   for _ in 0..min(effort / ticks_per_second, @line.tickets.size) {
     @called.push(call_next(edit @line, edit @last_turn, @kind))
   }
@@ -170,14 +192,21 @@ fn call_next(edit line: Line, edit last_turn: Turn, kind: QueueKind) -> Ticket {
 
 // ## Rewiring
 
-// Those that have waited longest stay, as many as fit, and each keeps its place in the line.
+// As many stay as fit, whatever the kind was before. They're those that have waited longest, unless
+// the towns take turns.
 pub spec fn Queue.is_resized(self, earlier: Queue, limit: QueueLimit) -> Bool {
   @limit == limit
     and @called == earlier.called
     and @effort == earlier.effort
     and @last_turn == earlier.last_turn
     and @line.issued == earlier.line.issued
-    and @line.tickets == earlier.line.tickets[..min(earlier.length(), limit)]
+    and @length() == min(earlier.length(), limit)
+    and (every ticket in @line.tickets { earlier.holds(ticket) })
+    and if @kind == :take_turns and earlier.length() > limit {
+      every ticket in earlier.line.tickets { @holds(ticket) or is_rightly_shed(ticket, @line) }
+    } else {
+      @line.tickets == earlier.line.tickets[..@length()]
+    }
 }
 
 pub spec fn Queue.is_fit_for(self, cable: Cable, towns: [Town]) -> Bool {
@@ -192,5 +221,6 @@ pub fn Queue.refit(edit self, cable: Cable, towns: [Town]) {
 
   (@limit, @kind) = (cable.queue_limit, cable.kind)
   @line.set_towns(towns.map(town => town.senders))
+  if @kind == :take_turns { return crowding.shed(edit @line, @limit) }
   while @line.tickets.size > @limit { @line.remove(@line.tickets.size - 1) }
 }

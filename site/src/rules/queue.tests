@@ -80,3 +80,44 @@ test "a town with nothing waiting saves up no turns, and one that was alone owes
   for _ in 0..100 { _ = queue.take_ticket(sky, 0) }
   expect towns_of(queue.send(20)).chunks(2).all(pair => pair[0] != pair[1])
 }
+
+fn Queue.numbers_from(self, town: Size) -> List<Int> {
+  @line.tickets.filter(ticket => ticket.town == town).map(ticket => ticket.number)
+}
+
+fn numbers(from: Int, to: Int) -> List<Int> { List.filled_by(to - from, k => from + k) }
+
+test "the town that has the most waiting for each sender loses its newest" {
+  var queue = holding(7, :take_turns, [(coral, 5), (violet, 2)])
+  expect queue.take_ticket(violet, 0) is not none
+  expect queue.has_canceled(Ticket { number: 4, town: coral })
+  expect queue.take_ticket(violet, 0) is none
+  expect queue.take_ticket(coral, 0) is none
+  expect queue.numbers_from(coral) == [0, 1, 2, 3] and queue.numbers_from(violet) == [5, 6, 7]
+}
+
+test "a newcomer that makes a tie is turned away" {
+  var queue = holding(7, :take_turns, [(coral, 4), (sky, 3)])
+  expect queue.take_ticket(sky, 0) is none
+  expect queue.numbers_from(coral) == [0, 1, 2, 3] and queue.numbers_from(sky) == [4, 5, 6]
+}
+
+test "of two other towns that tie, the one whose newest came last loses" {
+  (first, last) = each((coral, sky), (sky, coral))
+  var queue = holding(8, :take_turns, [(last, 3), (first, 4), (last, 1)])
+  expect queue.take_ticket(violet, 0) is not none
+  expect queue.numbers_from(first) == [3, 4, 5, 6] and queue.numbers_from(last) == [0, 1, 2]
+}
+
+test "a Take turns queue that's shrunk sheds by the same rule, where the others keep the oldest" {
+  var queue = holding(120, :take_turns, [(coral, 100), (violet, 20)]), other = copy queue
+  queue.set(70, :take_turns)
+  expect queue.numbers_from(coral) == numbers(0, 50)
+    and queue.numbers_from(violet) == numbers(100, 120)
+  queue.set(35, :take_turns)
+  expect queue.numbers_from(coral) == numbers(0, 20)
+    and queue.numbers_from(violet) == numbers(100, 115)
+
+  other.set(70, each(:first_come, :early_drop))
+  expect other.numbers_from(coral) == numbers(0, 70) and other.length() == 70
+}

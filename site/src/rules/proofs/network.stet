@@ -65,7 +65,7 @@ proof fn rewiring_keeps_tickets(before: [Sender], after: [Sender], earlier: Fabr
   require before.size <= after.size
   require every k, sender in after {
     if k < before.size {
-      journey.is_rewired(before[k], sender, later)
+      journey.has_resettled(before[k], sender, later)
     } else {
       sender.in_flight.is_empty()
     }
@@ -98,7 +98,7 @@ proof fn rewired_holders(
   require before.size <= after.size
   require every k, sender in after {
     if k < before.size {
-      journey.is_rewired(before[k], sender, fabric)
+      journey.has_resettled(before[k], sender, fabric)
     } else {
       sender.in_flight.is_empty()
     }
