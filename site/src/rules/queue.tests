@@ -1,3 +1,5 @@
+import random
+
 // The towns are Delta's Coral, Sky and Violet.
 const coral = 0
 const sky = 1
@@ -120,4 +122,125 @@ test "a Take turns queue that's shrunk sheds by the same rule, where the others 
 
   other.set(70, each(:first_come, :early_drop))
   expect other.numbers_from(coral) == numbers(0, 70) and other.length() == 70
+}
+
+// ## A slow model, from the ticket's words
+
+type Senders = Int where 1 <= it <= 90
+type Short = Int where min_queue <= it <= 40
+type Pick = Int where 0 <= it < 4
+
+// `arrive` brings a burst from one town, and `found` adds a town.
+type Step =
+  | arrive(town: Pick, count: Short, roll: u8)
+  | tick(Capacity)
+  | set(limit: Short, kind: QueueKind)
+  | found(Senders)
+
+data Model { waiting: List<Ticket> = [], towns: List<Town> = [], cable: Cable }
+
+fn Model.line_of(self, town: Size) -> List<Ticket> { @waiting.filter(it => it.town == town) }
+
+fn Model.load(self, town: Size) -> F64 { F64(@line_of(town).size) / F64(@towns[town].senders) }
+
+fn Model.shed(edit self) {
+  while @waiting.size > @cable.queue_limit {
+    var loser = @waiting[0]
+    for ticket in @waiting {
+      if @cable.kind != :take_turns or @load(ticket.town) >= @load(loser.town) { loser = ticket }
+    }
+
+    @waiting.retain(ticket => ticket != loser)
+  }
+}
+
+fn Model.chance(self) -> F64 {
+  if @cable.kind != :early_drop or @waiting.size < 7 { return 0 }
+  (F64(@waiting.size) / F64(@cable.queue_limit) - 0.25) / 0.75 / 2
+}
+
+fn town_with(senders: Senders) -> Town { Town { home: 0, destination: 1, senders } }
+
+test "every kind of queue keeps the packets that the model does" (
+  first: Senders,
+  steps: List<Step>,
+) {
+  var model = Model { towns: [town_with(first), town_with(30)], cable: Cable { from: 0, to: 1 } }
+  var queue = Queue(120)
+  for step in [Step.set(12, :take_turns)] + steps {
+    match step {
+      :arrive(pick, count, roll) => for _ in 0..count - 6 {
+        newcomer = Ticket { number: queue.line.issued, town: pick % model.towns.size }
+        sides = die_sides(queue.limit)
+        if (F64(Int(roll) % sides) + 0.5) / F64(sides) > model.chance() {
+          model.waiting.push(newcomer)
+        }
+
+        model.shed()
+        expect queue.take_ticket(newcomer.town, Int(roll) % sides)
+          == model.waiting.first_where(ticket => ticket == newcomer)
+      }
+      :tick(capacity) => {
+        due = min((queue.effort + capacity) / 60, model.waiting.size)
+        queue.call_tickets(capacity)
+        expect queue.called.size == due
+        for ticket in queue.called {
+          line = if model.cable.kind == :take_turns {
+            model.line_of(ticket.town)
+          } else {
+            model.waiting
+          }
+
+          expect ticket == line[0]
+          model.waiting.retain(other => other != ticket)
+        }
+      }
+      :set(queue_limit, kind) => model.cable = Cable { ..model.cable, queue_limit, kind }
+      :found(senders) => model.towns.push(town_with(senders))
+    }
+
+    model.shed()
+    queue.refit(model.cable, model.towns)
+    expect queue.line.tickets == model.waiting
+  }
+}
+
+// Towns send in bursts, so that their lines often run out and begin again.
+test "over any stretch in which two towns are waiting, each gets its part to within a packet" (
+  sizes: (Senders, Senders, Senders, Senders),
+  seed: u8,
+) {
+  set_time_limit(2m)
+  senders = [sizes.0, sizes.1, sizes.2, sizes.3]
+  var queue = Queue(60), rng = random.new(seed)
+  queue.refit(Cable { from: 0, to: 1, queue_limit: 60, kind: :take_turns }, senders.map(town_with))
+
+  // For two towns, what each has sent since each earlier moment of their present stretch.
+  var stretches = Map<(Size, Size), List<(Int, Int)>>()
+  for _ in 0..300 {
+    town = rng.below(4)
+    if rng.below(6) == 0 {
+      for _ in 0..rng.below(15) { _ = queue.take_ticket(town, 0) }
+    }
+
+    stretches.retain(((a, b), _) => queue.line.waiting_from(a) * queue.line.waiting_from(b) > 0)
+    for a in 0..4 {
+      for b in 0..a {
+        if queue.line.waiting_from(a) * queue.line.waiting_from(b) > 0 {
+          stretches.get_or_insert((a, b), []).push((0, 0))
+        }
+      }
+    }
+
+    sent = towns_of(queue.send(1))
+    for (a, b), edit counts in stretches {
+      for edit count in counts {
+        count = (count.0 + Int(sent.has(a)), count.1 + Int(sent.has(b)))
+        part = F64((count.0 + count.1) * senders[a]) / F64(senders[a] + senders[b])
+        expect (F64(count.0) - part).abs() <= 1
+      }
+    }
+
+    stretches.retain(((a, b), _) => queue.line.waiting_from(a) * queue.line.waiting_from(b) > 0)
+  }
 }
