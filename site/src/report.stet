@@ -7,7 +7,7 @@ import ./rules/fair { Shares, Stream }
 import ./rules/packet { CableId, Packet }
 import ./rules/routes
 import ./rules/sender { Sender }
-import ./rules/wiring { Capacity, QueueLimit }
+import ./rules/wiring { Capacity, QueueKind, QueueLimit }
 import ./world { World }
 
 // Where all the packets are. Those that are waiting are in a queue, or at home to be sent again.
@@ -199,6 +199,7 @@ pub data Gauge {
   id: CableId,
   capacity: Capacity,
   queue_limit: QueueLimit,
+  kind: QueueKind,
   waiting: Int,
   is_on_a_route: Bool,
   crown: Gate,
@@ -215,6 +216,7 @@ fn gauges(world: World) -> List<Gauge> {
     cables.get(gauge.id) is some(cable)
       and gauge.capacity == cable.capacity
       and gauge.queue_limit == cable.queue_limit
+      and gauge.kind == cable.kind
       and gauge.waiting == world.network.fabric.waiting_for(gauge.id)
       and 0 <= gauge.waiting <= gauge.queue_limit
   }
@@ -223,6 +225,7 @@ fn gauges(world: World) -> List<Gauge> {
     id,
     capacity: cable.capacity,
     queue_limit: cable.queue_limit,
+    kind: cable.kind,
     waiting: world.network.fabric.queue(id).length(),
     is_on_a_route: world.plan().streams.any(stream => stream.route.has(id)),
     crown: world.layout.coil(id).crown,

@@ -4,7 +4,7 @@ import ../scenes { Scene }
 import ./pointer { Tool }
 import ./stage { Pace }
 
-pub type Order = pick(Tool) | toggle(Pace) | cut | show_all | start_over
+pub type Order = pick(Tool) | toggle(Pace) | step_kind | cut | show_all | start_over
 
 pub const all: List<Command<Order>> = [
   Command { id: :toggle(:paused), label: "Pause or play", keys: "p" },
@@ -13,6 +13,7 @@ pub const all: List<Command<Order>> = [
   Command { id: :pick(:draw), label: "Draw cables", keys: "d" },
   Command { id: :pick(:move), label: "Move junctions", keys: "m" },
   Command { id: :pick(:found), label: "Add a town", keys: "t" },
+  Command { id: :step_kind, label: "Change the chosen queue's kind", keys: "q" },
   Command { id: :cut, label: "Cut the chosen cable", keys: "x" },
   Command { id: :show_all, label: "Show everything", keys: "0" },
   Command { id: :start_over, label: "Start the scene over", keys: "shift+r" },
@@ -28,6 +29,7 @@ pub fn run(order: Order) {
   match order {
     :pick(tool) => pointer.choose(tool)
     :toggle(pace) => stage.set_pace(if stage.pace == pace { :normal } else { pace })
+    :step_kind => stage.step_selected_kind()
     :cut => stage.cut_selected()
     :show_all => stage.show_all()
     :start_over => start_over()

@@ -1,7 +1,13 @@
-// The chosen cable's figures, with sliders that do what dragging it does.
+// The chosen cable's figures, with sliders that do what dragging it does, and its queue's kind.
 import ../report { Gauge }
-import ../rules/wiring { max_capacity, max_queue, min_capacity, min_queue }
+import ../rules/wiring { QueueKind, max_capacity, max_queue, min_capacity, min_queue }
 import ./stage
+
+table how_it_works(kind: QueueKind) -> Str {
+  :first_come => "Packets leave in the order they came, and a newcomer is turned away when it's full."
+  :early_drop => "Past its mark, newcomers are turned away by chance, and more often as it fills."
+  :take_turns => "Towns take turns in proportion to their senders, and the one with the most waiting for each sender loses a packet when it overflows."
+}
 
 pub view Inspector(gauge: Gauge) {
   <section class="inspector">
@@ -31,9 +37,19 @@ pub view Inspector(gauge: Gauge) {
         on.input={stage.set_queue_limit(gauge.id, value)}
       />
     </label>
+    <div class="segmented" role="group" aria-label="Kind of queue">
+      for kind in QueueKind.all {
+        <button aria-pressed={gauge.kind == kind} on.click={stage.set_kind(gauge.id, kind)}>
+          {kind.title}
+        </button>
+      }
+    </div>
+    <p class="caption how">{how_it_works(gauge.kind)}</p>
     <p class="caption muted">
       if gauge.is_on_a_route {
-        "{gauge.waiting} waiting, which adds {gauge.wait_seconds().to_fixed(1)} s to a trip."
+        // When towns take turns, one may wait far longer than another.
+        average = if gauge.kind == :take_turns { "an average of " } else { "" }
+        "{gauge.waiting} waiting, which adds {average}{gauge.wait_seconds().to_fixed(1)} s to a trip."
       } else {
         "This isn't on any town's shortest way yet."
       }

@@ -1,12 +1,11 @@
 import test_tabs { BrowserTab, css, in_row, open_tab }
+import ../looking { fair_column }
 
 with test_tabs
 
 fn numbers(tab: BrowserTab, selector: Str) -> List<Int> {
   tab.texts(css(selector)).map(text => text.replace(",", "").to_int() else panic("not a number"))
 }
-
-fn fair_column(tab: BrowserTab) -> Text { tab.texts(css("td:nth-child(3)")).join(" ") }
 
 // Coral, Sky and Lime split 150. Orchid gets what Sky and Lime leave of 220. Aqua's 40 senders and
 // Violet's 30 split the 190 that Coral leaves of 240, rounded down.

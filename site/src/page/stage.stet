@@ -9,7 +9,7 @@ import ../picture/marks { Marks }
 import ../picture/painter { Painter }
 import ../report { Report }
 import ../rules/packet { CableId }
-import ../rules/wiring { Cable, Capacity, JunctionId, QueueLimit, Wiring }
+import ../rules/wiring { Cable, Capacity, JunctionId, QueueKind, QueueLimit, Wiring }
 import ../scenes { Scene }
 import ../world { World }
 import ./camera
@@ -140,6 +140,15 @@ pub fn set_capacity(id: CableId, capacity: Capacity) {
 
 pub fn set_queue_limit(id: CableId, queue_limit: QueueLimit) {
   replace_cable(id, Cable { ..@world.plan().wiring.cable(id), queue_limit })
+}
+
+pub fn set_kind(id: CableId, kind: QueueKind) {
+  replace_cable(id, Cable { ..@world.plan().wiring.cable(id), kind })
+}
+
+pub fn step_selected_kind() {
+  id = @selected else return
+  set_kind(id, QueueKind.all[(Int(@world.plan().wiring.cable(id).kind) + 1) % QueueKind.all.size])
 }
 
 pub fn cut_selected() {
