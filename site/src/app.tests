@@ -130,7 +130,8 @@ test "on a phone, the controls and every column of the table fit" {
   for part in [".toolbar", "aside", "html"] { expect not tab.overflows_horizontally(css(part)) }
   trip = tab.bounding_box(css("th", text: "Trip"))
   expect trip.x + trip.width <= 390.0
-  expect tab.texts(css("td:nth-child(3)")) == ["50.0", "50.0", "50.0", "108.5", "120.0", "81.4"]
+  expect tab.texts(css(".standings td:nth-child(3)"))
+    == ["50.0", "50.0", "50.0", "108.5", "120.0", "81.4"]
   expect not tab.overflows_horizontally(css("th, td"))
 }
 

@@ -67,7 +67,9 @@ pub fn Viewer.drag(self, from: Vec2, to: Vec2) {
 
 pub fn Viewer.tap(self, place: Vec2) { @drag(place, place) }
 
-pub fn fair_column(tab: BrowserTab) -> Text { tab.texts(css("td:nth-child(3)")).join(" ") }
+pub fn fair_column(tab: BrowserTab) -> Text {
+  tab.texts(css(".standings td:nth-child(3)")).join(" ")
+}
 
 pub fn Viewer.fair_shares(self) -> Text { fair_column(@tab) }
 

@@ -11,8 +11,9 @@ const figure_memory: F32 = 2.5
 fn kept_each_tick(memory: F32) -> F32 { 1 - 1 / (memory * F32(ticks_per_second)) }
 
 // One town's traffic on one cable. `rates` has the rate at which it entered the cable at each
-// recent tick, latest first, so it's also the stream's width all along the cable.
-type Lane { rate: F32 = 0, rates: Deque<F32> = Deque() }
+// recent tick, latest first, so it's also the stream's width all along the cable. `loss` is the
+// rate at which the cable's queue turns its packets away.
+type Lane { rate: F32 = 0, rates: Deque<F32> = Deque(), loss: F32 = 0 }
 
 // The rate of delivery is in packets a second.
 pub data Reading { rate: F32 = 0, trip_seconds: F32 = 0 }
@@ -29,11 +30,21 @@ pub fn Meter.new() -> Meter { Meter {} }
 pub fn Meter.record(edit self, events: [Event], plan: Plan) {
   @fit(plan)
   @age(plan)
+  @record_losses(events)
   for event in events {
     match event {
       :departed(cable, town) => @lanes.get_or_insert(cable, [])[town].rate += 1 / picture_memory
-      :turned_away(cable) => @spills.get_or_insert(cable, 0) += 1 / picture_memory
+      :turned_away(cable, _) => @spills.get_or_insert(cable, 0) += 1 / picture_memory
       :delivered(town, ticks) => @towns[town].add_delivery(F32(ticks) / F32(ticks_per_second))
+    }
+  }
+}
+
+// A queue also loses packets between ticks, when it's shrunk.
+pub fn Meter.record_losses(edit self, events: [Event]) {
+  for event in events {
+    if event is :turned_away(cable, town) {
+      @lanes.get_or_insert(cable, [])[town].loss += 1 / figure_memory
     }
   }
 }
@@ -63,6 +74,7 @@ fn Meter.age(edit self, plan: Plan) {
       lane.rates.push_front(lane.rate)
       while lane.rates.size > ticks + 1 { lane.rates.pop_back() }
       lane.rate *= kept_each_tick(picture_memory)
+      lane.loss *= kept_each_tick(figure_memory)
     }
   }
 }
@@ -71,6 +83,11 @@ pub fn Meter.reading(self, town: Size) -> Reading { @towns.get(town) else Readin
 
 // How many packets a second a cable's queue is turning away.
 pub fn Meter.spill(self, cable: CableId) -> F32 { @spills.get(cable) else 0 }
+
+// How many packets a second a town is losing at a cable's queue.
+pub fn Meter.loss(self, cable: CableId, town: Size) -> F32 {
+  @lanes.get(cable)?.get(town)?.loss else 0
+}
 
 // The rate at which a town's packets entered a cable, some ticks ago. A cable that has just been
 // lengthened reaches back before its oldest rate, and goes on at that one.

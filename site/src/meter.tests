@@ -6,12 +6,13 @@ test "steady traffic is measured at its rate, for its own town and cable" {
   plan = Plan(fork())
   var meter = Meter()
   for _ in 0..1200 {
-    meter.record([:departed(2, 1), :departed(2, 1), :delivered(1, 150), :turned_away(0)], plan)
+    meter.record([:departed(2, 1), :departed(2, 1), :delivered(1, 150), :turned_away(0, 1)], plan)
   }
 
   expect is_near(meter.rate(shared_cable, 1, 0), 120)
   expect is_near(meter.reading(1).rate, 60) and is_near(meter.reading(1).trip_seconds, 2.5)
-  expect is_near(meter.spill(0), 60)
+  expect is_near(meter.spill(0), 60) and is_near(meter.loss(0, 1), 60)
+  expect meter.loss(0, 0) == 0 and meter.loss(shared_cable, 1) == 0
   expect meter.rate(shared_cable, 0, 0) == 0 and meter.reading(0).rate == 0 and meter.spill(2) == 0
 }
 

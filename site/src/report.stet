@@ -4,6 +4,7 @@ import shading { Vec2 }
 import ./layout/track { Gate }
 import ./picture/colors { hue_of }
 import ./rules/fair { Shares, Stream }
+import ./rules/line { count_for }
 import ./rules/packet { CableId, Packet }
 import ./rules/routes
 import ./rules/sender { Sender }
@@ -194,6 +195,33 @@ fn follow(world: World, index: Size) -> Followed {
   }
 }
 
+// How one town is doing at one queue. `losing` is in packets a second.
+pub data Visitor { town: Size, name: Text, waiting: Int, losing: F64 }
+
+pub Visitor is fields.Fields
+
+fn visitors(world: World, id: CableId) -> List<Visitor> {
+  spec tickets = world.network.fabric.queue(id).line.tickets
+
+  // Just the towns that have a route through the cable or packets in its queue are listed.
+  claim every town, stream in world.plan().streams {
+    (any row in result { row.town == town })
+      == (stream.route.has(id) or count_for(town, tickets) > 0)
+  }
+
+  claim every row in result { row.waiting == count_for(row.town, tickets) }
+
+  var rows = List<Visitor>()
+  for town, stream in world.plan().streams {
+    waiting = world.network.fabric.queue(id).line.waiting_from(town)
+    if waiting == 0 and not stream.route.has(id) { continue }
+    losing = F64(world.meter.loss(id, town))
+    rows.push(Visitor { town, name: hue_of(town).title, waiting, losing })
+  }
+
+  rows
+}
+
 // How one cable is doing.
 pub data Gauge {
   id: CableId,
@@ -201,6 +229,7 @@ pub data Gauge {
   queue_limit: QueueLimit,
   kind: QueueKind,
   waiting: Int,
+  visitors: List<Visitor>,
   is_on_a_route: Bool,
   crown: Gate,
 }
@@ -227,6 +256,7 @@ fn gauges(world: World) -> List<Gauge> {
     queue_limit: cable.queue_limit,
     kind: cable.kind,
     waiting: world.network.fabric.queue(id).length(),
+    visitors: visitors(world, id),
     is_on_a_route: world.plan().streams.any(stream => stream.route.has(id)),
     crown: world.layout.coil(id).crown,
   })

@@ -1,7 +1,9 @@
 import ./rules/packet { Point }
 import ./rules/paper
 import ./rules/samples { fork, shared_cable }
-import ./rules/wiring { Cable, Town, Wiring, max_cables, max_capacity, max_towns, min_capacity }
+import ./rules/wiring {
+  Cable, QueueKind, Town, Wiring, max_cables, max_capacity, max_towns, min_capacity,
+}
 import ./scenes { Scene }
 
 // The fork, some seconds after its shared cable was given this capacity.
@@ -159,6 +161,70 @@ test "Gets and Trip are what the cables and the allowances come to" {
 test "a gauge says whether its own cable is on a route" {
   expect gauges(side_by_side()).map(gauge => (gauge.id, gauge.is_on_a_route))
     == [(0, true), (1, true), (3, false)]
+}
+
+fn listed(world: World, id: CableId) -> List<(Text, Int)> {
+  gauges(world)
+    .flat_map(gauge => if gauge.id == id { gauge.visitors } else { [] })
+    .map(row => (row.name, row.waiting))
+}
+
+fn World.set_queue(edit self, id: CableId, queue_limit: QueueLimit, kind: QueueKind) {
+  var wiring = copy @plan().wiring
+  wiring.cables[id] = Cable { ..wiring.cable(id), queue_limit, kind }
+  @rewire(wiring)
+}
+
+test "a gauge lists the towns that have a route through its cable, or packets in its queue" {
+  var world = World(fork())
+  expect listed(world, 1) == [("Sky", 0)]
+    and listed(world, shared_cable) == [("Coral", 0), ("Sky", 0)]
+
+  world = running(10, 5)
+  var wiring = copy world.plan().wiring
+  wiring.cut(0)
+  world.rewire(wiring)
+  corals = world.network.senders[..10].sum(
+    sender => sender.in_flight.count(packet => packet.place is :waiting(_, _, _))
+  )
+  expect corals > 0 and listed(world, shared_cable)[0] == ("Coral", corals)
+  world.advance(10)
+  expect listed(world, shared_cable).map(row => row.0) == ["Sky"]
+}
+
+// Coral has 10 senders and Sky has 20, and both have more than their part waiting.
+test "a gauge has what each town keeps and loses when its queue is shrunk" {
+  var world = running(10, 25)
+  before = listed(world, shared_cable).map(row => row.1)
+  expect before[0] > 10 and before[1] > 20 and world.meter.spill(shared_cable) == 0
+
+  world.set_queue(shared_cable, 30, :take_turns)
+  expect listed(world, shared_cable) == [("Coral", 10), ("Sky", 20)]
+  lost = [before[0] - 10, before[1] - 20]
+  expect Report(world, 0).census.returning == lost.sum()
+  for town, row in visitors(world, shared_cable) {
+    expect (row.losing - F64(lost[town]) / 2.5).abs() < 0.001
+  }
+}
+
+test "what a gauge says that a town is losing comes to the sparks that fall on it from there" {
+  set_time_limit(2m)
+  var world = running(30, 0), said = [0.0, 0.0], sparks = [0, 0]
+  world.set_queue(shared_cable, 40, each(QueueKind.all))
+  for _ in 0..120 * 60 {
+    now = world.network.fabric.now
+    while world.network.fabric.now == now { world.advance(0.01) }
+    for row in visitors(world, shared_cable) { said[row.town] += row.losing / 60 }
+    for sender in world.network.senders {
+      sparks[sender.town] += sender.in_flight.count(
+        packet => packet.place is :returning(_, _, span) and span.since > now
+      )
+    }
+  }
+
+  for town in 0..2 {
+    expect sparks[town] > 50 and 0.95 < said[town] / F64(sparks[town]) < 1.001
+  }
 }
 
 test "the chart has the followed sender's allowances, and its own town's average" {

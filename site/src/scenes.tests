@@ -28,7 +28,7 @@ fn measure(take network: Network) -> Outcome {
   for _ in 0..7200 {
     seen.waiting += network.fabric.queue(4).length()
     for event in network.tick() {
-      if event is :turned_away(_) { seen.sparks += 1 }
+      if event is :turned_away(_, _) { seen.sparks += 1 }
       if event is :delivered(k, ticks) {
         seen.delivered[k] += 1
         seen.trip_ticks += ticks

@@ -32,7 +32,8 @@ pub fn World.rewire(edit self, wiring: Wiring) {
   require wiring.keeps_towns_of(@plan().wiring)
   claim identical(@plan().wiring, wiring)
 
-  @network.rewire(wiring)
+  events = @network.rewire(wiring)
+  @meter.record_losses(events)
   @layout = Layout(@plan())
 }
 

@@ -15,9 +15,9 @@ test "keys choose the pace and the tool, cut a cable and start over" {
 
   tab.press_in("Cable 1", "enter")
   tab.press("x")
-  expect tab.texts(css("td:nth-child(3)"))[0] == "0.0"
+  expect tab.texts(css(".standings td:nth-child(3)"))[0] == "0.0"
   tab.click("Start over")
-  expect tab.texts(css("td:nth-child(3)"))[0] == "50.0"
+  expect tab.texts(css(".standings td:nth-child(3)"))[0] == "50.0"
 }
 
 test "a look at another scene doesn't undo the student's edits" {
@@ -27,11 +27,12 @@ test "a look at another scene doesn't undo the student's edits" {
   tab.type("Capacity", "50")
   tab.press_in("Delta", "right")
   tab.press("left")
-  expect tab.texts(css("td:nth-child(3)")) == ["16.6", "16.6", "16.6", "127.6", "186.6", "95.7"]
+  expect tab.texts(css(".standings td:nth-child(3)"))
+    == ["16.6", "16.6", "16.6", "127.6", "186.6", "95.7"]
 }
 
 // All the figures of a world. Without a GPU, it stands still.
-fn figures(tab: BrowserTab) -> List<Text> { tab.texts(css(".count, td, .ledger dd")) }
+fn figures(tab: BrowserTab) -> List<Text> { tab.texts(css(".count, .standings td, .ledger dd")) }
 
 test "each scene is as it was left, until it's started over" {
   set_time_limit(5m)

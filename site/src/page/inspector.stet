@@ -1,5 +1,7 @@
 // The chosen cable's figures, with sliders that do what dragging it does, and its queue's kind.
-import ../report { Gauge }
+import extra/data_table { column }
+import ../picture/colors { hue_of }
+import ../report { Gauge, Visitor }
 import ../rules/wiring { QueueKind, max_capacity, max_queue, min_capacity, min_queue }
 import ./stage
 
@@ -54,5 +56,25 @@ pub view Inspector(gauge: Gauge) {
         "This isn't on any town's shortest way yet."
       }
     </p>
+    if not gauge.visitors.is_empty() { <Visitors rows={gauge.visitors}/> }
   </section>
+}
+
+view Visitors(rows: List<Visitor>) {
+  live columns = [
+    column("name", "Town", sortable: false, width: 70),
+    column("waiting", "Waiting", sortable: false, width: 70, numeric: true),
+    column("losing", "Lost a second", sortable: false, width: 110, numeric: true),
+  ]
+  live table = data_table.table(rows, row => row.name, @columns, is_paged: false)
+
+  <data_table.Table table={@table} label="Towns in this queue" cards={false}>
+    view cell(row, field) {
+      match field {
+        "name" => <span style.color={hue_of(row.town).css}>{row.name}</span>
+        "losing" => "{row.losing.to_fixed(1)}"
+        else => "{@table.cell_text(row, field)}"
+      }
+    }
+  </data_table.Table>
 }

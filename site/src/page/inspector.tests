@@ -1,5 +1,6 @@
 import test_tabs { BrowserTab, css, open_tab }
 import ../looking
+import ../rules/wiring { Cable }
 
 with test_tabs
 
@@ -24,7 +25,7 @@ test "a cable can be chosen from the keyboard, resized and cut" {
 
   // Only Sky, Lime and Orchid can still get through.
   viewer.play(20s)
-  expect tab.texts(css("td:nth-child(2)")).map(rate => rate != "0")
+  expect tab.texts(css(".standings td:nth-child(2)")).map(rate => rate != "0")
     == [false, true, true, false, true, false]
 }
 
@@ -88,4 +89,23 @@ test "Q steps through the chosen queue's kinds, and a kind lasts until the scene
 
   tab.click("Keys")
   expect tab.has_text(css(".shortcuts"), "Change the chosen queue's kind")
+}
+
+// Coral and Aqua have 40 senders each and Violet has 30, so they keep 12, 12 and 9 of 33.
+test "the panel lists what each town has waiting in the queue, and is losing there" {
+  set_time_limit(3m)
+  tab = open_tab("/")
+  tab.press_in("Cable 10", "enter")
+  tab.click("Take turns")
+  tab.type("Queue", "33")
+
+  var twin = stage.under_way(:delta), wiring = copy twin.plan().wiring
+  wiring.cables[9] = Cable { ..wiring.cable(9), queue_limit: 33, kind: :take_turns }
+  twin.rewire(wiring)
+  losses = [0, 3, 5].map(town => F64(twin.meter.loss(9, town)).to_fixed(1))
+  expect tab.texts(css(".inspector td"))
+    == ["Coral", "12", losses[0], "Aqua", "12", losses[1], "Violet", "9", losses[2]]
+
+  tab.resize(390, 800)
+  expect not tab.overflows_horizontally(css("aside, .inspector, .inspector :is(th, td, button)"))
 }

@@ -44,7 +44,7 @@ view Standings(rows: List<Standing>) {
   ]
   live table = data_table.table(rows, row => row.name, @columns, is_paged: false)
 
-  <section>
+  <section class="standings">
     <h2>"Packets a second"</h2>
     <data_table.Table table={@table} label="Shares" cards={false}>
       view cell(row, field) {

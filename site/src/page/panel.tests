@@ -18,9 +18,10 @@ test "the table has each town's fair share, and what it really gets" {
   tab.click("Near and far")
   expect tab.has_text(css(".lesson"), "Coral is near")
   expect fair_column(tab) == "150.0 150.0"
-  [near, far] = numbers(tab, "td:nth-child(2)") else panic("there are two towns")
+  [near, far] = numbers(tab, ".standings td:nth-child(2)") else panic("there are two towns")
   expect near > 150 > far and 240 < near + far <= 305
-  expect tab.texts(css("td:nth-child(4)")).map(trip => trip.first_bytes(2)) == ["1.", "5."]
+  expect tab.texts(css(".standings td:nth-child(4)")).map(trip => trip.first_bytes(2))
+    == ["1.", "5."]
 }
 
 test "the ledger accounts for every packet" {

@@ -85,7 +85,7 @@ test "a second finger zooms, and lets go of the cable that the first one held" {
 test "a town's Trip reads \"no route\" for as long as it has none" {
   set_time_limit(5m)
   viewer = looking.open(:bottleneck)
-  (tab, trips) = (viewer.tab, css("td:nth-child(4)"))
+  (tab, trips) = (viewer.tab, css(".standings td:nth-child(4)"))
   (left, right) = (vec2(520, 450), vec2(1030, 450))
   viewer.draw()
   expect tab.texts(trips).all(trip => trip.ends_with(" s"))

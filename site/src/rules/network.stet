@@ -50,7 +50,7 @@ spec fn seats(towns: [Town]) -> [Int] {
 // What happened in a tick, for anyone who's measuring.
 pub type Event =
   | departed(cable: CableId, town: Size)
-  | turned_away(cable: CableId)
+  | turned_away(cable: CableId, town: Size)
   | delivered(town: Size, trip_ticks: Int)
 
 pub fn Network.new(wiring: Wiring) -> Network {
@@ -89,7 +89,8 @@ fn add_turns(edit turns: List<Size>, count: Size) {
   while turns.size < count { turns.push(turns.size) }
 }
 
-pub fn Network.rewire(edit self, wiring: Wiring) {
+// The events are of the packets that no longer fit their queues.
+pub fn Network.rewire(edit self, wiring: Wiring) -> ignorable List<Event> {
   proved require wiring.keeps_towns_of(@fabric.plan.wiring)
   claim identical(@fabric.plan.wiring, wiring) and @fabric.now == old @fabric.now
   claim @fabric.is_resized(old @fabric)
@@ -103,10 +104,11 @@ pub fn Network.rewire(edit self, wiring: Wiring) {
 
   before = @fabric.plan.wiring
   @fabric.rewire(wiring)
-  _ = resettle_all(edit @senders, @fabric, before)
+  events = resettle_all(edit @senders, @fabric, before)
   populate(edit @senders, wiring.towns, before.towns.size)
   add_turns(edit @turns, @senders.size)
   proof rewiring_keeps_tickets(old @senders, @senders, old @fabric, @fabric)
+  events
 }
 
 fn resettle_all(edit senders: [Sender], fabric: Fabric, before: Wiring) -> List<Event> {
@@ -255,7 +257,7 @@ fn launch(edit sender: Sender, edit fabric: Fabric, edit events: List<Event>) {
 fn report(place: Place, town: Size, edit events: List<Event>) {
   match place {
     :traveling(cable, _) => events.push(:departed(cable, town))
-    :returning(_, some(cable), _) => events.push(:turned_away(cable))
+    :returning(_, some(cable), _) => events.push(:turned_away(cable, town))
     else => {}
   }
 }

@@ -26,7 +26,7 @@ test "senders fill a cable, overflow its queue, back off and fill it again" {
     expect departures <= 90
     carried += departures
 
-    if events.has(:turned_away(shared_cable)) and not is_overflowing {
+    if events.any(event => event is :turned_away(samples.shared_cable, _)) and not is_overflowing {
       overflows += 1
       is_overflowing = true
     }
@@ -172,7 +172,8 @@ fn happenings(before: Network, after: Network) -> List<Event> {
     for packet in sender.in_flight {
       match packet.place {
         :traveling(cable, span) if span.since == now => found.push(:departed(cable, sender.town))
-        :returning(_, some(cable), span) if span.since == now => found.push(:turned_away(cable))
+        :returning(_, some(cable), span) if span.since == now =>
+          found.push(:turned_away(cable, sender.town))
         else => {}
       }
     }
