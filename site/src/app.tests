@@ -1,6 +1,7 @@
 // These look in the picture. The world is the same on every run, so a twin of it says where to
 // look.
-import shading { vec2 }
+import math { tau }
+import shading { Vec2, direction, vec2 }
 import test_tabs { TestColor, css, open_tab, wait }
 import ./layout/track { Track }
 import ./looking { Viewer, brightness, is_coral, is_sky }
@@ -110,6 +111,37 @@ test "a starved stream leaves its outline empty, and a greedy one spills over it
 
   greedy = twin.layout.lane(0, 0)
   expect beside(viewer, greedy, 22).all(color => is_coral(color) and color.r > 130)
+}
+
+// How many times it turns bright on the way around a circle.
+fn bright_runs(viewer: Viewer, middle: Vec2, radius: F32) -> Int {
+  are_bright = List.filled_by(
+    120,
+    k => brightness(viewer.color(middle + direction(F32(k) * tau / 120) * radius)) > 150,
+  )
+  List.filled_by(120, k => are_bright[k] and not are_bright[(k + 1) % 120]).count(ends => ends)
+}
+
+// No sparks fly near this coil, and nothing waits in it.
+test "a coil that isn't chosen shows its kind by the shape of its marks" {
+  set_time_limit(5m)
+  (viewer, twin) = (looking.open(), stage.under_way(:delta))
+  coil = twin.layout.coil(7)
+  var runs = List<Int>(), bars = List<Bool>()
+  for kind in ["First come", "Early drop", "Take turns"] {
+    viewer.tab.press_in("Cable 8", "enter")
+    viewer.tab.click(kind)
+    viewer.tab.press_in("Cable 3", "enter")
+    viewer.draw()
+    runs.push(bright_runs(viewer, coil.eye, coil.radius + 5.5))
+    bars.push(
+      viewer.color(
+        coil.track.at(23.0 / 90) + (coil.eye - coil.track.at(23.0 / 90)).normalize_or_zero() * 4
+      ).b > 200
+    )
+  }
+
+  expect runs == [0, 13, 3] and bars == [false, true, false]
 }
 
 test "the world is drawn again after the GPU has been lost" {

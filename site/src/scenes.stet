@@ -13,9 +13,9 @@ pub fn Scene.lesson(self) -> Str {
   match self {
     :delta =>
       "Senders speed up until a queue overflows. Each one that's hit by a spark halves its pace."
-    :bottleneck => "Shrink the big coil, and more sparks fly. Stretch it, and every trip takes longer, but no more gets through."
-    :near_and_far => "Coral is near, so it speeds up sooner and takes too much. Stretch the coil that they share, and the gap slowly narrows."
-    :long_road => "Coral has three crowded queues to get through, and the others have one each. Can you win it a fair share?"
+    :bottleneck => "Shrink the big coil, and more sparks fly. Stretch it, and every trip takes longer, but no more gets through. For a cure, click it and try Early drop."
+    :near_and_far => "Coral is near, so it speeds up sooner and takes too much. Stretch the coil that they share, and the gap slowly narrows. For a cure, click that coil and try Take turns."
+    :long_road => "Coral has three crowded queues to get through, and the others have one each. Can you win it a fair share? Click those coils and try Take turns."
   }
 }
 

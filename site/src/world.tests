@@ -6,6 +6,7 @@ import ./looking { discs }
 import ./page/camera
 import ./picture/cables
 import ./picture/colors { color_of }
+import ./picture/kinds
 import ./picture/packets
 import ./picture/shapes { Shapes }
 import ./picture/sparks
@@ -13,7 +14,7 @@ import ./picture/streams
 import ./picture/towns
 import ./report { Report }
 import ./rules/samples { fork, shared_cable }
-import ./rules/wiring { Cable, Capacity, QueueLimit, min_queue }
+import ./rules/wiring { Cable, Capacity, QueueKind, QueueLimit, min_queue }
 
 // Places are on a grid that the fork's junctions are on too, so that things often coincide.
 data Spot { column: Column, row: Row }
@@ -28,7 +29,7 @@ type Gesture =
   | draw(from: u8, to: Spot)
   | move(junction: u8, to: Spot)
   | found(at: Spot)
-  | resize(cable: u8, capacity: Capacity, limit: QueueLimit)
+  | resize(cable: u8, capacity: Capacity, limit: QueueLimit, kind: QueueKind)
   | cut(cable: u8)
 
 type Gestures = List<Gesture> where it.size <= 12
@@ -50,9 +51,9 @@ fn World.perform(edit self, gesture: Gesture) {
     :move(junction, to) =>
       edits.move_junction(edit wiring, hubs[Int(junction) % hubs.size], to.place(), @layout)
     :found(at) => edits.found_town(edit wiring, at.place(), @plan(), @layout) catch _ { return }
-    :resize(pick, capacity, queue_limit) => {
+    :resize(pick, capacity, queue_limit, kind) => {
       id = ids.get(Int(pick) % max(ids.size, 1)) else return
-      wiring.cables[id] = Cable { ..wiring.cable(id), capacity, queue_limit }
+      wiring.cables[id] = Cable { ..wiring.cable(id), capacity, queue_limit, kind }
     }
     :cut(pick) => wiring.cut(ids.get(Int(pick) % max(ids.size, 1)) else return)
   }
@@ -68,6 +69,7 @@ fn expect_drawable(world: World) {
   petals = towns.petals(world)
   streams.draw(edit shapes, edit sky, world, 1)
   packets.draw(edit shapes, edit sky, world, petals, 0)
+  kinds.draw(edit shapes, world.layout, world.plan().wiring)
   towns.draw(edit shapes, world, petals)
   sparks.draw_eyes(edit sky, world)
   for layer in [shapes, sky] + cables.layers(world.layout, world.plan().wiring) {
@@ -109,7 +111,7 @@ fn expect_streams_drawn(world: World) {
 test "whatever the student does, the world goes on and can be drawn" (gestures: Gestures) {
   set_time_limit(5m)
   var world = World(fork())
-  world.perform(:resize(shared_cable, 10, min_queue))
+  world.perform(:resize(shared_cable, 10, min_queue, :first_come))
   world.advance(1.5)
   for gesture in gestures {
     world.perform(gesture)

@@ -24,6 +24,17 @@ test "the table has each town's fair share, and what it really gets" {
     == ["1.", "5."]
 }
 
+test "the lessons invite the cures, and the legend explains their marks" {
+  set_time_limit(3m)
+  tab = open_tab("/")
+  for (scene, cure) in [
+    ("One cable", "Early drop"), ("Near and far", "Take turns"), ("Long road", "Take turns"),
+  ] {
+    tab.click(scene)
+    expect tab.has_text(css(".lesson"), "try {cure}") and tab.has_text(css(".legend"), "is {cure}")
+  }
+}
+
 test "the ledger accounts for every packet" {
   set_time_limit(3m)
   tab = open_tab("/")

@@ -6,6 +6,7 @@ import ../layout/layout { Layout }
 import ../layout/track { Track }
 import ../rules/packet { CableId }
 import ../rules/wiring { JunctionId }
+import ../world { World }
 import ./shapes { Shapes }
 import ./towns { Petal }
 
@@ -14,24 +15,29 @@ const chalk = rgb(0.65, 0.8, 1.1)
 // The sketch is of a cable that's being drawn, from a junction to the pointer.
 pub data Marks { hovered: Target, selected: CableId?, followed: Size, sketch: (JunctionId, Vec2)? }
 
-pub fn Marks.draw(self, edit shapes: Shapes, layout: Layout, petals: [Petal]) {
-  outline(edit shapes, @hovered, layout, petals, chalk.with_alpha(0.45))
-  outline(edit shapes, :sender(@followed), layout, petals, chalk.opaque())
+pub fn Marks.draw(self, edit shapes: Shapes, world: World, petals: [Petal]) {
+  outline(edit shapes, @hovered, world, petals, chalk.with_alpha(0.45))
+  outline(edit shapes, :sender(@followed), world, petals, chalk.opaque())
   if @selected is some(id) {
-    outline(edit shapes, :cable(id), layout, petals, chalk.with_alpha(0.6))
-    outline(edit shapes, :coil(id), layout, petals, chalk.with_alpha(0.6))
+    outline(edit shapes, :cable(id), world, petals, chalk.with_alpha(0.6))
+    outline(edit shapes, :coil(id), world, petals, chalk.with_alpha(0.6))
   }
 
-  if @sketch is some((from, to)) { sketch_cable(edit shapes, layout.hubs[from].at, to, layout) }
+  if @sketch is some((from, to)) {
+    sketch_cable(edit shapes, world.layout.hubs[from].at, to, world.layout)
+  }
 }
 
 // This goes around the sender that's being followed, and each of its packets.
 pub fn circle(edit shapes: Shapes, at: Vec2) { shapes.ring(at, 7, 1.3, chalk.opaque()) }
 
-fn outline(edit shapes: Shapes, thing: Target, layout: Layout, petals: [Petal], color: Rgba) {
+fn outline(edit shapes: Shapes, thing: Target, world: World, petals: [Petal], color: Rgba) {
+  layout = world.layout
   match thing {
     :coil(id) => if layout.coils.get(id) is some(coil) {
-      shapes.ring(coil.eye, coil.radius + 9, 1.4, color)
+      // The ring keeps clear of the marks that show a coil's kind.
+      clearance: F32 = if world.plan().wiring.cable(id).kind == :first_come { 9 } else { 15 }
+      shapes.ring(coil.eye, coil.radius + clearance, 1.4, color)
     }
     :cable(id) => if layout.pipes.get(id) is some(pipe) {
       shapes.band(pipe.track, _ => pipe.half_width + 1, edge: color)

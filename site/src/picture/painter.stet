@@ -4,6 +4,7 @@ import shading { Camera2d }
 import ../rules/wiring { Wiring }
 import ../world { World }
 import ./cables
+import ./kinds
 import ./marks { Marks }
 import ./packets
 import ./picture { Layer }
@@ -33,9 +34,10 @@ pub fn Painter.paint(
   petals = towns.petals(world)
   streams.draw(edit traffic, edit raised, world, pixel_size: camera.size.y / F32(canvas.height))
   packets.draw(edit traffic, edit sky, world, petals, marks.followed)
+  kinds.draw(edit raised, world.layout, world.plan().wiring)
   towns.draw(edit raised, world, petals)
   sparks.draw_eyes(edit sky, world)
-  marks.draw(edit sky, world.layout, petals)
+  marks.draw(edit sky, world, petals)
 
   picture.draw(canvas, camera, @backdrop, [Layer(traffic), Layer(raised), Layer(sky)])
 }

@@ -71,6 +71,14 @@ pub fn losing_sides(waiting: Size, limit: QueueLimit) -> Int {
   if waiting < min_queue { 0 } else { max(4 * waiting - limit, 0) }
 }
 
+// The fewest that can be waiting when an Early drop queue turns a newcomer away.
+pub fn dropping_begins(limit: QueueLimit) -> Int {
+  claim result <= limit
+    and every waiting in 0..=limit { (losing_sides(waiting, limit) > 0) == (waiting >= result) }
+
+  max(limit / 4 + 1, min_queue)
+}
+
 // It's still the same tick, and nothing has happened but that newcomers may have come.
 pub spec fn Queue.is_in_tick_of(self, earlier: Queue) -> Bool {
   @has_settings_of(earlier)
