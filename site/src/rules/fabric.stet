@@ -145,7 +145,7 @@ pub fn Fabric.forward(edit self, junction: JunctionId, town: Size) -> Place {
   here = @plan.wiring.junctions[junction]
   cable = @plan.signposts[town].cables[junction] else return @fall(here, none, town)
   edit queue = @queues.get(cable) else panic("no such queue")
-  roll = @dice.below(die_sides(queue.limit))
+  roll = if queue.kind == :early_drop { @dice.below(die_sides(queue.limit)) } else { 0 }
   ticket = queue.take_ticket(town, roll) else return @fall(here, cable, town)
   :waiting(cable, ticket, @now)
 }
