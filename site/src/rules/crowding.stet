@@ -2,6 +2,8 @@
 import ./line { Line, count_for }
 import ./packet { Ticket }
 
+part proofs/crowding
+
 // Were this ticket put back, it would be the one to go. It's its town's newest, no town would have
 // more waiting for each of its senders, and any that would have as much has nothing newer.
 pub spec fn is_rightly_shed(lost: Ticket, kept: Line) -> Bool {
@@ -26,19 +28,69 @@ pub fn shed(edit line: Line, limit: Size) {
     line.tickets.has(ticket) or is_rightly_shed(ticket, line)
   }
 
-  while line.tickets.size > limit { line.remove(loser(line)) }
+  while line.tickets.size > limit {
+    invariant every ticket in old line.tickets {
+      line.tickets.has(ticket) or is_rightly_shed(ticket, line)
+    }
+
+    spec before = line
+    lost = shed_one(edit line)
+    prove every ticket in old line.tickets {
+      if not before.tickets.has(ticket) { is_rightly_shed(ticket, line) }
+    } by {
+      stays_rightly_shed(ticket, lost, before, line)
+    }
+  }
 }
 
+pub fn shed_one(edit line: Line) -> Ticket {
+  claim (old line.tickets).has(result) and is_rightly_shed(result, line)
+  claim line.is_without(result, old line)
+
+  line.remove(loser(line))
+}
+
+// Where the newest ticket of any of the most crowded towns is.
 fn loser(line: Line) -> Size {
+  claim result < line.tickets.size and every other in line.tickets {
+    is_as_crowded(line.tickets[result].town, other.town, line)
+      and (other.number <= line.tickets[result].number
+        or not is_as_crowded(other.town, line.tickets[result].town, line))
+  }
+
   most = most_crowded(line)
-  line.tickets.find_last_where(ticket => not is_more_crowded(most, ticket.town, line))
+  index = line.tickets.find_last_where(ticket => not is_more_crowded(most, ticket.town, line))
     else panic("that town has a packet waiting")
+
+  spec town = line.tickets[index].town
+  prove every other in line.tickets { is_as_crowded(town, other.town, line) } by {
+    crowding_is_ordered(town, most, other.town, line)
+  }
+
+  prove every other in line.tickets {
+    if is_as_crowded(other.town, town, line) { is_as_crowded(other.town, most, line) }
+  } by {
+    crowding_is_ordered(other.town, town, most, line)
+  }
+
+  index
 }
 
 fn most_crowded(line: Line) -> Size {
+  claim count_for(result, line.tickets) > 0
+  claim every town in 0..line.senders.size { is_as_crowded(result, town, line) }
+
   var most = line.tickets[0].town
   for town in 0..line.senders.size {
-    if is_more_crowded(town, most, line) { most = town }
+    invariant count_for(most, line.tickets) > 0
+    invariant every other in 0..town { is_as_crowded(most, other, line) }
+
+    if not is_more_crowded(town, most, line) { continue }
+    prove every other in 0..town { is_as_crowded(town, other, line) } by {
+      crowding_is_ordered(town, most, other, line)
+    }
+
+    most = town
   }
 
   most

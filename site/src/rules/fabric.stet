@@ -36,8 +36,11 @@ pub spec fn Fabric.has_called(self, cable: CableId, ticket: Ticket) -> Bool {
   @queues.get(cable) is some(queue) and queue.has_called(ticket)
 }
 
-pub spec fn Fabric.has_spent(self, cable: CableId, ticket: Ticket) -> Bool {
-  @queues.get(cable) is some(queue) and queue.has_spent(ticket)
+// A packet may go on holding such a ticket until the end of this tick. It has been called, or else
+// it may have been pushed out.
+pub spec fn Fabric.is_recalling(self, cable: CableId, ticket: Ticket) -> Bool {
+  @queues.get(cable) is some(queue)
+    and (queue.has_called(ticket) or (queue.has_pushed_out and queue.has_spent(ticket)))
 }
 
 // It's still the same tick, and nothing has happened but that newcomers may have come to queues.
@@ -49,12 +52,11 @@ pub spec fn Fabric.is_in_tick_of(self, earlier: Fabric) -> Bool {
 
 pub type Move = stay | go(Place) | arrive | land_at_home
 
-// One ticket has been taken if the place is in a queue, and otherwise none. Any that's gone is
-// spent.
+// One ticket has been taken if the place is in a queue, and otherwise none.
 pub spec fn Fabric.has_issued(self, place: Place, earlier: Fabric) -> Bool {
   every cable: CableId {
     every ticket: Ticket {
-      @has_spent(cable, ticket)
+      @is_recalling(cable, ticket)
         or Int(@holds(cable, ticket))
           == Int(earlier.holds(cable, ticket)) + Int(journey.has_ticket(place, cable, ticket))
     }

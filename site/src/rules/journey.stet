@@ -146,7 +146,7 @@ pub spec fn has_resettled(before: Sender, after: Sender, fabric: Fabric) -> Bool
 
 // In a tick a sender has its turn, and then any of its packets that has been pushed out falls home.
 pub spec fn has_had_tick(before: Sender, after: Sender, fabric: Fabric) -> Bool {
-  any between: Sender {
+  has_had_turn(before, after, fabric) or any between: Sender {
     has_had_turn(before, between, fabric) and has_resettled(between, after, fabric)
   }
 }
@@ -162,8 +162,8 @@ pub spec fn holders(sender: Sender, cable: CableId, ticket: Ticket) -> Int {
   sender.in_flight.count(packet => has_ticket(packet.place, cable, ticket))
 }
 
-// Spent tickets aside, the sender's packets hold each that has been taken since, and no other new
-// one.
+// Recalled tickets aside, the sender's packets hold each that has been taken since, and no other
+// new one.
 pub spec fn took_the_tickets(
   before: Sender,
   after: Sender,
@@ -172,7 +172,7 @@ pub spec fn took_the_tickets(
 ) -> Bool {
   every cable: CableId {
     every ticket: Ticket {
-      later.has_spent(cable, ticket)
+      later.is_recalling(cable, ticket)
         or holders(after, cable, ticket) - holders(before, cable, ticket)
           == Int(later.holds(cable, ticket)) - Int(earlier.holds(cable, ticket))
     }

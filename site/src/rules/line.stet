@@ -75,13 +75,23 @@ pub fn Line.join(edit self, town: Size) -> Ticket {
   ticket
 }
 
+// One ticket has gone from those that were there, and nothing else has changed.
+pub spec fn Line.is_without(self, gone: Ticket, earlier: Line) -> Bool {
+  @issued == earlier.issued
+    and @senders == earlier.senders
+    and @tickets.size == earlier.tickets.size - 1
+    and (every ticket: Ticket {
+      @tickets.has(ticket) == (earlier.tickets.has(ticket) and ticket != gone)
+    })
+    and every town in 0..@senders.size {
+      count_for(town, @tickets) == count_for(town, earlier.tickets) - Int(town == gone.town)
+    }
+}
+
 pub fn Line.remove(edit self, index: Size) -> ignorable Ticket {
   require index < @tickets.size
   claim result == old @tickets[index] and @tickets == (old @tickets).without(index)
-  claim @issued == old @issued and @senders == old @senders
-  claim every ticket: Ticket {
-    @tickets.has(ticket) == ((old @tickets).has(ticket) and ticket != result)
-  }
+  claim @is_without(result, old self)
 
   ticket = @tickets.remove(index)
   @tallies[ticket.town] -= 1

@@ -155,10 +155,26 @@ pub fn Network.tick(edit self) -> ignorable List<Event> {
   claim @senders.size == old @senders.size
   claim every k, sender in old @senders { journey.has_had_tick(sender, @senders[k], @fabric) }
 
+  // No packet loses its place unless its queue is Take turns.
+  claim every id, cable in @fabric.plan.wiring.cables {
+    cable.kind == :take_turns or every ticket: Ticket {
+      if (old @fabric).holds(id, ticket) {
+        @fabric.holds(id, ticket) or @fabric.has_called(id, ticket)
+      }
+    }
+  }
+
   var events = List<Event>()
   @fabric.tick()
   @rng.shuffle(edit @turns)
   spec start = @fabric
+  prove every cable: CableId {
+    every ticket: Ticket {
+      (old @fabric).holds(cable, ticket)
+        == (start.holds(cable, ticket) or start.has_called(cable, ticket))
+    }
+  }
+
   for done, turn in @turns {
     invariant @senders.size == old @senders.size and @fabric.is_in_tick_of(start)
     invariant every k, sender in old @senders {
@@ -171,20 +187,38 @@ pub fn Network.tick(edit self) -> ignorable List<Event> {
 
     invariant every cable: CableId {
       every ticket: Ticket {
-        @fabric.has_spent(cable, ticket)
+        @fabric.is_recalling(cable, ticket)
           or holders(@senders, cable, ticket) == Int(@fabric.holds(cable, ticket))
       }
     }
 
     prove @turns[..done + 1].count_of(turn) <= 1
+    spec (sender_before, fabric_before) = (@senders[turn], @fabric)
     take_turn(edit @senders[turn], edit @fabric, edit @rng, edit events)
+    proof turn_holds_all_tick(sender_before, @senders[turn], fabric_before, start)
+  }
+
+  prove every cable: CableId {
+    every ticket: Ticket {
+      @fabric.has_called(cable, ticket) == start.has_called(cable, ticket)
+    }
   }
 
   proof called_tickets_are_given_up(old @senders, @senders, start, @fabric)
 
   // A packet may be pushed out of a queue after its sender has had its turn.
+  spec between = @senders
   if @fabric.has_pushed_out() {
     events.append(resettle_all(edit @senders, @fabric, @fabric.plan.wiring))
+  }
+
+  proof no_ticket_is_still_recalled(between, @senders, @fabric)
+
+  prove every k, sender in old @senders { journey.has_had_tick(sender, @senders[k], @fabric) } by {
+    turn_holds_all_tick(sender, between[k], start, @fabric)
+    if @fabric.has_pushed_out() {
+      turn_and_resettling_make_a_tick(sender, between[k], @senders[k], @fabric)
+    }
   }
 
   events

@@ -123,8 +123,7 @@ pub fn Queue.take_ticket(edit self, town: Size, roll: Int) -> Ticket? {
 
 fn Queue.squeeze_in(edit self, town: Size) -> Ticket? {
   ticket = @line.join(town)
-  crowding.shed(edit @line, @limit)
-  if not @line.holds(ticket) { return none }
+  if crowding.shed_one(edit @line) == ticket { return none }
   @has_pushed_out = true
   ticket
 }
@@ -186,6 +185,8 @@ pub fn Queue.call_tickets(edit self, capacity: Capacity) {
   @called.clear()
   @has_pushed_out = false
   for _ in 0..min(effort / ticks_per_second, @line.tickets.size) {
+    invariant if @kind == :take_turns { have_had_turns(@called, @line, old @last_turn, @last_turn) }
+
     @called.push(call_next(edit @line, edit @last_turn, @kind))
   }
 

@@ -3,6 +3,8 @@
 // all that a queue has to remember is the last turn that was taken.
 import ./line { Line, count_for }
 
+part proofs/rota
+
 // This turn comes after `number / senders` rounds.
 pub data Turn { town: Size, senders: Int, number: Int } where senders >= 1
 
@@ -38,11 +40,55 @@ pub fn Turn.next(self, line: Line) -> Turn {
 
   var soonest: Turn? = none
   for town, senders in line.senders {
+    invariant if soonest is some(best) {
+      best.town < town
+        and best.senders == line.senders[best.town]
+        and best.number == @latest_of(best.town, best.senders) + 1
+    }
+
+    invariant every other in 0..town {
+      count_for(other, line.tickets) == 0
+        or (soonest is some(best)
+          and line.senders[other] > 0
+          and (best.town == other
+            or best.latest_of(other, line.senders[other])
+              <= @latest_of(other, line.senders[other])))
+    }
+
     if line.waiting_from(town) == 0 { continue }
     turn = @next_of(town, senders)
-    if soonest is some(other) and other.is_before(turn) { continue }
+    if soonest is some(best) {
+      proof is_before_just_later_numbers(best, turn)
+      if best.is_before(turn) { continue }
+      proof is_before_just_later_numbers(turn, best)
+      prove every other, size in line.senders {
+        size == 0 or turn.latest_of(other, size) <= best.latest_of(other, size)
+      } by {
+        later_turns_count_more(turn, best, other, size)
+      }
+    }
+
     soonest = turn
   }
 
-  soonest else panic("some town has a packet waiting")
+  turn = soonest else panic("some town has a packet waiting")
+  proof is_before_just_later_numbers(self, turn)
+  prove every town, senders in line.senders {
+    senders == 0 or @latest_of(town, senders) <= turn.latest_of(town, senders)
+  } by {
+    later_turns_count_more(self, turn, town, senders)
+  }
+
+  turn
+}
+
+// At any turn, two towns' counts of turns are nearly in proportion to their senders.
+pub proof fn turns_keep_pace(turn: Turn, a: Int, of_a: Int, b: Int, of_b: Int) {
+  require of_a >= 0 and of_b >= 0
+  claim turn.latest_of(a, of_a) * of_b - turn.latest_of(b, of_b) * of_a <= of_a
+
+  prove turn.latest_of(a, of_a) * turn.senders <= turn.number * of_a
+  prove (turn.latest_of(b, of_b) + 1) * turn.senders >= turn.number * of_b
+  prove turn.latest_of(a, of_a) * turn.senders * of_b <= turn.number * of_a * of_b
+  prove (turn.latest_of(b, of_b) + 1) * turn.senders * of_a >= turn.number * of_b * of_a
 }

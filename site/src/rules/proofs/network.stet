@@ -138,3 +138,55 @@ proof fn kept_holders(
 
   if after.size > 0 { kept_holders(before[1..], after[1..], fabric, cable, ticket) }
 }
+
+// A turn is judged by the plan, the time and the tickets called, which stay the same all tick.
+proof fn turn_holds_all_tick(before: Sender, after: Sender, one: Fabric, other: Fabric) {
+  require one.is_in_tick_of(other) or other.is_in_tick_of(one)
+  require journey.has_had_turn(before, after, one)
+  claim journey.has_had_turn(before, after, other)
+
+  prove every cable: CableId {
+    every ticket: Ticket {
+      one.has_called(cable, ticket) == other.has_called(cable, ticket)
+    }
+  }
+}
+
+proof fn turn_and_resettling_make_a_tick(
+  before: Sender,
+  between: Sender,
+  after: Sender,
+  fabric: Fabric,
+) {
+  require journey.has_had_turn(before, between, fabric)
+  require journey.has_resettled(between, after, fabric)
+  claim journey.has_had_tick(before, after, fabric)
+}
+
+proof fn no_ticket_is_still_recalled(before: [Sender], after: [Sender], fabric: Fabric) {
+  require before.size == after.size
+  require if fabric.has_pushed_out() {
+    every k, sender in before { journey.has_resettled(sender, after[k], fabric) }
+  } else {
+    identical(before, after)
+  }
+
+  require every cable: CableId {
+    every ticket: Ticket {
+      if fabric.has_called(cable, ticket) {
+        holders(before, cable, ticket) == 0
+      } else {
+        fabric.is_recalling(cable, ticket)
+          or holders(before, cable, ticket) == Int(fabric.holds(cable, ticket))
+      }
+    }
+  }
+
+  claim every cable: CableId {
+    every ticket: Ticket {
+      holders(after, cable, ticket) == Int(fabric.holds(cable, ticket))
+    }
+  } by {
+    if fabric.has_pushed_out() { rewired_holders(before, after, fabric, cable, ticket) }
+  }
+}
