@@ -47,7 +47,13 @@ pub fn shed_one(edit line: Line) -> Ticket {
   claim (old line.tickets).has(result) and is_rightly_shed(result, line)
   claim line.is_without(result, old line)
 
-  line.remove(loser(line))
+  // A town that has less than its senders' part of the queue never loses, whatever others send.
+  claim count_for(result.town, old line.tickets) * line.senders.sum()
+    >= old line.tickets.size * line.senders[result.town]
+
+  index = loser(line)
+  proof has_its_part(line.tickets[index].town, line, line.senders.size)
+  line.remove(index)
 }
 
 // Where the newest ticket of any of the most crowded towns is.

@@ -43,3 +43,18 @@ proof fn stays_rightly_shed(earlier: Ticket, lost: Ticket, before: Line, after: 
 
   claim is_rightly_shed(earlier, after)
 }
+
+// The most crowded town has at least its part of what the first `count` towns have waiting.
+proof fn has_its_part(town: Int, line: Line, count: Int) {
+  require 0 <= town < line.senders.size and 0 <= count <= line.senders.size
+  require every other in line.tickets { is_as_crowded(town, other.town, line) }
+  claim count_for(town, line.tickets) * line.senders[..count].sum()
+    >= line.tickets.count(ticket => ticket.town < count) * line.senders[town]
+
+  if count > 0 {
+    has_its_part(town, line, count - 1)
+    prove line.tickets.count(ticket => ticket.town < count)
+      == line.tickets.count(ticket => ticket.town < count - 1) + count_for(count - 1, line.tickets)
+    prove count_for(count - 1, line.tickets) == 0 or is_as_crowded(town, count - 1, line)
+  }
+}
