@@ -45,6 +45,16 @@ test "every town in every scene has a way through" {
   expect plan.shares.numerators.all(share => share > 0)
 }
 
+test "a scene opens with First come queues, and its routes and shares don't depend on that" {
+  var wiring = each(Scene.all).wiring()
+  expect wiring.cables.all((_, cable) => cable.kind == :first_come)
+  usual = Network(wiring).fabric.plan
+  kind = each(QueueKind.all)
+  for _, edit cable in wiring.cables { cable.kind = kind }
+  changed = Network(wiring).fabric.plan
+  expect changed.streams == usual.streams and changed.shares == usual.shares
+}
+
 test "on one cable, a longer queue buys fewer sparks with longer trips" {
   set_time_limit(2m)
   (short, usual, long) =

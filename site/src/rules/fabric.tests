@@ -47,6 +47,26 @@ test "a shrunk queue keeps its first packets, and turns away the rest" {
     == places[..7] + List.filled(2, Place.returning(junction, shared_cable, fall))
 }
 
+test "shrinking a Take turns queue twice makes a spark of each packet that's shed, and no other" {
+  var wiring = fork()
+  (wiring.towns[0].senders, wiring.towns[1].senders) = (40, 30)
+  wiring.cables[shared_cable] = Cable { from: 2, to: 3, queue_limit: 120, kind: :take_turns }
+  var fabric = Fabric(wiring), sparks = List<Int>()
+  towns = List.filled(100, Size(0)) + List.filled(20, Size(1))
+  var places = towns.map(town => fabric.forward(2, town))
+  for queue_limit in [120, 70, 35] {
+    wiring.cables[shared_cable] = Cable { ..wiring.cable(shared_cable), queue_limit }
+    fabric.rewire(wiring)
+    for k, edit place in places { place = fabric.resettle(place, towns[k], wiring) }
+    sparks.push(places.count(place => place is :returning(_, some(samples.shared_cable), _)))
+  }
+
+  expect sparks == [0, 50, 85]
+  for k, place in places {
+    expect (place is :waiting(_, _, _)) == (k < 20 or 100 <= k < 115)
+  }
+}
+
 test "a packet on a cable that's cut falls from where it had got to" {
   var fabric = after(25), wiring = fork()
   queued = fabric.forward(2, 0)
