@@ -29,6 +29,7 @@ pub fn shed(edit line: Line, limit: Size) {
   }
 
   while line.tickets.size > limit {
+    // Each ticket that has gone would still be the one to go, after those that went later.
     invariant every ticket in old line.tickets {
       line.tickets.has(ticket) or is_rightly_shed(ticket, line)
     }
@@ -65,21 +66,8 @@ fn loser(line: Line) -> Size {
   }
 
   most = most_crowded(line)
-  index = line.tickets.find_last_where(ticket => not is_more_crowded(most, ticket.town, line))
+  line.tickets.find_last_where(ticket => not is_more_crowded(most, ticket.town, line))
     else panic("that town has a packet waiting")
-
-  spec town = line.tickets[index].town
-  prove every other in line.tickets { is_as_crowded(town, other.town, line) } by {
-    crowding_is_ordered(town, most, other.town, line)
-  }
-
-  prove every other in line.tickets {
-    if is_as_crowded(other.town, town, line) { is_as_crowded(other.town, most, line) }
-  } by {
-    crowding_is_ordered(other.town, town, most, line)
-  }
-
-  index
 }
 
 fn most_crowded(line: Line) -> Size {
@@ -91,12 +79,7 @@ fn most_crowded(line: Line) -> Size {
     invariant count_for(most, line.tickets) > 0
     invariant every other in 0..town { is_as_crowded(most, other, line) }
 
-    if not is_more_crowded(town, most, line) { continue }
-    prove every other in 0..town { is_as_crowded(town, other, line) } by {
-      crowding_is_ordered(town, most, other, line)
-    }
-
-    most = town
+    if is_more_crowded(town, most, line) { most = town }
   }
 
   most

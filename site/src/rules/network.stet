@@ -214,13 +214,6 @@ pub fn Network.tick(edit self) -> ignorable List<Event> {
 
   proof no_ticket_is_still_recalled(between, @senders, @fabric)
 
-  prove every k, sender in old @senders { journey.has_had_tick(sender, @senders[k], @fabric) } by {
-    turn_holds_all_tick(sender, between[k], start, @fabric)
-    if @fabric.has_pushed_out() {
-      turn_and_resettling_make_a_tick(sender, between[k], @senders[k], @fabric)
-    }
-  }
-
   events
 }
 

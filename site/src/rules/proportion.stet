@@ -36,7 +36,10 @@ pub proof fn each_gets_its_proportion(ticks: [Service], a: Size, of_a: Size, b: 
   claim (sent_by(a, ticks) * (of_a + of_b) - both * of_a).abs() <= of_a + of_b
 
   if ticks.size > 0 {
+    // Each town sends a packet for each of its turns.
     sends_at_each_turn(a, of_a, ticks)
+
+    // So does the other, and their turns are nearly in proportion at both ends of the stretch.
     sends_at_each_turn(b, of_b, ticks)
     rota.turns_keep_pace(ticks[0].before.last_turn, a, of_a, b, of_b)
     rota.turns_keep_pace(ticks[0].before.last_turn, b, of_b, a, of_a)

@@ -63,8 +63,6 @@ pub fn Turn.next(self, line: Line) -> Turn {
       proof is_before_just_later_numbers(turn, best)
       prove every other, size in line.senders {
         size == 0 or turn.latest_of(other, size) <= best.latest_of(other, size)
-      } by {
-        later_turns_count_more(turn, best, other, size)
       }
     }
 
@@ -72,7 +70,6 @@ pub fn Turn.next(self, line: Line) -> Turn {
   }
 
   turn = soonest else panic("some town has a packet waiting")
-  proof is_before_just_later_numbers(self, turn)
   prove every town, senders in line.senders {
     senders == 0 or @latest_of(town, senders) <= turn.latest_of(town, senders)
   } by {
@@ -88,7 +85,4 @@ pub proof fn turns_keep_pace(turn: Turn, a: Int, of_a: Int, b: Int, of_b: Int) {
   claim turn.latest_of(a, of_a) * of_b - turn.latest_of(b, of_b) * of_a <= of_a
 
   prove turn.latest_of(a, of_a) * turn.senders <= turn.number * of_a
-  prove (turn.latest_of(b, of_b) + 1) * turn.senders >= turn.number * of_b
-  prove turn.latest_of(a, of_a) * turn.senders * of_b <= turn.number * of_a * of_b
-  prove (turn.latest_of(b, of_b) + 1) * turn.senders * of_a >= turn.number * of_b * of_a
 }

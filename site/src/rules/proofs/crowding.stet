@@ -8,30 +8,6 @@ spec fn is_as_crowded(town: Int, other: Int, line: Line) -> Bool {
       >= count_for(other, line.tickets) * line.senders[town]
 }
 
-proof fn crowding_is_ordered(first: Int, middle: Int, last: Int, line: Line) {
-  require is_as_crowded(first, middle, line) and is_as_crowded(middle, last, line)
-  require count_for(middle, line.tickets) > 0
-  claim is_as_crowded(first, last, line)
-
-  fractions_are_ordered(
-    count_for(first, line.tickets),
-    line.senders[first],
-    count_for(middle, line.tickets),
-    line.senders[middle],
-    count_for(last, line.tickets),
-    line.senders[last],
-  )
-}
-
-proof fn fractions_are_ordered(a: Int, b: Int, c: Int, d: Int, e: Int, f: Int) {
-  require a >= 0 and b >= 0 and c > 0 and d >= 0 and e >= 0 and f >= 0
-  require a * d >= c * b and c * f >= e * d
-  claim a * f >= e * b
-
-  prove a * d * f >= c * b * f
-  prove c * f * b >= e * d * b
-}
-
 // Shedding another ticket gives no cause to take back an earlier one.
 proof fn stays_rightly_shed(earlier: Ticket, lost: Ticket, before: Line, after: Line) {
   require is_rightly_shed(earlier, before) and is_rightly_shed(lost, after)

@@ -152,17 +152,6 @@ proof fn turn_holds_all_tick(before: Sender, after: Sender, one: Fabric, other: 
   }
 }
 
-proof fn turn_and_resettling_make_a_tick(
-  before: Sender,
-  between: Sender,
-  after: Sender,
-  fabric: Fabric,
-) {
-  require journey.has_had_turn(before, between, fabric)
-  require journey.has_resettled(between, after, fabric)
-  claim journey.has_had_tick(before, after, fabric)
-}
-
 proof fn no_ticket_is_still_recalled(before: [Sender], after: [Sender], fabric: Fabric) {
   require before.size == after.size
   require if fabric.has_pushed_out() {

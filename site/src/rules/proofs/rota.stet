@@ -12,9 +12,6 @@ proof fn later_turns_count_more(earlier: Turn, later: Turn, town: Int, senders: 
   claim senders == 0 or earlier.latest_of(town, senders) <= later.latest_of(town, senders)
 
   spec count = earlier.latest_of(town, senders)
-  prove count * earlier.senders <= earlier.number * senders - Int(town > earlier.town)
-  prove count * earlier.senders * later.senders
-    <= (earlier.number * senders - Int(town > earlier.town)) * later.senders
   prove earlier.number * later.senders * senders <= later.number * earlier.senders * senders
   prove senders == 0 or count * later.senders <= later.number * senders - Int(town > later.town)
 }
