@@ -17,7 +17,9 @@ shows through a stream that spills past it, and runs over its pulses.
 - **Stretch a queue** by pulling its coil outward, and **pinch a cable** by dragging its edge.
 - **Draw a cable** by dragging from a junction to another, or to open ground.
 - Click a cable for its sliders, or to cut it. Move junctions, and add towns.
-- **Choose its queue's kind** there too, or press Q, and see what each town has waiting and is losing.
+- **Choose its queue's kind** there too, or press Q, and see what each town has waiting and is
+  losing. An Early drop coil has thorns, and a bar where the dropping begins. A Take turns coil has
+  arrows around it.
 - Click the tip of a petal to follow that sender's packets, and see its sawtooth.
 - Pause, slow or speed up time. Drag the ground to pan, and zoom by the wheel or two fingers.
 - With only a keyboard, press Tab to get a crosshair. The arrows aim it, + and − zoom, Enter clicks,
@@ -38,7 +40,7 @@ The brief left these choices open.
   shortest route, however crowded that is.
 - Time passes in ticks, 60 to a second, and a packet spends at least one in each queue. So a queue
   holds at least 7, which is what the fastest cable can take in a tick.
-- Packets on a cable that's cut, or past the end of a queue that's shrunk, or with no way on, are
+- Packets on a cable that's cut, or that no longer fit a queue that's shrunk, or with no way on, are
   rejected too.
 - Fair means max-min fair among senders, worked out exactly, with fractions. A town's share is the
   sum of its senders'. The outlines and the bars use it to about seven digits, which is within a
@@ -72,12 +74,21 @@ Every scene opens with only First come queues, and a new cable has one.
 - Changing a queue's kind turns nobody away. Back in First come or Early drop, those that are
   waiting leave in the order they came. Routes, Fair and the outlines don't depend on the kind.
 
+The ticket for these left some choices open.
+
+- Turns go by a timetable, which gives a town one for each of its senders in every round, evenly
+  spaced. A town misses any turn that comes while its line is empty, even for part of a tick.
+- Beads lie in the order they came, whatever the kind. In Take turns they step forward as one that's
+  ahead leaves, where the others glide.
+- What a town is losing at a queue is averaged over about 2.5 seconds, as Gets is. It counts every
+  spark from that coil, including those shed when it's shrunk.
+
 ## What's proved
 
 Each proof is about calls that return. It isn't proved that the code never panics, or that all its
 loops end.
 
-**Packets**
+**Packets,** whatever the queues' kinds, and whenever they're changed
 
 - **Every packet is waiting, traveling, returning or delivered.** Each one that a sender has made is
   in exactly one place. The ledger counts each under its own heading, so its four counts add up to
@@ -88,17 +99,34 @@ loops end.
   `world.stet`)
 - **A packet is delivered when it reaches its receiver, and at no other time.** It starts at its own
   town, and at each junction it joins the signposted queue or falls home. It leaves a queue when its
-  turn comes, and crosses the cable in the time set by its length at that moment. (`journey.stet`,
+  turn comes, and crosses the cable in the time set by its length at that moment. Only a Take turns
+  queue pushes a packet out, and that one falls from its coil in the same tick. (`journey.stet`,
   `network.stet`)
 - **A rewiring sends home just the packets whose cable was cut, or that no longer fit their queue.**
-  Those that have waited longest keep their places, and nothing else about a sender changes.
-  (`network.stet`, `fabric.stet`, `queue.stet`)
+  As many stay as fit, so a change of kind turns nobody away. Except in Take turns, they're those
+  that have waited longest. Nothing else about a sender changes. (`network.stet`, `fabric.stet`,
+  `queue.stet`)
 - **A sender never launches beyond its current allowance,** which rises and halves as is said above.
   It sends the packets that came back before any new one. (`sender.stet`, `network.stet`)
-- Each place in a queue holds exactly one packet. A queue's length never passes its limit, it
-  refuses a newcomer only when it's full, and it lets packets go in order, at its cable's capacity
-  unless it runs empty. Even the shortest keeps its cable at capacity, if it's kept full.
-  (`queue.stet`, `fabric.stet`, `network.stet`)
+
+**Queues**
+
+- Each place in a queue holds exactly one packet, and no queue ends a tick over its limit. Every
+  kind lets packets go at its cable's capacity unless it runs empty. Even the shortest keeps its
+  cable at capacity, if it's kept full. (`queue.stet`, `fabric.stet`, `network.stet`)
+- **First come and Early drop let packets go in the order they came,** even after a spell as Take
+  turns. Take turns does so within each town. (`queue.stet`, `line.stet`)
+- First come and Take turns refuse a newcomer only when they're full. **Early drop also refuses one
+  on just so many sides of a die as give the chance above,** which is always less than half. Rolling
+  that die fairly is only tested. (`queue.stet`, `fabric.stet`)
+- **In Take turns, over any run of ticks in which two towns' lines never run out, each gets its
+  proportion of what the two send, to within one packet.** That's so whatever came before, so no
+  turns are saved up. (`proportion.stet`, `rota.stet`)
+- **A Take turns queue that's overfull or shrunk sheds by the rule above,** ties included. So a town
+  that has less than its senders' part of the queue never loses a packet. (`crowding.stet`,
+  `queue.stet`)
+- The list for a cable's panel has just the towns that have a route through it or packets in its
+  queue, each with its own count. (`report.stet`)
 
 **Routes and shares,** after any rewiring
 
@@ -128,9 +156,12 @@ loops end.
 - That every packet that has a way gets through in the end, through generated runs of edits.
 - That Fair, and the rate behind each outline and bar, agree with a slow model that works as a
   student does on paper, and that the fractions don't overflow with 8 towns and 32 cables.
+- That with only First come queues, every packet moves as it did before there were kinds, through a
+  minute of each scene. That routes and shares are the same under each kind.
+- That every kind keeps the same packets as a slow model does, through generated arrivals and edits.
 - How long a rejected packet takes to fall home, and where a stranded one falls from.
-- That a tick's events are just what happened to its packets, and that the rates, trips and charts
-  that are measured are right.
+- That a tick's events are just what happened to its packets, and that the rates, losses, trips and
+  charts that are measured are right.
 - That the world goes on and can be drawn, through generated gestures, and that the outlines then
   lie side by side within their cables. A stream is then drawn wherever its town has traffic, every
   petal, hub and coil can be pointed at, and Show everything fits them all.
@@ -143,7 +174,9 @@ loops end.
   that each scene stays as you left it.
 - That each queue's count sits just outside its coil's rim and covers none of its packets, in every
   scene, at several sizes and zooms.
-- What the scenes say about long queues, near towns and long roads.
+- What the scenes say about long queues, near towns and long roads, and about their cures.
+- That the panel and Q change a queue's kind, that it lasts until the scene starts over, and that a
+  coil's marks show it.
 - All that's drawn. In every scene, tests measure each stream against its rate and each outline
   against its share, and find one shape for each packet in flight. Others open the page with a GPU
   and look for cables, coils, streams, outlines, petals, pulses, beads and sparks. They find a
@@ -157,6 +190,7 @@ It's all in site/src.
 | | |
 |-|-|
 | rules/ | The network, whose state is whole numbers. Start with sender.stet and network.stet. |
+| rules/queue.stet | The three kinds. For Take turns, rota.stet says who leaves and crowding.stet who loses. |
 | rules/journey.stet | Where a packet may go next. It never runs, and the network is proved to keep to it. |
 | world.stet | The network with its meter, history and layout. scenes.stet has those to start from. |
 | layout/ | Where the hubs, cables, lanes and coils go. |

@@ -52,7 +52,7 @@ pub fn Queue.has_canceled(self, ticket: Ticket) -> Bool {
 
 // ## Joining
 
-// A die is rolled for each newcomer, and shows a number from 0 to one less than this.
+// Early drop rolls a die for each newcomer. It shows a number from 0 to one less than this.
 pub fn die_sides(limit: QueueLimit) -> Int { 6 * limit }
 
 // How many of the die's sides turn a newcomer away from an Early drop queue that isn't full.
@@ -99,7 +99,6 @@ pub fn Queue.take_ticket(edit self, town: Size, roll: Int) -> Ticket? {
   spec newcomer = Ticket { number: old @line.issued, town }
   spec is_unlucky = old @kind == :early_drop and roll < losing_sides(old @length(), old @limit)
   claim @is_in_tick_of(old self)
-
   claim result == if @holds(newcomer) { some(newcomer) } else { none }
   claim every ticket in @line.tickets { ticket == newcomer or (old self).holds(ticket) }
 
