@@ -20,6 +20,7 @@ shows through a stream that spills past it, and runs over its pulses.
 - **Choose its queue's kind** there too, or press Q, and see what each town has waiting and is
   losing. An Early drop coil has thorns, and a bar where the dropping begins. A Take turns coil has
   arrows around it.
+- **Choose how many senders a town has** by clicking the town or its name, which opens its slider.
 - Click the tip of a petal to follow that sender's packets, and see its sawtooth.
 - Pause, slow or speed up time. Drag the ground to pan, and zoom by the wheel or two fingers.
 - With only a keyboard, press Tab to get a crosshair. The arrows aim it, + and − zoom, Enter clicks,
@@ -82,6 +83,31 @@ The ticket for these left some choices open.
   ahead leaves, where the others glide.
 - What a town is losing at a queue is averaged over about 2.5 seconds, as Gets is. It counts every
   spark from that coil, including those shed when it's shrunk.
+
+### A town's size
+
+- Clicking a town or its name follows its first sender, and opens its panel in place of any cable's.
+  No cable is then chosen. Choosing a cable, clicking open ground, changing scene or starting over
+  closes the panel.
+- The slider runs from 10 to 100, in tens, whether time is running or paused. Fair, the outlines,
+  the bars, the petals and Take turns go by the new number at once.
+- A sender that's added starts with an allowance of 1, and is numbered after the town's others. When
+  there are to be fewer, the highest numbers go. The rest keep their numbers and their allowances.
+- The chart stays with its sender. If that one goes, it follows the first of that town.
+- A size lasts until the scene starts over. An added town begins with 40.
+
+The ticket for this left some choices open.
+
+- **A sender that goes makes no new packets, but sees through those that it has made,** since no
+  packet may vanish. They keep their places and stay in the ledger, and any that's turned away is
+  sent again, within that sender's allowance. It has no petal, so its sparks fall on the flower's
+  heart. It has no part in Fair or in Take turns' proportions, though its packets count as its
+  town's. So Gets takes a while to follow the slider down.
+- A sender that's added is a new one, even if it has the number of one that went. It has nothing in
+  flight and no sawtooth yet. The town's average is of the senders that it had at each moment.
+- Adding a town is a click on open ground, so it closes a town's panel. Click the new town to open
+  its own.
+- Coming back to a scene follows Coral's sender 21, or its first if it has fewer.
 
 ## What's proved
 
