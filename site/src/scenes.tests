@@ -123,10 +123,16 @@ test "the town on the long road gets the least" {
 }
 
 // A number that depends on where every packet was, and since when, at each second of a minute. On
-// the way, Cable 5's queue is shrunk and stretched, and then Cable 1 is cut.
-fn fingerprint(scene: Scene) -> Int {
+// the way, Cable 5's queue is shrunk and stretched, and then Cable 1 is cut. With `is_varied`, the
+// queues are also given all three kinds, and a town is added.
+fn fingerprint(scene: Scene, is_varied: Bool) -> Int {
   var wiring = scene.wiring(), network = Network(wiring), print = 0
   for second in 0..60 {
+    if is_varied and second == 20 {
+      for id, edit cable in wiring.cables { cable.kind = QueueKind.all[(id + 1) % 3] }
+      wiring.towns.push(Town { ..wiring.towns[1], senders: 40 })
+    }
+
     if second is 40 | 45 {
       wiring.cables[4] = Cable {
         ..wiring.cable(4),
@@ -156,5 +162,13 @@ fn fingerprint(scene: Scene) -> Int {
 // These were recorded when First come was the only kind of queue.
 test "while every queue is First come, each packet moves as it always has" {
   set_time_limit(2m)
-  expect Scene.all.map(fingerprint) == [986818789, 770121388, 222162611, 627125329]
+  expect Scene.all.map(scene => fingerprint(scene, false))
+    == [986818789, 770121388, 222162611, 627125329]
+}
+
+// These were recorded when a town's size was fixed.
+test "until a town's size is changed, each packet moves as it always has" {
+  set_time_limit(2m)
+  expect Scene.all.map(scene => fingerprint(scene, true))
+    == [869185852, 687104469, 389953255, 487702279]
 }
