@@ -228,7 +228,7 @@ fn take_turn(
   claim journey.took_the_tickets(old sender, sender, old fabric, fabric)
 
   move_packets(edit sender, edit fabric, edit events)
-  if sender.room() > 0 and rng.below(hesitation_ticks) < sender.room() {
+  if sender.can_launch() and rng.below(hesitation_ticks) < sender.room() {
     launch(edit sender, edit fabric, edit events)
   }
 }
@@ -273,7 +273,7 @@ fn move_packet(edit sender: Sender, index: Size, edit fabric: Fabric, edit event
 
 // A sender that has no way through keeps its packets until there is one.
 fn launch(edit sender: Sender, edit fabric: Fabric, edit events: List<Event>) {
-  proved require sender.room() > 0
+  proved require sender.can_launch()
 
   if fabric.plan.streams[sender.town].route.is_empty() { return }
   place = fabric.forward(fabric.plan.wiring.towns[sender.town].home, sender.town)

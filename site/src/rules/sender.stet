@@ -7,10 +7,14 @@ pub const max_allowance = 64
 
 pub type Allowance = Int where 1 <= it <= max_allowance
 
+// A sender's place in its town, numbered from 0, and the tick at which it was added.
+pub data Seat { number: Size, since: Tick }
+
 // The packets `at_home` have been turned away, and are waiting to go again. `credit` counts the
-// deliveries since the allowance last changed.
+// deliveries since the allowance last changed. A sender that has gone has no seat.
 pub type Sender {
   pub readonly town: Size,
+  pub readonly seat: Seat?,
   pub readonly allowance: Allowance = 1,
   pub readonly made: Int = 0,
   pub readonly at_home: List<Int> = [],
@@ -32,6 +36,8 @@ pub type Sender {
   claim every method { @remembers(old self) }
   // No method adds to those in flight beyond the allowance.
   claim every method { @in_flight.size <= max(old @in_flight.size, @allowance) }
+  // One that has gone makes no more packets.
+  claim every method { old @seat is not none or @made == old @made }
 
 // It's the same sender later on, and has forgotten no packet that it made and no delivery.
 pub spec fn Sender.remembers(self, earlier: Sender) -> Bool {
@@ -54,22 +60,54 @@ pub spec fn Sender.has_books_of(self, other: Sender) -> Bool {
     and identical(@delivered, other.delivered)
 }
 
+// It has no packets to see to, and nothing has yet set its pace.
 pub spec fn Sender.is_new(self) -> Bool {
-  @made == 0 and @in_flight.is_empty() and @allowance == 1 and @halved_at is none
+  @in_flight.is_empty()
+    and @at_home.is_empty()
+    and @allowance == 1
+    and @credit == 0
+    and @halved_at is none
 }
 
-pub fn Sender.new(town: Size) -> Sender {
-  claim result.town == town and result.is_new()
+pub fn Sender.new(town: Size, seat: Seat = Seat { number: 0, since: 0 }) -> Sender {
+  claim result.town == town and result.seat == seat and result.is_new() and result.made == 0
 
-  Sender { town, delivered: Inbox() }
+  Sender { town, seat, delivered: Inbox() }
+}
+
+pub fn Sender.has_gone(self) -> Bool { @seat is none }
+
+// No packet may vanish, so a sender that goes still sees through those that it has made.
+pub fn Sender.leave(edit self) {
+  claim identical(self, Sender { ..old self, seat: none })
+
+  @seat = none
+}
+
+pub fn Sender.has_finished(self) -> Bool {
+  claim result == (@has_gone() and @delivered.count == @made)
+
+  @has_gone() and @in_flight.is_empty() and @at_home.is_empty()
+}
+
+// A new sender takes over the books of one that has finished, and numbers its packets on from
+// there. So the ledger forgets nothing, and finished senders don't pile up.
+pub fn Sender.hand_over(edit self, seat: Seat) {
+  proved require @has_finished()
+  claim @seat == seat and @is_new() and @made == old @made
+  claim identical(@delivered, old @delivered)
+
+  (@seat, @allowance, @credit, @halved_at) = (seat, 1, 0, none)
 }
 
 // This is negative for a while after a halving, until enough packets have landed.
 pub fn Sender.room(self) -> Int { @allowance - @in_flight.size }
 
+pub fn Sender.can_launch(self) -> Bool { @room() > 0 and not (@has_gone() and @at_home.is_empty()) }
+
 // Sends a packet that came back, or else a new one. No other method adds to those in flight.
 pub fn Sender.launch(edit self, place: Place, now: Tick) {
-  proved require @room() > 0
+  proved require @can_launch()
   spec sent = Packet { number: (old @at_home).last() else old @made, launched_at: now, place }
   claim @in_flight == old @in_flight + [sent] and @in_flight.size <= @allowance
   claim @has_pace_of(old self) and identical(@delivered, old @delivered)

@@ -3,7 +3,7 @@ import ./packet { Ticket }
 const somewhere = Place.waiting(0, Ticket { number: 0, town: 0 }, 0)
 
 fn fill(edit sender: Sender, now: Tick) {
-  while sender.room() > 0 { sender.launch(somewhere, now) }
+  while sender.can_launch() { sender.launch(somewhere, now) }
 }
 
 fn after_rounds(rounds: Int) -> Sender {
@@ -43,4 +43,29 @@ test "a packet that came back goes again before any new one" {
   fill(edit sender, 5)
   expect sender.in_flight.map(packet => packet.number) == [0]
   expect sender.made == 1
+}
+
+test "a sender that has gone sends again what came back, and makes nothing new" {
+  var sender = after_rounds(5)
+  fill(edit sender, 10)
+  sender.leave()
+  sender.take_back(0, 20)
+  while not sender.in_flight.is_empty() { sender.deliver(0) }
+  expect not sender.has_finished()
+
+  fill(edit sender, 30)
+  expect sender.in_flight.map(packet => packet.number) == [15]
+  expect not sender.has_finished()
+  sender.deliver(0)
+  expect sender.has_finished() and not sender.can_launch()
+  expect (sender.made, sender.delivered.count) == (21, 21)
+}
+
+test "a sender that takes over another's books starts from an allowance of 1" {
+  var sender = after_rounds(5)
+  sender.leave()
+  sender.hand_over(Seat { number: 7, since: 40 })
+  fill(edit sender, 40)
+  expect sender.allowance == 1 and sender.in_flight.map(packet => packet.number) == [15]
+  expect sender.delivered.count == 15
 }
