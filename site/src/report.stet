@@ -184,14 +184,14 @@ pub data Followed {
 
 fn follow(world: World, index: Size) -> Followed {
   sender = world.network.senders[index]
-  first = world.first_sender(sender.town)
+  seat = sender.seat else panic("that sender has gone")
   Followed {
     town: sender.town,
-    seat: index - first,
+    seat: seat.number,
     allowance: sender.allowance,
     in_flight: sender.in_flight.size,
-    own: world.history.trace(index, 1),
-    average: world.history.trace(first, world.plan().streams[sender.town].senders),
+    own: world.history.of_sender(index, seat.since),
+    average: world.history.of_town(sender.town),
   }
 }
 

@@ -172,3 +172,28 @@ test "until a town's size is changed, each packet moves as it always has" {
   expect Scene.all.map(scene => fingerprint(scene, true))
     == [869185852, 687104469, 389953255, 487702279]
 }
+
+// Sets these cables to Take turns as the scene opens, and then raises Coral to 100 senders.
+fn rates_with_more_corals(scene: Scene, cables: [Int]) -> List<F64> {
+  var wiring = scene.wiring()
+  for cable in cables {
+    wiring.cables[cable - 1] = Cable { ..wiring.cable(cable - 1), kind: :take_turns }
+  }
+
+  var network = opened(scene, wiring)
+  wiring.towns[0].senders = 100
+  network.rewire(wiring)
+  measure(network).delivered.map(count => F64(count) / 120)
+}
+
+test "on one cable, a town that has twice the senders takes twice as much" {
+  set_time_limit(2m)
+  rates = rates_with_more_corals(:bottleneck, [])
+  expect 112 <= rates[0] <= 128 and rates[1..].all(rate => 47 <= rate <= 60)
+}
+
+test "on the long road, Take turns goes by a town's new size" {
+  set_time_limit(2m)
+  rates = rates_with_more_corals(:long_road, [3, 5, 7])
+  for town, fair in [146.6, 73.3, 73.3, 73.3] { expect (rates[town] - fair).abs() <= 4 }
+}

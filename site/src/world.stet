@@ -24,9 +24,7 @@ pub fn World.new(wiring: Wiring) -> World {
 
 pub fn World.plan(self) -> read Plan { @network.fabric.plan }
 
-pub fn World.first_sender(self, town: Size) -> Size {
-  @network.senders.partition_point(sender => sender.town < town)
-}
+pub fn World.first_sender(self, town: Size) -> Size { @network.rolls[town][0] }
 
 pub fn World.rewire(edit self, wiring: Wiring) {
   require wiring.keeps_towns_of(@plan().wiring)
@@ -42,7 +40,8 @@ pub fn World.advance(edit self, seconds: F32) {
   while @spare >= 1 {
     events = @network.tick()
     @meter.record(events, @network.fabric.plan)
-    if @network.fabric.now % history.sample_ticks == 0 { @history.record(@network.senders) }
+    now = @network.fabric.now
+    if now % history.sample_ticks == 0 { @history.record(@network.senders, @network.rolls, now) }
     @spare -= 1
   }
 }

@@ -60,7 +60,8 @@ pub fn draw_cable(edit wiring: Wiring, from: JunctionId, place: Vec2, layout: La
 }
 
 pub fn found_town(edit wiring: Wiring, place: Vec2, plan: Plan, layout: Layout) {
-  claim wiring.keeps_towns_of(old wiring)
+  claim wiring.towns.size >= old wiring.towns.size
+    and wiring.towns[..old wiring.towns.size] == old wiring.towns
   claim if succeeds { wiring.towns.size == old wiring.towns.size + 1 <= max_towns }
 
   if wiring.towns.size >= max_towns { fail Refusal.too_many_towns }

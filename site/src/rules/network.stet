@@ -3,8 +3,9 @@ import random
 import ./fabric { Fabric }
 import ./journey
 import ./packet { CableId, Packet, Place, Ticket }
+import ./seating { Roll }
 import ./sender { Sender }
-import ./wiring { Town, Wiring }
+import ./wiring { Wiring }
 
 part proofs/network
 
@@ -12,14 +13,16 @@ part proofs/network
 // packets would travel in clumps, and a full queue would favor those with lucky timing.
 const hesitation_ticks = 12
 
+// `senders` includes those that have gone, and `rolls` says which each town has now.
 pub type Network {
   pub readonly fabric: Fabric,
   pub readonly senders: List<Sender>,
+  pub readonly rolls: List<Roll>,
   turns: List<Size>,
   rng: random.Rng,
 }
   // Each town has just as many senders as the wiring says, which its fair share is worked out for.
-  claim @senders.map(sender => Int(sender.town)) == seats(@fabric.plan.wiring.towns)
+  claim @rolls.map(roll => roll.size) == @fabric.plan.wiring.towns.map(town => town.senders)
   // Each sender has one turn in a tick.
   claim @turns.size == @senders.size
   claim every k: Size { @turns.count_of(k) == Int(k < @senders.size) }
@@ -41,12 +44,6 @@ spec fn holders(senders: [Sender], cable: CableId, ticket: Ticket) -> Int {
   senders.sum(sender => journey.holders(sender, cable, ticket))
 }
 
-// The town of each sender in turn.
-spec fn seats(towns: [Town]) -> [Int] {
-  last = towns.last() else return []
-  seats(towns[..towns.size - 1]) + range_list(0, last.senders).map(_ => towns.size - 1)
-}
-
 // What happened in a tick, for anyone who's measuring.
 pub type Event =
   | departed(cable: CableId, town: Size)
@@ -57,29 +54,10 @@ pub fn Network.new(wiring: Wiring) -> Network {
   claim identical(result.fabric.plan.wiring, wiring)
   claim every sender in result.senders { sender.is_new() }
 
-  var senders = List<Sender>(), turns = List<Size>()
-  populate(edit senders, wiring.towns, 0)
+  var senders = List<Sender>(), rolls = List<Roll>(), turns = List<Size>()
+  seating.fit(edit senders, edit rolls, wiring.towns, 0)
   add_turns(edit turns, senders.size)
-  Network { fabric: Fabric(wiring), senders, turns, rng: random.new(1) }
-}
-
-// Adds the senders of the towns from `first` on.
-fn populate(edit senders: List<Sender>, towns: [Town], first: Size) {
-  proved require first <= towns.size
-    and senders.map(sender => Int(sender.town)) == seats(towns[..first])
-  claim senders.map(sender => Int(sender.town)) == seats(towns)
-  claim senders.size >= old senders.size and every k, sender in senders {
-    if k < old senders.size { identical(sender, old senders[k]) } else { sender.is_new() }
-  }
-
-  for town in first..towns.size {
-    invariant senders.map(sender => Int(sender.town)) == seats(towns[..town])
-    invariant senders.size >= old senders.size and every k, sender in senders {
-      if k < old senders.size { identical(sender, old senders[k]) } else { sender.is_new() }
-    }
-
-    senders.grow_by(towns[town].senders, Sender(town))
-  }
+  Network { fabric: Fabric(wiring), senders, rolls, turns, rng: random.new(1) }
 }
 
 fn add_turns(edit turns: List<Size>, count: Size) {
@@ -105,7 +83,7 @@ pub fn Network.rewire(edit self, wiring: Wiring) -> ignorable List<Event> {
   before = @fabric.plan.wiring
   @fabric.rewire(wiring)
   events = resettle_all(edit @senders, @fabric, before)
-  populate(edit @senders, wiring.towns, before.towns.size)
+  seating.fit(edit @senders, edit @rolls, wiring.towns, @fabric.now)
   add_turns(edit @turns, @senders.size)
   proof rewiring_keeps_tickets(old @senders, @senders, old @fabric, @fabric)
   events

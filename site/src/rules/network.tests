@@ -58,6 +58,7 @@ test "a cut sends every packet home, and they go again once it's mended" {
 }
 
 type Pick = Int where 0 <= it < 4
+type Few = Int where 1 <= it <= 30
 
 type Meddling =
   | wait(ticks: u8)
@@ -68,6 +69,7 @@ type Meddling =
   | lay(from: Pick, to: Pick)
   | drag(junction: Pick, x: u8)
   | found_town(home: Pick, destination: Pick)
+  | resize(town: Pick, senders: Few)
 
 fn Network.meddle(edit self, meddling: Meddling) {
   var wiring = copy @fabric.plan.wiring
@@ -84,6 +86,7 @@ fn Network.meddle(edit self, meddling: Meddling) {
     :lay(from, to) => _ = wiring.lay(Cable { from, to }) catch _ { return }
     :drag(junction, x) => wiring.junctions[junction].x = x
     :found_town(home, destination) => wiring.towns.push(Town { home, destination, senders: 3 })
+    :resize(town, senders) => wiring.towns[town % wiring.towns.size].senders = senders
   }
 
   @rewire(wiring)
@@ -271,4 +274,84 @@ test "once the student leaves it alone, every packet that has a way gets through
   }
 
   expect owed.is_empty()
+}
+
+// ## A town's size
+
+fn Network.allowances(self, town: Size) -> List<Int> {
+  @rolls[town].map(index => Int(@senders[index].allowance))
+}
+
+fn Network.made(self) -> Int { @senders.sum(sender => sender.made) }
+
+// The model is a list of allowances for each town, which is cut short or padded with ones.
+test "a new size keeps the lowest numbers as they were, and those that are added start afresh" (
+  sizes: List<(Pick, Few, u8)>,
+) {
+  set_time_limit(2m)
+  var network = Network(fork())
+  network.run(500)
+  for (pick, size, ticks) in sizes {
+    (before, town) = (copy network, pick % 2)
+    var expected = [before.allowances(0), before.allowances(1)]
+    expected[town].truncate(size)
+    while expected[town].size < size { expected[town].push(1) }
+
+    network.meddle(:resize(town, size))
+    expect [network.allowances(0), network.allowances(1)] == expected
+    expect network.senders.count(sender => not sender.has_gone()) == expected.sum(it => it.size)
+    expect (network.made(), network.in_flight()) == (before.made(), before.in_flight())
+    for number, index in network.rolls[town] {
+      sender = network.senders[index]
+      expect sender.town == town and sender.seat?.number == number
+      if number < before.rolls[town].size {
+        expect index == before.rolls[town][number]
+        expect sender.in_flight == before.senders[index].in_flight
+      } else {
+        expect sender.in_flight.is_empty() and sender.at_home.is_empty()
+      }
+    }
+
+    network.run(Int(ticks) % 4 * 20)
+  }
+}
+
+test "senders that go make no more packets, and all that they've made get through" {
+  var network = Network(fork())
+  network.meddle(:stretch(shared_cable, 20))
+  network.meddle(:switch(shared_cable, each(QueueKind.all)))
+  network.run(1800)
+  network.meddle(:resize(1, 5))
+  made = network.senders[15..].map(sender => sender.made)
+  expect network.senders[15..].any(
+    sender => sender.in_flight.any(packet => packet.place is :returning(_, _, _))
+  )
+
+  network.run(1800)
+  expect network.senders[15..].map(sender => sender.made) == made
+  expect network.senders[15..].map(sender => sender.delivered.count) == made
+}
+
+test "senders don't pile up, however often a size is changed" {
+  set_time_limit(2m)
+  var network = Network(fork())
+  network.run(600)
+
+  // While time stands still, only the 19 that go first have any packets to see through.
+  for _ in 0..500 {
+    network.meddle(:resize(1, 1))
+    network.meddle(:resize(1, 30))
+  }
+
+  expect network.senders.size <= 40 + 19
+
+  // While it runs, those that go have finished within a few seconds.
+  for _ in 0..300 {
+    network.meddle(:resize(1, 1))
+    network.run(30)
+    network.meddle(:resize(1, 30))
+    network.run(30)
+  }
+
+  expect network.senders.size < 40 + 6 * 29
 }

@@ -83,6 +83,16 @@ test "a town with nothing waiting saves up no turns, and one that was alone owes
   expect towns_of(queue.send(20)).chunks(2).all(pair => pair[0] != pair[1])
 }
 
+test "Take turns goes by a town's new size at once" {
+  var queue = holding(400, :take_turns, [(coral, 200), (sky, 200)]), resized = towns
+  expect towns_of(queue.send(20)).count(town => town == coral) == 10
+  for (senders, turns) in [(100, 10), (10, 1), (40, 4)] {
+    resized[coral].senders = senders
+    queue.refit(Cable { from: 0, to: 1, queue_limit: 400, kind: :take_turns }, resized)
+    expect towns_of(queue.send(turns + 4)).count(town => town == coral) == turns
+  }
+}
+
 fn Queue.numbers_from(self, town: Size) -> List<Int> {
   @line.tickets.filter(ticket => ticket.town == town).map(ticket => ticket.number)
 }
@@ -126,16 +136,17 @@ test "a Take turns queue that's shrunk sheds by the same rule, where the others 
 
 // ## A slow model, from the ticket's words
 
-type Senders = Int where 1 <= it <= 90
+type Senders = Int where 1 <= it <= 100
 type Short = Int where min_queue <= it <= 40
 type Pick = Int where 0 <= it < 4
 
-// `arrive` brings a burst from one town, and `found` adds a town.
+// `arrive` brings a burst from one town, `found` adds a town, and `resize` changes one's size.
 type Step =
   | arrive(town: Pick, count: Short, roll: u8)
   | tick(Capacity)
   | set(limit: Short, kind: QueueKind)
   | found(Senders)
+  | resize(town: Pick, senders: Senders)
 
 data Model { waiting: List<Ticket> = [], towns: List<Town> = [], cable: Cable }
 
@@ -197,6 +208,7 @@ test "every kind of queue keeps the packets that the model does" (
       }
       :set(queue_limit, kind) => model.cable = Cable { ..model.cable, queue_limit, kind }
       :found(senders) => model.towns.push(town_with(senders))
+      :resize(pick, senders) => model.towns[pick % model.towns.size] = town_with(senders)
     }
 
     model.shed()

@@ -46,10 +46,13 @@ pub data Wiring {
   next_cable: CableId = 0,
 }
 
-// A town's senders can't be taken away with their packets, so towns are only ever added.
+// Towns are only ever added, and nothing but its size changes about one.
 pub fn Wiring.keeps_towns_of(self, earlier: Wiring) -> Bool {
-  @towns.size >= earlier.towns.size and @towns[..earlier.towns.size] == earlier.towns
+  @towns.size >= earlier.towns.size
+    and @towns[..earlier.towns.size].map(Town.ends) == earlier.towns.map(Town.ends)
 }
+
+fn Town.ends(self) -> (JunctionId, JunctionId) { (@home, @destination) }
 
 pub table Refusal | reason: Str {
   same_junction   | "Drag farther to draw a cable."
