@@ -102,6 +102,12 @@ pub fn stretch(tab: BrowserTab, edit twin: World, id: Int, queue_limit: Int) {
   twin.rewire(wiring)
 }
 
+pub fn resize_town(edit world: World, town: Size, senders: Size) {
+  var wiring = copy world.plan().wiring
+  wiring.towns[town].senders = senders
+  world.rewire(wiring)
+}
+
 pub data Disc { thing: Target, middle: Vec2, radius: F32 }
 
 // Every coil, hub and petal's tip.
@@ -119,6 +125,7 @@ pub fn discs(world: World) -> List<Disc> {
   }
 
   for sender, petal in towns.petals(world) {
+    if world.network.senders[sender].has_gone() { continue }
     all.push(Disc { thing: :sender(sender), middle: petal.tip, radius: 0 })
   }
 

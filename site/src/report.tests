@@ -1,3 +1,4 @@
+import ./looking { resize_town }
 import ./rules/packet { Point }
 import ./rules/paper
 import ./rules/samples { fork, shared_cable }
@@ -56,7 +57,7 @@ test "Fair is the share on paper, at every setting of each scene's Cable 5" {
   }
 }
 
-type Senders = Int where 1 <= it <= 90
+type Senders = Int where 1 <= it <= 100
 
 // A number picks one of the junctions that there are.
 test "Fair is the share on paper, whatever the cables and the towns" (
@@ -82,6 +83,23 @@ test "Fair is the share on paper, whatever the cables and the towns" (
   }
 
   expect_shares_as_on_paper(wiring)
+}
+
+type Tens = Int where 1 <= it <= 10
+
+test "Fair is the share on paper at once, whatever sizes the towns are given" (
+  scene: Scene,
+  sizes: List<(u8, Tens)>,
+) {
+  set_time_limit(5m)
+  var wiring = scene.wiring(), world = World(wiring)
+  for (pick, tens) in sizes {
+    wiring.towns[Int(pick) % wiring.towns.size].senders = 10 * tens
+    world.rewire(wiring)
+    expect world.plan().wiring == wiring
+    expect standings(world).map(row => row.fair.units)
+      == paper.town_shares(world.plan()).map(share => share.in_parts(10))
+  }
 }
 
 // Each town shares a cable with the next, and leaves it an awkward fraction.
@@ -240,4 +258,32 @@ test "the chart has the followed sender's allowances, and its own town's average
   followed = Report(world, 33).followed
   expect (followed.town, followed.seat) == (2, 3)
   expect followed.own == own and followed.average == average and own != average
+}
+
+test "a sender that's added has no sawtooth yet, and the others and the averages keep theirs" {
+  var world = running(90, 20)
+  (corals, skys) = (Report(world, 3).followed, Report(world, 12).followed)
+  resize_town(edit world, 0, 5)
+  expect Report(world, 3).followed == corals and Report(world, 12).followed == skys
+
+  // By now those that went have finished, so the new ones take over their indexes.
+  world.advance(20)
+  resize_town(edit world, 0, 10)
+  expect world.network.senders.size == 30
+  added = Report(world, world.network.rolls[0][9]).followed
+  expect (added.seat, added.allowance, added.in_flight) == (9, 1, 0) and added.own.is_empty()
+  expect added.average[40..] == corals.average
+  expect added.average[0] == F64(world.network.senders[..5].sum(it => Int(it.allowance))) / 5
+
+  world.advance(1)
+  expect Report(world, world.network.rolls[0][9]).followed.own.size == 2
+}
+
+test "the ledger is the same just after a town's size has changed, either way" {
+  var world = running(30, 20)
+  before = Report(world, 0).census
+  for senders in [10, 100, 10] {
+    resize_town(edit world, 1, senders)
+    expect Report(world, 0).census == before
+  }
 }

@@ -20,10 +20,11 @@ import ./rules/wiring { Cable, Capacity, QueueKind, QueueLimit, min_queue }
 data Spot { column: Column, row: Row }
 type Column = Int where -2 <= it <= 9
 type Row = Int where -4 <= it <= 4
+type Tens = Int where 1 <= it <= 10
 
 fn Spot.place(self) -> Vec2 { vec2(F32(@column * 120), F32(@row * 90)) }
 
-// A number picks one of the junctions or cables that there are.
+// A number picks one of the junctions, cables or towns that there are.
 type Gesture =
   | wait(ticks: u8)
   | draw(from: u8, to: Spot)
@@ -31,6 +32,7 @@ type Gesture =
   | found(at: Spot)
   | resize(cable: u8, capacity: Capacity, limit: QueueLimit, kind: QueueKind)
   | cut(cable: u8)
+  | populate(town: u8, tens: Tens)
 
 type Gestures = List<Gesture> where it.size <= 12
 
@@ -56,6 +58,7 @@ fn World.perform(edit self, gesture: Gesture) {
       wiring.cables[id] = Cable { ..wiring.cable(id), capacity, queue_limit, kind }
     }
     :cut(pick) => wiring.cut(ids.get(Int(pick) % max(ids.size, 1)) else return)
+    :populate(pick, tens) => wiring.towns[Int(pick) % wiring.towns.size].senders = 10 * tens
   }
 
   @rewire(wiring)
@@ -120,7 +123,7 @@ test "whatever the student does, the world goes on and can be drawn" (gestures: 
     for seconds in [0.0, 0.025] {
       world.advance(F32(seconds))
       expect_drawable(world)
-      rows = Report(world, world.network.senders.size - 1).standings
+      rows = Report(world, world.network.rolls.flat_map(roll => roll).max() else 0).standings
       expect rows.all(row => row.percent_of_fair >= 0 and row.trip_seconds >= 0)
     }
 

@@ -18,8 +18,8 @@ pub view Sawtooth(sender: Followed) {
       aria-label="Its allowance as it has risen and fallen"
       style.color={hue_of(sender.town).css}
     >
-      <polyline class="average" points={points(sender.average, @top)}/>
-      <polyline class="own" points={points(sender.own, @top)}/>
+      <polyline class="average" points={points(sender.average, sender.average.size, @top)}/>
+      <polyline class="own" points={points(sender.own, sender.average.size, @top)}/>
     </svg>
     <p class="caption">
       <span class="allowance">"Allowed {sender.allowance}, with {sender.in_flight} in flight"</span>
@@ -28,14 +28,16 @@ pub view Sawtooth(sender: Followed) {
   </section>
 }
 
-// The latest level is first, and is drawn at the right.
-fn points(levels: [F64], top: F64) -> Text {
+// The latest level is first, and is drawn at the right. The chart is `count` samples wide, so the
+// line of a sender that was added since doesn't reach its left edge.
+fn points(levels: [F64], count: Size, top: F64) -> Text {
   List
     .filled_by(levels.size, age => {
-      x = width * (1.0 - F64(age) / F64(max(levels.size - 1, 1)))
+      x = width * (1.0 - F64(age) / F64(max(count - 1, 1)))
       "{x.to_fixed(1)},{(height * (1.0 - levels[age] / top)).to_fixed(1)}"
     })
     .join(" ")
 }
 
-expect points([5.0, 10.0], 10.0) == "300.0,40.0 0.0,0.0"
+expect points([5.0, 10.0], 2, 10.0) == "300.0,40.0 0.0,0.0"
+expect points([5.0, 10.0], 4, 10.0) == "300.0,40.0 200.0,0.0"

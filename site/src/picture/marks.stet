@@ -44,7 +44,9 @@ fn outline(edit shapes: Shapes, thing: Target, world: World, petals: [Petal], co
     }
     :hub(junction) =>
       shapes.ring(layout.hubs[junction].at, layout.hubs[junction].radius + 2, 1.6, color)
-    :sender(index) => circle(edit shapes, petals[index].tip)
+    :sender(index) => if not world.network.senders[index].has_gone() {
+      circle(edit shapes, petals[index].tip)
+    }
     :ground => {}
   }
 }

@@ -1,5 +1,6 @@
 // The page's tests trust these positions, so here they're checked against the layout.
 import shading { vec2 }
+import ../looking { resize_town }
 import ../rules/packet { Point }
 import ../rules/samples { fork, shared_cable }
 import ../rules/wiring { Cable }
@@ -64,7 +65,10 @@ fn town_of(stroke: Stroke) -> Size {
 
 test "every packet in flight is drawn once: in its town's color, or as a spark bound for its sender" {
   set_time_limit(2m)
-  world = stage.under_way(each(Scene.all))
+  var world = stage.under_way(each(Scene.all))
+
+  // Senders that have gone still have packets in flight.
+  if each(false, true) { resize_town(edit world, 1, 10) }
   petals = towns.petals(world)
   var shapes = Shapes {}, sky = Shapes {}
   draw(edit shapes, edit sky, world, petals, 20)

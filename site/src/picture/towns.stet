@@ -18,26 +18,26 @@ pub fn Petal.toward(self, goal: Vec2, progress: F32) -> Vec2 {
   @tip.mix(@heart, min(progress * 2, 1)).mix(goal, smoothstep(0.3, 1, progress))
 }
 
-// There's one for each sender, in the same order.
+// There's one for each sender, in the same order. That of a sender that has gone has shrunk into
+// the heart, which is where its last packets come and go.
 pub fn petals(world: World) -> List<Petal> {
-  var all = List<Petal>()
-  for town in world.plan().wiring.towns {
-    hub = world.layout.hubs[town.home]
-    for seat in 0..town.senders {
-      angle = ((F32(seat) + 0.5) / F32(town.senders) - 0.5) * fan_angle
-      outward = hub.heading.rotate(direction(angle)) * -1
-      root = hub.at + outward * (hub.radius + 4)
-      length = petal_length(world.network.senders[all.size], world)
-      all.push(Petal {
-        heart: hub.at,
-        root,
-        tip: root + outward * length,
-        farthest: root + outward * longest_petal,
-      })
-    }
-  }
+  world.network.senders.map(sender => petal_of(sender, world))
+}
 
-  all
+fn petal_of(sender: Sender, world: World) -> Petal {
+  town = world.plan().wiring.towns[sender.town]
+  hub = world.layout.hubs[town.home]
+  seat = sender.seat
+    else return Petal { heart: hub.at, root: hub.at, tip: hub.at, farthest: hub.at }
+  angle = ((F32(seat.number) + 0.5) / F32(town.senders) - 0.5) * fan_angle
+  outward = hub.heading.rotate(direction(angle)) * -1
+  root = hub.at + outward * (hub.radius + 4)
+  Petal {
+    heart: hub.at,
+    root,
+    tip: root + outward * petal_length(sender, world),
+    farthest: root + outward * longest_petal,
+  }
 }
 
 // The longest petals are foreshortened, so that they stay out of the way.
@@ -53,6 +53,7 @@ fn shock(sender: Sender, world: World, ticks: F32) -> F32 {
 
 pub fn draw(edit shapes: Shapes, world: World, all: [Petal]) {
   for k, sender in world.network.senders {
+    if sender.has_gone() { continue }
     heat = shock(sender, world, 80)
     color = color_of(sender.town).mix(colors.spark * 2.5, heat)
     shapes.line(all[k].root, all[k].tip, 0.65, color.with_alpha(0.5))

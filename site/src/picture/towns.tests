@@ -1,3 +1,5 @@
+import ../looking { resize_town }
+import ../page/stage
 import ../rules/samples { fork }
 
 test "a sender with a larger allowance has a longer petal" {
@@ -14,4 +16,25 @@ test "a sender with a larger allowance has a longer petal" {
 
   expect settled.any(petal => petal.0 != settled[0].0)
   for a in settled { expect settled.all(b => a.0 >= b.0 or a.1 + 1 < b.1) }
+}
+
+// A petal's stalk is the only line that a town draws.
+fn stalks_of(town: Size, world: World) -> List<Vec2> {
+  var shapes = Shapes {}
+  draw(edit shapes, world, petals(world))
+  hub = world.layout.hubs[world.plan().wiring.towns[town].home]
+  shapes.strokes
+    .filter(stroke => stroke.radius == 0.65 and (stroke.from - hub.at).length() < hub.radius + 5)
+    .map(stroke => stroke.from)
+}
+
+test "a flower has a petal for each sender that its town has now, and no two lie together" {
+  set_time_limit(2m)
+  var world = stage.under_way(:delta)
+  for senders in [90, 10, 100, 30] {
+    resize_town(edit world, 5, senders)
+    roots = stalks_of(5, world)
+    expect roots.size == senders and stalks_of(4, world).size == 40
+    expect roots.all(root => roots.count(other => (other - root).length() < 1) == 1)
+  }
 }
