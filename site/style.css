@@ -151,6 +151,7 @@ aside td.numeric { padding-left: 0; }
 .inspector { padding: 0.6rem 0.8rem; border-radius: var(--radius); background: var(--popover); }
 .inspector header { display: flex; justify-content: space-between; align-items: baseline; }
 .inspector label { gap: 0; font-size: 0.82rem; font-weight: 400; }
+.inspector .size { font-size: 0.82rem; }
 .inspector table { margin-top: 0.4rem; }
 .inspector .segmented { display: flex; margin-top: 0.3rem; }
 .inspector .segmented button { flex: 1; padding-inline: 0.3rem; font-size: 0.82rem; }

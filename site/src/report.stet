@@ -83,6 +83,7 @@ pub type Tenths = Decimal(1)
 pub data Standing {
   town: Size,
   name: Text,
+  senders: Int,
   gets: Int,
   fair: Tenths,
   percent_of_fair: F64,
@@ -127,6 +128,7 @@ fn standings(world: World) -> List<Standing> {
     Standing {
       town,
       name: hue_of(town).title,
+      senders: world.plan().wiring.towns[town].senders,
       gets: reading.rate.round().to_int_clamped(),
       fair: Tenths.units(Int(10 * world.plan().town_share(town) / world.plan().shares.denominator)),
       percent_of_fair: percent_of(world.plan().fair_rate(town), reading.rate),

@@ -287,3 +287,17 @@ test "the ledger is the same just after a town's size has changed, either way" {
     expect Report(world, 0).census == before
   }
 }
+
+test "in Delta, Violet's new senders are allowed 1, and everyone else what they were" {
+  set_time_limit(2m)
+  var world = World(Scene.delta.wiring())
+  world.advance(36)
+  var expected = allowances(world)
+  expected[5].grow_by(60, 1)
+  resize_town(edit world, 5, 90)
+  expect allowances(world) == expected
+}
+
+fn allowances(world: World) -> List<List<Int>> {
+  world.network.rolls.map(roll => roll.map(index => follow(world, index).allowance))
+}

@@ -26,6 +26,12 @@ pub fn World.plan(self) -> read Plan { @network.fabric.plan }
 
 pub fn World.first_sender(self, town: Size) -> Size { @network.rolls[town][0] }
 
+// The sender to follow in place of this one, which is the first of its town if it has gone.
+pub fn World.stand_in(self, index: Size) -> Size {
+  sender = @network.senders[index]
+  if sender.has_gone() { @first_sender(sender.town) } else { index }
+}
+
 pub fn World.rewire(edit self, wiring: Wiring) {
   require wiring.keeps_towns_of(@plan().wiring)
   claim identical(@plan().wiring, wiring)

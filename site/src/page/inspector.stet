@@ -1,8 +1,12 @@
 // The chosen cable's figures, with sliders that do what dragging it does, and its queue's kind.
+// Or else the chosen town, with a slider for its size.
 import extra/data_table { column }
 import ../picture/colors { hue_of }
-import ../report { Gauge, Visitor }
-import ../rules/wiring { QueueKind, max_capacity, max_queue, min_capacity, min_queue }
+import ../report { Gauge, Standing, Visitor }
+import ../rules/wiring {
+  QueueKind, max_capacity, max_queue, max_senders, min_capacity, min_queue, min_senders,
+  senders_step,
+}
 import ./stage
 
 table how_it_works(kind: QueueKind) -> Str {
@@ -77,4 +81,26 @@ view Visitors(rows: List<Visitor>) {
       }
     }
   </data_table.Table>
+}
+
+pub view TownInspector(row: Standing) {
+  <section class="inspector">
+    <header>
+      <h2 style.color={hue_of(row.town).css}>{row.name}</h2>
+      <span class="size">"{row.senders} senders"</span>
+    </header>
+    <label>
+      "Senders"
+      <input
+        type="range"
+        aria-label="Senders"
+        min={min_senders}
+        max={max_senders}
+        step={senders_step}
+        value={row.senders}
+        on.input={stage.set_senders(row.town, value)}
+      />
+    </label>
+    <p class="caption">"Fairness is among senders, so a town that has more of them is due more."</p>
+  </section>
 }

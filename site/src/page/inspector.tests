@@ -1,5 +1,7 @@
+import shading { vec2 }
 import test_tabs { BrowserTab, css, open_tab }
-import ../looking
+import ../looking { fair_column }
+import ../picture/towns
 import ../rules/wiring { Cable }
 
 with test_tabs
@@ -50,7 +52,7 @@ test "the panel offers the three kinds, and says how the present one works" {
   expect tab.texts(css(".inspector .segmented button"))
     == ["First come", "Early drop", "Take turns"]
   expect kind(tab) == "First come" and tab.has_text(css(".how"), "in the order they came")
-  (ledger, shares) = (tab.texts(css(".ledger dd")), looking.fair_column(tab))
+  (ledger, shares) = (tab.texts(css(".ledger dd")), fair_column(tab))
 
   tab.click("Take turns")
   expect kind(tab) == "Take turns" and tab.has_text(css(".how"), "in proportion to their senders")
@@ -59,7 +61,7 @@ test "the panel offers the three kinds, and says how the present one works" {
   tab.click("Early drop")
   expect kind(tab) == "Early drop" and tab.has_text(css(".how"), "by chance")
   expect tab.is_visible("120 waiting, which adds 0.5 s to a trip.")
-  expect tab.texts(css(".ledger dd")) == ledger and looking.fair_column(tab) == shares
+  expect tab.texts(css(".ledger dd")) == ledger and fair_column(tab) == shares
 }
 
 test "Q steps through the chosen queue's kinds, and a kind lasts until the scene starts over" {
@@ -76,7 +78,7 @@ test "Q steps through the chosen queue's kinds, and a kind lasts until the scene
   }
 
   tab.press_in("Queue", "q")
-  expect kind(tab) == "Take turns" and looking.fair_column(tab) == "150.0 150.0"
+  expect kind(tab) == "Take turns" and fair_column(tab) == "150.0 150.0"
   tab.type("Capacity", "200")
   tab.type("Queue", "300")
   tab.click("Delta")
@@ -108,4 +110,138 @@ test "the panel lists what each town has waiting in the queue, and is losing the
 
   tab.resize(390, 800)
   expect not tab.overflows_horizontally(css("aside, .inspector, .inspector :is(th, td, button)"))
+}
+
+// ## A town's panel
+
+// Whose panel is open, and for a town, its size.
+fn heading(tab: BrowserTab) -> List<Text> { tab.texts(css(".inspector :is(h2, .size)")) }
+
+fn choose(tab: BrowserTab, town: Str) { tab.press_in("Follow {town}", "enter") }
+
+test "a town's slider changes Fair at once, and works from the keyboard" {
+  set_time_limit(3m)
+  tab = open_tab("/")
+  tab.click("One cable")
+  choose(tab, "Coral")
+  expect heading(tab) == ["Coral", "50 senders"] and tab.is_visible("Coral's sender 1")
+  tab.type("Senders", "100")
+  expect heading(tab) == ["Coral", "100 senders"] and fair_column(tab) == "112.0 56.0 56.0 56.0"
+
+  for (key, senders) in [("right", 100), ("left", 90), ("home", 10), ("left", 10), ("up", 20)] {
+    tab.press_in("Senders", key)
+    expect heading(tab) == ["Coral", "{senders} senders"] and tab.value("Senders") == "{senders}"
+  }
+
+  choose(tab, "Sky")
+  expect heading(tab) == ["Sky", "50 senders"] and tab.value("Senders") == "50"
+
+  tab.click("Long road")
+  choose(tab, "Coral")
+  tab.type("Senders", "100")
+  expect fair_column(tab) == "146.6 73.3 73.3 73.3"
+
+  tab.click("Delta")
+  choose(tab, "Violet")
+  tab.type("Senders", "90")
+  expect fair_column(tab) == "50.0 50.0 50.0 58.4 120.0 131.5"
+
+  tab.resize(390, 800)
+  expect not tab.overflows_horizontally(css("aside, .inspector"))
+}
+
+test "a town's panel replaces a cable's, and its size lasts until the scene starts over" {
+  set_time_limit(3m)
+  tab = open_tab("/")
+  tab.press_in("Cable 7", "enter")
+  choose(tab, "Lime")
+  shares = fair_column(tab)
+  tab.press("q")
+  tab.press("x")
+  expect heading(tab) == ["Lime", "40 senders"] and fair_column(tab) == shares
+  tab.press_in("Cable 7", "enter")
+  expect heading(tab) == ["Cable 7"] and kind(tab) == "First come"
+
+  choose(tab, "Lime")
+  tab.type("Senders", "60")
+  tab.click("Long road")
+  expect heading(tab).is_empty()
+  tab.click("Delta")
+  expect heading(tab).is_empty()
+  choose(tab, "Lime")
+  expect heading(tab) == ["Lime", "60 senders"]
+
+  tab.click("Start over")
+  expect heading(tab).is_empty()
+  choose(tab, "Lime")
+  expect heading(tab) == ["Lime", "40 senders"] and fair_column(tab) == shares
+}
+
+test "an added town begins with 40, and can be made smaller before time has moved" {
+  set_time_limit(5m)
+  viewer = looking.open(:bottleneck)
+  tab = viewer.tab
+  viewer.draw()
+  choose(tab, "Coral")
+  tab.click("Add a town")
+  viewer.tap(vec2(560, 230))
+  expect heading(tab).is_empty()
+  viewer.tap(vec2(560, 230))
+  expect heading(tab) == ["Orchid", "40 senders"]
+  expect fair_column(tab) == "58.3 58.3 58.3 58.3 46.6"
+
+  tab.type("Senders", "10")
+  tab.press_in("Senders", "left")
+  viewer.draw()
+  expect heading(tab) == ["Orchid", "10 senders"]
+  expect fair_column(tab) == "66.6 66.6 66.6 66.6 13.3"
+
+  viewer.tap(vec2(800, 750))
+  expect heading(tab).is_empty()
+}
+
+fn chart(tab: BrowserTab) -> List<Text> {
+  [".own", ".average"].map(line => tab.attribute(css(line), "points") else panic("no line"))
+    + tab.texts(css(".allowance"))
+}
+
+test "the chart stays with its sender, and goes to the first of its town if that one goes" {
+  set_time_limit(5m)
+  (viewer, petals) = (looking.open(), towns.petals(stage.under_way(:delta)))
+  tab = viewer.tab
+  viewer.draw()
+  viewer.tap(vec2(150, 170))
+  viewer.tap(petals[44].tip)
+  expect tab.is_visible("Sky's sender 5") and heading(tab) == ["Coral", "40 senders"]
+  before = chart(tab)
+  for senders in ["100", "10", "40"] {
+    tab.type("Senders", senders)
+    expect tab.is_visible("Sky's sender 5") and chart(tab) == before
+  }
+
+  choose(tab, "Lime")
+  viewer.tap(petals[80 + 29].tip)
+  tab.type("Senders", "30")
+  expect tab.is_visible("Lime's sender 30")
+
+  // The pointer is still where that petal was.
+  tab.type("Senders", "20")
+  viewer.draw()
+  expect tab.is_visible("Lime's sender 1")
+  tab.type("Senders", "40")
+  expect tab.is_visible("Lime's sender 1")
+}
+
+test "a scene opens on Coral's sender 21, or on its first if it has been left with fewer" {
+  set_time_limit(3m)
+  tab = open_tab("/")
+  for (senders, followed) in [(20, 1), (30, 21)] {
+    choose(tab, "Coral")
+    tab.type("Senders", "{senders}")
+    tab.click("Long road")
+    tab.click("Delta")
+    expect tab.is_visible("Coral's sender {followed}")
+  }
+
+  expect tab.is_visible("Allowed 1, with 0 in flight")
 }

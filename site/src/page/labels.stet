@@ -26,7 +26,7 @@ pub view Labels() {
         at={stage.figures.homes[row.town]}
         class="town"
         aria-label="Follow {row.name}"
-        on.click={stage.follow_town(row.town)}
+        on.click={stage.select_town(row.town)}
       >
         {row.name}
       </Label>

@@ -7,7 +7,7 @@ pub view Legend() {
   <section class="legend">
     <p>
       <Icon name={icons.flower}/>
-      "Each petal is a sender. It's longer if it may have more packets in flight."
+      "Each petal is a sender. It's longer if it may have more packets in flight. Click a town to choose how many it has."
     </p>
     <p><Icon name={icons.shell}/>"A coil is a queue. It's full when the packets reach its eye."</p>
     <p>

@@ -5,7 +5,7 @@ import ../picture/colors { hue_of }
 import ../report { Census, Standing }
 import ../scenes { Scene }
 import ./commands
-import ./inspector { Inspector }
+import ./inspector { Inspector, TownInspector }
 import ./legend { Legend }
 import ./sawtooth { Sawtooth }
 import ./stage
@@ -29,6 +29,7 @@ pub view Panel() {
     if stage.figures.gauges.first_where(gauge => stage.selected == gauge.id) is some(gauge) {
       <Inspector gauge={gauge}/>
     }
+    if stage.selection is :town(town) { <TownInspector row={stage.figures.standings[town]}/> }
     <Sawtooth sender={stage.figures.followed}/>
     <Ledger census={stage.figures.census}/>
     <Legend/>

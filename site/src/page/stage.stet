@@ -9,7 +9,7 @@ import ../picture/marks { Marks }
 import ../picture/painter { Painter }
 import ../report { Report }
 import ../rules/packet { CableId }
-import ../rules/wiring { Cable, Capacity, JunctionId, QueueKind, QueueLimit, Wiring }
+import ../rules/wiring { Cable, Capacity, JunctionId, QueueKind, QueueLimit, TownSize, Wiring }
 import ../scenes { Scene }
 import ../world { World }
 import ./camera
@@ -17,6 +17,7 @@ import ./camera
 // A scene opens this far in, just as its queues begin to overflow.
 const head_start_seconds: F32 = 36
 
+// A scene opens on the sender in this seat of its first town, if that town has so many.
 const first_followed = 20
 
 pub table Pace | title: Str | speed: F32 {
@@ -26,10 +27,13 @@ pub table Pace | title: Str | speed: F32 {
   fast         | "Fast"     | 5
 }
 
+// Whose panel is open.
+pub type Selection = cable(CableId) | town(Size) | nothing
+
 pub var pace = Pace.normal
 pub var scene = Scene.delta
 pub var world = under_way(:delta)
-pub var selected: CableId? = none
+pub var selection = Selection.nothing
 pub var followed: Size = first_followed
 pub var figures = Report(@world, first_followed)
 var shelved = Map<Scene, World>()
@@ -40,6 +44,7 @@ pub var canvas_size = vec2(800, 600)
 // The size of the part of the canvas that's above the hint and the toolbar.
 var room = vec2(800, 540)
 
+pub live selected: CableId? = if @selection is :cable(id) { id } else { none }
 live fitted = camera.fit(@framed, @room)
 pub live placement = @chosen_placement else @fitted
 
@@ -70,8 +75,8 @@ pub fn start_over() { show(under_way(@scene)) }
 
 fn show(take shown: World) {
   @world = shown
-  @followed = first_followed
-  @selected = none
+  @followed = @world.network.rolls[0].get(first_followed) else @world.first_sender(0)
+  @selection = :nothing
   show_all()
   refresh()
 }
@@ -105,17 +110,18 @@ pub fn show_all() {
 
 pub fn select(thing: Target) {
   match thing {
-    :coil(id) | :cable(id) => @selected = id
-    :sender(index) => @followed = index
+    :coil(id) | :cable(id) => @selection = :cable(id)
+    :sender(index) => @followed = @world.stand_in(index)
     :hub(junction) =>
-      follow_town(@world.plan().wiring.towns.find_where(town => town.home == junction) else return)
-    :ground => @selected = none
+      select_town(@world.plan().wiring.towns.find_where(town => town.home == junction) else return)
+    :ground => @selection = :nothing
   }
 
   refresh()
 }
 
-pub fn follow_town(town: Size) {
+pub fn select_town(town: Size) {
+  @selection = :town(town)
   @followed = @world.first_sender(town)
   refresh()
 }
@@ -124,13 +130,14 @@ pub fn follow_town(town: Size) {
 
 fn rewire(wiring: Wiring) {
   @world.rewire(wiring)
+  @followed = @world.stand_in(@followed)
   refresh()
 }
 
 fn replace_cable(id: CableId, cable: Cable) {
   var wiring = copy @world.plan().wiring
   wiring.cables[id] = cable
-  @selected = id
+  @selection = :cable(id)
   rewire(wiring)
 }
 
@@ -153,7 +160,8 @@ pub fn step_selected_kind() {
 
 pub fn cut_selected() {
   var wiring = copy @world.plan().wiring
-  wiring.cut(@selected.take() else return)
+  wiring.cut(@selected else return)
+  @selection = :nothing
   rewire(wiring)
 }
 
@@ -165,12 +173,21 @@ pub fn move_junction(junction: JunctionId, place: Vec2) {
 
 pub fn draw_cable(from: JunctionId, place: Vec2) {
   var wiring = copy @world.plan().wiring
-  @selected = edits.draw_cable(edit wiring, from, place, @world.layout)
+  @selection = :cable(edits.draw_cable(edit wiring, from, place, @world.layout))
   rewire(wiring)
 }
 
 pub fn found_town(place: Vec2) {
   var wiring = copy @world.plan().wiring
   edits.found_town(edit wiring, place, @world.plan(), @world.layout)
+
+  // It took a click on open ground, and another town's panel might be mistaken for the new one's.
+  if @selection is :town(_) { @selection = :nothing }
+  rewire(wiring)
+}
+
+pub fn set_senders(town: Size, senders: TownSize) {
+  var wiring = copy @world.plan().wiring
+  wiring.towns[town].senders = senders
   rewire(wiring)
 }
