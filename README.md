@@ -105,6 +105,9 @@ The ticket for this left some choices open.
   town's. So Gets takes a while to follow the slider down.
 - A sender that's added is a new one, even if it has the number of one that went. It has nothing in
   flight and no sawtooth yet. The town's average is of the senders that it had at each moment.
+- If a sender that has gone has nothing in flight, the next that its town adds takes over any
+  packets that it has at home, and sends those first. So those that have gone don't pile up as the
+  slider goes back and forth.
 - Adding a town is a click on open ground, so it closes a town's panel. Click the new town to open
   its own.
 - Coming back to a scene follows Coral's sender 21, or its first if it has fewer.

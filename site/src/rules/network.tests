@@ -308,7 +308,7 @@ test "a new size keeps the lowest numbers as they were, and those that are added
         expect index == before.rolls[town][number]
         expect sender.in_flight == before.senders[index].in_flight
       } else {
-        expect sender.in_flight.is_empty() and sender.at_home.is_empty()
+        expect sender.in_flight.is_empty() and sender.halved_at is none
       }
     }
 
@@ -354,4 +354,21 @@ test "senders don't pile up, however often a size is changed" {
   }
 
   expect network.senders.size < 40 + 6 * 29
+}
+
+// Each round adds 29 senders, and the cable has time for only 10 packets.
+test "nor do they pile up behind a cable that's too narrow for the packets that they leave" {
+  set_time_limit(2m)
+  var network = Network(fork()), sizes = List<Int>()
+  network.meddle(:pinch(shared_cable, 10))
+  for _ in 0..200 {
+    for size in [30, 1] {
+      network.meddle(:resize(1, size))
+      network.run(30)
+    }
+
+    sizes.push(network.senders.size)
+  }
+
+  expect sizes[199] < 800 and sizes[199] - sizes[99] < 100
 }

@@ -19,7 +19,7 @@ pub fn fit(edit senders: List<Sender>, edit rolls: List<Roll>, towns: [Town], no
 
 // Returns the new sender's index.
 fn add(edit senders: List<Sender>, town: Size, seat: Seat) -> Size {
-  if senders.find_where(sender => sender.town == town and sender.has_finished()) is some(index) {
+  if senders.find_where(sender => sender.town == town and sender.can_hand_over()) is some(index) {
     senders[index].hand_over(seat)
     return index
   }

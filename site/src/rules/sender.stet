@@ -51,22 +51,22 @@ pub spec fn Sender.has_pace_of(self, other: Sender) -> Bool {
   @allowance == other.allowance and @credit == other.credit and @halved_at == other.halved_at
 }
 
-// Nothing differs, apart from what's in flight.
-pub spec fn Sender.has_books_of(self, other: Sender) -> Bool {
-  @has_pace_of(other)
-    and @town == other.town
+// It has made the same packets, and has the same ones at home and delivered.
+pub spec fn Sender.has_packets_of(self, other: Sender) -> Bool {
+  @town == other.town
     and @made == other.made
     and @at_home == other.at_home
     and identical(@delivered, other.delivered)
 }
 
-// It has no packets to see to, and nothing has yet set its pace.
+// Nothing differs, apart from what's in flight.
+pub spec fn Sender.has_books_of(self, other: Sender) -> Bool {
+  @seat == other.seat and @has_pace_of(other) and @has_packets_of(other)
+}
+
+// It has nothing in flight, and nothing has yet set its pace.
 pub spec fn Sender.is_new(self) -> Bool {
-  @in_flight.is_empty()
-    and @at_home.is_empty()
-    and @allowance == 1
-    and @credit == 0
-    and @halved_at is none
+  @in_flight.is_empty() and @allowance == 1 and @credit == 0 and @halved_at is none
 }
 
 pub fn Sender.new(town: Size, seat: Seat = Seat { number: 0, since: 0 }) -> Sender {
@@ -84,18 +84,13 @@ pub fn Sender.leave(edit self) {
   @seat = none
 }
 
-pub fn Sender.has_finished(self) -> Bool {
-  claim result == (@has_gone() and @delivered.count == @made)
+pub fn Sender.can_hand_over(self) -> Bool { @has_gone() and @in_flight.is_empty() }
 
-  @has_gone() and @in_flight.is_empty() and @at_home.is_empty()
-}
-
-// A new sender takes over the books of one that has finished, and numbers its packets on from
-// there. So the ledger forgets nothing, and finished senders don't pile up.
+// A new sender takes over the books of one that has gone, and sends any packets that are at home
+// before it makes its own. So the ledger forgets nothing, and those that have gone don't pile up.
 pub fn Sender.hand_over(edit self, seat: Seat) {
-  proved require @has_finished()
-  claim @seat == seat and @is_new() and @made == old @made
-  claim identical(@delivered, old @delivered)
+  proved require @can_hand_over()
+  claim @seat == seat and @is_new() and @has_packets_of(old self)
 
   (@seat, @allowance, @credit, @halved_at) = (seat, 1, 0, none)
 }

@@ -51,13 +51,12 @@ test "a sender that has gone sends again what came back, and makes nothing new" 
   sender.leave()
   sender.take_back(0, 20)
   while not sender.in_flight.is_empty() { sender.deliver(0) }
-  expect not sender.has_finished()
 
   fill(edit sender, 30)
   expect sender.in_flight.map(packet => packet.number) == [15]
-  expect not sender.has_finished()
+  expect not sender.can_hand_over()
   sender.deliver(0)
-  expect sender.has_finished() and not sender.can_launch()
+  expect sender.can_hand_over() and not sender.can_launch()
   expect (sender.made, sender.delivered.count) == (21, 21)
 }
 
@@ -68,4 +67,15 @@ test "a sender that takes over another's books starts from an allowance of 1" {
   fill(edit sender, 40)
   expect sender.allowance == 1 and sender.in_flight.map(packet => packet.number) == [15]
   expect sender.delivered.count == 15
+}
+
+test "a sender that takes over another's books first sends what that one left at home" {
+  var sender = after_rounds(5)
+  sender.launch(somewhere, 10)
+  sender.leave()
+  sender.take_back(0, 20)
+  sender.hand_over(Seat { number: 7, since: 40 })
+  fill(edit sender, 40)
+  expect sender.in_flight.map(packet => packet.number) == [15] and sender.made == 16
+  expect sender.allowance == 1 and sender.halved_at is none
 }
