@@ -106,6 +106,7 @@ fn standings(world: World) -> List<Standing> {
   claim every k, row in result {
     share = plan.shares.numerators[k] * plan.streams[k].senders
     row.town == k
+      and row.senders == plan.wiring.towns[k].senders
       and 0 <= 10 * share - row.fair.units * plan.shares.denominator < plan.shares.denominator
   }
 

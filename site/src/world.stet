@@ -28,6 +28,13 @@ pub fn World.first_sender(self, town: Size) -> Size { @network.rolls[town][0] }
 
 // The sender to follow in place of this one, which is the first of its town if it has gone.
 pub fn World.stand_in(self, index: Size) -> Size {
+  require index < @network.senders.size
+  claim not @network.senders[result].has_gone()
+  claim result == index
+    or (@network.senders[index].has_gone()
+      and @network.senders[result].town == @network.senders[index].town
+      and @network.senders[result].seat?.number == 0)
+
   sender = @network.senders[index]
   if sender.has_gone() { @first_sender(sender.town) } else { index }
 }

@@ -101,6 +101,8 @@ pub view TownInspector(row: Standing) {
         on.input={stage.set_senders(row.town, value)}
       />
     </label>
-    <p class="caption">"Fairness is among senders, so a town can take more just by having more of them."</p>
+    <p class="caption">
+      "Fairness is among senders, so a town can take more just by having more of them."
+    </p>
   </section>
 }

@@ -80,6 +80,7 @@ pub spec fn has_cause_for_pace(before: Sender, after: Sender, fabric: Fabric) ->
 pub spec fn has_moved(before: Sender, after: Sender, fabric: Fabric) -> Bool {
   (packets, town) = (before.in_flight, before.town)
   after.remembers(before)
+    and after.keeps_seat_of(before)
     // A packet is delivered when it reaches its receiver, and at no other time.
     and (every number: Int {
       after.delivered.has(number)
@@ -137,9 +138,13 @@ pub spec fn is_kept(earlier: Packet, later: Packet, fabric: Fabric) -> Bool {
     and is_resettled(earlier.place, later.place, fabric)
 }
 
-// Resettling launches nothing, delivers nothing and loses nothing.
 pub spec fn has_resettled(before: Sender, after: Sender, fabric: Fabric) -> Bool {
-  after.has_books_of(before)
+  after.has_books_of(before) and has_kept_packets(before, after, fabric)
+}
+
+// Nothing has been launched, delivered or lost.
+pub spec fn has_kept_packets(before: Sender, after: Sender, fabric: Fabric) -> Bool {
+  after.has_packets_of(before)
     and after.in_flight.size == before.in_flight.size
     and every k, packet in before.in_flight { is_kept(packet, after.in_flight[k], fabric) }
 }

@@ -22,7 +22,8 @@ pub type Network {
   rng: random.Rng,
 }
   // Each town has just as many senders as the wiring says, which its fair share is worked out for.
-  claim @rolls.map(roll => roll.size) == @fabric.plan.wiring.towns.map(town => town.senders)
+  claim seating.are_seated(@senders, @rolls) and @rolls.size == @fabric.plan.wiring.towns.size
+  claim every k, town in @fabric.plan.wiring.towns { @rolls[k].size == town.senders }
   // Each sender has one turn in a tick.
   claim @turns.size == @senders.size
   claim every k: Size { @turns.count_of(k) == Int(k < @senders.size) }
@@ -34,7 +35,7 @@ pub type Network {
   }
   claim every method { @remembers(old self) }
 
-// No sender has been replaced, or has forgotten a packet.
+// No sender's books have been lost, and no packet in them has been forgotten.
 pub spec fn Network.remembers(self, earlier: Network) -> Bool {
   @senders.size >= earlier.senders.size
     and every k, sender in earlier.senders { @senders[k].remembers(sender) }
@@ -52,7 +53,7 @@ pub type Event =
 
 pub fn Network.new(wiring: Wiring) -> Network {
   claim identical(result.fabric.plan.wiring, wiring)
-  claim every sender in result.senders { sender.is_new() }
+  claim every sender in result.senders { seating.is_just_added(sender, 0) and sender.made == 0 }
 
   var senders = List<Sender>(), rolls = List<Roll>(), turns = List<Size>()
   seating.fit(edit senders, edit rolls, wiring.towns, 0)
@@ -74,9 +75,15 @@ pub fn Network.rewire(edit self, wiring: Wiring) -> ignorable List<Event> {
   claim @fabric.is_resized(old @fabric)
   claim every k, sender in @senders {
     if k < old @senders.size {
-      journey.has_resettled(old @senders[k], sender, @fabric)
+      journey.has_kept_packets(old @senders[k], sender, @fabric)
+        and seating.is_reseated(
+          old @senders[k],
+          sender,
+          wiring.towns[sender.town].senders,
+          @fabric.now,
+        )
     } else {
-      sender.is_new()
+      seating.is_just_added(sender, @fabric.now) and sender.made == 0
     }
   }
 

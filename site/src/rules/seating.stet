@@ -6,14 +6,124 @@ import ./wiring { Town }
 
 pub type Roll = List<Size>
 
+// Each seat on a roll has its own sender, and any sender that's on no roll has gone.
+pub spec fn are_seated(senders: [Sender], rolls: [Roll]) -> Bool {
+  (every town, roll in rolls {
+    every number, index in roll {
+      index < senders.size
+        and senders[index].town == town
+        and senders[index].seat is some(seat)
+        and seat.number == number
+    }
+  })
+    and every index, sender in senders {
+      sender.town < rolls.size
+        and if sender.seat is some(seat) {
+          seat.number < rolls[sender.town].size and rolls[sender.town][seat.number] == index
+        }
+    }
+}
+
+pub spec fn is_just_added(sender: Sender, now: Tick) -> Bool {
+  sender.is_new() and sender.seat is some(seat) and seat.since == now
+}
+
+// Once its town has this size, a sender has gone just if its number is too high, and otherwise has
+// the seat and the pace that it had. One that had gone before may have handed over to a new one.
+pub spec fn is_reseated(before: Sender, after: Sender, size: Int, now: Tick) -> Bool {
+  match before.seat {
+    some(seat) => after.has_pace_of(before)
+      and after.seat == if seat.number < size { before.seat } else { none }
+    none => is_just_added(after, now) or (after.has_gone() and after.has_pace_of(before))
+  }
+}
+
+// No packet has been made, moved or forgotten, and any sender that's past the end is new.
+spec fn have_same_packets(before: [Sender], after: [Sender], now: Tick) -> Bool {
+  after.size >= before.size and every k, sender in after {
+    if k < before.size {
+      sender.has_packets_of(before[k]) and sender.in_flight == before[k].in_flight
+    } else {
+      is_just_added(sender, now) and sender.made == 0
+    }
+  }
+}
+
 // Gives each town as many senders as it's set to have.
 pub fn fit(edit senders: List<Sender>, edit rolls: List<Roll>, towns: [Town], now: Tick) {
+  proved require rolls.size <= towns.size and are_seated(senders, rolls)
+  claim are_seated(senders, rolls) and have_same_packets(old senders, senders, now)
+  claim rolls.size == towns.size and every k, town in towns { rolls[k].size == town.senders }
+  claim every k, was in old senders { is_reseated(was, senders[k], towns[was.town].senders, now) }
+
   rolls.grow_by(towns.size - rolls.size, [])
-  for town, edit roll in rolls {
-    while roll.size > towns[town].senders { senders[roll.remove(roll.size - 1)].leave() }
-    while roll.size < towns[town].senders {
-      roll.push(add(edit senders, town, Seat { number: roll.size, since: now }))
+  for town in 0..towns.size {
+    invariant are_seated(senders, rolls) and have_same_packets(old senders, senders, now)
+    invariant rolls.size == towns.size and every k in 0..town { rolls[k].size == towns[k].senders }
+    invariant every k, sender in senders { k < old senders.size or sender.town < town }
+    invariant every k, was in old senders {
+      if was.town < town {
+        is_reseated(was, senders[k], towns[was.town].senders, now)
+      } else {
+        identical(senders[k], was)
+      }
     }
+
+    if rolls[town].size > towns[town].senders {
+      shrink(edit senders, edit rolls, town, towns[town].senders, now)
+    } else {
+      grow(edit senders, edit rolls, town, towns[town].senders, now)
+    }
+  }
+}
+
+// One town's roll has changed its size, and no other town's senders have been touched.
+spec fn is_resized(
+  town: Size,
+  before: [Sender],
+  after: [Sender],
+  earlier: [Roll],
+  rolls: [Roll],
+  now: Tick,
+) -> Bool {
+  town < rolls.size
+    and rolls.size == earlier.size
+    and (every k, roll in rolls { k == town or roll == earlier[k] })
+    and are_seated(after, rolls)
+    and have_same_packets(before, after, now)
+    and every k, sender in after {
+      if sender.town == town {
+        k >= before.size or is_reseated(before[k], sender, rolls[town].size, now)
+      } else {
+        k < before.size and identical(sender, before[k])
+      }
+    }
+}
+
+fn shrink(edit senders: List<Sender>, edit rolls: List<Roll>, town: Size, size: Size, now: Tick) {
+  proved require town < rolls.size and size <= rolls[town].size and are_seated(senders, rolls)
+  claim is_resized(town, old senders, senders, old rolls, rolls, now) and rolls[town].size == size
+
+  while rolls[town].size > size {
+    invariant is_resized(town, old senders, senders, old rolls, rolls, now)
+    invariant rolls[town].size >= size and senders.size == old senders.size
+    invariant every k, was in old senders { not was.has_gone() or senders[k].has_gone() }
+
+    senders[rolls[town].remove(rolls[town].size - 1)].leave()
+  }
+}
+
+fn grow(edit senders: List<Sender>, edit rolls: List<Roll>, town: Size, size: Size, now: Tick) {
+  proved require town < rolls.size and size >= rolls[town].size and are_seated(senders, rolls)
+  claim is_resized(town, old senders, senders, old rolls, rolls, now) and rolls[town].size == size
+
+  while rolls[town].size < size {
+    invariant is_resized(town, old senders, senders, old rolls, rolls, now)
+    invariant old rolls[town].size <= rolls[town].size <= size
+    invariant every k, was in old senders { was.has_gone() or identical(senders[k], was) }
+
+    index = add(edit senders, town, Seat { number: rolls[town].size, since: now })
+    rolls[town].push(index)
   }
 }
 

@@ -46,6 +46,11 @@ pub spec fn Sender.remembers(self, earlier: Sender) -> Bool {
   }
 }
 
+// It has neither gone nor been added since, and if it had gone, it has made no more packets.
+pub spec fn Sender.keeps_seat_of(self, earlier: Sender) -> Bool {
+  @seat == earlier.seat and (@seat is not none or @made == earlier.made)
+}
+
 // These are all that the next rise and the next halving depend on.
 pub spec fn Sender.has_pace_of(self, other: Sender) -> Bool {
   @allowance == other.allowance and @credit == other.credit and @halved_at == other.halved_at
@@ -106,6 +111,7 @@ pub fn Sender.launch(edit self, place: Place, now: Tick) {
   spec sent = Packet { number: (old @at_home).last() else old @made, launched_at: now, place }
   claim @in_flight == old @in_flight + [sent] and @in_flight.size <= @allowance
   claim @has_pace_of(old self) and identical(@delivered, old @delivered)
+  claim @keeps_seat_of(old self)
 
   var number = @made
   if @at_home.pop() is some(returned) { number = returned } else { @made += 1 }

@@ -5,6 +5,7 @@ part of network
 spec fn has_moved_from(index: Int, before: Sender, after: Sender, fabric: Fabric) -> Bool {
   (packets, town) = (before.in_flight, before.town)
   after.remembers(before)
+    and after.keeps_seat_of(before)
     and 0 <= index <= min(packets.size, after.in_flight.size)
     and (every k in 0..index { after.in_flight[k] == packets[k] })
     and (every number: Int {
@@ -65,7 +66,7 @@ proof fn rewiring_keeps_tickets(before: [Sender], after: [Sender], earlier: Fabr
   require before.size <= after.size
   require every k, sender in after {
     if k < before.size {
-      journey.has_resettled(before[k], sender, later)
+      journey.has_kept_packets(before[k], sender, later)
     } else {
       sender.in_flight.is_empty()
     }
@@ -98,7 +99,7 @@ proof fn rewired_holders(
   require before.size <= after.size
   require every k, sender in after {
     if k < before.size {
-      journey.has_resettled(before[k], sender, fabric)
+      journey.has_kept_packets(before[k], sender, fabric)
     } else {
       sender.in_flight.is_empty()
     }
