@@ -1,3 +1,5 @@
+import shading { vec2 }
+import ../hand/edits
 import ../looking { resize_town }
 import ../page/stage
 import ../rules/samples { fork }
@@ -37,4 +39,14 @@ test "a flower has a petal for each sender that its town has now, and no two lie
     expect roots.size == senders and stalks_of(4, world).size == 40
     expect roots.all(root => roots.count(other => (other - root).length() < 1) == 1)
   }
+}
+
+test "a town that's made smaller as soon as it's added has just that many petals" {
+  set_time_limit(2m)
+  var world = stage.under_way(:bottleneck), wiring = copy world.plan().wiring
+  edits.found_town(edit wiring, vec2(560, 230), world.plan(), world.layout)
+  world.rewire(wiring)
+  expect stalks_of(4, world).size == 40
+  resize_town(edit world, 4, 10)
+  expect stalks_of(4, world).size == 10
 }
