@@ -216,6 +216,12 @@ fn visitors(world: World, id: CableId) -> List<Visitor> {
 
   var rows = List<Visitor>()
   for town, stream in world.plan().streams {
+    invariant every row in rows { row.town < town and row.waiting == count_for(row.town, tickets) }
+    invariant every other in 0..town {
+      (any row in rows { row.town == other })
+        == (world.plan().streams[other].route.has(id) or count_for(other, tickets) > 0)
+    }
+
     waiting = world.network.fabric.queue(id).line.waiting_from(town)
     if waiting == 0 and not stream.route.has(id) { continue }
     losing = F64(world.meter.loss(id, town))
