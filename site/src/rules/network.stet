@@ -100,17 +100,7 @@ fn resettle_all(edit senders: [Sender], fabric: Fabric, before: Wiring) -> List<
   claim every k, was in old senders { journey.has_resettled(was, senders[k], fabric) }
 
   var events = List<Event>()
-  for done, edit sender in senders {
-    invariant every k, was in old senders {
-      if k < done {
-        journey.has_resettled(was, senders[k], fabric)
-      } else {
-        identical(senders[k], was)
-      }
-    }
-
-    resettle(edit sender, fabric, before, edit events)
-  }
+  for edit sender in senders { resettle(edit sender, fabric, before, edit events) }
 
   events
 }

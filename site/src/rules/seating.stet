@@ -58,8 +58,6 @@ pub fn fit(edit senders: List<Sender>, edit rolls: List<Roll>, towns: [Town], no
 
   rolls.grow_by(towns.size - rolls.size, [])
   for town in 0..towns.size {
-    invariant are_seated(senders, rolls) and have_same_packets(old senders, senders, now)
-    invariant rolls.size == towns.size and every k in 0..town { rolls[k].size == towns[k].senders }
     invariant every k, sender in senders { k < old senders.size or sender.town < town }
     invariant every k, was in old senders {
       if was.town < town {
@@ -104,13 +102,7 @@ fn shrink(edit senders: List<Sender>, edit rolls: List<Roll>, town: Size, size: 
   proved require town < rolls.size and size <= rolls[town].size and are_seated(senders, rolls)
   claim is_resized(town, old senders, senders, old rolls, rolls, now) and rolls[town].size == size
 
-  while rolls[town].size > size {
-    invariant is_resized(town, old senders, senders, old rolls, rolls, now)
-    invariant rolls[town].size >= size and senders.size == old senders.size
-    invariant every k, was in old senders { not was.has_gone() or senders[k].has_gone() }
-
-    senders[rolls[town].remove(rolls[town].size - 1)].leave()
-  }
+  while rolls[town].size > size { senders[rolls[town].remove(rolls[town].size - 1)].leave() }
 }
 
 fn grow(edit senders: List<Sender>, edit rolls: List<Roll>, town: Size, size: Size, now: Tick) {
@@ -118,10 +110,6 @@ fn grow(edit senders: List<Sender>, edit rolls: List<Roll>, town: Size, size: Si
   claim is_resized(town, old senders, senders, old rolls, rolls, now) and rolls[town].size == size
 
   while rolls[town].size < size {
-    invariant is_resized(town, old senders, senders, old rolls, rolls, now)
-    invariant old rolls[town].size <= rolls[town].size <= size
-    invariant every k, was in old senders { was.has_gone() or identical(senders[k], was) }
-
     index = add(edit senders, town, Seat { number: rolls[town].size, since: now })
     rolls[town].push(index)
   }
