@@ -117,12 +117,12 @@ The ticket for this left some choices open.
 Each proof is about calls that return. It isn't proved that the code never panics, or that all its
 loops end.
 
-**Packets,** whatever the queues' kinds, and whenever they're changed
+**Packets,** whatever the queues' kinds and the towns' sizes, and whenever they're changed
 
 - **Every packet is waiting, traveling, returning or delivered.** Each one that a sender has made is
   in exactly one place. The ledger counts each under its own heading, so its four counts add up to
-  the number made. One that's at home, to be sent again, counts as waiting. (`sender.stet`,
-  `report.stet`)
+  the number made. One that's at home, to be sent again, counts as waiting. That includes the
+  packets of senders that have gone. (`sender.stet`, `report.stet`)
 - **None is delivered twice.** A receiver is never handed a packet that it has had, and no tick or
   rewiring makes a sender forget a packet or a delivery. (`inbox.stet`, `network.stet`,
   `world.stet`)
@@ -133,10 +133,24 @@ loops end.
   `network.stet`)
 - **A rewiring sends home just the packets whose cable was cut, or that no longer fit their queue.**
   As many stay as fit, so a change of kind turns nobody away. Except in Take turns, they're those
-  that have waited longest. Nothing else about a sender changes. (`network.stet`, `fabric.stet`,
-  `queue.stet`)
+  that have waited longest. Nothing else about a sender changes, unless it goes or is added.
+  (`network.stet`, `fabric.stet`, `queue.stet`)
 - **A sender never launches beyond its current allowance,** which rises and halves as is said above.
   It sends the packets that came back before any new one. (`sender.stet`, `network.stet`)
+
+**A town's size**
+
+- **Each town has just as many senders as it's set to have,** one with each number. Every queue goes
+  by those sizes too, and the size in a town's row is its own. (`seating.stet`, `network.stet`,
+  `fabric.stet`, `report.stet`)
+- **When there are to be fewer, just the highest numbers go.** Those that stay keep their numbers,
+  their allowances and their packets. **One that's added has an allowance of 1** and nothing in
+  flight, and is numbered after the others. (`seating.stet`, `network.stet`)
+- **A sender that has gone makes no new packets,** and those that it has in flight move by the same
+  rules as any. That they all get through in the end is only tested. (`sender.stet`, `network.stet`)
+- The sender that's picked for the chart is never one that has gone. It's the one that was being
+  followed, or if that has gone, the first of its town. That the page asks for it is only tested.
+  (`world.stet`)
 
 **Queues**
 
@@ -148,9 +162,9 @@ loops end.
 - First come and Take turns refuse a newcomer only when they're full. **Early drop also refuses one
   on just so many sides of a die as give the chance above,** which is always less than half. Rolling
   that die fairly is only tested. (`queue.stet`, `fabric.stet`)
-- **In Take turns, over any run of ticks in which two towns' lines never run out, each gets its
-  proportion of what the two send, to within one packet.** That's so whatever came before, so no
-  turns are saved up. (`proportion.stet`, `rota.stet`)
+- **In Take turns, over any run of ticks in which two towns keep their sizes and their lines never
+  run out, each gets its proportion of what the two send, to within one packet.** That's so whatever
+  came before, even other sizes, so no turns are saved up. (`proportion.stet`, `rota.stet`)
 - **A Take turns queue that's overfull or shrunk sheds by the rule above,** ties included. So a town
   that has less than its senders' part of the queue never loses a packet. (`crowding.stet`,
   `queue.stet`)
@@ -164,11 +178,12 @@ loops end.
   have a way. The signposts point along it. Measuring the distance between two junctions is only
   tested. (`routes.stet`, `plan.stet`, `report.stet`)
 - **The fair shares never add up to more than a cable can carry.** They're worked out for the
-  senders that the network really has, without looking at any packet. (`plan.stet`, `network.stet`)
-- **They're exactly max-min fair.** Each town that has a route crosses a cable that the shares fill
-  with nothing to spare, and on which no sender gets more than its own do. So nobody is due less
-  than an even split, among all the senders, of the narrowest cable that there can be. A town with
-  no route is due nothing. (`plan.stet`)
+  senders that the towns are set to have, without looking at any packet. (`plan.stet`,
+  `network.stet`)
+- **They're exactly max-min fair, at any sizes.** Each town that has a route crosses a cable that
+  the shares fill with nothing to spare, and on which no sender gets more than its own do. So nobody
+  is due less than an even split, among all the senders, of the narrowest cable that there can be. A
+  town with no route is due nothing. (`plan.stet`)
 - **The table's Fair figures fit every cable too.** Each is never above its town's share, and is
   less than 0.1 below it. (`report.stet`)
 - A stream whose measured rate is its fair rate is given the same width as its outline. Turning
@@ -176,8 +191,9 @@ loops end.
 
 ## What's checked as it runs
 
-- That a rewiring keeps every town, with its senders. The proofs about rewiring rest on that.
-  (`world.stet`)
+- That a rewiring keeps every town, at its junction and with its receiver. The proofs about rewiring
+  rest on that. (`world.stet`)
+- That a size from the slider is from 10 to 100, in tens. (`stage.stet`)
 
 ## What's only tested
 
@@ -187,6 +203,10 @@ loops end.
   student does on paper, and that the fractions don't overflow with 8 towns and 32 cables.
 - That with only First come queues, every packet moves as it did before there were kinds, through a
   minute of each scene. That routes and shares are the same under each kind.
+- That until a town's size is changed, every packet moves as it did when sizes were fixed, through a
+  minute of each scene, with all three kinds and an added town.
+- That a town with more senders takes more, in One cable and Long road, and that senders that have
+  gone don't pile up as the slider goes back and forth.
 - That every kind keeps the same packets as a slow model does, through generated arrivals and edits.
 - How long a rejected packet takes to fall home, and where a stranded one falls from.
 - That a tick's events are just what happened to its packets, and that the rates, losses, trips and
@@ -206,6 +226,8 @@ loops end.
 - What the scenes say about long queues, near towns and long roads, and about their cures.
 - That the panel and Q change a queue's kind, that it lasts until the scene starts over, and that a
   coil's marks show it.
+- That a town's panel opens and closes as is said above, that its slider sets the size, which lasts
+  until the scene starts over, and that the petals and the chart keep up with it.
 - All that's drawn. In every scene, tests measure each stream against its rate and each outline
   against its share, and find one shape for each packet in flight. Others open the page with a GPU
   and look for cables, coils, streams, outlines, petals, pulses, beads and sparks. They find a
@@ -220,6 +242,7 @@ It's all in site/src.
 |-|-|
 | rules/ | The network, whose state is whole numbers. Start with sender.stet and network.stet. |
 | rules/queue.stet | The three kinds. For Take turns, rota.stet says who leaves and crowding.stet who loses. |
+| rules/seating.stet | Which senders each town has, and who goes or is added as its size changes. |
 | rules/journey.stet | Where a packet may go next. It never runs, and the network is proved to keep to it. |
 | world.stet | The network with its meter, history and layout. scenes.stet has those to start from. |
 | layout/ | Where the hubs, cables, lanes and coils go. |
