@@ -216,7 +216,10 @@ fn visitors(world: World, id: CableId) -> List<Visitor> {
 
   var rows = List<Visitor>()
   for town, stream in world.plan().streams {
-    invariant every row in rows { row.town < town and row.waiting == count_for(row.town, tickets) }
+    invariant every row in rows {
+      row.town < town and row.waiting == count_for(row.town, tickets)
+    }
+
     invariant every other in 0..town {
       (any row in rows { row.town == other })
         == (world.plan().streams[other].route.has(id) or count_for(other, tickets) > 0)
