@@ -114,8 +114,13 @@ The ticket for this left some choices open.
 
 ## What's proved
 
-Each proof is about calls that return. It isn't proved that the code never panics, or that all its
-loops end.
+A *rewiring* is any edit to the cables, the junctions or the towns. Three gaps apply throughout:
+
+- It isn't proved that the code never panics, or that all its loops end.
+- The proofs stop short of the page. That it passes on your edits, and shows what the rules worked
+  out, is only tested.
+- Fair is what a town is due. It isn't proved that a town gets that much, or anything at all, under
+  any kind of queue.
 
 **Packets,** whatever the queues' kinds and the towns' sizes, and whenever they're changed
 
@@ -127,10 +132,10 @@ loops end.
   rewiring makes a sender forget a packet or a delivery. (`inbox.stet`, `network.stet`,
   `world.stet`)
 - **A packet is delivered when it reaches its receiver, and at no other time.** It starts at its own
-  town, and at each junction it joins the signposted queue or falls home. It leaves a queue when its
-  turn comes, and crosses the cable in the time set by its length at that moment. Only a Take turns
-  queue pushes a packet out, and that one falls from its coil in the same tick. (`journey.stet`,
-  `network.stet`)
+  town, and at each junction it joins the queue for the shortest way on, or falls home. It leaves a
+  queue when its turn comes, and crosses the cable in the time set by the cable's length at that
+  moment. Only a Take turns queue pushes a packet out, and that one falls from its coil in the same
+  tick. (`journey.stet`, `network.stet`)
 - **A rewiring sends home just the packets whose cable was cut, or that no longer fit their queue.**
   As many stay as fit, so a change of kind turns nobody away. Except in Take turns, they're those
   that have waited longest. Nothing else about a sender changes, unless it goes or is added.
@@ -140,50 +145,51 @@ loops end.
 
 **A town's size**
 
-- **Each town has just as many senders as it's set to have,** one with each number. Every queue goes
-  by those sizes too, and the size in a town's row is its own. (`seating.stet`, `network.stet`,
-  `fabric.stet`, `report.stet`)
+- **Each town has just as many senders as it's set to have,** one with each number, not counting
+  those that have gone. Take turns and the town's panel go by that same size. (`seating.stet`,
+  `network.stet`, `fabric.stet`, `report.stet`)
 - **When there are to be fewer, just the highest numbers go.** Those that stay keep their numbers,
   their allowances and their packets. **One that's added has an allowance of 1** and nothing in
   flight, and is numbered after the others. (`seating.stet`, `network.stet`)
 - **A sender that has gone makes no new packets,** and those that it has in flight move by the same
-  rules as any. That they all get through in the end is only tested. (`sender.stet`, `network.stet`)
-- The sender that's picked for the chart is never one that has gone. It's the one that was being
-  followed, or if that has gone, the first of its town. That the page asks for it is only tested.
-  (`world.stet`)
+  rules as any. That they all get through in the end is only tested. No proof limits how many gone
+  senders are still sending, and they can far outnumber the town's own. (`sender.stet`,
+  `network.stet`)
+- The chart keeps its sender, or if that one has gone, takes the first of its town. (`world.stet`)
 
 **Queues**
 
 - Each place in a queue holds exactly one packet, and no queue ends a tick over its limit. Every
-  kind lets packets go at its cable's capacity unless it runs empty. Even the shortest keeps its
-  cable at capacity, if it's kept full. (`queue.stet`, `fabric.stet`, `network.stet`)
+  kind lets packets go at its cable's capacity unless it runs empty. Even the shortest queue keeps
+  its cable at capacity, if it's kept full. (`queue.stet`, `fabric.stet`, `network.stet`)
 - **First come and Early drop let packets go in the order they came,** even after a spell as Take
   turns. Take turns does so within each town. (`queue.stet`, `line.stet`)
 - First come and Take turns refuse a newcomer only when they're full. **Early drop also refuses one
-  on just so many sides of a die as give the chance above,** which is always less than half. Rolling
-  that die fairly is only tested. (`queue.stet`, `fabric.stet`)
-- **In Take turns, over any run of ticks in which two towns keep their sizes and their lines never
-  run out, each gets its proportion of what the two send, to within one packet.** That's so whatever
-  came before, even other sizes, so no turns are saved up. (`proportion.stet`, `rota.stet`)
+  sooner, with just the chance given above,** which is always less than half. That its random draws
+  are fair is only tested. (`queue.stet`, `fabric.stet`)
+- **Take turns serves two towns in proportion to their senders, to within one packet,** for as long
+  as both keep their sizes and neither's line runs out. That's so whatever came before, so no turns
+  are saved up. (`proportion.stet`, `rota.stet`)
 - **A Take turns queue that's overfull or shrunk sheds by the rule above,** ties included. So a town
-  that has less than its senders' part of the queue never loses a packet. (`crowding.stet`,
-  `queue.stet`)
-- The list for a cable's panel has just the towns that have a route through it or packets in its
-  queue, each with its own count. (`report.stet`)
+  loses nothing there while its part of the packets waiting, counting the newcomer, is less than its
+  part of all the senders. In a short queue even one packet can be too much for that, and a small
+  town can then be starved. (`crowding.stet`, `queue.stet`)
+- A cable's panel lists just the towns that have a route through it or packets in its queue, and how
+  many each has waiting. (`report.stet`)
 
 **Routes and shares,** after any rewiring
 
 - **A town's route leads to its receiver, and no other way is shorter,** in ticks spent on cables.
-  It's empty only if no cables are needed or none lead there, and the table's rows know which towns
-  have a way. The signposts point along it. Measuring the distance between two junctions is only
-  tested. (`routes.stet`, `plan.stet`, `report.stet`)
+  Its packets are sent along it. A town has "no route" just when no cables lead to its receiver.
+  Measuring the distance between two junctions is only tested. (`routes.stet`, `plan.stet`,
+  `report.stet`)
 - **The fair shares never add up to more than a cable can carry.** They're worked out for the
   senders that the towns are set to have, without looking at any packet. (`plan.stet`,
   `network.stet`)
 - **They're exactly max-min fair, at any sizes.** Each town that has a route crosses a cable that
-  the shares fill with nothing to spare, and on which no sender gets more than its own do. So nobody
-  is due less than an even split, among all the senders, of the narrowest cable that there can be. A
-  town with no route is due nothing. (`plan.stet`)
+  the shares fill with nothing to spare, and on which no sender is due more than that town's are. So
+  each of its senders is due at least 10 packets a second divided by the number of senders in the
+  scene. A town with no route is due nothing. (`plan.stet`)
 - **The table's Fair figures fit every cable too.** Each is never above its town's share, and is
   less than 0.1 below it. (`report.stet`)
 - A stream whose measured rate is its fair rate is given the same width as its outline. Turning
@@ -205,8 +211,9 @@ loops end.
   minute of each scene. That routes and shares are the same under each kind.
 - That until a town's size is changed, every packet moves as it did when sizes were fixed, through a
   minute of each scene, with all three kinds and an added town.
-- That a town with more senders takes more, in One cable and Long road, and that senders that have
-  gone don't pile up as the slider goes back and forth.
+- That a town with more senders takes more, in One cable and Long road.
+- That the number of senders that have gone levels off as a size goes back and forth, in one small
+  network. Behind a narrow cable they do still pile up by the hundred, as REVIEWS.md shows.
 - That every kind keeps the same packets as a slow model does, through generated arrivals and edits.
 - How long a rejected packet takes to fall home, and where a stranded one falls from.
 - That a tick's events are just what happened to its packets, and that the rates, losses, trips and
