@@ -54,3 +54,63 @@
 - Random clicks and keys on the page gave no panic. They stopped early, when a click missed a scene's
   tab that had moved, just after End was pressed.
 - Not tried: a real GPU.
+
+## 2027-01-08, a second review, of 07c698b
+
+The code hasn't changed since the review above, so its bugs and questions still stand.
+
+### Bugs, worst first
+
+**1. Cables pinched to the same width can shut a town out for good, by luck of timing.**
+
+- Input: in Near and far, with time running, pinch Cables 1, 4 and 5 all the way to 10, a second or
+  two apart. Home on the Capacity slider does it. Press Fast, and let two minutes of the world's
+  time pass.
+- Right answer: both towns have a route and a Fair of 5.0, and each offers Cable 5 ten packets a
+  second, so both should get some through. README.md says that "every packet that has a way gets
+  through in the end", and lists that as tested.
+- What it did: one town's Gets read 10 and the other's 0, and they stayed so. Cable 5's panel showed
+  the loser with 0 waiting and 10.0 lost a second, and the winner with 79 waiting and none lost. In
+  8 tries on the page, Sky was shut out 4 times and Coral twice. When it's Coral, the lesson above
+  the table still says that Coral "takes too much".
+- To repeat it on the rules: tick for 36 seconds, then pinch the three cables in that order, 127
+  ticks apart, and let two minutes pass. In the next hour Coral delivers 36,000 packets and Sky
+  none, with 304 made and undelivered. At 122 ticks apart it's Coral that gets none, and at 125
+  they share evenly. Ten of the twelve gaps from 120 to 131 shut a town out.
+- It isn't only at 10, or in that scene. It happens there with all three at 20. In One cable, with
+  Cables 1 to 5 set to 30, 121 ticks apart, four towns of the same size deliver 14, 8,961, 12 and 13
+  in five minutes. In the first case, Take turns shares evenly, and so does Early drop unless its
+  queue is 7.
+
+**2. Where scroll bars take up room, the table's Trip column is cut off.** This one is only ugly.
+
+- Input: open the page in desktop Chromium, in a window of 1920 by 950, 1536 by 730 or 1366 by 650.
+- Right answer: all four columns fit, as they do on a phone.
+- What it did: the side panel has a scroll bar, and the table no longer fits beside it. "Trip", each
+  "s" and "no route" lose part of their last letter, and the table gets a sideways scroll bar of its
+  own. `tab.screenshot` draws no scroll bars, so it doesn't show this.
+
+### For the owner to decide
+
+- **On a phone, a town's panel can open out of sight.** At 390 by 664, scroll the lower half to the
+  table, and tap Coral. The table stays put, and the slider opens about 250 pixels above what shows,
+  so the tap seems to have opened nothing. Scrolling by just 60 pixels is enough to hide it all.
+  Should the panel be brought into view?
+- **In a small laptop's window, Delta opens with no towns' names and no queues' counts.** That's so
+  at 1280 by 600 and at 1024 by 768, though not at 1280 by 620. The code hides them on purpose in a
+  small picture, but README.md doesn't say so, and tells the student to click a town's name. Should
+  they show at these sizes?
+
+### Tried, and found right
+
+- The built site in Chromium, in real time, with the GPU's drawing mostly left out.
+- About 13,000 random steps that mixed the mouse, three fingers, the crosshair, the wheel, the keys,
+  the sliders and the scenes, often in the middle of a drag. None panicked or upset the ledger. They
+  reached 8 towns, but only 17 cables. The same watch did catch the panic of the first review.
+- A large network: 8 towns of 100, moved far apart, with every cable at 400, a queue of 1,200 and
+  Take turns. It ran on Fast for nearly four minutes, to 16,000 packets in flight and 1.2 million
+  delivered. Fair matched figures worked by hand, Gets matched Fair, and the heap didn't grow. A
+  frame took 28 to 62 ms of the processor, against about 12 as Delta opens.
+- Clicks across a town's name, with its cable pinched to 10 or cut. In a window of 1300 by 720, only
+  the first pixel or two of "Orchid" missed. In a larger one, none did.
+- Not tried: a real GPU, a real phone, or any browser but Chromium.
