@@ -1,10 +1,13 @@
 // Each scene's lesson has to be true of the network that it's shown beside.
 import ./rules/network { Network }
-import ./rules/wiring { QueueKind }
+import ./rules/wiring { Capacity, QueueKind }
 
 data Outcome { delivered: List<Int>, trip_ticks: Int = 0, sparks: Int = 0, waiting: Int = 0 }
 
 fn Outcome.trip_seconds(self) -> F64 { F64(@trip_ticks) / F64(60 * @delivered.sum()) }
+
+// Each town's deliveries, in packets a second.
+fn Outcome.rates(self) -> List<F64> { @delivered.map(count => F64(count) / 120) }
 
 // Runs a scene for four minutes with this queue on one cable, and measures the last two.
 fn outcome(scene: Scene, cable: Int, queue_limit: QueueLimit) -> Outcome {
@@ -92,7 +95,7 @@ fn rates_taking_turns(scene: Scene, cables: [Int]) -> List<F64> {
     wiring.cables[cable - 1] = Cable { ..wiring.cable(cable - 1), kind: :take_turns }
   }
 
-  measure(opened(scene, wiring)).delivered.map(count => F64(count) / 120)
+  measure(opened(scene, wiring)).rates()
 }
 
 test "Take turns wins the far town its share" {
@@ -183,7 +186,7 @@ fn rates_with_more_corals(scene: Scene, cables: [Int]) -> List<F64> {
   var network = opened(scene, wiring)
   wiring.towns[0].senders = 100
   network.rewire(wiring)
-  measure(network).delivered.map(count => F64(count) / 120)
+  measure(network).rates()
 }
 
 test "on one cable, a town that has twice the senders takes twice as much" {
@@ -196,4 +199,34 @@ test "on the long road, Take turns goes by a town's new size" {
   set_time_limit(2m)
   rates = rates_with_more_corals(:long_road, [3, 5, 7])
   for town, fair in [146.6, 73.3, 73.3, 73.3] { expect (rates[town] - fair).abs() <= 4 }
+}
+
+// ## Cables of the same width
+
+// Pinches these cables one after another as the scene opens, so many ticks apart.
+fn rates_when_pinched(scene: Scene, cables: [Int], capacity: Capacity, gap: Int) -> List<F64> {
+  var wiring = scene.wiring(), network = opened(scene, wiring)
+  for k, cable in cables {
+    if k > 0 {
+      for _ in 0..gap { network.tick() }
+    }
+
+    wiring.cables[cable - 1] = Cable { ..wiring.cable(cable - 1), capacity }
+    network.rewire(wiring)
+  }
+
+  measure(network).rates()
+}
+
+test "near and far both get through cables of the same width, whenever those were pinched" {
+  set_time_limit(5m)
+  (capacity, least) = each((10, 3.0), (20, 5.0))
+  rates = rates_when_pinched(:near_and_far, [1, 4, 5], capacity, each(120..=131))
+  expect rates.all(rate => rate >= least) and rates.sum() >= 0.98 * F64(capacity)
+}
+
+test "all four towns get through one cable that's as narrow as their own" {
+  set_time_limit(2m)
+  rates = rates_when_pinched(:bottleneck, [1, 2, 3, 4, 5], 30, 121)
+  expect rates.all(rate => rate >= 4)
 }
