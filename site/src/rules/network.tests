@@ -276,6 +276,51 @@ test "once the student leaves it alone, every packet that has a way gets through
   expect owed.is_empty()
 }
 
+// ## Towns that are alike
+
+// Round capacities are the ones that keep time with each other.
+data Stage { tens: Tens, queue_limit: ShortQueue, kind: QueueKind }
+type Tens = Int where 1 <= it <= 9
+type ShortQueue = Int where min_queue <= it <= 30
+type Crowd = Int where 2 <= it <= 4
+
+fn Stage.cable(self, from: Size, to: Size) -> Cable {
+  Cable { from, to, capacity: 10 * @tens, queue_limit: @queue_limit, kind: @kind }
+}
+
+// Each town has a cable of its own, and then they share two. They differ only in the instant at
+// which each one's own cable was pinched.
+test "towns that are alike each get at least half their share, whenever their cables were set" (
+  towns: Crowd,
+  own: Stage,
+  shared: (Stage, Stage),
+  seed: u8,
+) {
+  set_time_limit(5m)
+  var wiring = Wiring { junctions: [0, 240, 480].map(x => Point { x, y: 0 }) }
+  _ = wiring.lay(shared.0.cable(0, 1))
+  _ = wiring.lay(shared.1.cable(1, 2))
+  for _ in 0..towns {
+    home = wiring.add_junction(Point { x: -240, y: 0 })
+    _ = wiring.lay(Cable { from: home, to: 0 })
+    wiring.towns.push(Town { home, destination: 2, senders: 100 })
+  }
+
+  var network = Network(wiring), rng = random.new(seed)
+  for k, town in wiring.towns {
+    network.run(rng.below(60))
+    wiring.cables[2 + k] = own.cable(town.home, 0)
+    network.rewire(wiring)
+  }
+
+  network.run(20 * 60)
+  events = network.run(60 * 60)
+  for town in 0..towns {
+    delivered = events.count(event => event is :delivered(whose, _) and whose == town)
+    expect F32(delivered) / 60 >= network.fabric.plan.fair_rate(town) / 2
+  }
+}
+
 // ## A town's size
 
 fn Network.allowances(self, town: Size) -> List<Int> {
