@@ -41,6 +41,10 @@ The brief left these choices open.
   shortest route, however crowded that is.
 - Time passes in ticks, 60 to a second, and a packet spends at least one in each queue. So a queue
   holds at least 7, which is what the fastest cable can take in a tick.
+- A cable that carries less than 60 sends a packet only every few ticks, which is its *beat*. Cables
+  that kept time with each other would give every free place in a queue to the same town. So a
+  packet that has another queue ahead *lags* by chance, by less than the beat of its own cable or
+  the next, whichever is longer. That's at most 5 ticks, and nil if both carry 60 or more.
 - Packets on a cable that's cut, or that no longer fit a queue that's shrunk, or with no way on, are
   rejected too.
 - Fair means max-min fair among senders, worked out exactly, with fractions. A town's share is the
@@ -134,8 +138,8 @@ A *rewiring* is any edit to the cables, the junctions or the towns. Three gaps a
 - **A packet is delivered when it reaches its receiver, and at no other time.** It starts at its own
   town, and at each junction it joins the queue for the shortest way on, or falls home. It leaves a
   queue when its turn comes, and crosses the cable in the time set by the cable's length at that
-  moment. Only a Take turns queue pushes a packet out, and that one falls from its coil in the same
-  tick. (`journey.stet`, `network.stet`)
+  moment, plus a lag within the bounds given above. Only a Take turns queue pushes a packet out, and
+  that one falls from its coil in the same tick. (`journey.stet`, `network.stet`)
 - **A rewiring sends home just the packets whose cable was cut, or that no longer fit their queue.**
   As many stay as fit, so a change of kind turns nobody away. Except in Take turns, they're those
   that have waited longest. Nothing else about a sender changes, unless it goes or is added.
@@ -205,10 +209,12 @@ A *rewiring* is any edit to the cables, the junctions or the towns. Three gaps a
 
 - That a sender that has room and a route goes on to use all of that room, at every allowance.
 - That every packet that has a way gets through in the end, through generated runs of edits.
+- That the instant of an edit shuts no town out. Towns that are alike each get at least half their
+  share, through generated cables of every kind, and each lag is as likely as any other.
 - That Fair, and the rate behind each outline and bar, agree with a slow model that works as a
   student does on paper, and that the fractions don't overflow with 8 towns and 32 cables.
-- That with only First come queues, every packet moves as it did before there were kinds, through a
-  minute of each scene. That routes and shares are the same under each kind.
+- That with only First come queues, and no cable under 60, every packet moves as it did before there
+  were kinds, through a minute of each scene. That routes and shares are the same under each kind.
 - That until a town's size is changed, every packet moves as it did when sizes were fixed, through a
   minute of each scene, with all three kinds and an added town.
 - That a town with more senders takes more, in One cable and Long road.

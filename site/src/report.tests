@@ -212,7 +212,7 @@ test "a gauge lists the towns that have a route through its cable, or packets in
 
 // Coral has 10 senders and Sky has 20, and both have more than their part waiting.
 test "a gauge has what each town keeps and loses when its queue is shrunk" {
-  var world = running(10, 25)
+  var world = running(10, 24)
   before = listed(world, shared_cable).map(row => row.1)
   expect before[0] > 10 and before[1] > 20 and world.meter.spill(shared_cable) == 0
 

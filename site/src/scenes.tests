@@ -163,7 +163,7 @@ fn fingerprint(scene: Scene, is_varied: Bool) -> Int {
 }
 
 // These were recorded when First come was the only kind of queue.
-test "while every queue is First come, each packet moves as it always has" {
+test "while every queue is First come and no cable is narrow, each packet moves as it always has" {
   set_time_limit(2m)
   expect Scene.all.map(scene => fingerprint(scene, false))
     == [986818789, 770121388, 222162611, 627125329]

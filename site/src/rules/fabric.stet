@@ -1,7 +1,7 @@
 // The cables and their queues, which decide where each packet goes next.
 import random
 import ./journey
-import ./packet { CableId, Place, Point, Span, Tick, Ticket }
+import ./packet { CableId, Place, Point, Span, Tick, Ticket, ticks_per_second }
 import ./plan { Plan }
 import ./queue { Queue, die_sides, losing_sides }
 import ./wiring { Cable, JunctionId, Wiring, distance }
@@ -10,7 +10,7 @@ import ./wiring { Cable, JunctionId, Wiring, distance }
 const least_fall_ticks = 150
 const fall_speed = 8
 
-// The dice are for Early drop, and are apart from the chances that the senders take.
+// The dice are for Early drop and for lags, and are apart from the chances that the senders take.
 pub type Fabric {
   pub readonly plan: Plan,
   queues: Map<CableId, Queue> = Map(),
@@ -126,8 +126,11 @@ pub fn Fabric.next_move(edit self, place: Place, town: Size) -> Move {
   }
 
   match place {
-    :waiting(cable, ticket, _) if @queue(cable).has_called(ticket) =>
-      :go(:traveling(cable, @span_of(@plan.wiring.ticks_along(@plan.wiring.cable(cable)))))
+    :waiting(id, ticket, _) if @queue(id).has_called(ticket) => {
+      cable = @plan.wiring.cable(id)
+      lag = @lag(cable, town)
+      :go(:traveling(id, @span_of(@plan.wiring.ticks_along(cable) + lag)))
+    }
     :traveling(cable, span) if span.until <= @now => {
       junction = @plan.wiring.cable(cable).to
       if junction == @plan.wiring.towns[town].destination { return :arrive }
@@ -136,6 +139,15 @@ pub fn Fabric.next_move(edit self, place: Place, town: Size) -> Move {
     :returning(_, _, span) if span.until <= @now => :land_at_home
     else => :stay
   }
+}
+
+// A narrow cable sends a packet, and frees a place in its queue, only every few ticks. Cables that
+// kept time with each other would give each free place to the same town. So a packet that has
+// another queue ahead lags by chance, and may reach it at any tick of the narrower cable's beat.
+fn Fabric.lag(edit self, cable: Cable, town: Size) -> Int {
+  next = @plan.signposts[town].cables[cable.to] else return 0
+  beat = ticks_per_second.ceil_div(min(cable.capacity, @plan.wiring.cable(next).capacity))
+  if beat > 1 { @dice.below(beat) } else { 0 }
 }
 
 // Puts a packet that's at a junction in the queue for its next cable, or else sends it home.

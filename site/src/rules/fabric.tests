@@ -1,4 +1,4 @@
-// The proofs say when a packet falls home. These say from where, and for how long.
+// The proofs say when a packet falls home. These say from where and for how long, and try the dice.
 import ./samples { fork, shared_cable }
 import ./wiring { QueueKind, min_queue }
 
@@ -36,6 +36,30 @@ test "an Early drop queue of 400 turns away a quarter of those that find 250 wai
   }
 
   expect 2300 <= turned_away <= 2700
+}
+
+// Cable 0 takes 51 ticks to cross, and leads to the shared cable, which takes 101 to the receiver.
+test "a packet may reach a queue at any tick of its own cable's beat, or of the next one's" {
+  (capacity, ticks) = each((10, 6), (11, 6), (20, 3), (25, 3), (30, 2), (59, 2), (60, 1), (400, 1))
+  narrow: CableId = each(0, shared_cable)
+  var wiring = fork()
+  wiring.cables[narrow] = Cable { ..wiring.cable(narrow), capacity }
+  var fabric = Fabric(wiring), lags = List.filled(ticks, 0)
+  for _ in 0..600 {
+    lags[fabric.time_crossing(0) - 51] += 1
+    expect fabric.time_crossing(2) == 101
+  }
+
+  expect lags.all(count => 450 < count * ticks < 750)
+}
+
+// Sends one of the first town's packets on from a junction, and returns its ticks on the cable.
+fn Fabric.time_crossing(edit self, from: JunctionId) -> Int {
+  place = @forward(from, 0)
+  loop {
+    @tick()
+    if @next_move(place, 0) is :go(:traveling(_, span)) { return span.until - span.since }
+  }
 }
 
 test "a shrunk queue keeps its first packets, and turns away the rest" {

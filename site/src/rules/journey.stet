@@ -1,7 +1,7 @@
 // Where a packet may be from one moment to the next. None of this runs. It's what the fabric and
 // the network are proved to do, so keep it apart from their code.
 import ./fabric { Fabric }
-import ./packet { CableId, Packet, Place, Ticket }
+import ./packet { CableId, Packet, Place, Ticket, ticks_per_second }
 import ./sender { Sender }
 import ./wiring { JunctionId }
 
@@ -43,13 +43,25 @@ pub spec fn begins_to_fall(place: Place, fabric: Fabric) -> Bool {
   place is :returning(_, _, span) and span.since == fabric.now and span.until > fabric.now
 }
 
+// A crossing may take longer than the cable's length says, but by less time than it or the packet's
+// next cable takes to send one. That's under a tenth of a second, and nil if both carry 60 or more.
+pub spec fn may_lag(ticks: Int, id: CableId, town: Size, fabric: Fabric) -> Bool {
+  claim if result { 0 <= 10 * ticks < ticks_per_second }
+
+  ticks == 0
+    or (fabric.plan.wiring.cables.get(id) is some(cable)
+      and signpost(cable.to, town, fabric) is some(next)
+      and fabric.plan.wiring.cables.get(next) is some(onward)
+      and 0 < ticks * min(cable.capacity, onward.capacity) < ticks_per_second)
+}
+
 // A packet that's still in flight moves on just when its time comes, and skips nothing.
 pub spec fn is_step(from: Place, to: Place, town: Size, fabric: Fabric) -> Bool {
   match from {
     :waiting(id, ticket, _) if fabric.has_called(id, ticket) => to is :traveling(same, span)
       and same == id
       and span.since == fabric.now
-      and span.until == fabric.now + fabric.plan.wiring.length_of(id)
+      and may_lag(span.until - fabric.now - fabric.plan.wiring.length_of(id), id, town, fabric)
     :traveling(id, span) if span.until <= fabric.now => not has_arrived(from, town, fabric)
       and fabric.plan.wiring.cables.get(id) is some(cable)
       and sets_out(to, cable.to, town, fabric)

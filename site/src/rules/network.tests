@@ -289,14 +289,8 @@ fn Stage.cable(self, from: Size, to: Size) -> Cable {
 }
 
 // Each town has a cable of its own, and then they share two. They differ only in the instant at
-// which each one's own cable was pinched.
-test "towns that are alike each get at least half their share, whenever their cables were set" (
-  towns: Crowd,
-  own: Stage,
-  shared: (Stage, Stage),
-  seed: u8,
-) {
-  set_time_limit(5m)
+// which each one's own cable was pinched. Returns the least part of its share that any gets.
+fn least_part(towns: Crowd, own: Stage, shared: (Stage, Stage), seed: u8) -> F32 {
   var wiring = Wiring { junctions: [0, 240, 480].map(x => Point { x, y: 0 }) }
   _ = wiring.lay(shared.0.cable(0, 1))
   _ = wiring.lay(shared.1.cable(1, 2))
@@ -315,10 +309,31 @@ test "towns that are alike each get at least half their share, whenever their ca
 
   network.run(20 * 60)
   events = network.run(60 * 60)
+  var least = events.size
   for town in 0..towns {
-    delivered = events.count(event => event is :delivered(whose, _) and whose == town)
-    expect F32(delivered) / 60 >= network.fabric.plan.fair_rate(town) / 2
+    least = min(least, events.count(event => event is :delivered(whose, _) and whose == town))
   }
+
+  F32(least) / 60 / network.fabric.plan.fair_rate(0)
+}
+
+test "towns that are alike each get at least half their share, whenever their cables were set" (
+  towns: Crowd,
+  own: Stage,
+  shared: (Stage, Stage),
+  seed: u8,
+) {
+  set_time_limit(5m)
+  expect least_part(towns, own, shared, seed) >= 0.5
+}
+
+// The shared cables free a place at every tick, but each town's own sends only at every other.
+test "narrow cables that keep time don't skew the shares of a wider one" {
+  set_time_limit(2m)
+  own = Stage { tens: 3, queue_limit: 8, kind: :take_turns }
+  first = Stage { tens: 9, queue_limit: 7, kind: :early_drop }
+  second = Stage { tens: 6, queue_limit: 30, kind: :first_come }
+  expect least_part(4, own, (first, second), u8(each(0..12))) >= 0.75
 }
 
 // ## A town's size
