@@ -179,3 +179,25 @@ test "a sender that has been beaten down can be followed by clicking its petal" 
   viewer.tap(towns.petals(twin)[91 + seat].tip)
   expect viewer.tab.is_visible("Sky's sender {seat + 2}")
 }
+
+test "a cable that's cut in the middle of a click stays unchosen" {
+  set_time_limit(5m)
+  (viewer, eye) = (looking.open(), World(Scene.delta.wiring()).layout.coil(6).eye)
+  tab = viewer.tab
+  viewer.draw()
+  viewer.tap(eye)
+  expect tab.texts(css(".inspector h2")) == ["Cable 7"]
+
+  tab.pointer_down()
+  tab.press("x")
+  tab.pointer_up()
+  expect tab.count(css("[aria-label='Cable 7']")) == 0 and tab.count(css(".inspector")) == 0
+  (before, ledger) = (tab.screen(), tab.texts(css(".made")))
+  tab.press("q")
+  tab.press("x")
+  expect tab.screen() == before
+
+  viewer.play(2s)
+  viewer.draw()
+  expect tab.texts(css(".made")) != ledger
+}
