@@ -4,6 +4,7 @@ import ../looking { Viewer, brightness, is_coral }
 import ../picture/towns
 import ../scenes { Scene }
 import ../world { World }
+import ./commands
 
 with test_tabs
 
@@ -200,4 +201,31 @@ test "a cable that's cut in the middle of a click stays unchosen" {
   viewer.play(2s)
   viewer.draw()
   expect tab.texts(css(".made")) != ledger
+}
+
+// The claim in stage.stet is tested after each event.
+test "whatever key is pressed in the middle of a click or a drag, what's chosen is still there" {
+  set_time_limit(10m)
+  (viewer, layout) = (looking.open(), World(Scene.delta.wiring()).layout)
+  tab = viewer.tab
+  viewer.draw()
+  for place in [layout.coil(6).eye, layout.pipe(6).track.at(0.7)] {
+    for command in commands.all {
+      for is_dragged in [false, true] {
+        viewer.tap(place)
+        expect tab.texts(css(".inspector h2")) == ["Cable 7"]
+        tab.pointer_down()
+        tab.press(command.keys)
+        if is_dragged {
+          viewer.point_at(place + vec2(0, 30))
+          viewer.point_at(place)
+        }
+
+        tab.pointer_up()
+
+        if command.id is :cut | :pick(:found) { tab.press("shift+r") }
+        tab.press("d")
+      }
+    }
+  }
 }

@@ -48,6 +48,13 @@ pub live selected: CableId? = if @selection is :cable(id) { id } else { none }
 live fitted = camera.fit(@framed, @room)
 pub live placement = @chosen_placement else @fitted
 
+// Whatever is chosen is there, so the panel and the keys can act on it.
+tested claim match @selection {
+  :cable(id) => @world.plan().wiring.cables.has(id)
+  :town(town) => town < @world.plan().wiring.towns.size
+  :nothing => true
+}
+
 pub fn under_way(start: Scene) -> World {
   var started = World(start.wiring())
   started.advance(head_start_seconds)
