@@ -232,6 +232,8 @@ A *rewiring* is any edit to the cables, the junctions or the towns. Three gaps a
   changes and the petals grow.
 - That the page passes your edits to the world that it has, and prints the figures that were proved,
   including "no route".
+- That the chosen cable or town is always there, so a cable that's cut stays unchosen, whatever key
+  is pressed in the middle of a click or a drag.
 - That a drag of a cable or a coil can be retraced, that every tool works from the keyboard, and
   that each scene stays as you left it.
 - That each queue's count sits just outside its coil's rim and covers none of its packets, in every

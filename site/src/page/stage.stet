@@ -117,7 +117,8 @@ pub fn show_all() {
 
 pub fn select(thing: Target) {
   match thing {
-    :coil(id) | :cable(id) => @selection = :cable(id)
+    // The cable that was pressed may have been cut since, from the keyboard.
+    :coil(id) | :cable(id) => if @world.plan().wiring.cables.has(id) { @selection = :cable(id) }
     :sender(index) => @followed = @world.stand_in(index)
     :hub(junction) =>
       select_town(@world.plan().wiring.towns.find_where(town => town.home == junction) else return)
