@@ -201,6 +201,20 @@ test "on the long road, Take turns goes by a town's new size" {
   for town, fair in [146.6, 73.3, 73.3, 73.3] { expect (rates[town] - fair).abs() <= 4 }
 }
 
+test "on one cable, a small town gets through a short Take turns queue" {
+  set_time_limit(2m)
+  (capacity, fair, least) = each((60, 1.9, 1.6), (280, 9.0, 5.0))
+  var wiring = Scene.bottleneck.wiring()
+  for k, edit town in wiring.towns {
+    town.senders = if k == 0 { 10 } else { 100 }
+  }
+
+  wiring.cables[4] = Cable { ..wiring.cable(4), capacity, queue_limit: 25, kind: :take_turns }
+  network = opened(:bottleneck, wiring)
+  expect fair <= F64(network.fabric.plan.fair_rate(0)) < fair + 0.1
+  expect measure(network).rates()[0] >= least
+}
+
 // ## Cables of the same width
 
 // Pinches these cables one after another as the scene opens, so many ticks apart.

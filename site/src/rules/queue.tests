@@ -121,6 +121,33 @@ test "of two other towns that tie, the one whose newest came last loses" {
   expect queue.numbers_from(first) == [3, 4, 5, 6] and queue.numbers_from(last) == [0, 1, 2]
 }
 
+// A Take turns queue of 7 for towns of these sizes, which holds a packet for each of `waiting`.
+fn short_queue(sizes: [Senders], waiting: [Size]) -> Queue {
+  var queue = Queue(7)
+  queue.refit(Cable { from: 0, to: 1, queue_limit: 7, kind: :take_turns }, sizes.map(town_with))
+  for town in waiting { expect queue.take_ticket(town, 0) is not none }
+  queue
+}
+
+test "a town's first waiting packet isn't counted against it" {
+  third: Senders = each(10, 50, 100)
+  var queue = short_queue([10, 100, third], [0, 1, 1, 1, 1, 1, 1])
+  expect queue.take_ticket(sky, 0) is none
+  expect queue.take_ticket(coral, 0) is none
+  expect queue.numbers_from(coral) == [0] and queue.numbers_from(sky) == numbers(1, 7)
+
+  expect queue.take_ticket(2, 0) is not none
+  expect queue.numbers_from(coral) == [0] and queue.numbers_from(sky) == numbers(1, 6)
+}
+
+test "when seven towns have one packet each, an eighth is turned away, whatever their sizes" (
+  sizes: [Senders; 8],
+) {
+  var queue = short_queue(sizes, [0, 1, 2, 3, 4, 5, 6])
+  expect queue.take_ticket(7, 0) is none
+  expect towns_of(queue.line.tickets) == [0, 1, 2, 3, 4, 5, 6]
+}
+
 test "a Take turns queue that's shrunk sheds by the same rule, where the others keep the oldest" {
   var queue = holding(120, :take_turns, [(coral, 100), (violet, 20)]), other = copy queue
   queue.set(70, :take_turns)
