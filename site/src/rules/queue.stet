@@ -22,6 +22,17 @@ pub type Queue {
   claim every ticket in @called {
     ticket.number < @line.issued and not @line.tickets.has(ticket)
   }
+  // In Take turns, a town never loses its only waiting packet while another has two or more there.
+  claim every method {
+    @kind != :take_turns or every ticket in old @line.tickets {
+      @has_called(ticket) or not is_crowded_out(ticket.town, @line.tickets)
+    }
+  }
+
+// This town has nothing waiting, while another has two or more.
+spec fn is_crowded_out(town: Size, tickets: [Ticket]) -> Bool {
+  count_for(town, tickets) == 0 and any other in tickets { count_for(other.town, tickets) >= 2 }
+}
 
 pub fn Queue.new(limit: QueueLimit) -> Queue {
   claim result.limit == limit and result.length() == 0
@@ -101,6 +112,7 @@ pub fn Queue.take_ticket(edit self, town: Size, roll: Int) -> Ticket? {
   claim @is_in_tick_of(old self)
   claim result == if @holds(newcomer) { some(newcomer) } else { none }
   claim every ticket in @line.tickets { ticket == newcomer or (old self).holds(ticket) }
+  claim if @kind == :take_turns { not is_crowded_out(town, @line.tickets) }
 
   // A newcomer goes last, unless the queue is full or its roll is unlucky. When a Take turns queue
   // is full, just one packet loses its place, and it may be the newcomer.
