@@ -1,6 +1,6 @@
 // The networks that a student can start from. Each is meant to show one thing.
 import ./rules/packet { Point }
-import ./rules/wiring { Cable, Capacity, JunctionId, QueueLimit, Town, Wiring }
+import ./rules/wiring { Cable, Capacity, Headcount, JunctionId, QueueLimit, Town, Wiring }
 
 pub table Scene | title: Str {
   delta         | "Delta"
@@ -96,7 +96,13 @@ fn junction(edit wiring: Wiring, x: Int, y: Int) -> JunctionId {
   wiring.add_junction(Point { x, y })
 }
 
-fn town(edit wiring: Wiring, x: Int, y: Int, senders: Size, destination: JunctionId) -> JunctionId {
+fn town(
+  edit wiring: Wiring,
+  x: Int,
+  y: Int,
+  senders: Headcount,
+  destination: JunctionId,
+) -> JunctionId {
   home = junction(edit wiring, x, y)
   wiring.towns.push(Town { home, destination, senders })
   home

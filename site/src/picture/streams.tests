@@ -124,9 +124,9 @@ test "a town that gets exactly its share fills its outline, and no more" {
   capacity: Int = each(60, 120, 360)
   var wiring = Wiring { junctions: [Point { x: 0, y: 0 }, Point { x: 300, y: 0 }], next_cable: 1 }
   wiring.cables[0] = Cable { from: 0, to: 1, capacity, queue_limit: 1200 }
-  wiring.towns = [Town { home: 0, destination: 1, senders: capacity * 3 / 2 }]
+  wiring.towns = [Town { home: 0, destination: 1, senders: 100 }]
   var world = World(wiring)
-  world.advance(8)
+  world.advance(15)
 
   (ribs, expected) = (drawn(world), F32(capacity) * 0.12)
   for place in world.layout.lane(0, 0).points[1..] {

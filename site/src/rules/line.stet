@@ -1,11 +1,12 @@
 // The tickets that are waiting in one queue. Any of them may leave, and the rest then close up.
 import ./packet { Ticket }
+import ./wiring { Headcount }
 
 // `issued` is the next ticket's number. `senders` and `tallies` have an item for each town.
 pub type Line {
   pub readonly tickets: List<Ticket> = [],
   pub readonly issued: Int = 0,
-  pub readonly senders: List<Size> = [],
+  pub readonly senders: List<Headcount> = [],
   tallies: List<Int> = [],
 }
   // The tickets are in the order they came, so none is there twice.
@@ -27,7 +28,7 @@ pub fn Line.new() -> Line {
 }
 
 // Towns are only ever added.
-pub fn Line.set_towns(edit self, senders: [Size]) {
+pub fn Line.set_towns(edit self, senders: [Headcount]) {
   require senders.size >= @senders.size
   claim @senders == senders and @tickets == old @tickets and @issued == old @issued
 

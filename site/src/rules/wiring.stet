@@ -23,6 +23,7 @@ pub type JunctionId = Size
 // In packets a second.
 pub type Capacity = Int where min_capacity <= it <= max_capacity
 pub type QueueLimit = Int where min_queue <= it <= max_queue
+pub type Headcount = Int where 1 <= it <= max_senders
 pub type TownSize = Int where min_senders <= it <= max_senders and it % senders_step == 0
 
 // The kind decides the order in which packets leave a queue, and which are turned away.
@@ -42,7 +43,7 @@ pub data Cable {
 }
 
 // A town's senders all start at one junction, and send to another.
-pub data Town { home: JunctionId, destination: JunctionId, senders: Size }
+pub data Town { home: JunctionId, destination: JunctionId, senders: Headcount }
 
 // A cable's id is never used again, so a packet can't mistake a new cable for one that was cut.
 pub data Wiring {
