@@ -71,9 +71,10 @@ Every scene opens with only First come queues, and a new cable has one.
 - **Take turns** keeps a line for each town, and together they hold no more than the limit. The
   cable serves the towns that have packets waiting in proportion to their senders, and each town's
   packets in the order they came. A town with nothing waiting saves up no turns. When there's a
-  packet too many, counting the newcomer, the town that has the most waiting for each of its senders
-  loses its newest. Of towns that tie, the one whose newest came last loses. Shrinking the queue
-  sheds packets by the same rule, one after another.
+  packet too many, a town's first waiting packet isn't counted. Of the towns that have any waiting,
+  counting the newcomer, the one with the most beyond its first, for each of its senders, loses its
+  newest. Of towns that tie, the one whose newest came last loses. Shrinking the queue sheds packets
+  by the same rule, one after another.
 - A packet that's dropped early or pushed out falls home from that coil in the same tick, like any
   other spark.
 - Changing a queue's kind turns nobody away. Back in First come or Early drop, those that are
@@ -174,10 +175,12 @@ A *rewiring* is any edit to the cables, the junctions or the towns. Three gaps a
 - **Take turns serves two towns in proportion to their senders, to within one packet,** for as long
   as both keep their sizes and neither's line runs out. That's so whatever came before, so no turns
   are saved up. (`proportion.stet`, `rota.stet`)
-- **A Take turns queue that's overfull or shrunk sheds by the rule above,** ties included. So a town
-  loses nothing there while its part of the packets waiting, counting the newcomer, is less than its
-  part of all the senders. In a short queue even one packet can be too much for that, and a small
-  town can then be starved. (`crowding.stet`, `queue.stet`)
+- **A Take turns queue that's overfull or shrunk sheds by the rule above,** ties included. Leaving out
+  each town's first packet, a town loses nothing there while its part of those waiting, counting the
+  newcomer, is less than its part of all the senders. (`crowding.stet`, `queue.stet`)
+- **In Take turns, a town never loses its only waiting packet while another town has two or more
+  there,** whether the queue overflows or is shrunk. Nor is its newcomer turned away then, if it has
+  nothing waiting. (`queue.stet`)
 - A cable's panel lists just the towns that have a route through it or packets in its queue, and how
   many each has waiting. (`report.stet`)
 
@@ -215,9 +218,10 @@ A *rewiring* is any edit to the cables, the junctions or the towns. Three gaps a
   student does on paper, and that the fractions don't overflow with 8 towns and 32 cables.
 - That with only First come queues, and no cable under 60, every packet moves as it did before there
   were kinds, through a minute of each scene. That routes and shares are the same under each kind.
-- That until a town's size is changed, every packet moves as it did when sizes were fixed, through a
-  minute of each scene, with all three kinds and an added town.
-- That a town with more senders takes more, in One cable and Long road.
+- That the same goes for Early drop and an added town, and that with all three kinds every packet
+  moves as was last recorded.
+- That a town with more senders takes more, in One cable and Long road. That in One cable, a town of
+  10 beside three of 100 gets over half its share of a short Take turns queue.
 - That the number of senders that have gone levels off as a size goes back and forth, in one small
   network. Behind a narrow cable they do still pile up by the hundred, as REVIEWS.md shows.
 - That every kind keeps the same packets as a slow model does, through generated arrivals and edits.

@@ -126,13 +126,13 @@ test "the town on the long road gets the least" {
 }
 
 // A number that depends on where every packet was, and since when, at each second of a minute. On
-// the way, Cable 5's queue is shrunk and stretched, and then Cable 1 is cut. With `is_varied`, the
-// queues are also given all three kinds, and a town is added.
-fn fingerprint(scene: Scene, is_varied: Bool) -> Int {
+// the way, Cable 5's queue is shrunk and stretched, and then Cable 1 is cut. If there are `kinds`,
+// the queues are also given those in turn, and a town is added.
+fn fingerprint(scene: Scene, kinds: [QueueKind]) -> Int {
   var wiring = scene.wiring(), network = Network(wiring), print = 0
   for second in 0..60 {
-    if is_varied and second == 20 {
-      for id, edit cable in wiring.cables { cable.kind = QueueKind.all[(id + 1) % 3] }
+    if not kinds.is_empty() and second == 20 {
+      for id, edit cable in wiring.cables { cable.kind = kinds[(id + 1) % kinds.size] }
       wiring.towns.push(Town { ..wiring.towns[1], senders: 40 })
     }
 
@@ -165,15 +165,22 @@ fn fingerprint(scene: Scene, is_varied: Bool) -> Int {
 // These were recorded when First come was the only kind of queue.
 test "while every queue is First come and no cable is narrow, each packet moves as it always has" {
   set_time_limit(2m)
-  expect Scene.all.map(scene => fingerprint(scene, false))
+  expect Scene.all.map(scene => fingerprint(scene, []))
     == [986818789, 770121388, 222162611, 627125329]
 }
 
-// These were recorded when a town's size was fixed.
-test "until a town's size is changed, each packet moves as it always has" {
+// These were recorded before there were lags.
+test "until a size is changed or a queue takes turns, each packet moves as it always has" {
   set_time_limit(2m)
-  expect Scene.all.map(scene => fingerprint(scene, true))
-    == [869185852, 687104469, 389953255, 487702279]
+  expect Scene.all.map(scene => fingerprint(scene, [:first_come, :early_drop]))
+    == [988901867, 551624740, 360015847, 395589584]
+}
+
+// These were recorded when Take turns stopped counting a town's first packet.
+test "with all three kinds of queue, each packet moves as was recorded" {
+  set_time_limit(2m)
+  expect Scene.all.map(scene => fingerprint(scene, QueueKind.all))
+    == [869185852, 687104469, 528766929, 487702279]
 }
 
 // Sets these cables to Take turns as the scene opens, and then raises Coral to 100 senders.

@@ -12,7 +12,7 @@ import ./stage
 table how_it_works(kind: QueueKind) -> Str {
   :first_come => "Packets leave in the order they came, and a newcomer is turned away when it's full."
   :early_drop => "Once packets reach the bar on the coil, newcomers are turned away by chance, more often as it fills."
-  :take_turns => "Towns take turns in proportion to their senders, and the one with the most waiting for each sender loses a packet when it overflows."
+  :take_turns => "Towns take turns in proportion to their senders, and when it overflows, the one with the most waiting for each sender loses a packet. A town's first packet isn't counted."
 }
 
 pub view Inspector(gauge: Gauge) {

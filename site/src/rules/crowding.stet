@@ -5,17 +5,23 @@ import ./packet { Ticket }
 part proofs/crowding
 
 // Were this ticket put back, it would be the one to go. It's its town's newest, no town would have
-// more waiting for each of its senders, and any that would have as much has nothing newer.
+// more beyond its first for each of its senders, and any that would have as much has nothing newer.
 pub spec fn is_rightly_shed(lost: Ticket, kept: Line) -> Bool {
   lost.town < kept.senders.size and every other in kept.tickets {
-    own = (count_for(lost.town, kept.tickets) + 1) * kept.senders[other.town]
-    its = count_for(other.town, kept.tickets) * kept.senders[lost.town]
+    own = count_for(lost.town, kept.tickets) * kept.senders[other.town]
+    its = (count_for(other.town, kept.tickets) - 1) * kept.senders[lost.town]
     if other.town == lost.town {
       other.number < lost.number
     } else {
       own > its or (own == its and other.number < lost.number)
     }
   }
+}
+
+spec fn beyond_first(town: Int, line: Line) -> Int { max(count_for(town, line.tickets) - 1, 0) }
+
+spec fn all_beyond_first(towns: Int, line: Line) -> Int {
+  range_list(0, towns).sum(town => beyond_first(town, line))
 }
 
 // Sheds tickets, one after another, until the rest fit.
@@ -48,9 +54,10 @@ pub fn shed_one(edit line: Line) -> Ticket {
   claim (old line.tickets).has(result) and is_rightly_shed(result, line)
   claim line.is_without(result, old line)
 
-  // A town that has less than its senders' part of the queue never loses, whatever others send.
-  claim count_for(result.town, old line.tickets) * line.senders.sum()
-    >= old line.tickets.size * line.senders[result.town]
+  // Leaving out each town's first packet, a town that has less than its senders' part of the queue
+  // never loses, whatever others send.
+  claim beyond_first(result.town, old line) * line.senders.sum()
+    >= all_beyond_first(line.senders.size, old line) * line.senders[result.town]
 
   index = loser(line)
   proof has_its_part(line.tickets[index].town, line, line.senders.size)
@@ -85,7 +92,9 @@ fn most_crowded(line: Line) -> Size {
   most
 }
 
-// Whether one town has more waiting for each of its senders than another has.
+// Whether one town has more waiting beyond its first, for each of its senders, than another has. A
+// town that has nothing waiting is less crowded than any that has something.
 fn is_more_crowded(town: Size, other: Size, line: Line) -> Bool {
-  line.waiting_from(town) * line.senders[other] > line.waiting_from(other) * line.senders[town]
+  (line.waiting_from(town) - 1) * line.senders[other]
+    > (line.waiting_from(other) - 1) * line.senders[town]
 }

@@ -1,4 +1,5 @@
 import random
+import ./wiring { Headcount }
 
 // The towns are Delta's Coral, Sky and Violet.
 const coral = 0
@@ -99,7 +100,7 @@ fn Queue.numbers_from(self, town: Size) -> List<Int> {
 
 fn numbers(from: Int, to: Int) -> List<Int> { List.filled_by(to - from, k => from + k) }
 
-test "the town that has the most waiting for each sender loses its newest" {
+test "the town that has the most beyond its first, for each sender, loses its newest" {
   var queue = holding(7, :take_turns, [(coral, 5), (violet, 2)])
   expect queue.take_ticket(violet, 0) is not none
   expect queue.has_canceled(Ticket { number: 4, town: coral })
@@ -122,7 +123,7 @@ test "of two other towns that tie, the one whose newest came last loses" {
 }
 
 // A Take turns queue of 7 for towns of these sizes, which holds a packet for each of `waiting`.
-fn short_queue(sizes: [Senders], waiting: [Size]) -> Queue {
+fn short_queue(sizes: [Headcount], waiting: [Size]) -> Queue {
   var queue = Queue(7)
   queue.refit(Cable { from: 0, to: 1, queue_limit: 7, kind: :take_turns }, sizes.map(town_with))
   for town in waiting { expect queue.take_ticket(town, 0) is not none }
@@ -130,7 +131,7 @@ fn short_queue(sizes: [Senders], waiting: [Size]) -> Queue {
 }
 
 test "a town's first waiting packet isn't counted against it" {
-  third: Senders = each(10, 50, 100)
+  third: Headcount = each(10, 50, 100)
   var queue = short_queue([10, 100, third], [0, 1, 1, 1, 1, 1, 1])
   expect queue.take_ticket(sky, 0) is none
   expect queue.take_ticket(coral, 0) is none
@@ -138,10 +139,13 @@ test "a town's first waiting packet isn't counted against it" {
 
   expect queue.take_ticket(2, 0) is not none
   expect queue.numbers_from(coral) == [0] and queue.numbers_from(sky) == numbers(1, 6)
+
+  queue = short_queue([10, 10, 10, 10, 10, 10, 10, third], [0, 1, 2, 3, 4, 5, 6])
+  expect queue.take_ticket(7, 0) is none
 }
 
 test "when seven towns have one packet each, an eighth is turned away, whatever their sizes" (
-  sizes: [Senders; 8],
+  sizes: [Headcount; 8],
 ) {
   var queue = short_queue(sizes, [0, 1, 2, 3, 4, 5, 6])
   expect queue.take_ticket(7, 0) is none
@@ -163,7 +167,6 @@ test "a Take turns queue that's shrunk sheds by the same rule, where the others 
 
 // ## A slow model, from the ticket's words
 
-type Senders = Int where 1 <= it <= 100
 type Short = Int where min_queue <= it <= 40
 type Pick = Int where 0 <= it < 4
 
@@ -172,14 +175,14 @@ type Step =
   | arrive(town: Pick, count: Short, roll: u8)
   | tick(Capacity)
   | set(limit: Short, kind: QueueKind)
-  | found(Senders)
-  | resize(town: Pick, senders: Senders)
+  | found(Headcount)
+  | resize(town: Pick, senders: Headcount)
 
 data Model { waiting: List<Ticket> = [], towns: List<Town> = [], cable: Cable }
 
 fn Model.line_of(self, town: Size) -> List<Ticket> { @waiting.filter(it => it.town == town) }
 
-fn Model.load(self, town: Size) -> F64 { F64(@line_of(town).size) / F64(@towns[town].senders) }
+fn Model.load(self, town: Size) -> F64 { F64(@line_of(town)[1..].size) / F64(@towns[town].senders) }
 
 fn Model.shed(edit self) {
   while @waiting.size > @cable.queue_limit {
@@ -197,10 +200,10 @@ fn Model.chance(self) -> F64 {
   (F64(@waiting.size) / F64(@cable.queue_limit) - 0.25) / 0.75 / 2
 }
 
-fn town_with(senders: Senders) -> Town { Town { home: 0, destination: 1, senders } }
+fn town_with(senders: Headcount) -> Town { Town { home: 0, destination: 1, senders } }
 
 test "every kind of queue keeps the packets that the model does" (
-  first: Senders,
+  first: Headcount,
   steps: List<Step>,
 ) {
   var model = Model { towns: [town_with(first), town_with(30)], cable: Cable { from: 0, to: 1 } }
@@ -246,7 +249,7 @@ test "every kind of queue keeps the packets that the model does" (
 
 // Towns send in bursts, so that their lines often run out and begin again.
 test "over any stretch in which two towns are waiting, each gets its part to within a packet" (
-  sizes: (Senders, Senders, Senders, Senders),
+  sizes: (Headcount, Headcount, Headcount, Headcount),
   seed: u8,
 ) {
   set_time_limit(2m)

@@ -4,8 +4,8 @@ part of crowding
 spec fn is_as_crowded(town: Int, other: Int, line: Line) -> Bool {
   0 <= town < line.senders.size
     and 0 <= other < line.senders.size
-    and count_for(town, line.tickets) * line.senders[other]
-      >= count_for(other, line.tickets) * line.senders[town]
+    and (count_for(town, line.tickets) - 1) * line.senders[other]
+      >= (count_for(other, line.tickets) - 1) * line.senders[town]
 }
 
 // Shedding another ticket gives no cause to take back an earlier one.
@@ -20,17 +20,16 @@ proof fn stays_rightly_shed(earlier: Ticket, lost: Ticket, before: Line, after: 
   claim is_rightly_shed(earlier, after)
 }
 
-// The most crowded town has at least its part of what the first `count` towns have waiting.
+// The most crowded town has at least its part of what the first `count` towns have beyond their
+// first packets.
 proof fn has_its_part(town: Int, line: Line, count: Int) {
   require 0 <= town < line.senders.size and 0 <= count <= line.senders.size
   require every other in line.tickets { is_as_crowded(town, other.town, line) }
-  claim count_for(town, line.tickets) * line.senders[..count].sum()
-    >= line.tickets.count(ticket => ticket.town < count) * line.senders[town]
+  claim beyond_first(town, line) * line.senders[..count].sum()
+    >= all_beyond_first(count, line) * line.senders[town]
 
   if count > 0 {
     has_its_part(town, line, count - 1)
-    prove line.tickets.count(ticket => ticket.town < count)
-      == line.tickets.count(ticket => ticket.town < count - 1) + count_for(count - 1, line.tickets)
     prove count_for(count - 1, line.tickets) == 0 or is_as_crowded(town, count - 1, line)
   }
 }
