@@ -222,6 +222,43 @@ test "on one cable, a small town gets through a short Take turns queue" {
   expect measure(network).rates()[0] >= least
 }
 
+// Lets some seconds pass, and returns what each town delivered in a second.
+fn rates_over(seconds: Int, edit network: Network) -> List<F64> {
+  var delivered = List.filled(network.rolls.size, 0)
+  for _ in 0..seconds * 60 {
+    for event in network.tick() {
+      if event is :delivered(town, _) { delivered[town] += 1 }
+    }
+  }
+
+  expect network.senders.all(
+    sender => sender.made == sender.at_home.size + sender.in_flight.size + sender.delivered.count
+  )
+  delivered.map(count => F64(count) / F64(seconds))
+}
+
+test "on one narrow cable, sweeping a town's slider doesn't crowd out the others" {
+  set_time_limit(2m)
+  var wiring = Scene.bottleneck.wiring()
+  wiring.cables[4] = Cable { ..wiring.cable(4), capacity: 10 }
+  var network = opened(:bottleneck, wiring)
+  _ = rates_over(29, edit network)
+  for _ in 0..each(10, 60) {
+    for senders in [100, 10] {
+      _ = rates_over(1, edit network)
+      wiring.towns[0].senders = senders
+      network.rewire(wiring)
+    }
+  }
+
+  expect network.senders.count(sender => sender.has_gone() and sender.delivered.count < sender.made)
+    <= 90
+  first = rates_over(60, edit network)
+  expect first[0] < 4.5 and first[1..].all(rate => rate >= 1.5)
+  _ = rates_over(60, edit network)
+  expect rates_over(60, edit network)[0] < 1.6
+}
+
 // ## Cables of the same width
 
 // Pinches these cables one after another as the scene opens, so many ticks apart.
