@@ -24,6 +24,8 @@ pub type Network {
   // Each town has just as many senders as the wiring says, which its fair share is worked out for.
   claim seating.are_seated(@senders, @rolls) and @rolls.size == @fabric.plan.wiring.towns.size
   claim every k, town in @fabric.plan.wiring.towns { @rolls[k].size == town.senders }
+  // However its size is changed, no town has more than 100 senders, counting those that have gone.
+  claim every town: Size { @senders.count(sender => sender.town == town) <= 100 }
   // Each sender has one turn in a tick.
   claim @turns.size == @senders.size
   claim every k: Size { @turns.count_of(k) == Int(k < @senders.size) }
