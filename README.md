@@ -98,6 +98,7 @@ The ticket for these left some choices open.
   the bars, the petals and Take turns go by the new number at once.
 - A sender that's added starts with an allowance of 1, and is numbered after the town's others. When
   there are to be fewer, the highest numbers go. The rest keep their numbers and their allowances.
+- A town never has more than 100 senders sending, counting those that have gone.
 - The chart stays with its sender. If that one goes, it follows the first of that town.
 - A size lasts until the scene starts over. An added town begins with 40.
 
@@ -108,11 +109,12 @@ The ticket for this left some choices open.
   sent again, within that sender's allowance. It has no petal, so its sparks fall on the flower's
   heart. It has no part in Fair or in Take turns' proportions, though its packets count as its
   town's. So Gets takes a while to follow the slider down.
-- A sender that's added is a new one, even if it has the number of one that went. It has nothing in
-  flight and no sawtooth yet. The town's average is of the senders that it had at each moment.
-- If a sender that has gone has nothing in flight, the next that its town adds takes over any
-  packets that it has at home, and sends those first. So those that have gone don't pile up as the
-  slider goes back and forth.
+- A sender that's added is a new one, even if it has the number of one that went. It has no
+  sawtooth yet. The town's average is of the senders that it had at each moment.
+- If any of its town's senders have gone, one that's added takes over the packets of the one with
+  the fewest in flight. They're then its own: it sends those at home first, and those in flight
+  count against its allowance, and raise or halve it as they land. So it may begin with more in
+  flight than it's allowed, and launches nothing until it has room.
 - Adding a town is a click on open ground, so it closes a town's panel. Click the new town to open
   its own.
 - Coming back to a scene follows Coral's sender 21, or its first if it has fewer.
@@ -154,12 +156,13 @@ A *rewiring* is any edit to the cables, the junctions or the towns. Three gaps a
   those that have gone. Take turns and the town's panel go by that same size. (`seating.stet`,
   `network.stet`, `fabric.stet`, `report.stet`)
 - **When there are to be fewer, just the highest numbers go.** Those that stay keep their numbers,
-  their allowances and their packets. **One that's added has an allowance of 1** and nothing in
-  flight, and is numbered after the others. (`seating.stet`, `network.stet`)
+  their allowances and their packets. **One that's added has an allowance of 1,** and is numbered
+  after the others. It has no packets, or just those of one sender of its town that had gone.
+  (`seating.stet`, `network.stet`)
+- **No town has more than 100 senders, counting those that have gone,** however its slider is moved.
+  (`network.stet`)
 - **A sender that has gone makes no new packets,** and those that it has in flight move by the same
-  rules as any. That they all get through in the end is only tested. No proof limits how many gone
-  senders are still sending, and they can far outnumber the town's own. (`sender.stet`,
-  `network.stet`)
+  rules as any. That they all get through in the end is only tested. (`sender.stet`, `network.stet`)
 - The chart keeps its sender, or if that one has gone, takes the first of its town. (`world.stet`)
 
 **Queues**
@@ -222,8 +225,8 @@ A *rewiring* is any edit to the cables, the junctions or the towns. Three gaps a
   moves as was last recorded.
 - That a town with more senders takes more, in One cable and Long road. That in One cable, a town of
   10 beside three of 100 gets over half its share of a short Take turns queue.
-- That the number of senders that have gone levels off as a size goes back and forth, in one small
-  network. Behind a narrow cable they do still pile up by the hundred, as REVIEWS.md shows.
+- That an added sender takes over from the least busy of those that have gone, and has no sawtooth.
+  That in One cable, pinched to 10, sweeping Coral's slider doesn't crowd out the other towns.
 - That every kind keeps the same packets as a slow model does, through generated arrivals and edits.
 - How long a rejected packet takes to fall home, and where a stranded one falls from.
 - That a tick's events are just what happened to its packets, and that the rates, losses, trips and

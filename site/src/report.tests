@@ -279,6 +279,14 @@ test "a sender that's added has no sawtooth yet, and the others and the averages
   expect Report(world, world.network.rolls[0][9]).followed.own.size == 2
 }
 
+test "a sender that takes over packets in flight is allowed 1, and has no sawtooth either" {
+  var world = running(90, 20)
+  resize_town(edit world, 0, 5)
+  resize_town(edit world, 0, 10)
+  added = Report(world, world.network.rolls[0][9]).followed
+  expect (added.seat, added.allowance) == (9, 1) and added.in_flight > 1 and added.own.is_empty()
+}
+
 test "the ledger is the same just after a town's size has changed, either way" {
   var world = running(30, 20)
   before = Report(world, 0).census

@@ -243,5 +243,7 @@ test "a scene opens on Coral's sender 21, or on its first if it has been left wi
     expect tab.is_visible("Coral's sender {followed}")
   }
 
-  expect tab.is_visible("Allowed 1, with 0 in flight")
+  // It has taken over the packets of the least busy of those that went.
+  fewest = stage.under_way(:delta).network.senders[20..40].map(it => it.in_flight.size).sorted()[0]
+  expect tab.is_visible("Allowed 1, with {fewest} in flight")
 }

@@ -55,7 +55,9 @@ pub type Event =
 
 pub fn Network.new(wiring: Wiring) -> Network {
   claim identical(result.fabric.plan.wiring, wiring)
-  claim every sender in result.senders { seating.is_just_added(sender, 0) and sender.made == 0 }
+  claim every sender in result.senders {
+    seating.is_just_added(sender, 0) and sender.has_no_packets()
+  }
 
   var senders = List<Sender>(), rolls = List<Roll>(), turns = List<Size>()
   seating.fit(edit senders, edit rolls, wiring.towns, 0)
@@ -85,7 +87,7 @@ pub fn Network.rewire(edit self, wiring: Wiring) -> ignorable List<Event> {
           @fabric.now,
         )
     } else {
-      seating.is_just_added(sender, @fabric.now) and sender.made == 0
+      seating.is_just_added(sender, @fabric.now) and sender.has_no_packets()
     }
   }
 
@@ -225,13 +227,17 @@ fn move_packets(edit sender: Sender, edit fabric: Fabric, edit events: List<Even
     invariant fabric.is_in_tick_of(old fabric)
     invariant has_moved_from(index, old sender, sender, old fabric)
 
+    spec (sender_before, fabric_before) = (sender, fabric)
     move_packet(edit sender, index, edit fabric, edit events)
+    proof move_holds_all_tick(index, sender_before, sender, fabric_before, old fabric)
+    proof one_more_has_moved(index, old sender, sender_before, sender, old fabric)
   }
 }
 
 fn move_packet(edit sender: Sender, index: Size, edit fabric: Fabric, edit events: List<Event>) {
   proved require index < sender.in_flight.size
   claim fabric.is_in_tick_of(old fabric)
+  claim has_moved_one(index, old sender, sender, old fabric)
   claim journey.took_the_tickets(old sender, sender, old fabric, fabric)
 
   match fabric.next_move(sender.in_flight[index].place, sender.town) {

@@ -364,11 +364,14 @@ test "a new size keeps the lowest numbers as they were, and those that are added
     for number, index in network.rolls[town] {
       sender = network.senders[index]
       expect sender.town == town and sender.seat?.number == number
+      expect sender.in_flight == (before.senders.get(index)?.in_flight else [])
       if number < before.rolls[town].size {
         expect index == before.rolls[town][number]
-        expect sender.in_flight == before.senders[index].in_flight
       } else {
-        expect sender.in_flight.is_empty() and sender.halved_at is none
+        // It has taken over from the least busy of those that had gone, if there were any.
+        left = network.senders.filter(other => other.town == town and other.has_gone())
+        expect left.all(other => other.in_flight.size >= sender.in_flight.size)
+        expect (index < before.senders.size or left.is_empty()) and sender.halved_at is none
       }
     }
 
@@ -397,15 +400,14 @@ test "senders don't pile up, however often a size is changed" {
   var network = Network(fork())
   network.run(600)
 
-  // While time stands still, only the 19 that go first have any packets to see through.
+  // The towns never have more than 10 and 30, whether time stands still or runs.
   for _ in 0..500 {
     network.meddle(:resize(1, 1))
     network.meddle(:resize(1, 30))
   }
 
-  expect network.senders.size <= 40 + 19
+  expect network.senders.size == 40
 
-  // While it runs, those that go have finished within a few seconds.
   for _ in 0..300 {
     network.meddle(:resize(1, 1))
     network.run(30)
@@ -413,22 +415,20 @@ test "senders don't pile up, however often a size is changed" {
     network.run(30)
   }
 
-  expect network.senders.size < 40 + 6 * 29
+  expect network.senders.size == 40
 }
 
 // Each round adds 29 senders, and the cable has time for only 10 packets.
 test "nor do they pile up behind a cable that's too narrow for the packets that they leave" {
   set_time_limit(2m)
-  var network = Network(fork()), sizes = List<Int>()
+  var network = Network(fork())
   network.meddle(:pinch(shared_cable, 10))
   for _ in 0..200 {
     for size in [30, 1] {
       network.meddle(:resize(1, size))
       network.run(30)
     }
-
-    sizes.push(network.senders.size)
   }
 
-  expect sizes[199] < 800 and sizes[199] - sizes[99] < 100
+  expect network.senders.size == 40
 }

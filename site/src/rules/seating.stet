@@ -2,7 +2,9 @@
 // town has a roll, which gives the index of the sender in each of its seats.
 import ./packet { Tick }
 import ./sender { Seat, Sender }
-import ./wiring { Town }
+import ./wiring { Town, max_senders }
+
+part proofs/seating
 
 pub type Roll = List<Size>
 
@@ -22,6 +24,11 @@ pub spec fn are_seated(senders: [Sender], rolls: [Roll]) -> Bool {
           seat.number < rolls[sender.town].size and rolls[sender.town][seat.number] == index
         }
     }
+}
+
+// No town has more senders than it could be set to have, counting those that have gone.
+pub spec fn are_few(senders: [Sender]) -> Bool {
+  every town: Size { senders.count(sender => sender.town == town) <= max_senders }
 }
 
 pub spec fn is_just_added(sender: Sender, now: Tick) -> Bool {
@@ -44,15 +51,17 @@ spec fn have_same_packets(before: [Sender], after: [Sender], now: Tick) -> Bool 
     if k < before.size {
       sender.has_packets_of(before[k]) and sender.in_flight == before[k].in_flight
     } else {
-      is_just_added(sender, now) and sender.made == 0
+      is_just_added(sender, now) and sender.has_no_packets()
     }
   }
 }
 
 // Gives each town as many senders as it's set to have.
 pub fn fit(edit senders: List<Sender>, edit rolls: List<Roll>, towns: [Town], now: Tick) {
-  proved require rolls.size <= towns.size and are_seated(senders, rolls)
-  claim are_seated(senders, rolls) and have_same_packets(old senders, senders, now)
+  proved require rolls.size <= towns.size and are_seated(senders, rolls) and are_few(senders)
+  claim are_seated(senders, rolls)
+    and are_few(senders)
+    and have_same_packets(old senders, senders, now)
   claim rolls.size == towns.size and every k, town in towns { rolls[k].size == town.senders }
   claim every k, was in old senders { is_reseated(was, senders[k], towns[was.town].senders, now) }
 
@@ -88,6 +97,7 @@ spec fn is_resized(
     and rolls.size == earlier.size
     and (every k, roll in rolls { k == town or roll == earlier[k] })
     and are_seated(after, rolls)
+    and are_few(after)
     and have_same_packets(before, after, now)
     and every k, sender in after {
       if sender.town == town {
@@ -100,6 +110,7 @@ spec fn is_resized(
 
 fn shrink(edit senders: List<Sender>, edit rolls: List<Roll>, town: Size, size: Size, now: Tick) {
   proved require town < rolls.size and size <= rolls[town].size and are_seated(senders, rolls)
+  proved require are_few(senders)
   claim is_resized(town, old senders, senders, old rolls, rolls, now) and rolls[town].size == size
 
   while rolls[town].size > size { senders[rolls[town].remove(rolls[town].size - 1)].leave() }
@@ -107,21 +118,37 @@ fn shrink(edit senders: List<Sender>, edit rolls: List<Roll>, town: Size, size: 
 
 fn grow(edit senders: List<Sender>, edit rolls: List<Roll>, town: Size, size: Size, now: Tick) {
   proved require town < rolls.size and size >= rolls[town].size and are_seated(senders, rolls)
+  proved require size <= max_senders and are_few(senders)
   claim is_resized(town, old senders, senders, old rolls, rolls, now) and rolls[town].size == size
 
   while rolls[town].size < size {
+    proof seated_below(senders, rolls, town, rolls[town].size)
     index = add(edit senders, town, Seat { number: rolls[town].size, since: now })
     rolls[town].push(index)
   }
 }
 
-// Returns the new sender's index.
+// Returns the new sender's index. The list only grows when none of the town's senders has gone.
 fn add(edit senders: List<Sender>, town: Size, seat: Seat) -> Size {
-  if senders.find_where(sender => sender.town == town and sender.can_hand_over()) is some(index) {
+  if least_busy_gone(senders, town) is some(index) {
     senders[index].hand_over(seat)
     return index
   }
 
   senders.push(Sender(town, seat: seat))
   senders.size - 1
+}
+
+// Of a town's senders that have gone, the first that has the fewest packets in flight.
+fn least_busy_gone(senders: [Sender], town: Size) -> Size? {
+  claim match result {
+    some(index) =>
+      index < senders.size and senders[index].town == town and senders[index].has_gone()
+    none => every sender in senders { sender.town != town or not sender.has_gone() }
+  }
+
+  List
+    .filled_by(senders.size, index => index)
+    .filter(index => senders[index].town == town and senders[index].has_gone())
+    .min_by(index => senders[index].in_flight.size)
 }

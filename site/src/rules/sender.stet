@@ -69,13 +69,13 @@ pub spec fn Sender.has_books_of(self, other: Sender) -> Bool {
   @seat == other.seat and @has_pace_of(other) and @has_packets_of(other)
 }
 
-// It has nothing in flight, and nothing has yet set its pace.
-pub spec fn Sender.is_new(self) -> Bool {
-  @in_flight.is_empty() and @allowance == 1 and @credit == 0 and @halved_at is none
-}
+// Nothing has yet set its pace.
+pub spec fn Sender.is_new(self) -> Bool { @allowance == 1 and @credit == 0 and @halved_at is none }
+
+pub spec fn Sender.has_no_packets(self) -> Bool { @made == 0 and @in_flight.is_empty() }
 
 pub fn Sender.new(town: Size, seat: Seat = Seat { number: 0, since: 0 }) -> Sender {
-  claim result.town == town and result.seat == seat and result.is_new() and result.made == 0
+  claim result.town == town and result.seat == seat and result.is_new() and result.has_no_packets()
 
   Sender { town, seat, delivered: Inbox() }
 }
@@ -89,13 +89,11 @@ pub fn Sender.leave(edit self) {
   @seat = none
 }
 
-pub fn Sender.can_hand_over(self) -> Bool { @has_gone() and @in_flight.is_empty() }
-
-// A new sender takes over the books of one that has gone, and sends any packets that are at home
-// before it makes its own. So the ledger forgets nothing, and those that have gone don't pile up.
+// A new sender takes over the books of one that has gone, with any packets that are at home or in
+// flight. So the ledger forgets nothing, and those that have gone don't pile up.
 pub fn Sender.hand_over(edit self, seat: Seat) {
-  proved require @can_hand_over()
-  claim @seat == seat and @is_new() and @has_packets_of(old self)
+  proved require @has_gone()
+  claim @seat == seat and @is_new() and @has_packets_of(old self) and @in_flight == old @in_flight
 
   (@seat, @allowance, @credit, @halved_at) = (seat, 1, 0, none)
 }
@@ -178,7 +176,7 @@ pub fn Sender.take_back(edit self, index: Size, now: Tick) {
 }
 
 // One packet has gone, and the last has taken its place in the list.
-spec fn is_without(now: [Packet], before: [Packet], index: Int) -> Bool {
+pub spec fn is_without(now: [Packet], before: [Packet], index: Int) -> Bool {
   now.size == before.size - 1 and every k, packet in now {
     packet == before[if k == index { now.size } else { k }]
   }

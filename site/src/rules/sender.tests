@@ -54,9 +54,8 @@ test "a sender that has gone sends again what came back, and makes nothing new" 
 
   fill(edit sender, 30)
   expect sender.in_flight.map(packet => packet.number) == [15]
-  expect not sender.can_hand_over()
   sender.deliver(0)
-  expect sender.can_hand_over() and not sender.can_launch()
+  expect sender.in_flight.is_empty() and not sender.can_launch()
   expect (sender.made, sender.delivered.count) == (21, 21)
 }
 
@@ -78,4 +77,21 @@ test "a sender that takes over another's books first sends what that one left at
   fill(edit sender, 40)
   expect sender.in_flight.map(packet => packet.number) == [15] and sender.made == 16
   expect sender.allowance == 1 and sender.halved_at is none
+}
+
+test "a sender that takes over packets in flight launches nothing until it has room" {
+  var sender = after_rounds(5)
+  fill(edit sender, 10)
+  sender.leave()
+  sender.hand_over(Seat { number: 7, since: 40 })
+  expect (sender.allowance, sender.in_flight.size) == (1, 6)
+
+  // They're its own now, so their deliveries raise its allowance.
+  for _ in 0..3 {
+    sender.deliver(0)
+    expect not sender.can_launch()
+  }
+
+  sender.deliver(0)
+  expect (sender.allowance, sender.room()) == (3, 1)
 }

@@ -29,6 +29,61 @@ spec fn has_moved_from(index: Int, before: Sender, after: Sender, fabric: Fabric
     and journey.has_cause_for_pace(before, after, fabric)
 }
 
+// The packet at `index` has landed or gone on, and no other has moved.
+spec fn has_moved_one(index: Size, before: Sender, after: Sender, fabric: Fabric) -> Bool {
+  packet = before.in_flight.get(index) else return false
+  has_arrived = journey.has_arrived(packet.place, before.town, fabric)
+  is_back_home = journey.is_back_home(packet.place, fabric)
+  after.remembers(before)
+    and after.keeps_seat_of(before)
+    and (every number: Int {
+      after.delivered.has(number)
+        == (before.delivered.has(number) or (has_arrived and number == packet.number))
+    })
+    and if has_arrived {
+      sender.is_without(after.in_flight, before.in_flight, index)
+        and after.allowance >= before.allowance
+        and after.halved_at == before.halved_at
+    } else if is_back_home {
+      sender.is_without(after.in_flight, before.in_flight, index)
+        and after.allowance <= before.allowance
+        and (after.halved_at == fabric.now or after.has_pace_of(before))
+    } else {
+      after.has_pace_of(before)
+        and after.in_flight.size == before.in_flight.size
+        and journey.goes_on(packet, after.in_flight[index], before.town, fabric)
+        and every k, other in before.in_flight { k == index or after.in_flight[k] == other }
+    }
+}
+
+proof fn move_holds_all_tick(
+  index: Size,
+  before: Sender,
+  after: Sender,
+  later: Fabric,
+  start: Fabric,
+) {
+  require later.is_in_tick_of(start) and has_moved_one(index, before, after, later)
+  claim has_moved_one(index, before, after, start)
+}
+
+proof fn one_more_has_moved(
+  index: Size,
+  first: Sender,
+  before: Sender,
+  after: Sender,
+  fabric: Fabric,
+) {
+  require has_moved_from(index + 1, first, before, fabric)
+  require has_moved_one(index, before, after, fabric)
+  claim has_moved_from(index, first, after, fabric)
+
+  // Those that had moved are still there, though the last may have taken this one's place.
+  prove every j in index + 1..before.in_flight.size {
+    before.in_flight[j] == after.in_flight[if j < after.in_flight.size { j } else { index }]
+  }
+}
+
 // Once everyone has had a turn, nobody is still waiting with a ticket that has been called.
 proof fn called_tickets_are_given_up(
   before: [Sender],
