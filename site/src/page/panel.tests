@@ -95,3 +95,32 @@ test "a bar is drawn from figures that haven't been rounded" {
   percent = style.replace("width:", "").replace("%;", "").trim().to_float() else panic("no width")
   expect (percent - 100 * gets / 49.5).abs() < 0.01
 }
+
+// A test's browser draws no scroll bars. But in a narrow window the panel is as wide as the window,
+// so this leaves it just the room that it has on a desktop, within its border and its scroll bar.
+fn make_room_for_scroll_bar(tab: BrowserTab, pixels: Int) {
+  tab.resize(1366, 650)
+  room = tab.bounding_box(css("aside")).width.to_int_clamped() - 1 - pixels
+  tab.resize(room, 650)
+  expect tab.bounding_box(css("aside")).width == F64(room)
+}
+
+// Nothing scrolls sideways, and nothing is cut off.
+fn expect_to_fit(tab: BrowserTab) {
+  expect not tab.overflows_horizontally(css("html, aside, .data-table, [role=tablist], .inspector"))
+  expect not tab.overflows_horizontally(css("aside :is(th, td, p, button, label, dl)"))
+}
+
+test "the table and a cable's list of towns fit beside a scroll bar" {
+  set_time_limit(3m)
+  tab = open_tab("/")
+  tab.press_in("Cable 1", "enter")
+  tab.click("Cut")
+  tab.press_in("Cable 7", "enter")
+  for pixels in [15, 17] {
+    make_room_for_scroll_bar(tab, pixels)
+    expect tab.is_visible("Trip") and tab.texts(css(".standings td:last-child"))[0] == "no route"
+    expect tab.count(css(".inspector td")) == 9
+    expect_to_fit(tab)
+  }
+}
