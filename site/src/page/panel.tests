@@ -124,3 +124,25 @@ test "the table and a cable's list of towns fit beside a scroll bar" {
     expect_to_fit(tab)
   }
 }
+
+test "all of the panel fits beside the widest scroll bar, in every scene and whatever is chosen" {
+  set_time_limit(5m)
+  tab = open_tab("/")
+  make_room_for_scroll_bar(tab, 17)
+  for scene in Scene.all {
+    tab.click(scene.title)
+    expect_to_fit(tab)
+    tab.press_in("Cable 5", "enter")
+    for (capacity, queue_limit) in [(400, 1200), (10, 7), (400, 7)] {
+      tab.type("Capacity", "{capacity}")
+      tab.type("Queue", "{queue_limit}")
+      tab.press("q")
+      expect_to_fit(tab)
+    }
+
+    tab.click("Cut")
+    tab.press_in("Follow Coral", "enter")
+    tab.type("Senders", "100")
+    expect_to_fit(tab)
+  }
+}
