@@ -250,6 +250,8 @@ A *rewiring* is any edit to the cables, the junctions or the towns. Three gaps a
   coil's marks show it.
 - That a town's panel opens and closes as is said above, that its slider sets the size, which lasts
   until the scene starts over, and that the petals and the chart keep up with it.
+- That the panel's tables show whole, and nothing in it scrolls sideways, in the room that a scroll
+  bar of 17 pixels leaves. A test's browser draws none, so a narrow window stands in for that.
 - All that's drawn. In every scene, tests measure each stream against its rate and each outline
   against its share, and find one shape for each packet in flight. Others open the page with a GPU
   and look for cables, coils, streams, outlines, petals, pulses, beads and sparks. They find a

@@ -121,7 +121,7 @@ aside :is(th, td) {
   white-space: nowrap;
 }
 /* The figures are set to the right, and would be cut short by padding on their left. */
-aside td.numeric { padding-left: 0; }
+aside :is(th, td).numeric { padding-left: 0; }
 .share { display: flex; align-items: center; width: 7rem; }
 .share .name { width: 3.2rem; }
 .share .outline {

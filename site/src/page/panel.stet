@@ -37,10 +37,11 @@ pub view Panel() {
 }
 
 view Standings(rows: List<Standing>) {
+  // The widths leave room for the panel's scroll bar, and the last column takes any that is spare.
   live columns = [
-    column("name", "Town", sortable: false, width: 130),
-    column("gets", "Gets", sortable: false, width: 56, numeric: true),
-    column("fair", "Fair", sortable: false, width: 56, numeric: true),
+    column("name", "Town", sortable: false, width: 124),
+    column("gets", "Gets", sortable: false, width: 48, numeric: true),
+    column("fair", "Fair", sortable: false, width: 52, numeric: true),
     column("trip_seconds", "Trip", sortable: false, width: 56, numeric: true),
   ]
   live table = data_table.table(rows, row => row.name, @columns, is_paged: false)
