@@ -28,6 +28,15 @@ shows through a stream that spills past it, and runs over its pulses.
 - Try the scenes. After the delta, they show bufferbloat, a near town's advantage, and a route
   through several bottlenecks.
 
+### Limits to know of
+
+- Behind a narrow cable, Gets can take minutes to follow the Senders slider down, since those that
+  have gone still see their packets through.
+- Cutting a cable and Start over can't be undone.
+- Towns' names and queues' counts hide while the picture is small. Zooming in brings them back.
+- On a phone, a town's or a cable's panel opens at the top of the lower half, so you may have to
+  scroll up to it.
+
 ## The model
 
 The brief left these choices open.
@@ -108,7 +117,7 @@ The ticket for this left some choices open.
   packet may vanish. They keep their places and stay in the ledger, and any that's turned away is
   sent again, within that sender's allowance. It has no petal, so its sparks fall on the flower's
   heart. It has no part in Fair or in Take turns' proportions, though its packets count as its
-  town's. So Gets takes a while to follow the slider down.
+  town's. So Gets can take minutes to follow the slider down.
 - A sender that's added is a new one, even if it has the number of one that went. It has no
   sawtooth yet. The town's average is of the senders that it had at each moment.
 - If any of its town's senders have gone, one that's added takes over the packets of the one with
