@@ -225,6 +225,8 @@ fn move_packets(edit sender: Sender, edit fabric: Fabric, edit events: List<Even
   // This goes backward, since the last packet takes the place of one that lands.
   for index in reverse 0..sender.in_flight.size {
     invariant fabric.is_in_tick_of(old fabric)
+
+    // Those from here on have had their move, and the rest are as they were.
     invariant has_moved_from(index, old sender, sender, old fabric)
 
     spec (sender_before, fabric_before) = (sender, fabric)
