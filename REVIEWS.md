@@ -114,3 +114,8 @@ The code hasn't changed since the review above, so its bugs and questions still 
 - Clicks across a town's name, with its cable pinched to 10 or cut. In a window of 1300 by 720, only
   the first pixel or two of "Orchid" missed. In a larger one, none did.
 - Not tried: a real GPU, a real phone, or any browser but Chromium.
+
+## 2027-01-08, since those reviews
+
+Their four bugs are mended, and Take turns no longer counts a town's first packet. Their other
+questions are answered under "Limits to know of" in README.md.
