@@ -203,7 +203,7 @@ test "a cable that's cut in the middle of a click stays unchosen" {
   expect tab.texts(css(".made")) != ledger
 }
 
-// The claim in stage.stet is tested after each event.
+// The claim in stage.stet says so, and Q would panic if it were given a cable that had been cut.
 test "whatever key is pressed in the middle of a click or a drag, what's chosen is still there" {
   set_time_limit(10m)
   (viewer, layout) = (looking.open(), World(Scene.delta.wiring()).layout)
@@ -223,6 +223,7 @@ test "whatever key is pressed in the middle of a click or a drag, what's chosen 
 
         tab.pointer_up()
 
+        tab.press("q")
         if command.id is :cut | :pick(:found) { tab.press("shift+r") }
         tab.press("d")
       }
