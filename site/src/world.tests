@@ -4,6 +4,7 @@ import ./hand/edits
 import ./hand/target
 import ./looking { discs }
 import ./page/camera
+import ./page/stage
 import ./picture/cables
 import ./picture/colors { color_of }
 import ./picture/kinds
@@ -171,6 +172,19 @@ test "the view that shows everything has all that's drawn, and little else" (ges
     expect before.x > 0 and before.y > 0 and after.x > 0 and after.y > 0
     expect max(before.x, after.x) < 150 or max(before.y, after.y) < 150
   }
+}
+
+test "what a shrunk queue sheds counts as lost there, but its coil's eye stays dark" {
+  set_time_limit(2m)
+  var world = stage.under_way(:delta), wiring = copy world.plan().wiring
+  wiring.cables[6] = Cable { ..wiring.cable(6), queue_limit: 7 }
+  world.rewire(wiring)
+  expect [0, 1, 2].map(town => F64(world.meter.loss(6, town)).to_fixed(1)) == ["2.0", "4.0", "2.0"]
+
+  var sky = Shapes {}
+  sparks.draw_eyes(edit sky, world)
+  expect sky.strokes.filter(eye => eye.from == world.layout.coil(6).eye).map(eye => eye.color.a)
+    == [0.0]
 }
 
 test "a second is sixty ticks, however it's cut into frames" {

@@ -20,6 +20,26 @@ test "keys choose the pace and the tool, cut a cable and start over" {
   expect tab.texts(css(".standings td:nth-child(3)"))[0] == "50.0"
 }
 
+test "a pace's key goes back to Play when it's pressed again, and no scene resets the toolbar" {
+  set_time_limit(3m)
+  tab = open_tab("/")
+  chosen = css(".toolbar [aria-pressed=true]")
+  tab.click("Pause")
+  for (key, pace) in [
+    ("s", "Slow"), ("f", "Fast"), ("f", "Play"), ("s", "Slow"), ("s", "Play"), ("p", "Pause"),
+    ("s", "Slow"),
+  ] {
+    tab.press(key)
+    expect tab.texts(chosen) == ["Draw cables", pace]
+  }
+
+  tab.press("t")
+  tab.press("f")
+  tab.click("Long road")
+  tab.press("shift+r")
+  expect tab.texts(chosen) == ["Add a town", "Fast"]
+}
+
 test "a look at another scene doesn't undo the student's edits" {
   set_time_limit(3m)
   tab = open_tab("/")

@@ -112,6 +112,22 @@ test "the panel lists what each town has waiting in the queue, and is losing the
   expect not tab.overflows_horizontally(css("aside, .inspector, .inspector :is(th, td, button)"))
 }
 
+test "a queue that's shrunk sheds packets, which its panel and the ledger count at once" {
+  set_time_limit(3m)
+  tab = open_tab("/")
+  tab.press_in("Cable 7", "enter")
+  (waiting, losing) = (css(".inspector td:nth-child(2)"), css(".inspector td:nth-child(3)"))
+  expect tab.texts(css(".inspector td:first-child")) == ["Coral", "Sky", "Lime"]
+  expect tab.texts(waiting) == ["9", "12", "6"]
+  before = tab.texts(css(".ledger dd"))
+  expect (before[0], before[2]) == ("594", "150") and tab.is_visible("All 13,617 packets")
+
+  tab.type("Queue", "7")
+  expect tab.texts(waiting) == ["4", "2", "1"] and tab.texts(losing) == ["2.0", "4.0", "2.0"]
+  expect tab.texts(css(".ledger dd")) == ["574", before[1], "170", before[3]]
+  expect tab.is_visible("All 13,617 packets")
+}
+
 // ## A town's panel
 
 // Whose panel is open, and for a town, its size.

@@ -45,6 +45,21 @@ test "a queue's count is beside its coil's rim, however far that's stretched" {
   }
 }
 
+// A test can't read an opacity. style.css hides an idle count, unless it has the keyboard's focus.
+test "a queue's count is idle while fewer than 5 are waiting, and can still take the focus" {
+  set_time_limit(3m)
+  tab = open_tab("/")
+  busy = ["Cable 7", "Cable 10", "Cable 11"].flat_map(cable => tab.texts(cable))
+  expect busy == ["27 / 200", "293 / 300", "237 / 240"]
+  expect tab.texts(css(".count:not(.idle)")) == busy
+  for number in [1, 2, 3, 4, 5, 6, 8, 9] {
+    cable = "Cable {number}"
+    expect tab.texts(cable)[0].cut(' ').0.to_int() is some(0..=4)
+    tab.focus(cable)
+    expect tab.is_focused(cable) and tab.count(css(".idle[aria-label='{cable}']")) == 1
+  }
+}
+
 // Between them, the scenes have coils on every side of a cable. The wheel ends at the closest zoom.
 test "every count is beside its own coil's rim, at any size and any zoom" {
   set_time_limit(5m)

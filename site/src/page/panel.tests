@@ -87,13 +87,24 @@ test "a share that's a whole number of tenths reads as just that" {
   expect fair_column(pinched("Long road", "Cable 5", 31)) == "15.5 204.5 15.5 204.5"
 }
 
+fn bar_percent(tab: BrowserTab, town: Str) -> F64 {
+  style = tab.attribute(in_row(town, css(".fill")), "style") else ""
+  style.replace("width:", "").replace("%;", "").trim().to_float() else panic("no width")
+}
+
 test "a bar is drawn from figures that haven't been rounded" {
   set_time_limit(3m)
   tab = pinched("Near and far", "Cable 5", 99)
   gets = F64(stage.under_way(:near_and_far).meter.reading(1).rate)
-  style = tab.attribute(in_row("Sky", css(".fill")), "style") else ""
-  percent = style.replace("width:", "").replace("%;", "").trim().to_float() else panic("no width")
-  expect (percent - 100 * gets / 49.5).abs() < 0.01
+  expect (bar_percent(tab, "Sky") - 100 * gets / 49.5).abs() < 0.01
+}
+
+test "a bar stops at 190% of its outline, and Gets doesn't change until time passes" {
+  set_time_limit(3m)
+  tab = pinched("Near and far", "Cable 5", 100)
+  expect fair_column(tab) == "50.0 50.0"
+  expect numbers(tab, ".standings td:nth-child(2)") == [256, 34]
+  expect bar_percent(tab, "Coral") == 190 and bar_percent(tab, "Sky").round() == 69
 }
 
 // A test's browser draws no scroll bars. But in a narrow window the panel is as wide as the window,

@@ -230,3 +230,92 @@ test "whatever key is pressed in the middle of a click or a drag, what's chosen 
     }
   }
 }
+
+// ## Which panel is open
+
+// The heading of the panel that's open, if any is.
+fn panel(viewer: Viewer) -> Text { viewer.tab.texts(css(".inspector h2")).join(", ") }
+
+test "a cable's panel stays open through clicks on hubs and petals, and open ground closes it" {
+  set_time_limit(5m)
+  (viewer, twin) = (looking.open(), stage.under_way(:delta))
+  viewer.draw()
+  viewer.tap(twin.layout.coil(6).eye)
+  for hub in [vec2(820, 470), vec2(1440, 230)] {
+    viewer.tap(hub)
+    expect panel(viewer) == "Cable 7" and viewer.tab.is_visible("Coral's sender 21")
+  }
+
+  viewer.tap(towns.petals(twin)[44].tip)
+  expect panel(viewer) == "Cable 7" and viewer.tab.is_visible("Sky's sender 5")
+  viewer.tap(vec2(1400, 500))
+  expect panel(viewer) == "" and viewer.tab.is_visible("Sky's sender 5")
+}
+
+test "adding a town leaves a cable's panel open, and one that's refused leaves a town's" {
+  set_time_limit(5m)
+  viewer = looking.open()
+  tab = viewer.tab
+  viewer.draw()
+  tab.press_in("Cable 7", "enter")
+  for place in [vec2(370, 220), vec2(1300, 500)] {
+    tab.click("Add a town")
+    viewer.tap(place)
+    expect panel(viewer) == "Cable 7"
+  }
+
+  expect viewer.fair_shares() == "37.5 37.5 37.5 94.2 145.0 70.7 37.5 160.0"
+  for cable in ["Cable 12", "Cable 13"] {
+    tab.press_in(cable, "enter")
+    expect settings(viewer) == ["160", "60", "First come"]
+  }
+
+  tab.press_in("Follow Pearl", "enter")
+  tab.click("Add a town")
+  viewer.tap(vec2(420, 700))
+  expect tab.is_visible("There are no colors left for another town.") and panel(viewer) == "Pearl"
+  expect tab.texts(css("[aria-label=Tool] [aria-pressed=true]")) == ["Add a town"]
+}
+
+// The chosen cable's capacity, and its queue's limit and kind.
+fn settings(viewer: Viewer) -> List<Text> {
+  [viewer.tab.value("Capacity"), viewer.tab.value("Queue")]
+    + viewer.tab.texts(css(".inspector [aria-pressed=true]"))
+}
+
+test "a cable that's drawn opens its panel under a new number, and one that's refused doesn't" {
+  set_time_limit(5m)
+  (viewer, junction, shares) = (looking.open(:bottleneck), vec2(1030, 450), "70.0 70.0 70.0 70.0")
+  tab = viewer.tab
+  viewer.draw()
+  tab.press_in("Follow Coral", "enter")
+  viewer.drag(junction, vec2(1030, 530))
+  expect tab.is_visible("Drag farther to draw a cable.") and panel(viewer) == "Coral"
+  expect viewer.fair_shares() == shares
+
+  for cable in ["Cable 8", "Cable 9"] {
+    viewer.drag(junction, vec2(900, 750))
+    expect panel(viewer) == cable and settings(viewer) == ["120", "120", "First come"]
+    expect tab.is_visible("This isn't on any town's shortest way yet.")
+    expect viewer.fair_shares() == shares
+    tab.click("Cut")
+    expect viewer.fair_shares() == shares
+  }
+}
+
+test "moving a junction leaves a town's panel open, and pulling a coil opens its cable's" {
+  set_time_limit(5m)
+  (viewer, layout) = (looking.open(:bottleneck), World(Scene.bottleneck.wiring()).layout)
+  tab = viewer.tab
+  viewer.draw()
+  tab.press_in("Follow Sky", "enter")
+  tab.click("Move")
+  before = tab.bounding_box("Cable 7")
+  viewer.drag(vec2(1030, 450), vec2(1030, 530))
+  expect tab.bounding_box("Cable 7") != before and panel(viewer) == "Sky"
+
+  eye = layout.coil(0).eye
+  viewer.drag(eye, layout.pipe(0).mouth.at.mix(eye, 2))
+  expect (tab.value("Queue").to_int() else 0) > 60
+  expect panel(viewer) == "Cable 1" and tab.is_visible("Sky's sender 1")
+}
