@@ -6,7 +6,9 @@ import ./hand/target { Target }
 import ./page/camera { Bounds }
 import ./page/stage
 import ./picture/towns
-import ./rules/wiring { Cable }
+import ./rules/packet { CableId }
+import ./rules/samples { with_cable, with_senders }
+import ./rules/wiring { Headcount, QueueLimit }
 import ./scenes { Scene }
 import ./world { World }
 
@@ -94,18 +96,15 @@ pub fn lens(tab: BrowserTab, twin: World) -> Lens {
   Lens { origin: coral - homes[0] * scale, scale }
 }
 
-pub fn stretch(tab: BrowserTab, edit twin: World, id: Int, queue_limit: Int) {
+// Sets a cable's queue from its panel, and does the same to a twin of the page's world.
+pub fn set_queue_with_twin(tab: BrowserTab, edit twin: World, id: CableId, limit: QueueLimit) {
   tab.press_in("Cable {id + 1}", "enter")
-  tab.type("Queue", "{queue_limit}")
-  var wiring = copy twin.plan().wiring
-  wiring.cables[id] = Cable { ..wiring.cable(id), queue_limit }
-  twin.rewire(wiring)
+  tab.type("Queue", "{limit}")
+  twin.rewire(with_cable(twin.plan().wiring, id, queue_limit: limit))
 }
 
-pub fn resize_town(edit world: World, town: Size, senders: Size) {
-  var wiring = copy world.plan().wiring
-  wiring.towns[town].senders = senders
-  world.rewire(wiring)
+pub fn resize_town(edit world: World, town: Size, senders: Headcount) {
+  world.rewire(with_senders(world.plan().wiring, town, senders))
 }
 
 pub data Disc { thing: Target, middle: Vec2, radius: F32 }

@@ -1,16 +1,13 @@
 import ./looking { resize_town }
 import ./rules/packet { Point }
 import ./rules/paper
-import ./rules/samples { fork, shared_cable }
+import ./rules/samples { fork, shared_cable, with_cable, with_senders }
 import ./rules/wiring {
   Cable, QueueKind, Town, Wiring, max_cables, max_capacity, max_towns, min_capacity,
 }
 import ./scenes { Scene }
 
-// The fork, some seconds after its shared cable was given this capacity.
-fn running(capacity: Capacity, seconds: F32) -> World {
-  var wiring = fork()
-  wiring.cables[shared_cable] = Cable { ..wiring.cable(shared_cable), capacity }
+fn running(wiring: Wiring, seconds: F32) -> World {
   var world = World(wiring)
   world.advance(seconds)
   world
@@ -18,7 +15,7 @@ fn running(capacity: Capacity, seconds: F32) -> World {
 
 // The 30 senders split 11 packets a second, so the towns' shares are 3.67 and 7.33 a second.
 test "a bar compares what a town gets with its share, before either is rounded" {
-  world = running(11, 20)
+  world = running(with_cable(fork(), shared_cable, capacity: 11), 20)
   rows = standings(world)
   expect rows.map(row => "{row.fair}") == ["3.6", "7.3"]
   for k, share in [11.0 / 3, 22.0 / 3] {
@@ -29,7 +26,7 @@ test "a bar compares what a town gets with its share, before either is rounded" 
 }
 
 test "the bar of a town that has no share drains as its last packets arrive" {
-  var world = running(90, 20), wiring = copy world.plan().wiring
+  var world = running(fork(), 20), wiring = copy world.plan().wiring
   wiring.cut(shared_cable)
   world.rewire(wiring)
   expect standings(world).all(row => row.percent_of_fair > 100)
@@ -50,10 +47,9 @@ fn expect_shares_as_on_paper(wiring: Wiring) {
 
 test "Fair is the share on paper, at every setting of each scene's Cable 5" {
   set_time_limit(5m)
-  var wiring = each(Scene.all).wiring()
+  wiring = each(Scene.all).wiring()
   for capacity in min_capacity..=max_capacity {
-    wiring.cables[4] = Cable { ..wiring.cable(4), capacity }
-    expect_shares_as_on_paper(wiring)
+    expect_shares_as_on_paper(with_cable(wiring, 4, capacity: capacity))
   }
 }
 
@@ -79,7 +75,7 @@ test "Fair is the share on paper, whatever the cables and the towns" (
 
   wiring.towns.truncate(max_towns)
   for id, capacity in capacities {
-    if edit wiring.cables.get(id) is some(cable) { cable.capacity = capacity }
+    if wiring.cables.has(id) { wiring = with_cable(wiring, id, capacity: capacity) }
   }
 
   expect_shares_as_on_paper(wiring)
@@ -94,7 +90,7 @@ test "Fair is the share on paper at once, whatever sizes the towns are given" (
   set_time_limit(5m)
   var wiring = scene.wiring(), world = World(wiring)
   for (pick, tens) in sizes {
-    wiring.towns[Int(pick) % wiring.towns.size].senders = 10 * tens
+    wiring = with_senders(wiring, Int(pick) % wiring.towns.size, 10 * tens)
     world.rewire(wiring)
     expect world.plan().wiring == wiring
     expect standings(world).map(row => row.fair.units)
@@ -136,7 +132,7 @@ test "after any rewiring, \"no route\" marks just the towns that can't reach the
   steps: List<Step>,
 ) {
   set_time_limit(2m)
-  var world = running(90, 3)
+  var world = running(fork(), 3)
   for step in steps {
     var wiring = copy world.plan().wiring
     match step {
@@ -154,18 +150,15 @@ test "after any rewiring, \"no route\" marks just the towns that can't reach the
 
 // Each town has a cable to itself, whose queue is never empty, and never turns a packet away.
 fn side_by_side() -> World {
-  var wiring = fork()
+  var wiring = with_cable(fork(), 0, capacity: 60, queue_limit: 1200)
+  wiring = with_cable(wiring, 1, capacity: 120, queue_limit: 1200)
   wiring.cut(shared_cable)
-  wiring.cables[0] = Cable { from: 0, to: 2, capacity: 60, queue_limit: 1200 }
-  wiring.cables[1] = Cable { from: 1, to: 2, capacity: 120, queue_limit: 1200 }
   _ = wiring.lay(Cable { from: 3, to: 0 }) catch _ { panic("this can be laid") }
   wiring.towns = [
     Town { home: 0, destination: 2, senders: 2 },
     Town { home: 1, destination: 2, senders: 3 },
   ]
-  var world = World(wiring)
-  world.advance(200)
-  world
+  running(wiring, 200)
 }
 
 // Every allowance ends at 64. A sender hesitates, and only launches 30 or 40 a second when it has
@@ -187,18 +180,12 @@ fn listed(world: World, id: CableId) -> List<(Text, Int)> {
     .map(row => (row.name, row.waiting))
 }
 
-fn World.set_queue(edit self, id: CableId, queue_limit: QueueLimit, kind: QueueKind) {
-  var wiring = copy @plan().wiring
-  wiring.cables[id] = Cable { ..wiring.cable(id), queue_limit, kind }
-  @rewire(wiring)
-}
-
 test "a gauge lists the towns that have a route through its cable, or packets in its queue" {
   var world = World(fork())
   expect listed(world, 1) == [("Sky", 0)]
     and listed(world, shared_cable) == [("Coral", 0), ("Sky", 0)]
 
-  world = running(10, 5)
+  world = running(with_cable(fork(), shared_cable, capacity: 10), 5)
   var wiring = copy world.plan().wiring
   wiring.cut(0)
   world.rewire(wiring)
@@ -212,11 +199,11 @@ test "a gauge lists the towns that have a route through its cable, or packets in
 
 // Coral has 10 senders and Sky has 20, and both have more than their part waiting.
 test "a gauge has what each town keeps and loses when its queue is shrunk" {
-  var world = running(10, 24)
+  var world = running(with_cable(fork(), shared_cable, capacity: 10), 24)
   before = listed(world, shared_cable).map(row => row.1)
   expect before[0] > 10 and before[1] > 20 and world.meter.spill(shared_cable) == 0
 
-  world.set_queue(shared_cable, 30, :take_turns)
+  world.rewire(with_cable(world.plan().wiring, shared_cable, queue_limit: 30, kind: :take_turns))
   expect listed(world, shared_cable) == [("Coral", 10), ("Sky", 20)]
   lost = [before[0] - 10, before[1] - 20]
   expect Report(world, 0).census.returning == lost.sum()
@@ -227,8 +214,9 @@ test "a gauge has what each town keeps and loses when its queue is shrunk" {
 
 test "what a gauge says that a town is losing comes to the sparks that fall on it from there" {
   set_time_limit(2m)
-  var world = running(30, 0), said = [0.0, 0.0], sparks = [0, 0]
-  world.set_queue(shared_cable, 40, each(QueueKind.all))
+  kind = each(QueueKind.all)
+  var world = World(with_cable(fork(), shared_cable, capacity: 30, queue_limit: 40, kind: kind))
+  var said = [0.0, 0.0], sparks = [0, 0]
   for _ in 0..120 * 60 {
     now = world.network.fabric.now
     while world.network.fabric.now == now { world.advance(0.01) }
@@ -261,7 +249,7 @@ test "the chart has the followed sender's allowances, and its own town's average
 }
 
 test "a sender that's added has no sawtooth yet, and the others and the averages keep theirs" {
-  var world = running(90, 20)
+  var world = running(fork(), 20)
   (corals, skys) = (Report(world, 3).followed, Report(world, 12).followed)
   resize_town(edit world, 0, 5)
   expect Report(world, 3).followed == corals and Report(world, 12).followed == skys
@@ -280,7 +268,7 @@ test "a sender that's added has no sawtooth yet, and the others and the averages
 }
 
 test "a sender that takes over packets in flight is allowed 1, and has no sawtooth either" {
-  var world = running(90, 20)
+  var world = running(fork(), 20)
   resize_town(edit world, 0, 5)
   resize_town(edit world, 0, 10)
   added = Report(world, world.network.rolls[0][9]).followed
@@ -288,7 +276,7 @@ test "a sender that takes over packets in flight is allowed 1, and has no sawtoo
 }
 
 test "the ledger is the same just after a town's size has changed, either way" {
-  var world = running(30, 20)
+  var world = running(with_cable(fork(), shared_cable, capacity: 30), 20)
   before = Report(world, 0).census
   for senders in [10, 100, 10] {
     resize_town(edit world, 1, senders)
@@ -298,8 +286,7 @@ test "the ledger is the same just after a town's size has changed, either way" {
 
 test "in Delta, Violet's new senders are allowed 1, and everyone else what they were" {
   set_time_limit(2m)
-  var world = World(Scene.delta.wiring())
-  world.advance(36)
+  var world = running(Scene.delta.wiring(), 36)
   var expected = allowances(world)
   expected[5].grow_by(60, 1)
   resize_town(edit world, 5, 90)

@@ -14,8 +14,8 @@ import ./picture/sparks
 import ./picture/streams
 import ./picture/towns
 import ./report { Report }
-import ./rules/samples { fork, shared_cable }
-import ./rules/wiring { Cable, Capacity, QueueKind, QueueLimit, min_queue }
+import ./rules/samples { fork, shared_cable, with_cable, with_senders }
+import ./rules/wiring { Capacity, QueueKind, QueueLimit, min_queue }
 
 // Places are on a grid that the fork's junctions are on too, so that things often coincide.
 data Spot { column: Column, row: Row }
@@ -56,10 +56,10 @@ fn World.perform(edit self, gesture: Gesture) {
     :found(at) => edits.found_town(edit wiring, at.place(), @plan(), @layout) catch _ { return }
     :resize(pick, capacity, queue_limit, kind) => {
       id = ids.get(Int(pick) % max(ids.size, 1)) else return
-      wiring.cables[id] = Cable { ..wiring.cable(id), capacity, queue_limit, kind }
+      wiring = with_cable(wiring, id, capacity: capacity, queue_limit: queue_limit, kind: kind)
     }
     :cut(pick) => wiring.cut(ids.get(Int(pick) % max(ids.size, 1)) else return)
-    :populate(pick, tens) => wiring.towns[Int(pick) % wiring.towns.size].senders = 10 * tens
+    :populate(pick, tens) => wiring = with_senders(wiring, Int(pick) % wiring.towns.size, 10 * tens)
   }
 
   @rewire(wiring)
@@ -176,9 +176,8 @@ test "the view that shows everything has all that's drawn, and little else" (ges
 
 test "what a shrunk queue sheds counts as lost there, but its coil's eye stays dark" {
   set_time_limit(2m)
-  var world = stage.under_way(:delta), wiring = copy world.plan().wiring
-  wiring.cables[6] = Cable { ..wiring.cable(6), queue_limit: 7 }
-  world.rewire(wiring)
+  var world = stage.under_way(:delta)
+  world.rewire(with_cable(world.plan().wiring, 6, queue_limit: 7))
   expect [0, 1, 2].map(town => F64(world.meter.loss(6, town)).to_fixed(1)) == ["2.0", "4.0", "2.0"]
 
   var sky = Shapes {}

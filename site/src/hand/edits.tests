@@ -1,7 +1,7 @@
 import shading { vec2 }
 import ../picture/towns
 import ../rules/packet { Point }
-import ../rules/samples { fork, shared_cable }
+import ../rules/samples { fork, shared_cable, with_cable }
 import ../scenes { Scene }
 import ../world { World }
 import ./target
@@ -24,9 +24,7 @@ test "a near miss picks the nearest thing, and a drag takes no notice of petals"
 }
 
 test "a stretched coil doesn't hide the town or the coil that it has grown over" {
-  var wiring = Scene.bottleneck.wiring()
-  wiring.cables[2] = Cable { ..wiring.cable(2), queue_limit: 1200 }
-  world = World(wiring)
+  world = World(with_cable(Scene.bottleneck.wiring(), 2, queue_limit: 1200))
   expect target.at(world.layout.hubs[7].at, 12, world) == :hub(7)
   expect target.at(world.layout.coil(3).eye, 12, world) == :coil(3)
 }

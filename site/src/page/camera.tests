@@ -1,6 +1,6 @@
 import test_tabs { BrowserTab, css, wait }
-import ../looking { Lens, discs, lens, stretch }
-import ../rules/wiring { Cable }
+import ../looking { Lens, discs, lens, set_queue_with_twin }
+import ../rules/samples { with_cable }
 import ../scenes { Scene }
 import ./pointer { Tool }
 import ./stage
@@ -76,7 +76,7 @@ test "a scene as it opens, and Show everything, keep all of it clear of the tool
     }
 
     var twin = opened
-    stretch(tab, edit twin, 4, 1200)
+    set_queue_with_twin(tab, edit twin, 4, 1200)
     for (width, height) in [(360, 640), (390, 780), (640, 360), (1300, 720)] {
       tab.resize(width, height)
       wait(34ms)
@@ -135,9 +135,8 @@ test "in a low window, dragging the ground moves the picture and doesn't zoom it
 
 test "what was fitted stays in view as the world plays on, and its petals grow" {
   set_time_limit(5m)
-  var world = stage.under_way(each(Scene.all)), wiring = copy world.plan().wiring
-  wiring.cables[4] = Cable { ..wiring.cable(4), queue_limit: 1200 }
-  world.rewire(wiring)
+  var world = stage.under_way(each(Scene.all))
+  world.rewire(with_cable(world.plan().wiring, 4, queue_limit: 1200))
   Bounds { low, high } = bounds_of(world)
   for _ in 0..120 {
     world.advance(1)

@@ -2,7 +2,7 @@ import shading { vec2 }
 import test_tabs { BrowserTab, css, open_tab }
 import ../looking { fair_column }
 import ../picture/towns
-import ../rules/wiring { Cable }
+import ../rules/samples { with_cable }
 
 with test_tabs
 
@@ -101,9 +101,8 @@ test "the panel lists what each town has waiting in the queue, and is losing the
   tab.click("Take turns")
   tab.type("Queue", "33")
 
-  var twin = stage.under_way(:delta), wiring = copy twin.plan().wiring
-  wiring.cables[9] = Cable { ..wiring.cable(9), queue_limit: 33, kind: :take_turns }
-  twin.rewire(wiring)
+  var twin = stage.under_way(:delta)
+  twin.rewire(with_cable(twin.plan().wiring, 9, queue_limit: 33, kind: :take_turns))
   losses = [0, 3, 5].map(town => F64(twin.meter.loss(9, town)).to_fixed(1))
   expect tab.texts(css(".inspector td"))
     == ["Coral", "12", losses[0], "Aqua", "12", losses[1], "Violet", "9", losses[2]]

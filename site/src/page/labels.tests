@@ -1,6 +1,6 @@
 import shading { Vec2, vec2 }
 import test_tabs { BoundingBox, BrowserTab, css, open_tab }
-import ../looking { Lens, lens, middle, stretch }
+import ../looking { Lens, lens, middle, set_queue_with_twin }
 import ../scenes { Scene }
 import ../world { World }
 
@@ -39,7 +39,7 @@ test "a queue's count is beside its coil's rim, however far that's stretched" {
   viewer.tab.click("One cable")
   var twin = stage.under_way(:bottleneck)
   for limit in [20, 360, 1200] {
-    stretch(viewer.tab, edit twin, 4, limit)
+    set_queue_with_twin(viewer.tab, edit twin, 4, limit)
     expect viewer.tab.texts("Cable 5") == ["20 / {limit}"]
     expect_beside_rim(viewer.tab, twin, 4)
   }
@@ -69,7 +69,7 @@ test "every count is beside its own coil's rim, at any size and any zoom" {
     var twin = World(scene.wiring())
     cable_count = twin.plan().wiring.cables.size
     for id in 0..cable_count {
-      stretch(tab, edit twin, id, [7, 150, 1200][(id + round) % 3])
+      set_queue_with_twin(tab, edit twin, id, [7, 150, 1200][(id + round) % 3])
     }
 
     for turns in [0, 3, 6] {

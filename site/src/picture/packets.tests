@@ -2,8 +2,7 @@
 import shading { vec2 }
 import ../looking { resize_town }
 import ../rules/packet { Point }
-import ../rules/samples { fork, shared_cable }
-import ../rules/wiring { Cable }
+import ../rules/samples { fork, shared_cable, with_cable }
 import ../page/stage
 import ../scenes { Scene }
 import ./shapes { Stroke }
@@ -19,9 +18,8 @@ test "a queue's first bead is at its cable, and its last is at the eye" {
 }
 
 test "when towns take turns, the beads fill the first places, and none ever moves back" {
-  var wiring = fork()
-  wiring.cables[shared_cable] = Cable { ..wiring.cable(shared_cable), kind: :take_turns }
-  var world = World(wiring), places = Map<Ticket, Int>(), overtakings = 0
+  var world = World(with_cable(fork(), shared_cable, kind: :take_turns))
+  var places = Map<Ticket, Int>(), overtakings = 0
   world.advance(15)
   track = world.layout.coil(shared_cable).track
   for _ in 0..600 {

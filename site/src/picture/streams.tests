@@ -4,6 +4,7 @@ import ../looking { Viewer, brightness, is_coral, is_sky }
 import ../page/stage
 import ../rules/packet { Point }
 import ../rules/paper
+import ../rules/samples { with_cable }
 import ../rules/wiring { Cable, Town, Wiring }
 import ../scenes { Scene }
 import ./packets
@@ -141,9 +142,7 @@ test "a town that gets exactly its share fills its outline, and no more" {
 }
 
 test "four equal towns on a cable that carries 13 each have the outline of a stream of 3.25" {
-  var wiring = Scene.bottleneck.wiring()
-  wiring.cables[4] = Cable { ..wiring.cable(4), capacity: 13 }
-  lines = drawn(World(wiring)).lines
+  lines = drawn(World(with_cable(Scene.bottleneck.wiring(), 4, capacity: 13))).lines
   expect not lines.is_empty() and lines.all(rib => (rib.half_width - 3.25 * 0.12).abs() < 0.00001)
 }
 

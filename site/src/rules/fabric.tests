@@ -1,5 +1,5 @@
 // The proofs say when a packet falls home. These say from where and for how long, and try the dice.
-import ./samples { fork, shared_cable }
+import ./samples { fork, shared_cable, with_cable, with_senders }
 import ./wiring { QueueKind, min_queue }
 
 fn after(ticks: Int) -> Fabric {
@@ -22,8 +22,7 @@ test "a full queue turns a packet away at its own junction" {
 }
 
 test "an Early drop queue of 400 turns away a quarter of those that find 250 waiting" {
-  var wiring = fork()
-  wiring.cables[shared_cable] = Cable { from: 2, to: 3, queue_limit: 400, kind: :early_drop }
+  wiring = with_cable(fork(), shared_cable, capacity: 120, queue_limit: 400, kind: :early_drop)
   var fabric = Fabric(wiring), turned_away = 0
   for _ in 0..10_000 {
     while fabric.queue(shared_cable).length() > 250 { fabric.tick() }
@@ -42,9 +41,7 @@ test "an Early drop queue of 400 turns away a quarter of those that find 250 wai
 test "a packet may reach a queue at any tick of its own cable's beat, or of the next one's" {
   (capacity, ticks) = each((10, 6), (11, 6), (20, 3), (25, 3), (30, 2), (59, 2), (60, 1), (400, 1))
   narrow: CableId = each(0, shared_cable)
-  var wiring = fork()
-  wiring.cables[narrow] = Cable { ..wiring.cable(narrow), capacity }
-  var fabric = Fabric(wiring), lags = List.filled(ticks, 0)
+  var fabric = Fabric(with_cable(fork(), narrow, capacity: capacity)), lags = List.filled(ticks, 0)
   for _ in 0..600 {
     lags[fabric.time_crossing(0) - 51] += 1
     expect fabric.time_crossing(2) == 101
@@ -63,23 +60,21 @@ fn Fabric.time_crossing(edit self, from: JunctionId) -> Int {
 }
 
 test "a shrunk queue keeps its first packets, and turns away the rest" {
-  var fabric = after(25), wiring = fork()
+  var fabric = after(25)
   places = List.filled_by(9, _ => fabric.forward(2, 0))
-  wiring.cables[shared_cable] = Cable { ..wiring.cable(shared_cable), queue_limit: 7 }
-  fabric.rewire(wiring)
+  fabric.rewire(with_cable(fork(), shared_cable, queue_limit: 7))
   expect places.map(place => fabric.resettle(place, 0, fork()))
     == places[..7] + List.filled(2, Place.returning(junction, shared_cable, fall))
 }
 
 test "shrinking a Take turns queue twice makes a spark of each packet that's shed, and no other" {
-  var wiring = fork()
-  (wiring.towns[0].senders, wiring.towns[1].senders) = (40, 30)
-  wiring.cables[shared_cable] = Cable { from: 2, to: 3, queue_limit: 120, kind: :take_turns }
+  var wiring = with_senders(with_senders(fork(), 0, 40), 1, 30)
+  wiring = with_cable(wiring, shared_cable, capacity: 120, queue_limit: 120, kind: :take_turns)
   var fabric = Fabric(wiring), sparks = List<Int>()
   towns = List.filled(100, Size(0)) + List.filled(20, Size(1))
   var places = towns.map(town => fabric.forward(2, town))
   for queue_limit in [120, 70, 35] {
-    wiring.cables[shared_cable] = Cable { ..wiring.cable(shared_cable), queue_limit }
+    wiring = with_cable(wiring, shared_cable, queue_limit: queue_limit)
     fabric.rewire(wiring)
     for k, edit place in places { place = fabric.resettle(place, towns[k], wiring) }
     sparks.push(places.count(place => place is :returning(_, some(samples.shared_cable), _)))
@@ -105,14 +100,8 @@ test "a packet on a cable that's cut falls from where it had got to" {
 }
 
 test "a cable with the shortest queue can carry all the shares that are outlined on it" {
-  var wiring = fork()
-  wiring.cables[shared_cable] = Cable {
-    ..wiring.cable(shared_cable),
-    capacity: 400,
-    queue_limit: min_queue,
-    kind: each(QueueKind.all),
-  }
-
+  kind = each(QueueKind.all)
+  wiring = with_cable(fork(), shared_cable, capacity: 400, queue_limit: min_queue, kind: kind)
   var fabric = Fabric(wiring), sent = 0
   expect fabric.plan.town_share(0) + fabric.plan.town_share(1)
     == 400 * fabric.plan.shares.denominator

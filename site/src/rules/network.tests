@@ -1,5 +1,5 @@
 import ./packet { Point }
-import ./samples { fork, shared_cable }
+import ./samples { fork, shared_cable, with_cable, with_senders }
 import ./sender { max_allowance }
 import ./wiring { Cable, Capacity, QueueKind, QueueLimit, Town, min_queue }
 
@@ -75,18 +75,15 @@ fn Network.meddle(edit self, meddling: Meddling) {
   var wiring = copy @fabric.plan.wiring
   match meddling {
     :wait(ticks) => @run(ticks)
-    :pinch(id, capacity) => if edit wiring.cables.get(id) is some(cable) {
-      cable.capacity = capacity
-    }
-    :stretch(id, limit) => if edit wiring.cables.get(id) is some(cable) {
-      cable.queue_limit = limit
-    }
-    :switch(id, kind) => if edit wiring.cables.get(id) is some(cable) { cable.kind = kind }
+    :pinch(id, _) | :stretch(id, _) | :switch(id, _) if not wiring.cables.has(id) => {}
+    :pinch(id, capacity) => wiring = with_cable(wiring, id, capacity: capacity)
+    :stretch(id, limit) => wiring = with_cable(wiring, id, queue_limit: limit)
+    :switch(id, kind) => wiring = with_cable(wiring, id, kind: kind)
     :cut(id) => wiring.cut(id)
     :lay(from, to) => _ = wiring.lay(Cable { from, to }) catch _ { return }
     :drag(junction, x) => wiring.junctions[junction].x = x
     :found_town(home, destination) => wiring.towns.push(Town { home, destination, senders: 3 })
-    :resize(town, senders) => wiring.towns[town % wiring.towns.size].senders = senders
+    :resize(town, senders) => wiring = with_senders(wiring, town % wiring.towns.size, senders)
   }
 
   @rewire(wiring)

@@ -1,6 +1,6 @@
-// Small wirings for tests to share.
-import ./packet { Point }
-import ./wiring { Cable, Town, Wiring }
+// A small wiring for tests to share, and the ways in which they change one.
+import ./packet { CableId, Point }
+import ./wiring { Cable, Capacity, Headcount, QueueKind, QueueLimit, Town, Wiring }
 
 pub const shared_cable = 2
 
@@ -15,5 +15,25 @@ pub fn fork() -> Wiring {
     Town { home: 0, destination: 3, senders: 10 },
     Town { home: 1, destination: 3, senders: 20 },
   ]
+  wiring
+}
+
+// The same wiring, but for those of one cable's settings that are given.
+pub fn with_cable(
+  take wiring: Wiring,
+  id: CableId,
+  capacity: Capacity? = none,
+  queue_limit: QueueLimit? = none,
+  kind: QueueKind? = none,
+) -> Wiring {
+  edit cable = wiring.cables.get(id) else panic("no such cable")
+  cable.capacity = capacity else cable.capacity
+  cable.queue_limit = queue_limit else cable.queue_limit
+  cable.kind = kind else cable.kind
+  wiring
+}
+
+pub fn with_senders(take wiring: Wiring, town: Size, senders: Headcount) -> Wiring {
+  wiring.towns[town].senders = senders
   wiring
 }
