@@ -1,9 +1,9 @@
 import ./looking { resize_town }
 import ./rules/packet { Point }
 import ./rules/paper
-import ./rules/samples { fork, shared_cable, with_cable, with_senders }
+import ./rules/samples { Pick, Tens, fork, shared_cable, with_cable, with_senders }
 import ./rules/wiring {
-  Cable, QueueKind, Town, Wiring, max_cables, max_capacity, max_towns, min_capacity,
+  Cable, Headcount, QueueKind, Town, Wiring, max_cables, max_capacity, max_towns, min_capacity,
 }
 import ./scenes { Scene }
 
@@ -53,14 +53,12 @@ test "Fair is the share on paper, at every setting of each scene's Cable 5" {
   }
 }
 
-type Senders = Int where 1 <= it <= 100
-
 // A number picks one of the junctions that there are.
 test "Fair is the share on paper, whatever the cables and the towns" (
   scene: Scene,
   capacities: List<Capacity>,
   cables: List<(u8, u8)>,
-  towns: List<(u8, u8, Senders)>,
+  towns: List<(u8, u8, Headcount)>,
 ) {
   set_time_limit(5m)
   var wiring = scene.wiring()
@@ -80,8 +78,6 @@ test "Fair is the share on paper, whatever the cables and the towns" (
 
   expect_shares_as_on_paper(wiring)
 }
-
-type Tens = Int where 1 <= it <= 10
 
 test "Fair is the share on paper at once, whatever sizes the towns are given" (
   scene: Scene,
@@ -113,7 +109,6 @@ test "Fair is the share on paper, with the most towns and cables that there can 
   expect_shares_as_on_paper(wiring)
 }
 
-type Pick = Int where 0 <= it < 4
 type Step = wait(ticks: u8) | cut(from: Pick, to: Pick) | lay(from: Pick, to: Pick)
 
 // This knows nothing of the plan's routes.

@@ -14,14 +14,13 @@ import ./picture/sparks
 import ./picture/streams
 import ./picture/towns
 import ./report { Report }
-import ./rules/samples { fork, shared_cable, with_cable, with_senders }
+import ./rules/samples { Tens, fork, shared_cable, with_cable, with_senders }
 import ./rules/wiring { Capacity, QueueKind, QueueLimit, min_queue }
 
 // Places are on a grid that the fork's junctions are on too, so that things often coincide.
 data Spot { column: Column, row: Row }
 type Column = Int where -2 <= it <= 9
 type Row = Int where -4 <= it <= 4
-type Tens = Int where 1 <= it <= 10
 
 fn Spot.place(self) -> Vec2 { vec2(F32(@column * 120), F32(@row * 90)) }
 

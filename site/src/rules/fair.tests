@@ -1,3 +1,5 @@
+import ./samples { Pick }
+
 fn numbered(capacities: [Size]) -> Map<CableId, Size> {
   var by_cable = Map<CableId, Size>()
   for cable, capacity in capacities { by_cable[cable] = capacity }
@@ -35,12 +37,11 @@ test "there's room for the fractions of eight towns that are far larger than any
   share_out(streams, numbered(List.filled(8, 400))).expect_quarters(List.filled(8, 1))
 }
 
-type OneOfFour = Int where 0 <= it < 4
-type Few = Int where 1 <= it <= 9
+type SmallStream = Int where 1 <= it <= 9
 
 // This is the usual definition of max-min fairness.
 test "each stream is held back by a full cable, on which nobody gets more" (
-  wanted: List<(Few, List<OneOfFour>)>,
+  wanted: List<(SmallStream, List<Pick>)>,
   sizes: (u8, u8, u8, u8),
 ) {
   capacities: List<Size> = [sizes.0, sizes.1, sizes.2, sizes.3]

@@ -1,5 +1,5 @@
 import ./packet { Point }
-import ./samples { fork, shared_cable, with_cable, with_senders }
+import ./samples { Pick, fork, shared_cable, with_cable, with_senders }
 import ./sender { max_allowance }
 import ./wiring { Cable, Capacity, QueueKind, QueueLimit, Town, min_queue }
 
@@ -57,8 +57,7 @@ test "a cut sends every packet home, and they go again once it's mended" {
   }
 }
 
-type Pick = Int where 0 <= it < 4
-type Few = Int where 1 <= it <= 30
+type SmallTown = Int where 1 <= it <= 30
 
 type Meddling =
   | wait(ticks: u8)
@@ -69,7 +68,7 @@ type Meddling =
   | lay(from: Pick, to: Pick)
   | drag(junction: Pick, x: u8)
   | found_town(home: Pick, destination: Pick)
-  | resize(town: Pick, senders: Few)
+  | resize(town: Pick, senders: SmallTown)
 
 fn Network.meddle(edit self, meddling: Meddling) {
   var wiring = copy @fabric.plan.wiring
@@ -276,8 +275,8 @@ test "once the student leaves it alone, every packet that has a way gets through
 // ## Towns that are alike
 
 // Round capacities are the ones that keep time with each other.
-data Stage { tens: Tens, queue_limit: ShortQueue, kind: QueueKind }
-type Tens = Int where 1 <= it <= 9
+data Stage { tens: CapacityTens, queue_limit: ShortQueue, kind: QueueKind }
+type CapacityTens = Int where 1 <= it <= 9
 type ShortQueue = Int where min_queue <= it <= 30
 type Crowd = Int where 2 <= it <= 4
 
@@ -343,7 +342,7 @@ fn Network.made(self) -> Int { @senders.sum(sender => sender.made) }
 
 // The model is a list of allowances for each town, which is cut short or padded with ones.
 test "a new size keeps the lowest numbers as they were, and those that are added start afresh" (
-  sizes: List<(Pick, Few, u8)>,
+  sizes: List<(Pick, SmallTown, u8)>,
 ) {
   set_time_limit(2m)
   var network = Network(fork())

@@ -1,25 +1,38 @@
 import random
+import ./samples { Pick }
 import ./wiring { Headcount }
 
 // The towns are Delta's Coral, Sky and Violet.
 const coral = 0
 const sky = 1
 const violet = 2
-const towns: List<Town> = [40, 40, 30].map(senders => Town { home: 0, destination: 1, senders })
+const delta_sizes: List<Headcount> = [40, 40, 30]
 
-fn Queue.set(edit self, queue_limit: QueueLimit, kind: QueueKind) {
-  @refit(Cable { from: 0, to: 1, queue_limit, kind }, towns)
+fn town_with(senders: Headcount) -> Town { Town { home: 0, destination: 1, senders } }
+
+fn Queue.set(
+  edit self,
+  queue_limit: QueueLimit,
+  kind: QueueKind,
+  sizes: [Headcount] = delta_sizes,
+) {
+  @refit(Cable { from: 0, to: 1, queue_limit, kind }, sizes.map(town_with))
 }
 
-// A queue that holds so many packets of each town in turn.
-fn holding(limit: QueueLimit, kind: QueueKind, runs: [(Size, Int)]) -> Queue {
+// A queue that holds a run of so many packets for each town that's named, in that order.
+fn holding(
+  limit: QueueLimit,
+  kind: QueueKind,
+  runs: [(Size, Int)],
+  sizes: [Headcount] = delta_sizes,
+) -> Queue {
   var queue = Queue(limit)
-  queue.set(limit, :first_come)
+  queue.set(limit, :first_come, sizes: sizes)
   for (town, count) in runs {
     for _ in 0..count { expect queue.take_ticket(town, 0) is not none }
   }
 
-  queue.set(limit, kind)
+  queue.set(limit, kind, sizes: sizes)
   queue
 }
 
@@ -85,11 +98,10 @@ test "a town with nothing waiting saves up no turns, and one that was alone owes
 }
 
 test "Take turns goes by a town's new size at once" {
-  var queue = holding(400, :take_turns, [(coral, 200), (sky, 200)]), resized = towns
+  var queue = holding(400, :take_turns, [(coral, 200), (sky, 200)])
   expect towns_of(queue.send(20)).count(town => town == coral) == 10
   for (senders, turns) in [(100, 10), (10, 1), (40, 4)] {
-    resized[coral].senders = senders
-    queue.refit(Cable { from: 0, to: 1, queue_limit: 400, kind: :take_turns }, resized)
+    queue.set(400, :take_turns, sizes: [senders, 40, 30])
     expect towns_of(queue.send(turns + 4)).count(town => town == coral) == turns
   }
 }
@@ -122,17 +134,11 @@ test "of two other towns that tie, the one whose newest came last loses" {
   expect queue.numbers_from(first) == [3, 4, 5, 6] and queue.numbers_from(last) == [0, 1, 2]
 }
 
-// A Take turns queue of 7 for towns of these sizes, which holds a packet for each of `waiting`.
-fn short_queue(sizes: [Headcount], waiting: [Size]) -> Queue {
-  var queue = Queue(7)
-  queue.refit(Cable { from: 0, to: 1, queue_limit: 7, kind: :take_turns }, sizes.map(town_with))
-  for town in waiting { expect queue.take_ticket(town, 0) is not none }
-  queue
-}
+const one_each: List<(Size, Int)> = [(0, 1), (1, 1), (2, 1), (3, 1), (4, 1), (5, 1), (6, 1)]
 
 test "a town's first waiting packet isn't counted against it" {
   third: Headcount = each(10, 50, 100)
-  var queue = short_queue([10, 100, third], [0, 1, 1, 1, 1, 1, 1])
+  var queue = holding(7, :take_turns, [(coral, 1), (sky, 6)], sizes: [10, 100, third])
   expect queue.take_ticket(sky, 0) is none
   expect queue.take_ticket(coral, 0) is none
   expect queue.numbers_from(coral) == [0] and queue.numbers_from(sky) == numbers(1, 7)
@@ -140,14 +146,14 @@ test "a town's first waiting packet isn't counted against it" {
   expect queue.take_ticket(2, 0) is not none
   expect queue.numbers_from(coral) == [0] and queue.numbers_from(sky) == numbers(1, 6)
 
-  queue = short_queue([10, 10, 10, 10, 10, 10, 10, third], [0, 1, 2, 3, 4, 5, 6])
+  queue = holding(7, :take_turns, one_each, sizes: [10, 10, 10, 10, 10, 10, 10, third])
   expect queue.take_ticket(7, 0) is none
 }
 
 test "when seven towns have one packet each, an eighth is turned away, whatever their sizes" (
   sizes: [Headcount; 8],
 ) {
-  var queue = short_queue(sizes, [0, 1, 2, 3, 4, 5, 6])
+  var queue = holding(7, :take_turns, one_each, sizes: sizes)
   expect queue.take_ticket(7, 0) is none
   expect towns_of(queue.line.tickets) == [0, 1, 2, 3, 4, 5, 6]
 }
@@ -165,10 +171,9 @@ test "a Take turns queue that's shrunk sheds by the same rule, where the others 
   expect other.numbers_from(coral) == numbers(0, 70) and other.length() == 70
 }
 
-// ## A slow model, from the ticket's words
+// ## A slow model, from the rules' words in README.md
 
 type Short = Int where min_queue <= it <= 40
-type Pick = Int where 0 <= it < 4
 
 // `arrive` brings a burst from one town, `found` adds a town, and `resize` changes one's size.
 type Step =
@@ -199,8 +204,6 @@ fn Model.chance(self) -> F64 {
   if @cable.kind != :early_drop or @waiting.size < 7 { return 0 }
   (F64(@waiting.size) / F64(@cable.queue_limit) - 0.25) / 0.75 / 2
 }
-
-fn town_with(senders: Headcount) -> Town { Town { home: 0, destination: 1, senders } }
 
 test "every kind of queue keeps the packets that the model does" (
   first: Headcount,
@@ -254,8 +257,7 @@ test "over any stretch in which two towns are waiting, each gets its part to wit
 ) {
   set_time_limit(2m)
   senders = [sizes.0, sizes.1, sizes.2, sizes.3]
-  var queue = Queue(60), rng = random.new(seed)
-  queue.refit(Cable { from: 0, to: 1, queue_limit: 60, kind: :take_turns }, senders.map(town_with))
+  var queue = holding(60, :take_turns, [], sizes: senders), rng = random.new(seed)
 
   // For two towns, what each has sent since each earlier moment of their present stretch.
   var stretches = Map<(Size, Size), List<(Int, Int)>>()

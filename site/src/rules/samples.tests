@@ -1,6 +1,12 @@
-// A small wiring for tests to share, and the ways in which they change one.
+// What tests share: a small wiring, the ways to change one, and the types of some generated inputs.
 import ./packet { CableId, Point }
 import ./wiring { Cable, Capacity, Headcount, QueueKind, QueueLimit, Town, Wiring }
+
+// One of four things, which are few enough that generated steps often pick the same one.
+pub type Pick = Int where 0 <= it < 4
+
+// A town's size as its slider sets it, in tens of senders.
+pub type Tens = Int where 1 <= it <= 10
 
 pub const shared_cable = 2
 
