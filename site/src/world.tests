@@ -30,9 +30,9 @@ type Gesture =
   | draw(from: u8, to: Spot)
   | move(junction: u8, to: Spot)
   | found(at: Spot)
-  | resize(cable: u8, capacity: Capacity, limit: QueueLimit, kind: QueueKind)
+  | refit(cable: u8, capacity: Capacity, limit: QueueLimit, kind: QueueKind)
   | cut(cable: u8)
-  | populate(town: u8, tens: Tens)
+  | resize(town: u8, tens: Tens)
 
 type Gestures = List<Gesture> where it.size <= 12
 
@@ -53,12 +53,12 @@ fn World.perform(edit self, gesture: Gesture) {
     :move(junction, to) =>
       edits.move_junction(edit wiring, hubs[Int(junction) % hubs.size], to.place(), @layout)
     :found(at) => edits.found_town(edit wiring, at.place(), @plan(), @layout) catch _ { return }
-    :resize(pick, capacity, queue_limit, kind) => {
+    :refit(pick, capacity, queue_limit, kind) => {
       id = ids.get(Int(pick) % max(ids.size, 1)) else return
       wiring = with_cable(wiring, id, capacity: capacity, queue_limit: queue_limit, kind: kind)
     }
     :cut(pick) => wiring.cut(ids.get(Int(pick) % max(ids.size, 1)) else return)
-    :populate(pick, tens) => wiring = with_senders(wiring, Int(pick) % wiring.towns.size, 10 * tens)
+    :resize(pick, tens) => wiring = with_senders(wiring, Int(pick) % wiring.towns.size, 10 * tens)
   }
 
   @rewire(wiring)
@@ -114,7 +114,7 @@ fn expect_streams_drawn(world: World) {
 test "whatever the student does, the world goes on and can be drawn" (gestures: Gestures) {
   set_time_limit(5m)
   var world = World(fork())
-  world.perform(:resize(shared_cable, 10, min_queue, :first_come))
+  world.perform(:refit(shared_cable, 10, min_queue, :first_come))
   world.advance(1.5)
   for gesture in gestures {
     world.perform(gesture)

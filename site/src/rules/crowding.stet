@@ -7,9 +7,9 @@ part proofs/crowding
 // Were this ticket put back, it would be the one to go. It's its town's newest, no town would have
 // more beyond its first for each of its senders, and any that would have as much has nothing newer.
 pub spec fn is_rightly_shed(lost: Ticket, kept: Line) -> Bool {
-  lost.town < kept.senders.size and every other in kept.tickets {
-    own = count_for(lost.town, kept.tickets) * kept.senders[other.town]
-    its = (count_for(other.town, kept.tickets) - 1) * kept.senders[lost.town]
+  lost.town < kept.headcounts.size and every other in kept.tickets {
+    own = count_for(lost.town, kept.tickets) * kept.headcounts[other.town]
+    its = (count_for(other.town, kept.tickets) - 1) * kept.headcounts[lost.town]
     if other.town == lost.town {
       other.number < lost.number
     } else {
@@ -27,7 +27,7 @@ spec fn all_beyond_first(towns: Int, line: Line) -> Int {
 // Sheds tickets, one after another, until the rest fit.
 pub fn shed(edit line: Line, limit: Size) {
   claim line.tickets.size == min(old line.tickets.size, limit)
-  claim line.issued == old line.issued and line.senders == old line.senders
+  claim line.issued == old line.issued and line.headcounts == old line.headcounts
   claim old line.tickets.size > limit or line.tickets == old line.tickets
   claim every ticket in line.tickets { (old line.tickets).has(ticket) }
   claim every ticket in old line.tickets {
@@ -56,11 +56,11 @@ pub fn shed_one(edit line: Line) -> Ticket {
 
   // Leaving out each town's first packet, a town that has less than its senders' part of the queue
   // never loses, whatever others send.
-  claim beyond_first(result.town, old line) * line.senders.sum()
-    >= all_beyond_first(line.senders.size, old line) * line.senders[result.town]
+  claim beyond_first(result.town, old line) * line.headcounts.sum()
+    >= all_beyond_first(line.headcounts.size, old line) * line.headcounts[result.town]
 
   index = loser(line)
-  proof has_its_part(line.tickets[index].town, line, line.senders.size)
+  proof has_its_part(line.tickets[index].town, line, line.headcounts.size)
   line.remove(index)
 }
 
@@ -79,10 +79,10 @@ fn loser(line: Line) -> Size {
 
 fn most_crowded(line: Line) -> Size {
   claim count_for(result, line.tickets) > 0
-  claim every town in 0..line.senders.size { is_as_crowded(result, town, line) }
+  claim every town in 0..line.headcounts.size { is_as_crowded(result, town, line) }
 
   var most = line.tickets[0].town
-  for town in 0..line.senders.size {
+  for town in 0..line.headcounts.size {
     invariant count_for(most, line.tickets) > 0
     invariant every other in 0..town { is_as_crowded(most, other, line) }
 
@@ -95,6 +95,6 @@ fn most_crowded(line: Line) -> Size {
 // Whether one town has more waiting beyond its first, for each of its senders, than another has. A
 // town that has nothing waiting is less crowded than any that has something.
 fn is_more_crowded(town: Size, other: Size, line: Line) -> Bool {
-  (line.waiting_from(town) - 1) * line.senders[other]
-    > (line.waiting_from(other) - 1) * line.senders[town]
+  (line.waiting_from(town) - 1) * line.headcounts[other]
+    > (line.waiting_from(other) - 1) * line.headcounts[town]
 }

@@ -174,15 +174,15 @@ fn Fabric.span_of(self, ticks: Int) -> Span { Span { since: @now, until: @now + 
 // ## Rewiring
 
 // A queue keeps as many as still fit in it, and a new one is empty.
-pub spec fn Fabric.is_resized(self, earlier: Fabric) -> Bool {
+pub spec fn Fabric.is_refitted(self, earlier: Fabric) -> Bool {
   every id, cable in @plan.wiring.cables {
-    @queues[id].is_resized(earlier.queues.get(id) else Queue(cable.queue_limit), cable.queue_limit)
+    @queues[id].is_refitted(earlier.queues.get(id) else Queue(cable.queue_limit), cable.queue_limit)
   }
 }
 
 pub fn Fabric.rewire(edit self, wiring: Wiring) {
   claim identical(@plan.wiring, wiring) and @now == old @now
-  claim @is_resized(old self)
+  claim @is_refitted(old self)
 
   @plan = Plan(wiring)
   @queues.retain((id, _) => wiring.cables.has(id))
@@ -194,7 +194,7 @@ pub fn Fabric.rewire(edit self, wiring: Wiring) {
       } else {
         @queues.get(other) is some(queue)
           and queue.is_fit_for(laid, wiring.towns)
-          and queue.is_resized(
+          and queue.is_refitted(
             (old @queues).get(other) else Queue(laid.queue_limit),
             laid.queue_limit,
           )

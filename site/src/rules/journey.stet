@@ -120,7 +120,7 @@ pub spec fn is_just_launched(packet: Packet, sender: Sender, fabric: Fabric) -> 
 
 // A packet that's in flight after a tick has come one step, or has just been launched from its own
 // town, within its sender's allowance.
-pub spec fn has_had_turn(before: Sender, after: Sender, fabric: Fabric) -> Bool {
+pub spec fn has_acted(before: Sender, after: Sender, fabric: Fabric) -> Bool {
   has_moved(before, after, fabric) and every packet in after.in_flight {
     is_just_launched(packet, after, fabric)
       or any earlier in before.in_flight { goes_on(earlier, packet, before.town, fabric) }
@@ -161,10 +161,10 @@ pub spec fn has_kept_packets(before: Sender, after: Sender, fabric: Fabric) -> B
     and every k, packet in before.in_flight { is_kept(packet, after.in_flight[k], fabric) }
 }
 
-// In a tick a sender has its turn, and then any of its packets that has been pushed out falls home.
+// In a tick a sender acts, and then any of its packets that has been pushed out falls home.
 pub spec fn has_had_tick(before: Sender, after: Sender, fabric: Fabric) -> Bool {
-  has_had_turn(before, after, fabric) or any between: Sender {
-    has_had_turn(before, between, fabric) and has_resettled(between, after, fabric)
+  has_acted(before, after, fabric) or any between: Sender {
+    has_acted(before, between, fabric) and has_resettled(between, after, fabric)
   }
 }
 

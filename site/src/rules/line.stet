@@ -2,19 +2,20 @@
 import ./packet { Ticket }
 import ./wiring { Headcount }
 
-// `issued` is the next ticket's number. `senders` and `tallies` have an item for each town.
+// `issued` is the next ticket's number. For each town, `headcounts` has how many senders it has,
+// and `tallies` how many of the tickets.
 pub type Line {
   pub readonly tickets: List<Ticket> = [],
   pub readonly issued: Int = 0,
-  pub readonly senders: List<Headcount> = [],
+  pub readonly headcounts: List<Headcount> = [],
   tallies: List<Int> = [],
 }
   // The tickets are in the order they came, so none is there twice.
   claim every later in 0..@tickets.size {
     every earlier in 0..later { @tickets[earlier].number < @tickets[later].number }
   }
-  claim every ticket in @tickets { ticket.number < @issued and ticket.town < @senders.size }
-  claim @tallies.size == @senders.size
+  claim every ticket in @tickets { ticket.number < @issued and ticket.town < @headcounts.size }
+  claim @tallies.size == @headcounts.size
   claim every town, tally in @tallies { tally == count_for(town, @tickets) }
 
 pub spec fn count_for(town: Int, tickets: [Ticket]) -> Int {
@@ -22,18 +23,18 @@ pub spec fn count_for(town: Int, tickets: [Ticket]) -> Int {
 }
 
 pub fn Line.new() -> Line {
-  claim result.tickets.is_empty() and result.issued == 0 and result.senders.is_empty()
+  claim result.tickets.is_empty() and result.issued == 0 and result.headcounts.is_empty()
 
   Line {}
 }
 
 // Towns are only ever added.
-pub fn Line.set_towns(edit self, senders: [Headcount]) {
-  require senders.size >= @senders.size
-  claim @senders == senders and @tickets == old @tickets and @issued == old @issued
+pub fn Line.set_headcounts(edit self, headcounts: [Headcount]) {
+  require headcounts.size >= @headcounts.size
+  claim @headcounts == headcounts and @tickets == old @tickets and @issued == old @issued
 
-  @tallies.grow_by(senders.size - @senders.size, 0)
-  @senders = senders
+  @tallies.grow_by(headcounts.size - @headcounts.size, 0)
+  @headcounts = headcounts
 }
 
 pub fn Line.waiting_from(self, town: Size) -> Int {
@@ -67,7 +68,7 @@ pub fn Line.first_from(self, town: Size) -> Size {
 
 pub fn Line.join(edit self, town: Size) -> Ticket {
   claim result == Ticket { number: old @issued, town } and @issued == old @issued + 1
-  claim @tickets == old @tickets + [result] and @senders == old @senders
+  claim @tickets == old @tickets + [result] and @headcounts == old @headcounts
 
   ticket = Ticket { number: @issued, town }
   @tickets.push(ticket)
@@ -79,12 +80,12 @@ pub fn Line.join(edit self, town: Size) -> Ticket {
 // One ticket has gone from those that were there, and nothing else has changed.
 pub spec fn Line.is_without(self, gone: Ticket, earlier: Line) -> Bool {
   @issued == earlier.issued
-    and @senders == earlier.senders
+    and @headcounts == earlier.headcounts
     and @tickets.size == earlier.tickets.size - 1
     and (every ticket: Ticket {
       @tickets.has(ticket) == (earlier.tickets.has(ticket) and ticket != gone)
     })
-    and every town in 0..@senders.size {
+    and every town in 0..@headcounts.size {
       count_for(town, @tickets) == count_for(town, earlier.tickets) - Int(town == gone.town)
     }
 }

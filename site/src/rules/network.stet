@@ -13,12 +13,13 @@ part proofs/network
 // packets would travel in clumps, and a full queue would favor those with lucky timing.
 const hesitation_ticks = 12
 
-// `senders` includes those that have gone, and `rolls` says which each town has now.
+// `senders` includes those that have gone, and `rolls` says which each town has now. `order` has
+// their indexes, in the order that they last acted.
 pub type Network {
   pub readonly fabric: Fabric,
   pub readonly senders: List<Sender>,
   pub readonly rolls: List<Roll>,
-  turns: List<Size>,
+  order: List<Size>,
   rng: random.Rng,
 }
   // Each town has just as many senders as the wiring says, which its fair share is worked out for.
@@ -26,9 +27,9 @@ pub type Network {
   claim every k, town in @fabric.plan.wiring.towns { @rolls[k].size == town.senders }
   // However its size is changed, no town has more than 100 senders, counting those that have gone.
   claim every town: Size { @senders.count(sender => sender.town == town) <= 100 }
-  // Each sender has one turn in a tick.
-  claim @turns.size == @senders.size
-  claim every k: Size { @turns.count_of(k) == Int(k < @senders.size) }
+  // Each sender acts once in a tick.
+  claim @order.size == @senders.size
+  claim every k: Size { @order.count_of(k) == Int(k < @senders.size) }
   // Each place in a queue holds exactly one packet, and no other packet is waiting in one.
   claim every cable: CableId {
     every ticket: Ticket {
@@ -59,24 +60,24 @@ pub fn Network.new(wiring: Wiring) -> Network {
     seating.is_just_added(sender, 0) and sender.has_no_packets()
   }
 
-  var senders = List<Sender>(), rolls = List<Roll>(), turns = List<Size>()
+  var senders = List<Sender>(), rolls = List<Roll>(), order = List<Size>()
   seating.fit(edit senders, edit rolls, wiring.towns, 0)
-  add_turns(edit turns, senders.size)
-  Network { fabric: Fabric(wiring), senders, rolls, turns, rng: random.new(1) }
+  extend_order(edit order, senders.size)
+  Network { fabric: Fabric(wiring), senders, rolls, order, rng: random.new(1) }
 }
 
-fn add_turns(edit turns: List<Size>, count: Size) {
-  proved require turns.size <= count and every k: Size { turns.count_of(k) == Int(k < turns.size) }
-  claim turns.size == count and every k: Size { turns.count_of(k) == Int(k < count) }
+fn extend_order(edit order: List<Size>, count: Size) {
+  proved require order.size <= count and every k: Size { order.count_of(k) == Int(k < order.size) }
+  claim order.size == count and every k: Size { order.count_of(k) == Int(k < count) }
 
-  while turns.size < count { turns.push(turns.size) }
+  while order.size < count { order.push(order.size) }
 }
 
 // The events are of the packets that no longer fit their queues.
 pub fn Network.rewire(edit self, wiring: Wiring) -> ignorable List<Event> {
   proved require wiring.keeps_towns_of(@fabric.plan.wiring)
   claim identical(@fabric.plan.wiring, wiring) and @fabric.now == old @fabric.now
-  claim @fabric.is_resized(old @fabric)
+  claim @fabric.is_refitted(old @fabric)
   claim every k, sender in @senders {
     if k < old @senders.size {
       journey.has_kept_packets(old @senders[k], sender, @fabric)
@@ -95,7 +96,7 @@ pub fn Network.rewire(edit self, wiring: Wiring) -> ignorable List<Event> {
   @fabric.rewire(wiring)
   events = resettle_all(edit @senders, @fabric, before)
   seating.fit(edit @senders, edit @rolls, wiring.towns, @fabric.now)
-  add_turns(edit @turns, @senders.size)
+  extend_order(edit @order, @senders.size)
   proof rewiring_keeps_tickets(old @senders, @senders, old @fabric, @fabric)
   events
 }
@@ -123,12 +124,12 @@ fn resettle(edit sender: Sender, fabric: Fabric, before: Wiring, edit events: Li
 
     place = fabric.resettle(sender.in_flight[index].place, sender.town, before)
     if place == sender.in_flight[index].place { continue }
-    report(place, sender.town, edit events)
+    add_event(place, sender.town, edit events)
     sender.move(index, place)
   }
 }
 
-// The senders take turns in a new order each tick, so that none is always first to a free place.
+// The senders act in a new order each tick, so that none is always first to a free place.
 pub fn Network.tick(edit self) -> ignorable List<Event> {
   claim identical(@fabric.plan, old @fabric.plan) and @fabric.now == old @fabric.now + 1
   claim @senders.size == old @senders.size
@@ -145,7 +146,7 @@ pub fn Network.tick(edit self) -> ignorable List<Event> {
 
   var events = List<Event>()
   @fabric.tick()
-  @rng.shuffle(edit @turns)
+  @rng.shuffle(edit @order)
   spec start = @fabric
   prove every cable: CableId {
     every ticket: Ticket {
@@ -154,11 +155,11 @@ pub fn Network.tick(edit self) -> ignorable List<Event> {
     }
   }
 
-  for done, turn in @turns {
+  for done, index in @order {
     invariant @senders.size == old @senders.size and @fabric.is_in_tick_of(start)
     invariant every k, sender in old @senders {
-      if @turns[..done].count_of(k) > 0 {
-        journey.has_had_turn(sender, @senders[k], start)
+      if @order[..done].count_of(k) > 0 {
+        journey.has_acted(sender, @senders[k], start)
       } else {
         identical(@senders[k], sender)
       }
@@ -171,10 +172,10 @@ pub fn Network.tick(edit self) -> ignorable List<Event> {
       }
     }
 
-    prove @turns[..done + 1].count_of(turn) <= 1
-    spec (sender_before, fabric_before) = (@senders[turn], @fabric)
-    take_turn(edit @senders[turn], edit @fabric, edit @rng, edit events)
-    proof turn_holds_all_tick(sender_before, @senders[turn], fabric_before, start)
+    prove @order[..done + 1].count_of(index) <= 1
+    spec (sender_before, fabric_before) = (@senders[index], @fabric)
+    act(edit @senders[index], edit @fabric, edit @rng, edit events)
+    proof acting_holds_all_tick(sender_before, @senders[index], fabric_before, start)
   }
 
   prove every cable: CableId {
@@ -185,7 +186,7 @@ pub fn Network.tick(edit self) -> ignorable List<Event> {
 
   proof called_tickets_are_given_up(old @senders, @senders, start, @fabric)
 
-  // A packet may be pushed out of a queue after its sender has had its turn.
+  // A packet may be pushed out of a queue after its sender has acted.
   spec between = @senders
   if @fabric.has_pushed_out() {
     events.append(resettle_all(edit @senders, @fabric, @fabric.plan.wiring))
@@ -196,14 +197,10 @@ pub fn Network.tick(edit self) -> ignorable List<Event> {
   events
 }
 
-fn take_turn(
-  edit sender: Sender,
-  edit fabric: Fabric,
-  edit rng: random.Rng,
-  edit events: List<Event>,
-) {
+// A sender moves each of its packets on, and may then launch one.
+fn act(edit sender: Sender, edit fabric: Fabric, edit rng: random.Rng, edit events: List<Event>) {
   claim fabric.is_in_tick_of(old fabric)
-  claim journey.has_had_turn(old sender, sender, old fabric)
+  claim journey.has_acted(old sender, sender, old fabric)
   claim journey.took_the_tickets(old sender, sender, old fabric, fabric)
 
   move_packets(edit sender, edit fabric, edit events)
@@ -245,7 +242,7 @@ fn move_packet(edit sender: Sender, index: Size, edit fabric: Fabric, edit event
   match fabric.next_move(sender.in_flight[index].place, sender.town) {
     :stay => {}
     :go(place) => {
-      report(place, sender.town, edit events)
+      add_event(place, sender.town, edit events)
       sender.move(index, place)
     }
     :arrive => {
@@ -262,11 +259,11 @@ fn launch(edit sender: Sender, edit fabric: Fabric, edit events: List<Event>) {
 
   if fabric.plan.streams[sender.town].route.is_empty() { return }
   place = fabric.forward(fabric.plan.wiring.towns[sender.town].home, sender.town)
-  report(place, sender.town, edit events)
+  add_event(place, sender.town, edit events)
   sender.launch(place, fabric.now)
 }
 
-fn report(place: Place, town: Size, edit events: List<Event>) {
+fn add_event(place: Place, town: Size, edit events: List<Event>) {
   match place {
     :traveling(cable, _) => events.push(:departed(cable, town))
     :returning(_, some(cable), _) => events.push(:turned_away(cable, town))

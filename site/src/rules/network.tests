@@ -235,7 +235,7 @@ test "a lone sender has just its allowance in flight at some tick, at each one f
 }
 
 // Time stands still, so no packet lands to make more room or to change the allowance.
-test "given turns enough, a sender uses all of its room, whatever its allowance" {
+test "if it acts often enough, a sender uses all of its room, whatever its allowance" {
   allowance: Int = each(1..=max_allowance)
   var sender = Sender(0), fabric = Fabric(lone_sender())
   while sender.allowance < allowance {
@@ -244,7 +244,7 @@ test "given turns enough, a sender uses all of its room, whatever its allowance"
   }
 
   var rng = random.new(1), events = List<Event>()
-  for _ in 0..400 { take_turn(edit sender, edit fabric, edit rng, edit events) }
+  for _ in 0..400 { act(edit sender, edit fabric, edit rng, edit events) }
   expect sender.allowance == allowance and sender.in_flight.size == allowance
 }
 

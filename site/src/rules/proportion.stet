@@ -20,7 +20,7 @@ pub spec fn is_stretch(ticks: [Service]) -> Bool {
 // The town has so many senders, and its line never runs out.
 pub spec fn is_waiting(town: Size, senders: Size, ticks: [Service]) -> Bool {
   every tick in ticks {
-    tick.after.line.senders.get(town) == senders and count_for(town, tick.after.line.tickets) > 0
+    tick.after.line.headcounts.get(town) == senders and count_for(town, tick.after.line.tickets) > 0
   }
 }
 

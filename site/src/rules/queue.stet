@@ -43,7 +43,7 @@ pub fn Queue.new(limit: QueueLimit) -> Queue {
 pub fn Queue.length(self) -> Int { @line.tickets.size }
 
 pub spec fn Queue.has_settings_of(self, other: Queue) -> Bool {
-  @limit == other.limit and @kind == other.kind and @line.senders == other.line.senders
+  @limit == other.limit and @kind == other.kind and @line.headcounts == other.line.headcounts
 }
 
 pub spec fn Queue.holds(self, ticket: Ticket) -> Bool { @line.tickets.has(ticket) }
@@ -160,7 +160,7 @@ spec fn may_precede(ticket: Ticket, later: Ticket, kind: QueueKind) -> Bool {
 
 // Each town that still has packets waiting has had one called at each of its turns, and no more.
 pub spec fn have_had_turns(called: [Ticket], left: Line, from: Turn, to: Turn) -> Bool {
-  every town, senders in left.senders {
+  every town, senders in left.headcounts {
     count_for(town, left.tickets) == 0
       or count_for(town, called) == to.latest_of(town, senders) - from.latest_of(town, senders)
   }
@@ -214,7 +214,7 @@ fn call_next(edit line: Line, edit last_turn: Turn, kind: QueueKind) -> Ticket {
 
 // As many stay as fit, whatever the kind was before. They're those that have waited longest, unless
 // the towns take turns.
-pub spec fn Queue.is_resized(self, earlier: Queue, limit: QueueLimit) -> Bool {
+pub spec fn Queue.is_refitted(self, earlier: Queue, limit: QueueLimit) -> Bool {
   @limit == limit
     and @called == earlier.called
     and @effort == earlier.effort
@@ -232,15 +232,15 @@ pub spec fn Queue.is_resized(self, earlier: Queue, limit: QueueLimit) -> Bool {
 pub spec fn Queue.is_fit_for(self, cable: Cable, towns: [Town]) -> Bool {
   @limit == cable.queue_limit
     and @kind == cable.kind
-    and @line.senders == towns.map(town => town.senders)
+    and @line.headcounts == towns.map(town => town.senders)
 }
 
 // Takes on a cable's settings, and cancels the tickets that no longer fit.
 pub fn Queue.refit(edit self, cable: Cable, towns: [Town]) {
-  claim @is_fit_for(cable, towns) and @is_resized(old self, cable.queue_limit)
+  claim @is_fit_for(cable, towns) and @is_refitted(old self, cable.queue_limit)
 
   (@limit, @kind) = (cable.queue_limit, cable.kind)
-  @line.set_towns(towns.map(town => town.senders))
+  @line.set_headcounts(towns.map(town => town.senders))
   if @kind == :take_turns { return crowding.shed(edit @line, @limit) }
   while @line.tickets.size > @limit { @line.remove(@line.tickets.size - 1) }
 }

@@ -33,26 +33,26 @@ pub fn Turn.next(self, line: Line) -> Turn {
   require not line.tickets.is_empty()
 
   // No such town misses a turn, or has one twice.
-  claim every town, senders in line.senders {
+  claim every town, senders in line.headcounts {
     count_for(town, line.tickets) == 0
       or result.latest_of(town, senders) == @latest_of(town, senders) + Int(town == result.town)
   }
 
   var soonest: Turn? = none
-  for town, senders in line.senders {
+  for town, senders in line.headcounts {
     invariant if soonest is some(best) {
       best.town < town
-        and best.senders == line.senders[best.town]
+        and best.senders == line.headcounts[best.town]
         and best.number == @latest_of(best.town, best.senders) + 1
     }
 
     invariant every other in 0..town {
       count_for(other, line.tickets) == 0
         or (soonest is some(best)
-          and line.senders[other] > 0
+          and line.headcounts[other] > 0
           and (best.town == other
-            or best.latest_of(other, line.senders[other])
-              <= @latest_of(other, line.senders[other])))
+            or best.latest_of(other, line.headcounts[other])
+              <= @latest_of(other, line.headcounts[other])))
     }
 
     if line.waiting_from(town) == 0 { continue }
@@ -61,7 +61,7 @@ pub fn Turn.next(self, line: Line) -> Turn {
       proof is_before_just_later_numbers(best, turn)
       if best.is_before(turn) { continue }
       proof is_before_just_later_numbers(turn, best)
-      prove every other, size in line.senders {
+      prove every other, size in line.headcounts {
         size == 0 or turn.latest_of(other, size) <= best.latest_of(other, size)
       }
     }
@@ -70,7 +70,7 @@ pub fn Turn.next(self, line: Line) -> Turn {
   }
 
   turn = soonest else panic("some town has a packet waiting")
-  prove every town, senders in line.senders {
+  prove every town, senders in line.headcounts {
     senders == 0 or @latest_of(town, senders) <= turn.latest_of(town, senders)
   } by {
     later_turns_count_more(self, turn, town, senders)

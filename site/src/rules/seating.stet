@@ -36,7 +36,7 @@ pub spec fn is_just_added(sender: Sender, now: Tick) -> Bool {
 }
 
 // Once its town has this size, a sender has gone just if its number is too high, and otherwise has
-// the seat and the pace that it had. One that had gone before may have handed over to a new one.
+// the seat and the pace that it had. If it had gone before, a new one may have taken over.
 pub spec fn is_reseated(before: Sender, after: Sender, size: Int, now: Tick) -> Bool {
   match before.seat {
     some(seat) => after.has_pace_of(before)
@@ -85,7 +85,7 @@ pub fn fit(edit senders: List<Sender>, edit rolls: List<Roll>, towns: [Town], no
 }
 
 // One town's roll has changed its size, and no other town's senders have been touched.
-spec fn is_resized(
+spec fn is_town_resized(
   town: Size,
   before: [Sender],
   after: [Sender],
@@ -111,7 +111,8 @@ spec fn is_resized(
 fn shrink(edit senders: List<Sender>, edit rolls: List<Roll>, town: Size, size: Size, now: Tick) {
   proved require town < rolls.size and size <= rolls[town].size and are_seated(senders, rolls)
   proved require are_few(senders)
-  claim is_resized(town, old senders, senders, old rolls, rolls, now) and rolls[town].size == size
+  claim is_town_resized(town, old senders, senders, old rolls, rolls, now)
+    and rolls[town].size == size
 
   while rolls[town].size > size { senders[rolls[town].remove(rolls[town].size - 1)].leave() }
 }
@@ -119,7 +120,8 @@ fn shrink(edit senders: List<Sender>, edit rolls: List<Roll>, town: Size, size: 
 fn grow(edit senders: List<Sender>, edit rolls: List<Roll>, town: Size, size: Size, now: Tick) {
   proved require town < rolls.size and size >= rolls[town].size and are_seated(senders, rolls)
   proved require size <= max_senders and are_few(senders)
-  claim is_resized(town, old senders, senders, old rolls, rolls, now) and rolls[town].size == size
+  claim is_town_resized(town, old senders, senders, old rolls, rolls, now)
+    and rolls[town].size == size
 
   while rolls[town].size < size {
     proof seated_below(senders, rolls, town, rolls[town].size)
@@ -131,7 +133,7 @@ fn grow(edit senders: List<Sender>, edit rolls: List<Roll>, town: Size, size: Si
 // Returns the new sender's index. The list only grows when none of the town's senders has gone.
 fn add(edit senders: List<Sender>, town: Size, seat: Seat) -> Size {
   if least_busy_gone(senders, town) is some(index) {
-    senders[index].hand_over(seat)
+    senders[index].take_over(seat)
     return index
   }
 

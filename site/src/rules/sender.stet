@@ -89,9 +89,9 @@ pub fn Sender.leave(edit self) {
   @seat = none
 }
 
-// A new sender takes over the books of one that has gone, with any packets that are at home or in
-// flight. So the ledger forgets nothing, and those that have gone don't pile up.
-pub fn Sender.hand_over(edit self, seat: Seat) {
+// A new sender, in this seat, takes over the books of one that has gone, with any packets that are
+// at home or in flight. So the ledger forgets nothing, and those that have gone don't pile up.
+pub fn Sender.take_over(edit self, seat: Seat) {
   proved require @has_gone()
   claim @seat == seat and @is_new() and @has_packets_of(old self) and @in_flight == old @in_flight
 

@@ -62,7 +62,7 @@ test "a sender that has gone sends again what came back, and makes nothing new" 
 test "a sender that takes over another's books starts from an allowance of 1" {
   var sender = after_rounds(5)
   sender.leave()
-  sender.hand_over(Seat { number: 7, since: 40 })
+  sender.take_over(Seat { number: 7, since: 40 })
   fill(edit sender, 40)
   expect sender.allowance == 1 and sender.in_flight.map(packet => packet.number) == [15]
   expect sender.delivered.count == 15
@@ -73,7 +73,7 @@ test "a sender that takes over another's books first sends what that one left at
   sender.launch(somewhere, 10)
   sender.leave()
   sender.take_back(0, 20)
-  sender.hand_over(Seat { number: 7, since: 40 })
+  sender.take_over(Seat { number: 7, since: 40 })
   fill(edit sender, 40)
   expect sender.in_flight.map(packet => packet.number) == [15] and sender.made == 16
   expect sender.allowance == 1 and sender.halved_at is none
@@ -83,7 +83,7 @@ test "a sender that takes over packets in flight launches nothing until it has r
   var sender = after_rounds(5)
   fill(edit sender, 10)
   sender.leave()
-  sender.hand_over(Seat { number: 7, since: 40 })
+  sender.take_over(Seat { number: 7, since: 40 })
   expect (sender.allowance, sender.in_flight.size) == (1, 6)
 
   // They're its own now, so their deliveries raise its allowance.

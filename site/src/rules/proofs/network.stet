@@ -84,7 +84,7 @@ proof fn one_more_has_moved(
   }
 }
 
-// Once everyone has had a turn, nobody is still waiting with a ticket that has been called.
+// Once every sender has acted, nobody is still waiting with a ticket that has been called.
 proof fn called_tickets_are_given_up(
   before: [Sender],
   after: [Sender],
@@ -92,7 +92,7 @@ proof fn called_tickets_are_given_up(
   end: Fabric,
 ) {
   require before.size == after.size and end.is_in_tick_of(start)
-  require every k, sender in before { journey.has_had_turn(sender, after[k], start) }
+  require every k, sender in before { journey.has_acted(sender, after[k], start) }
   claim every cable: CableId {
     every ticket: Ticket {
       if start.has_called(cable, ticket) { holders(after, cable, ticket) == 0 }
@@ -113,7 +113,7 @@ proof fn called_ticket_is_given_up(
   cable: CableId,
   ticket: Ticket,
 ) {
-  require journey.has_had_turn(before, after, fabric) and fabric.has_called(cable, ticket)
+  require journey.has_acted(before, after, fabric) and fabric.has_called(cable, ticket)
   claim journey.holders(after, cable, ticket) == 0
 }
 
@@ -195,11 +195,12 @@ proof fn kept_holders(
   if after.size > 0 { kept_holders(before[1..], after[1..], fabric, cable, ticket) }
 }
 
-// A turn is judged by the plan, the time and the tickets called, which stay the same all tick.
-proof fn turn_holds_all_tick(before: Sender, after: Sender, one: Fabric, other: Fabric) {
+// What a sender does is judged by the plan, the time and the tickets called, which stay the same
+// all tick.
+proof fn acting_holds_all_tick(before: Sender, after: Sender, one: Fabric, other: Fabric) {
   require one.is_in_tick_of(other) or other.is_in_tick_of(one)
-  require journey.has_had_turn(before, after, one)
-  claim journey.has_had_turn(before, after, other)
+  require journey.has_acted(before, after, one)
+  claim journey.has_acted(before, after, other)
 
   prove every cable: CableId {
     every ticket: Ticket {
