@@ -5,13 +5,19 @@ import ../layout/layout { Layout, Pipe, cable_width_per_rate, to_point }
 import ../rules/packet { CableId }
 import ../rules/plan { Plan }
 import ../rules/wiring {
-  Cable, Capacity, JunctionId, QueueLimit, Refusal, Town, Wiring, max_capacity, max_towns,
-  min_capacity,
+  Cable, Capacity, JunctionId, QueueLimit, Refusal, Town, Wiring, max_capacity, max_senders,
+  max_towns, min_capacity,
 }
 
 // Junctions stay this far apart, so that there's room for a cable between them.
 const elbow_room: F32 = 110
 const new_town_senders = 40
+
+pub const min_slider_senders = 10
+pub const slider_step = 10
+
+// The headcounts that a town's slider offers.
+pub type SliderSenders = Int where min_slider_senders <= it <= max_senders and it % slider_step == 0
 
 pub data Drag { from: Vec2, to: Vec2 }
 

@@ -1,12 +1,10 @@
 // The chosen cable's figures, with sliders that do what dragging it does, and its queue's kind.
 // Or else the chosen town, with a slider for its size.
 import extra/data_table { column }
+import ../hand/edits { min_slider_senders, slider_step }
 import ../picture/colors { hue_of }
 import ../report { Gauge, Standing, Visitor }
-import ../rules/wiring {
-  QueueKind, max_capacity, max_queue, max_senders, min_capacity, min_queue, min_senders,
-  senders_step,
-}
+import ../rules/wiring { QueueKind, max_capacity, max_queue, max_senders, min_capacity, min_queue }
 import ./stage
 
 table how_it_works(kind: QueueKind) -> Str {
@@ -94,9 +92,9 @@ pub view TownInspector(row: Standing) {
       <input
         type="range"
         aria-label="Senders"
-        min={min_senders}
+        min={min_slider_senders}
         max={max_senders}
-        step={senders_step}
+        step={slider_step}
         value={row.senders}
         on.input={stage.set_senders(row.town, value)}
       />

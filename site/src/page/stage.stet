@@ -3,13 +3,13 @@ import browser
 import graphics
 import shading { Vec2, vec2 }
 import extra/gestures { Motion, Placement }
-import ../hand/edits
+import ../hand/edits { SliderSenders }
 import ../hand/target { Target }
 import ../picture/marks { Marks }
 import ../picture/painter { Painter }
 import ../report { Report }
 import ../rules/packet { CableId }
-import ../rules/wiring { Cable, Capacity, JunctionId, QueueKind, QueueLimit, TownSize, Wiring }
+import ../rules/wiring { Cable, Capacity, JunctionId, QueueKind, QueueLimit, Wiring }
 import ../scenes { Scene }
 import ../world { World }
 import ./camera
@@ -194,7 +194,7 @@ pub fn found_town(place: Vec2) {
   rewire(wiring)
 }
 
-pub fn set_senders(town: Size, senders: TownSize) {
+pub fn set_senders(town: Size, senders: SliderSenders) {
   var wiring = copy @world.plan().wiring
   wiring.towns[town].senders = senders
   rewire(wiring)

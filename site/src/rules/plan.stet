@@ -31,7 +31,7 @@ pub type Plan {
     if stream.route.is_empty() {
       @shares.numerators[k] == 0
     } else {
-      stream.senders == 0 or any id, cable in @wiring.cables {
+      any id, cable in @wiring.cables {
         fair.is_bottleneck(id, cable.capacity, k, @streams, @shares)
       }
     }
@@ -39,7 +39,7 @@ pub type Plan {
   // So nobody is starved. Each is due as much as if everyone shared the narrowest cable there can
   // be.
   claim every k, stream in @streams {
-    if stream.senders > 0 and not stream.route.is_empty() {
+    if not stream.route.is_empty() {
       @shares.numerators[k] * fair.everyone(@streams) >= min_capacity * @shares.denominator
     }
   }
@@ -56,13 +56,13 @@ pub fn Plan.new(take wiring: Wiring) -> Plan {
   capacities = capacities_of(wiring)
   shares = fair.share_out(streams, capacities)
   prove every k, stream in streams {
-    if stream.senders > 0 and not stream.route.is_empty() {
+    if not stream.route.is_empty() {
       any id, cable in wiring.cables { fair.is_bottleneck(id, cable.capacity, k, streams, shares) }
     }
   }
 
   prove every k in 0..streams.size {
-    if streams[k].senders > 0 and not streams[k].route.is_empty() {
+    if not streams[k].route.is_empty() {
       shares.numerators[k] * fair.everyone(streams) >= min_capacity * shares.denominator
     }
   } by {

@@ -2,11 +2,12 @@
 // of its senders in every round, evenly spaced. A town that has nothing waiting misses its turn. So
 // all that a queue has to remember is the last turn that was taken.
 import ./line { Line, count_for }
+import ./wiring { Headcount }
 
 part proofs/rota
 
 // This turn comes after `number / senders` rounds.
-pub data Turn { town: Size, senders: Int, number: Int } where senders >= 1
+pub data Turn { town: Size, senders: Headcount, number: Int }
 
 pub const first_turn = Turn { town: 0, senders: 1, number: 0 }
 
@@ -21,7 +22,7 @@ pub spec fn Turn.latest_of(self, town: Int, senders: Int) -> Int {
   (@number * senders - Int(town > @town)).floor_div(@senders)
 }
 
-fn Turn.next_of(self, town: Size, senders: Size) -> Turn {
+fn Turn.next_of(self, town: Size, senders: Headcount) -> Turn {
   claim result.town == town and result.senders == senders
   claim result.number == @latest_of(town, senders) + 1
 
@@ -49,7 +50,6 @@ pub fn Turn.next(self, line: Line) -> Turn {
     invariant every other in 0..town {
       count_for(other, line.tickets) == 0
         or (soonest is some(best)
-          and line.headcounts[other] > 0
           and (best.town == other
             or best.latest_of(other, line.headcounts[other])
               <= @latest_of(other, line.headcounts[other])))
@@ -62,7 +62,7 @@ pub fn Turn.next(self, line: Line) -> Turn {
       if best.is_before(turn) { continue }
       proof is_before_just_later_numbers(turn, best)
       prove every other, size in line.headcounts {
-        size == 0 or turn.latest_of(other, size) <= best.latest_of(other, size)
+        turn.latest_of(other, size) <= best.latest_of(other, size)
       }
     }
 
@@ -71,7 +71,7 @@ pub fn Turn.next(self, line: Line) -> Turn {
 
   turn = soonest else panic("some town has a packet waiting")
   prove every town, senders in line.headcounts {
-    senders == 0 or @latest_of(town, senders) <= turn.latest_of(town, senders)
+    @latest_of(town, senders) <= turn.latest_of(town, senders)
   } by {
     later_turns_count_more(self, turn, town, senders)
   }

@@ -6,11 +6,7 @@ pub const max_capacity = 400
 pub const max_queue = 1200
 pub const max_cables = 32
 pub const max_towns = 8
-
-// The sizes that a student can give a town.
-pub const min_senders = 10
 pub const max_senders = 100
-pub const senders_step = 10
 
 // Every packet passes through its cable's queue, which has to last the fastest cable for a tick.
 pub const min_queue = max_capacity.ceil_div(ticks_per_second)
@@ -23,8 +19,9 @@ pub type JunctionId = Size
 // In packets a second.
 pub type Capacity = Int where min_capacity <= it <= max_capacity
 pub type QueueLimit = Int where min_queue <= it <= max_queue
+
+// How many senders a town has. The rules hold for any of these, though its slider offers only some.
 pub type Headcount = Int where 1 <= it <= max_senders
-pub type TownSize = Int where min_senders <= it <= max_senders and it % senders_step == 0
 
 // The kind decides the order in which packets leave a queue, and which are turned away.
 pub table QueueKind | title: Str {

@@ -7,13 +7,13 @@ spec fn Turn.precedes(self, other: Turn) -> Bool {
   own < its or (own == its and @town < other.town)
 }
 
-proof fn later_turns_count_more(earlier: Turn, later: Turn, town: Int, senders: Int) {
-  require not later.precedes(earlier) and senders >= 0
-  claim senders == 0 or earlier.latest_of(town, senders) <= later.latest_of(town, senders)
+proof fn later_turns_count_more(earlier: Turn, later: Turn, town: Int, senders: Headcount) {
+  require not later.precedes(earlier)
+  claim earlier.latest_of(town, senders) <= later.latest_of(town, senders)
 
   spec count = earlier.latest_of(town, senders)
   prove earlier.number * later.senders * senders <= later.number * earlier.senders * senders
-  prove senders == 0 or count * later.senders <= later.number * senders - Int(town > later.town)
+  prove count * later.senders <= later.number * senders - Int(town > later.town)
 }
 
 proof fn is_before_just_later_numbers(turn: Turn, other: Turn) {
