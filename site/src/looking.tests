@@ -124,7 +124,6 @@ pub fn discs(world: World) -> List<Disc> {
   }
 
   for sender, petal in towns.petals(world) {
-    if world.network.senders[sender].has_gone() { continue }
     all.push(Disc { thing: :sender(sender), middle: petal.tip, radius: 0 })
   }
 

@@ -26,7 +26,6 @@ fn Candidate.is_before(self, other: Candidate) -> Bool {
 pub fn at(place: Vec2, slack: F32, world: World) -> Target {
   var candidates = handles(place, world.layout)
   for sender, petal in towns.petals(world) {
-    if world.network.senders[sender].has_gone() { continue }
     candidates.push(Candidate {
       thing: :sender(sender),
       radius: tip_radius,

@@ -30,7 +30,7 @@ pub fn bounds_of(world: World) -> Bounds {
     bounds.include(coil.crown.at + coil.crown.heading * count_margin, 0)
   }
 
-  for petal in towns.petals(world) { bounds.include(petal.farthest, least_margin) }
+  for _, petal in towns.petals(world) { bounds.include(petal.farthest, least_margin) }
 
   bounds
 }

@@ -93,7 +93,7 @@ test "the keyboard can zoom, and follow any sender" {
   (viewer, twin) = (looking.open(:bottleneck), stage.under_way(:bottleneck))
   viewer.draw()
   var typist = Typist(viewer)
-  tips = towns.petals(twin)[50..100].map(petal => petal.tip)
+  tips = towns.petals(twin).values()[50..100].map(petal => petal.tip)
   typist.press_at(tips[25], "enter")
 
   // The arrows stop a few pixels from that tip, where another may be nearer.

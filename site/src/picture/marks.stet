@@ -8,14 +8,14 @@ import ../rules/packet { CableId }
 import ../rules/wiring { JunctionId }
 import ../world { World }
 import ./shapes { Shapes }
-import ./towns { Petal }
+import ./towns { Petals }
 
 const chalk = rgb(0.65, 0.8, 1.1)
 
 // The sketch is of a cable that's being drawn, from a junction to the pointer.
 pub data Marks { hovered: Target, selected: CableId?, followed: Size, sketch: (JunctionId, Vec2)? }
 
-pub fn Marks.draw(self, edit shapes: Shapes, world: World, petals: [Petal]) {
+pub fn Marks.draw(self, edit shapes: Shapes, world: World, petals: Petals) {
   outline(edit shapes, @hovered, world, petals, chalk.with_alpha(0.45))
   outline(edit shapes, :sender(@followed), world, petals, chalk.opaque())
   if @selected is some(id) {
@@ -31,7 +31,7 @@ pub fn Marks.draw(self, edit shapes: Shapes, world: World, petals: [Petal]) {
 // This goes around the sender that's being followed, and each of its packets.
 pub fn circle(edit shapes: Shapes, at: Vec2) { shapes.ring(at, 7, 1.3, chalk.opaque()) }
 
-fn outline(edit shapes: Shapes, thing: Target, world: World, petals: [Petal], color: Rgba) {
+fn outline(edit shapes: Shapes, thing: Target, world: World, petals: Petals, color: Rgba) {
   layout = world.layout
   match thing {
     :coil(id) => if layout.coils.get(id) is some(coil) {
@@ -44,9 +44,7 @@ fn outline(edit shapes: Shapes, thing: Target, world: World, petals: [Petal], co
     }
     :hub(junction) =>
       shapes.ring(layout.hubs[junction].at, layout.hubs[junction].radius + 2, 1.6, color)
-    :sender(index) => if not world.network.senders[index].has_gone() {
-      circle(edit shapes, petals[index].tip)
-    }
+    :sender(index) => if petals.get(index) is some(petal) { circle(edit shapes, petal.tip) }
     :ground => {}
   }
 }

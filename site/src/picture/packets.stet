@@ -7,17 +7,18 @@ import ./marks
 import ./shapes { Shapes }
 import ./sparks
 import ./streams
-import ./towns { Petal }
+import ./towns { Perch, Petals }
 
 // A packet is eased from where it was to where it is for this long, so that it doesn't jump.
 const launch_ticks: F32 = 22
 const joining_ticks: F32 = 9
 
 // Sparks go in the `sky`, which is drawn over everything else.
-pub fn draw(edit shapes: Shapes, edit sky: Shapes, world: World, petals: [Petal], followed: Size) {
+pub fn draw(edit shapes: Shapes, edit sky: Shapes, world: World, petals: Petals, followed: Size) {
   for k, sender in world.network.senders {
+    perch = towns.perch(k, world, petals)
     for packet in sender.in_flight {
-      at = draw_one(edit shapes, edit sky, world, packet, k, petals[k])
+      at = draw_one(edit shapes, edit sky, world, packet, k, perch)
       if k == followed { marks.circle(edit sky, at) }
     }
   }
@@ -30,25 +31,25 @@ fn draw_one(
   world: World,
   packet: Packet,
   sender: Size,
-  petal: Petal,
+  perch: Perch,
 ) -> Vec2 {
   town = world.network.senders[sender].town
   seed = seed_of(packet.number, sender)
   launch = smoothstep(0, launch_ticks, world.ticks_since(packet.launched_at))
   match packet.place {
     :waiting(cable, ticket, since) => {
-      at = petal.toward(bead_at(world, cable, ticket, since), launch)
+      at = perch.toward(bead_at(world, cable, ticket, since), launch)
       shapes.dot(at, 1.2 + 1.4 * launch, (color_of(town) * 1.25).opaque())
       at
     }
     :traveling(cable, span) => {
       (on_lane, heading) = pulse_at(world, cable, town, span, seed)
-      at = petal.toward(on_lane, launch)
+      at = perch.toward(on_lane, launch)
       pulse(edit shapes, at, heading * launch, color_of(town))
       at
     }
     :returning(from, queue, span) => {
-      flight = sparks.flight(world, from, queue, petal.tip, seed)
+      flight = sparks.flight(world, from, queue, perch.at, seed)
       sparks.draw(edit sky, flight, world.progress(span))
       flight.at(world.progress(span))
     }

@@ -75,7 +75,9 @@ test "every packet in flight is drawn once: in its town's color, or as a spark b
   for k, sender in world.network.senders {
     for packet in sender.in_flight {
       if packet.place is :returning(from, queue, span) {
-        path = sparks.flight(world, from, queue, petals[k].tip, seed_of(packet.number, k))
+        heart = world.layout.hubs[world.plan().wiring.towns[sender.town].home].at
+        home = if sender.has_gone() { heart } else { petals[k].tip }
+        path = sparks.flight(world, from, queue, home, seed_of(packet.number, k))
         heads.push(path.at(world.progress(span)))
       } else {
         owners.push(sender.town)
