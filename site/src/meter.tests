@@ -16,6 +16,13 @@ test "steady traffic is measured at its rate, for its own town and cable" {
   expect meter.rate(shared_cable, 0, 0) == 0 and meter.reading(0).rate == 0 and meter.spill(2) == 0
 }
 
+test "a packet that's shed by a rewiring is a loss, but not a spill" {
+  var meter = Meter()
+  meter.record([], Plan(fork()))
+  meter.record_rewiring([:turned_away(shared_cable, 1)])
+  expect is_near(meter.loss(shared_cable, 1), 0.4) and meter.spill(shared_cable) == 0
+}
+
 test "a burst moves down the cable with its packets" {
   plan = Plan(fork())
   var meter = Meter()

@@ -44,7 +44,7 @@ pub fn World.rewire(edit self, wiring: Wiring) {
   claim identical(@plan().wiring, wiring)
 
   events = @network.rewire(wiring)
-  @meter.record_losses(events)
+  @meter.record_rewiring(events)
   @layout = Layout(@plan())
 }
 
