@@ -1,7 +1,5 @@
 // The figures that the page shows in words and charts.
 import fields
-import shading { Vec2 }
-import ./layout/track { Gate }
 import ./picture/colors { hue_of }
 import ./rules/fair { Shares, Stream }
 import ./rules/line { count_for }
@@ -243,7 +241,6 @@ pub data Gauge {
   waiting: Int,
   visitors: List<Visitor>,
   is_on_a_route: Bool,
-  crown: Gate,
 }
 
 pub fn Gauge.wait_seconds(self) -> F64 { F64(@waiting) / F64(@capacity) }
@@ -270,14 +267,12 @@ fn gauges(world: World) -> List<Gauge> {
     waiting: world.network.fabric.queue(id).length(),
     visitors: visitors(world, id),
     is_on_a_route: world.plan().streams.any(stream => stream.route.has(id)),
-    crown: world.layout.coil(id).crown,
   })
 }
 
 pub data Report {
   census: Census,
   standings: List<Standing>,
-  homes: List<Vec2>,
   gauges: List<Gauge>,
   followed: Followed,
 }
@@ -290,7 +285,6 @@ pub fn Report.new(world: World, followed: Size) -> Report {
   Report {
     census: census(world.network.senders),
     standings: standings(world),
-    homes: world.plan().wiring.towns.map(town => world.layout.hubs[town.home].at),
     gauges: gauges(world),
     followed: follow(world, followed),
   }

@@ -10,9 +10,10 @@ const least_scale = 0.45
 pub view Labels() {
   <div class="labels" class.crowded={stage.placement.scale < least_scale}>
     for gauge in stage.figures.gauges key gauge.id {
+      crown = stage.anchors.crown(gauge.id)
       <Label
-        at={gauge.crown.at}
-        toward={gauge.crown.heading}
+        at={crown.at}
+        toward={crown.heading}
         class="count"
         aria-label="Cable {gauge.id + 1}"
         class.idle={gauge.waiting < 5}
@@ -23,7 +24,7 @@ pub view Labels() {
     }
     for row in stage.figures.standings key row.town {
       <Label
-        at={stage.figures.homes[row.town]}
+        at={stage.anchors.home(row.town)}
         class="town"
         aria-label="Follow {row.name}"
         on.click={stage.select_town(row.town)}

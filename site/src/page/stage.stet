@@ -5,6 +5,7 @@ import shading { Vec2, vec2 }
 import extra/gestures { Motion, Placement }
 import ../hand/edits { SliderSenders }
 import ../hand/target { Target }
+import ../layout/anchors { Anchors }
 import ../picture/marks { Marks }
 import ../picture/painter { Painter }
 import ../report { Report }
@@ -36,6 +37,7 @@ pub var world = under_way(:delta)
 pub var selection = Selection.nothing
 pub var followed: Size = first_followed
 pub var figures = Report(@world, first_followed)
+pub var anchors = Anchors(@world.plan().wiring, @world.layout)
 var shelved = Map<Scene, World>()
 var framed = camera.bounds_of(@world)
 var chosen_placement: Placement? = none
@@ -69,7 +71,10 @@ task refresh_figures {
   }
 }
 
-fn refresh() { @figures = Report(@world, @followed) }
+fn refresh() {
+  @figures = Report(@world, @followed)
+  @anchors = Anchors(@world.plan().wiring, @world.layout)
+}
 
 // The scene that's left stands still until the student comes back to it.
 pub fn open(chosen: Scene) {
