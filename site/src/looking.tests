@@ -1,4 +1,5 @@
-// Helpers for tests that open the page with a GPU, and look at places in its world.
+// Helpers for tests that look at a world, or that open the page with a GPU and look at places in
+// it.
 import shading { Vec2, vec2 }
 import test_tabs { BoundingBox, BrowserTab, TestColor, css, open_blank_tab, wait }
 import extra/gestures { Placement }
@@ -8,7 +9,7 @@ import ./page/stage
 import ./picture/towns
 import ./rules/packet { CableId }
 import ./rules/samples { with_cable, with_senders }
-import ./rules/wiring { Headcount, QueueLimit }
+import ./rules/wiring { Headcount, QueueLimit, Wiring }
 import ./scenes { Scene }
 import ./world { World }
 
@@ -101,6 +102,12 @@ pub fn set_queue_with_twin(tab: BrowserTab, edit twin: World, id: CableId, limit
   tab.press_in("Cable {id + 1}", "enter")
   tab.type("Queue", "{limit}")
   twin.rewire(with_cable(twin.plan().wiring, id, queue_limit: limit))
+}
+
+pub fn running(wiring: Wiring, seconds: F32) -> World {
+  var world = World(wiring)
+  world.advance(seconds)
+  world
 }
 
 pub fn resize_town(edit world: World, town: Size, senders: Headcount) {

@@ -13,7 +13,7 @@ import ./picture/shapes { Shapes }
 import ./picture/sparks
 import ./picture/streams
 import ./picture/towns
-import ./report { Report }
+import ./report/report { Report }
 import ./rules/samples { Tens, fork, shared_cable, with_cable, with_senders }
 import ./rules/wiring { Capacity, QueueKind, QueueLimit, min_queue }
 

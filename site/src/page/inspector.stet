@@ -3,7 +3,8 @@
 import extra/data_table { column }
 import ../hand/edits { min_slider_senders, slider_step }
 import ../picture/colors { hue_of }
-import ../report { Gauge, Standing, Visitor }
+import ../report/gauge { Gauge, Visitor }
+import ../report/standing { Standing }
 import ../rules/wiring { QueueKind, max_capacity, max_queue, max_senders, min_capacity, min_queue }
 import ./stage
 

@@ -2,7 +2,8 @@
 import extra/data_table { column }
 import widgets/tabs
 import ../picture/colors { hue_of }
-import ../report { Census, Standing }
+import ../report/ledger { Census }
+import ../report/standing { Standing }
 import ../scenes { Scene }
 import ./commands
 import ./inspector { Inspector, TownInspector }

@@ -1,6 +1,6 @@
 // A chart of one sender's allowance, over the average of its town.
 import ../picture/colors { hue_of }
-import ../report { Followed }
+import ../report/chart { Followed }
 
 const width = 300.0
 const height = 80.0

@@ -8,7 +8,7 @@ import ../hand/target { Target }
 import ../layout/anchors { Anchors }
 import ../picture/marks { Marks }
 import ../picture/painter { Painter }
-import ../report { Report }
+import ../report/report { Report }
 import ../rules/packet { CableId }
 import ../rules/wiring { Cable, Capacity, JunctionId, QueueKind, QueueLimit, Wiring }
 import ../scenes { Scene }

@@ -43,3 +43,17 @@ pub fn with_senders(take wiring: Wiring, town: Size, senders: Headcount) -> Wiri
   wiring.towns[town].senders = senders
   wiring
 }
+
+// Each town has a cable to itself, whose queue soon has packets waiting and never turns one away.
+// There's also a cable that's on no route.
+pub fn side_by_side() -> Wiring {
+  var wiring = with_cable(fork(), 0, capacity: 60, queue_limit: 1200)
+  wiring = with_cable(wiring, 1, capacity: 120, queue_limit: 1200)
+  wiring.cut(shared_cable)
+  _ = wiring.lay(Cable { from: 3, to: 0 }) catch _ { panic("this can be laid") }
+  wiring.towns = [
+    Town { home: 0, destination: 2, senders: 2 },
+    Town { home: 1, destination: 2, senders: 3 },
+  ]
+  wiring
+}
