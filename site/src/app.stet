@@ -52,7 +52,7 @@ view Page() {
       <canvas
         role="img"
         aria-label="Towns of senders push packets through shared cables, whose queues are spirals."
-        class.over-something={pointer.hovered != :ground}
+        class.over-something={pointer.is_over_something}
         on.mount={@screen = element}
         on.pointerdown={pointer.press(event)}
         on.pointermove={pointer.move(event)}

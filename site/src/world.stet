@@ -26,6 +26,9 @@ pub fn World.plan(self) -> read Plan { @network.fabric.plan }
 
 pub fn World.first_sender(self, town: Size) -> Size { @network.rolls[town][0] }
 
+// The index of the sender in one of a town's seats, if the town has so many.
+pub fn World.sender_in(self, town: Size, seat: Size) -> Size? { @network.rolls[town].get(seat) }
+
 // The sender to follow in place of this one, which is the first of its town if it has gone.
 pub fn World.stand_in(self, index: Size) -> Size {
   require index < @network.senders.size

@@ -1,4 +1,4 @@
-// What's under the pointer.
+// What's under the pointer, and what can be chosen with it.
 import shading { Vec2 }
 import ../layout/layout { Layout }
 import ../picture/towns
@@ -10,6 +10,9 @@ import ../world { World }
 const tip_radius: F32 = 4
 
 pub type Target = coil(CableId) | hub(JunctionId) | cable(CableId) | sender(Size) | ground
+
+// Whose panel is open.
+pub type Selection = cable(CableId) | town(Size) | nothing
 
 // `radius` is half a thing's width, and `distance` is from its middle to the pointer.
 data Candidate { thing: Target, radius: F32, distance: F32 }

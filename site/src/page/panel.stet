@@ -27,10 +27,11 @@ pub view Panel() {
       <tabs.Panel id="scenes"><p class="lesson">{stage.scene.lesson()}</p></tabs.Panel>
     </section>
     <Standings rows={stage.figures.standings}/>
-    if stage.figures.gauges.first_where(gauge => stage.selected == gauge.id) is some(gauge) {
-      <Inspector gauge={gauge}/>
+    match stage.selection {
+      :cable(id) => <Inspector gauge={stage.figures.gauge(id)}/>
+      :town(town) => <TownInspector row={stage.figures.standings[town]}/>
+      :nothing => {}
     }
-    if stage.selection is :town(town) { <TownInspector row={stage.figures.standings[town]}/> }
     <Sawtooth sender={stage.figures.followed}/>
     <Ledger census={stage.figures.census}/>
     <Legend/>

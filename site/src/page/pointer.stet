@@ -29,12 +29,36 @@ type Grip =
   | ground
 
 pub var tool = Tool.draw
-pub var hovered = Target.ground
+var hovered = Target.ground
 var pointers = gestures.Pointers.new()
 var grip = Grip.ground
 var drag = Drag { from: Vec2.zero(), to: Vec2.zero() }
 
+pub live is_over_something = @hovered != :ground
+pub live hint = hint_for(@tool, @hovered)
+
 pub fn choose(chosen: Tool) { @tool = chosen }
+
+// ## A cable that has been cut
+// A key can cut a cable while the pointer is over it or holding it, so `hovered` and `grip` are the
+// two places where a cable may no longer be there. Act on them only through `pointed` and `held`,
+// and no other code needs a guard.
+
+fn is_cut(id: CableId) -> Bool { not stage.world.plan().wiring.cables.has(id) }
+
+fn pointed() -> Target? {
+  match @hovered {
+    :coil(id) | :cable(id) if is_cut(id) => none
+    else => @hovered
+  }
+}
+
+fn held() -> Grip? {
+  match @grip {
+    :coil(id, _, _) | :cable(id, _, _) if is_cut(id) => none
+    else => @grip
+  }
+}
 
 // ## A mouse or a finger
 
@@ -106,9 +130,8 @@ fn grab(place: Vec2) {
 
 fn pull(place: Vec2) {
   @drag.to = place
-  match @grip {
-    // The cable that's held may have been cut since, from the keyboard.
-    :coil(id, _, _) | :cable(id, _, _) if not stage.world.plan().wiring.cables.has(id) => {}
+  holding = held() else return
+  match holding {
     :coil(id, limit, pipe) => stage.set_queue_limit(id, edits.stretched(limit, pipe, @drag))
     :cable(id, capacity, pipe) => stage.set_capacity(id, edits.pinched(capacity, pipe, @drag))
     :hub(junction, start) => stage.move_junction(junction, start + @drag.to - @drag.from)
@@ -123,7 +146,7 @@ fn put_down(place: Vec2) {
 
 fn tap(place: Vec2) {
   @grip = :ground
-  if @tool != :found { return stage.select(@hovered) }
+  if @tool != :found { return stage.select(pointed() else return) }
   stage.found_town(place) catch refusal { return toasts.show(refusal.reason) }
   @tool = :draw
 }
@@ -135,8 +158,8 @@ pub fn let_go() {
 
 pub fn marks() -> Marks {
   Marks {
-    hovered: @hovered,
-    selected: stage.selected,
+    hovered: pointed() else :ground,
+    selection: stage.selection,
     followed: stage.followed,
     sketch: if @grip is :new_cable(from) { (from, @drag.to) } else { none },
   }
@@ -152,7 +175,7 @@ pub table Hint | text: Str {
   explore      | "Stretch a coil, pinch a cable, or drag a new one from a junction."
 }
 
-pub table hint(held: Tool, under: Target) -> Hint {
+table hint_for(chosen: Tool, under: Target) -> Hint {
   :found | _          => :found
   _      | :coil(_)   => :stretch
   _      | :cable(_)  => :pinch

@@ -167,6 +167,9 @@ test "a cable that's cut while it's held stays cut" {
   viewer.hold(vec2(800, 470), vec2(800, 490))
   viewer.tab.press("x")
   viewer.point_at(vec2(800, 510))
+
+  // The pointer is still on the cable, which has no outline to draw now.
+  viewer.draw()
   viewer.tab.pointer_up()
   expect viewer.fair_shares() == "0.0 0.0 0.0 0.0" and viewer.tab.count(css(".count")) == 6
 }

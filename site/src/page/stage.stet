@@ -4,7 +4,7 @@ import graphics
 import shading { Vec2, vec2 }
 import extra/gestures { Motion, Placement }
 import ../hand/edits { SliderSenders }
-import ../hand/target { Target }
+import ../hand/target { Selection, Target }
 import ../layout/anchors { Anchors }
 import ../picture/marks { Marks }
 import ../picture/painter { Painter }
@@ -19,7 +19,7 @@ import ./camera
 const head_start_seconds: F32 = 36
 
 // A scene opens on the sender in this seat of its first town, if that town has so many.
-const first_followed = 20
+const opening_seat = 20
 
 pub table Pace | title: Str | speed: F32 {
   paused       | "Pause"    | 0
@@ -28,15 +28,12 @@ pub table Pace | title: Str | speed: F32 {
   fast         | "Fast"     | 5
 }
 
-// Whose panel is open.
-pub type Selection = cable(CableId) | town(Size) | nothing
-
 pub var pace = Pace.normal
 pub var scene = Scene.delta
 pub var world = under_way(:delta)
 pub var selection = Selection.nothing
-pub var followed: Size = first_followed
-pub var figures = Report(@world, first_followed)
+pub var followed = opening_sender(@world)
+pub var figures = Report(@world, @followed)
 pub var anchors = Anchors(@world.plan().wiring, @world.layout)
 var shelved = Map<Scene, World>()
 var framed = camera.bounds_of(@world)
@@ -46,7 +43,6 @@ pub var canvas_size = vec2(800, 600)
 // The size of the part of the canvas that's above the hint and the toolbar.
 var room = vec2(800, 540)
 
-pub live selected: CableId? = if @selection is :cable(id) { id } else { none }
 live fitted = camera.fit(@framed, @room)
 pub live placement = @chosen_placement else @fitted
 
@@ -61,6 +57,10 @@ pub fn under_way(start: Scene) -> World {
   var started = World(start.wiring())
   started.advance(head_start_seconds)
   started
+}
+
+fn opening_sender(shown: World) -> Size {
+  shown.sender_in(0, opening_seat) else shown.first_sender(0)
 }
 
 // Figures that changed at every frame couldn't be read.
@@ -87,7 +87,7 @@ pub fn start_over() { show(under_way(@scene)) }
 
 fn show(take shown: World) {
   @world = shown
-  @followed = @world.network.rolls[0].get(first_followed) else @world.first_sender(0)
+  @followed = opening_sender(@world)
   @selection = :nothing
   show_all()
   refresh()
@@ -122,8 +122,7 @@ pub fn show_all() {
 
 pub fn select(thing: Target) {
   match thing {
-    // The cable that was pressed may have been cut since, from the keyboard.
-    :coil(id) | :cable(id) => if @world.plan().wiring.cables.has(id) { @selection = :cable(id) }
+    :coil(id) | :cable(id) => @selection = :cable(id)
     :sender(index) => @followed = @world.stand_in(index)
     :hub(junction) =>
       select_town(@world.plan().wiring.towns.find_where(town => town.home == junction) else return)
@@ -167,13 +166,14 @@ pub fn set_kind(id: CableId, kind: QueueKind) {
 }
 
 pub fn step_selected_kind() {
-  id = @selected else return
+  :cable(id) = @selection else return
   set_kind(id, QueueKind.all[(Int(@world.plan().wiring.cable(id).kind) + 1) % QueueKind.all.size])
 }
 
 pub fn cut_selected() {
+  :cable(id) = @selection else return
   var wiring = copy @world.plan().wiring
-  wiring.cut(@selected else return)
+  wiring.cut(id)
   @selection = :nothing
   rewire(wiring)
 }

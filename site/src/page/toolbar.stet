@@ -10,7 +10,7 @@ pub view Toolbar(...div) {
     // all the hints lie here unseen, and keep room for the one that takes the most lines.
     <div class="hints">
       for hint in Hint.all { <p class="unseen"><span>{hint.text}</span></p> }
-      <p class="hint"><span>{pointer.hint(pointer.tool, pointer.hovered).text}</span></p>
+      <p class="hint"><span>{pointer.hint.text}</span></p>
     </div>
     <div class="segmented" role="group" aria-label="Tool">
       for tool in Tool.all {

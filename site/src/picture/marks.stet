@@ -1,10 +1,9 @@
 // The marks that show what the student is pointing at, has chosen, or is drawing.
 import shading { Rgba, Vec2, rgb }
 import ../hand/edits
-import ../hand/target { Target }
+import ../hand/target { Selection, Target }
 import ../layout/layout { Layout }
 import ../layout/track { Track }
-import ../rules/packet { CableId }
 import ../rules/wiring { JunctionId }
 import ../world { World }
 import ./shapes { Shapes }
@@ -13,12 +12,17 @@ import ./towns { Petals }
 const chalk = rgb(0.65, 0.8, 1.1)
 
 // The sketch is of a cable that's being drawn, from a junction to the pointer.
-pub data Marks { hovered: Target, selected: CableId?, followed: Size, sketch: (JunctionId, Vec2)? }
+pub data Marks {
+  hovered: Target,
+  selection: Selection,
+  followed: Size,
+  sketch: (JunctionId, Vec2)?,
+}
 
 pub fn Marks.draw(self, edit shapes: Shapes, world: World, petals: Petals) {
   outline(edit shapes, @hovered, world, petals, chalk.with_alpha(0.45))
   outline(edit shapes, :sender(@followed), world, petals, chalk.opaque())
-  if @selected is some(id) {
+  if @selection is :cable(id) {
     outline(edit shapes, :cable(id), world, petals, chalk.with_alpha(0.6))
     outline(edit shapes, :coil(id), world, petals, chalk.with_alpha(0.6))
   }
@@ -34,12 +38,15 @@ pub fn circle(edit shapes: Shapes, at: Vec2) { shapes.ring(at, 7, 1.3, chalk.opa
 fn outline(edit shapes: Shapes, thing: Target, world: World, petals: Petals, color: Rgba) {
   layout = world.layout
   match thing {
-    :coil(id) => if layout.coils.get(id) is some(coil) {
+    :coil(id) => {
+      coil = layout.coil(id)
+
       // The ring keeps clear of the marks that show a coil's kind.
       clearance: F32 = if world.plan().wiring.cable(id).kind == :first_come { 9 } else { 15 }
       shapes.ring(coil.eye, coil.radius + clearance, 1.4, color)
     }
-    :cable(id) => if layout.pipes.get(id) is some(pipe) {
+    :cable(id) => {
+      pipe = layout.pipe(id)
       shapes.band(pipe.track, _ => pipe.half_width + 1, edge: color)
     }
     :hub(junction) =>

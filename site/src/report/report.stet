@@ -1,4 +1,5 @@
 // All the figures that the page shows in words and charts, taken at one moment.
+import ../rules/packet { CableId }
 import ../world { World }
 import ./chart { Followed, follow }
 import ./gauge { Gauge, gauges }
@@ -23,4 +24,8 @@ pub fn Report.new(world: World, followed: Size) -> Report {
     gauges: gauges(world),
     followed: follow(world, followed),
   }
+}
+
+pub fn Report.gauge(self, id: CableId) -> read Gauge {
+  @gauges.first_where(gauge => gauge.id == id) else panic("no such cable")
 }
