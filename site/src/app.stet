@@ -7,10 +7,12 @@ import widgets/tooltips
 import ./page/commands
 import ./page/crosshair { Crosshair }
 import ./page/labels { Labels }
+import ./page/pace
 import ./page/panel { Panel }
 import ./page/pointer
 import ./page/stage
 import ./page/toolbar { Toolbar }
+import ./page/viewport
 import ./picture/painter { Painter }
 
 // A hidden tab gets no frames, and the world doesn't try to catch up afterward.
@@ -40,8 +42,9 @@ task play {
   var last_frame = await Window.next_frame()
   loop {
     now = await Window.next_frame()
-    stage.advance(F32(min(now - last_frame, longest_frame_ms) / 1000.0))
-    stage.draw(canvas, toolbar, edit painter, pointer.marks())
+    stage.advance(F32(min(now - last_frame, longest_frame_ms) / 1000.0) * pace.chosen.speed)
+    viewport.measure(canvas, toolbar)
+    painter.paint(canvas, viewport.visible(), stage.world, pointer.marks())
     last_frame = now
   }
 }
@@ -59,7 +62,7 @@ view Page() {
         on.pointerup={pointer.lift(event)}
         on.pointercancel={pointer.cancel(event)}
         on.pointerleave={pointer.let_go()}
-        on.wheel.prevent={stage.pan_and_zoom(gestures.wheel(event, always_zooms: true))}
+        on.wheel.prevent={viewport.pan_and_zoom(gestures.wheel(event, always_zooms: true))}
       ></canvas>
       <Crosshair/>
       <Labels/>

@@ -1,8 +1,10 @@
-// The keyboard's shortcuts.
+// The keyboard's shortcuts, and what it takes to change from one world to another.
 import widgets/shortcuts { Command }
 import ../scenes { Scene }
+import ./pace { Pace }
 import ./pointer { Tool }
-import ./stage { Pace }
+import ./stage
+import ./viewport
 
 pub type Order = pick(Tool) | toggle(Pace) | step_kind | cut | show_all | start_over
 
@@ -28,21 +30,26 @@ pub fn press(key: KeyEvent) {
 pub fn run(order: Order) {
   match order {
     :pick(tool) => pointer.choose(tool)
-    :toggle(pace) => stage.set_pace(if stage.pace == pace { :normal } else { pace })
+    :toggle(chosen) => pace.toggle(chosen)
     :step_kind => stage.step_selected_kind()
     :cut => stage.cut_selected()
-    :show_all => stage.show_all()
+    :show_all => viewport.show_all()
     :start_over => start_over()
   }
 }
 
-// Whatever the pointer was on belongs to the old world.
 pub fn open(scene: Scene) {
-  pointer.let_go()
   stage.open(scene)
+  meet_new_world()
 }
 
 fn start_over() {
-  pointer.let_go()
   stage.start_over()
+  meet_new_world()
+}
+
+// Whatever was pointed at or in view belongs to the old world.
+fn meet_new_world() {
+  pointer.let_go()
+  viewport.show_all()
 }

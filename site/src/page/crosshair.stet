@@ -3,7 +3,7 @@ import shading { Vec2 }
 import extra/gestures { Motion }
 import ./camera
 import ./pointer
-import ./stage
+import ./viewport
 
 // This is short enough to bring any place within the pointer's slack.
 const step_pixels = 16.0
@@ -23,7 +23,11 @@ pub view Crosshair() {
 }
 
 fn place() -> Vec2 {
-  camera.to_world(stage.placement, F64(stage.canvas_size.x) / 2, F64(stage.canvas_size.y) / 2)
+  camera.to_world(
+    viewport.placement,
+    F64(viewport.canvas_size.x) / 2,
+    F64(viewport.canvas_size.y) / 2,
+  )
 }
 
 fn press(key: KeyEvent) {
@@ -32,7 +36,7 @@ fn press(key: KeyEvent) {
     "Enter" => if not key.repeat { pointer.click(place()) }
     " " => if not key.repeat { pointer.pick_up_or_put_down(place()) }
     "Escape" => pointer.let_go()
-    else => stage.pan_and_zoom(motion_of(key) else return)
+    else => viewport.pan_and_zoom(motion_of(key) else return)
   }
 
   key.prevent_default()
@@ -47,6 +51,6 @@ fn motion_of(key: KeyEvent) -> Motion? {
     "ArrowUp" => Motion { x: 0, y: 0, dy: step_pixels }
     "ArrowDown" => Motion { x: 0, y: 0, dy: -step_pixels }
     "0" => none
-    else => gestures.key(key, F64(stage.canvas_size.x), F64(stage.canvas_size.y))
+    else => gestures.key(key, F64(viewport.canvas_size.x), F64(viewport.canvas_size.y))
   }
 }

@@ -3,12 +3,13 @@
 import shading { Vec2, round }
 import ./camera
 import ./stage
+import ./viewport
 
 // In a smaller picture the labels would hide more than they tell.
 const least_scale = 0.45
 
 pub view Labels() {
-  <div class="labels" class.crowded={stage.placement.scale < least_scale}>
+  <div class="labels" class.crowded={viewport.placement.scale < least_scale}>
     for gauge in stage.figures.gauges key gauge.id {
       crown = stage.anchors.crown(gauge.id)
       <Label
@@ -38,7 +39,7 @@ pub view Labels() {
 // A label is centered on its place, or lies wholly to one side of it, toward a point of the
 // compass. It's moved by its own size, which stays the same when the picture is zoomed.
 view Label(at: Vec2, toward: Vec2 = Vec2.zero(), children: view(), ...button) {
-  live spot = camera.to_canvas(stage.placement, at)
+  live spot = camera.to_canvas(viewport.placement, at)
   live shift = (toward.map(round) - 1) * 50
 
   <button

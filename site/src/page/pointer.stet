@@ -10,6 +10,7 @@ import ../rules/packet { CableId }
 import ../rules/wiring { Capacity, JunctionId, QueueLimit }
 import ./camera
 import ./stage
+import ./viewport
 
 const slack_pixels = 12.0
 
@@ -62,7 +63,7 @@ fn held() -> Grip? {
 
 // ## A mouse or a finger
 
-fn place_of(event: PointerEvent) -> Vec2 { camera.to_world(stage.placement, event.x, event.y) }
+fn place_of(event: PointerEvent) -> Vec2 { camera.to_world(viewport.placement, event.x, event.y) }
 
 pub fn press(event: PointerEvent) {
   if event.button != 0 { return }
@@ -77,7 +78,7 @@ pub fn press(event: PointerEvent) {
 pub fn move(event: PointerEvent) {
   if @pointers.count() == 0 { hover(place_of(event)) }
   motion = @pointers.move(event) else return
-  if @grip is :ground { stage.pan_and_zoom(motion) } else { pull(place_of(event)) }
+  if @grip is :ground { viewport.pan_and_zoom(motion) } else { pull(place_of(event)) }
 }
 
 pub fn lift(event: PointerEvent) {
@@ -112,7 +113,7 @@ pub fn lose_focus() {
 
 // ## Either
 
-fn slack() -> F32 { F32(slack_pixels / stage.placement.scale) }
+fn slack() -> F32 { F32(slack_pixels / viewport.placement.scale) }
 
 fn hover(place: Vec2) { @hovered = target.at(place, slack(), stage.world) }
 

@@ -1,19 +1,13 @@
 // The world that the page shows, and how it's being watched.
-import browser
-import graphics
-import shading { Vec2, vec2 }
-import extra/gestures { Motion, Placement }
+import shading { Vec2 }
 import ../hand/edits { SliderSenders }
 import ../hand/target { Selection, Target }
 import ../layout/anchors { Anchors }
-import ../picture/marks { Marks }
-import ../picture/painter { Painter }
 import ../report/report { Report }
 import ../rules/packet { CableId }
 import ../rules/wiring { Cable, Capacity, JunctionId, QueueKind, QueueLimit, Wiring }
 import ../scenes { Scene }
 import ../world { World }
-import ./camera
 
 // A scene opens this far in, just as its queues begin to overflow.
 const head_start_seconds: F32 = 36
@@ -21,14 +15,6 @@ const head_start_seconds: F32 = 36
 // A scene opens on the sender in this seat of its first town, if that town has so many.
 const opening_seat = 20
 
-pub table Pace | title: Str | speed: F32 {
-  paused       | "Pause"    | 0
-  slow         | "Slow"     | 0.2
-  normal       | "Play"     | 1
-  fast         | "Fast"     | 5
-}
-
-pub var pace = Pace.normal
 pub var scene = Scene.delta
 pub var world = under_way(:delta)
 pub var selection = Selection.nothing
@@ -36,15 +22,6 @@ pub var followed = opening_sender(@world)
 pub var figures = Report(@world, @followed)
 pub var anchors = Anchors(@world.plan().wiring, @world.layout)
 var shelved = Map<Scene, World>()
-var framed = camera.bounds_of(@world)
-var chosen_placement: Placement? = none
-pub var canvas_size = vec2(800, 600)
-
-// The size of the part of the canvas that's above the hint and the toolbar.
-var room = vec2(800, 540)
-
-live fitted = camera.fit(@framed, @room)
-pub live placement = @chosen_placement else @fitted
 
 // Whatever is chosen is there, so the panel and the keys can act on it.
 tested claim match @selection {
@@ -89,36 +66,12 @@ fn show(take shown: World) {
   @world = shown
   @followed = opening_sender(@world)
   @selection = :nothing
-  show_all()
   refresh()
 }
 
-pub fn set_pace(chosen: Pace) { @pace = chosen }
+pub fn advance(seconds: F32) { @world.advance(seconds) }
 
-pub fn advance(seconds: F32) { @world.advance(seconds * @pace.speed) }
-
-pub fn draw(canvas: HTMLCanvasElement, toolbar: HTMLElement, edit painter: Painter, marks: Marks) {
-  graphics.resize_to_display(canvas)
-  @canvas_size = vec2(F32(max(canvas.client_width, 1)), F32(max(canvas.client_height, 1)))
-  @room = vec2(@canvas_size.x, F32(max(toolbar.offset_top, 1)))
-
-  painter.paint(canvas, camera.visible(@placement, @canvas_size), @world, marks)
-}
-
-// ## Looking around
-
-pub fn pan_and_zoom(motion: Motion) {
-  var moved = @placement
-
-  // In a low window, the whole network only fits at less than the usual least scale.
-  moved.follow(motion, min_scale: min(0.15, @fitted.scale), max_scale: 5.0)
-  @chosen_placement = moved
-}
-
-pub fn show_all() {
-  @framed = camera.bounds_of(@world)
-  @chosen_placement = none
-}
+// ## Choosing
 
 pub fn select(thing: Target) {
   match thing {

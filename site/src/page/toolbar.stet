@@ -1,8 +1,8 @@
 // The buttons along the bottom of the picture.
 import icons { Icon }
 import ./commands
+import ./pace { Pace }
 import ./pointer { Hint, Tool }
-import ./stage { Pace }
 
 pub view Toolbar(...div) {
   <div class="toolbar" ...>
@@ -20,9 +20,9 @@ pub view Toolbar(...div) {
       }
     </div>
     <div class="segmented" role="group" aria-label="Pace">
-      for pace in Pace.all {
-        <button aria-pressed={stage.pace == pace} on.click={stage.set_pace(pace)}>
-          {pace.title}
+      for choice in Pace.all {
+        <button aria-pressed={pace.chosen == choice} on.click={pace.choose(choice)}>
+          {choice.title}
         </button>
       }
     </div>
