@@ -3,6 +3,9 @@ import widgets/shortcuts { Command }
 import ../scenes { Scene }
 import ./pace { Pace }
 import ./pointer { Tool }
+import ./readout
+import ./rewiring
+import ./selection
 import ./stage
 import ./viewport
 
@@ -31,8 +34,8 @@ pub fn run(order: Order) {
   match order {
     :pick(tool) => pointer.choose(tool)
     :toggle(chosen) => pace.toggle(chosen)
-    :step_kind => stage.step_selected_kind()
-    :cut => stage.cut_selected()
+    :step_kind => rewiring.step_chosen_kind()
+    :cut => rewiring.cut_chosen()
     :show_all => viewport.show_all()
     :start_over => start_over()
   }
@@ -48,8 +51,10 @@ fn start_over() {
   meet_new_world()
 }
 
-// Whatever was pointed at or in view belongs to the old world.
+// Whatever was pointed at, chosen, followed or in view belongs to the old world.
 fn meet_new_world() {
   pointer.let_go()
+  selection.clear()
+  readout.follow_opening_sender()
   viewport.show_all()
 }

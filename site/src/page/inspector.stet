@@ -6,7 +6,7 @@ import ../picture/colors { hue_of }
 import ../report/gauge { Gauge, Visitor }
 import ../report/standing { Standing }
 import ../rules/wiring { QueueKind, max_capacity, max_queue, max_senders, min_capacity, min_queue }
-import ./stage
+import ./rewiring
 
 table how_it_works(kind: QueueKind) -> Str {
   :first_come => "Packets leave in the order they came, and a newcomer is turned away when it's full."
@@ -18,7 +18,7 @@ pub view Inspector(gauge: Gauge) {
   <section class="inspector">
     <header>
       <h2>"Cable {gauge.id + 1}"</h2>
-      <button class="small" on.click={stage.cut_selected()}>"Cut"</button>
+      <button class="small" on.click={rewiring.cut_chosen()}>"Cut"</button>
     </header>
     <label>
       "Carries {gauge.capacity} packets a second"
@@ -28,7 +28,7 @@ pub view Inspector(gauge: Gauge) {
         min={min_capacity}
         max={max_capacity}
         value={gauge.capacity}
-        on.input={stage.set_capacity(gauge.id, value)}
+        on.input={rewiring.set_capacity(gauge.id, value)}
       />
     </label>
     <label>
@@ -39,12 +39,12 @@ pub view Inspector(gauge: Gauge) {
         min={min_queue}
         max={max_queue}
         value={gauge.queue_limit}
-        on.input={stage.set_queue_limit(gauge.id, value)}
+        on.input={rewiring.set_queue_limit(gauge.id, value)}
       />
     </label>
     <div class="segmented" role="group" aria-label="Kind of queue">
       for kind in QueueKind.all {
-        <button aria-pressed={gauge.kind == kind} on.click={stage.set_kind(gauge.id, kind)}>
+        <button aria-pressed={gauge.kind == kind} on.click={rewiring.set_kind(gauge.id, kind)}>
           {kind.title}
         </button>
       }
@@ -97,7 +97,7 @@ pub view TownInspector(row: Standing) {
         max={max_senders}
         step={slider_step}
         value={row.senders}
-        on.input={stage.set_senders(row.town, value)}
+        on.input={rewiring.set_senders(row.town, value)}
       />
     </label>
     <p class="caption">

@@ -3,6 +3,7 @@ import test_tabs { BrowserTab, css, open_tab }
 import ../looking { fair_column }
 import ../picture/towns
 import ../rules/samples { with_cable }
+import ./stage
 
 with test_tabs
 

@@ -2,7 +2,8 @@
 // so that a cable or a town can be chosen from the keyboard.
 import shading { Vec2, round }
 import ./camera
-import ./stage
+import ./readout
+import ./selection
 import ./viewport
 
 // In a smaller picture the labels would hide more than they tell.
@@ -10,25 +11,25 @@ const least_scale = 0.45
 
 pub view Labels() {
   <div class="labels" class.crowded={viewport.placement.scale < least_scale}>
-    for gauge in stage.figures.gauges key gauge.id {
-      crown = stage.anchors.crown(gauge.id)
+    for gauge in readout.figures.gauges key gauge.id {
+      crown = readout.anchors.crown(gauge.id)
       <Label
         at={crown.at}
         toward={crown.heading}
         class="count"
         aria-label="Cable {gauge.id + 1}"
         class.idle={gauge.waiting < 5}
-        on.click={stage.select(:cable(gauge.id))}
+        on.click={selection.click(:cable(gauge.id))}
       >
         "{gauge.waiting} / {gauge.queue_limit}"
       </Label>
     }
-    for row in stage.figures.standings key row.town {
+    for row in readout.figures.standings key row.town {
       <Label
-        at={stage.anchors.home(row.town)}
+        at={readout.anchors.home(row.town)}
         class="town"
         aria-label="Follow {row.name}"
-        on.click={stage.select_town(row.town)}
+        on.click={selection.choose_town(row.town)}
       >
         {row.name}
       </Label>

@@ -3,6 +3,7 @@ import test_tabs { BoundingBox, BrowserTab, css, open_tab }
 import ../looking { Lens, lens, middle, set_queue_with_twin }
 import ../scenes { Scene }
 import ../world { World }
+import ./stage
 
 with test_tabs
 

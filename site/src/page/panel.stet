@@ -8,7 +8,9 @@ import ../scenes { Scene }
 import ./commands
 import ./inspector { Inspector, TownInspector }
 import ./legend { Legend }
+import ./readout
 import ./sawtooth { Sawtooth }
+import ./selection
 import ./stage
 
 pub view Panel() {
@@ -26,14 +28,14 @@ pub view Panel() {
       </tabs.Tabs>
       <tabs.Panel id="scenes"><p class="lesson">{stage.scene.lesson()}</p></tabs.Panel>
     </section>
-    <Standings rows={stage.figures.standings}/>
-    match stage.selection {
-      :cable(id) => <Inspector gauge={stage.figures.gauge(id)}/>
-      :town(town) => <TownInspector row={stage.figures.standings[town]}/>
+    <Standings rows={readout.figures.standings}/>
+    match selection.chosen {
+      :cable(id) => <Inspector gauge={readout.figures.gauge(id)}/>
+      :town(town) => <TownInspector row={readout.figures.standings[town]}/>
       :nothing => {}
     }
-    <Sawtooth sender={stage.figures.followed}/>
-    <Ledger census={stage.figures.census}/>
+    <Sawtooth sender={readout.figures.followed}/>
+    <Ledger census={readout.figures.census}/>
     <Legend/>
   </aside>
 }

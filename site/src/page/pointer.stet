@@ -9,6 +9,9 @@ import ../picture/marks { Marks }
 import ../rules/packet { CableId }
 import ../rules/wiring { Capacity, JunctionId, QueueLimit }
 import ./camera
+import ./readout
+import ./rewiring
+import ./selection
 import ./stage
 import ./viewport
 
@@ -133,22 +136,22 @@ fn pull(place: Vec2) {
   @drag.to = place
   holding = held() else return
   match holding {
-    :coil(id, limit, pipe) => stage.set_queue_limit(id, edits.stretched(limit, pipe, @drag))
-    :cable(id, capacity, pipe) => stage.set_capacity(id, edits.pinched(capacity, pipe, @drag))
-    :hub(junction, start) => stage.move_junction(junction, start + @drag.to - @drag.from)
+    :coil(id, limit, pipe) => rewiring.set_queue_limit(id, edits.stretched(limit, pipe, @drag))
+    :cable(id, capacity, pipe) => rewiring.set_capacity(id, edits.pinched(capacity, pipe, @drag))
+    :hub(junction, start) => rewiring.move_junction(junction, start + @drag.to - @drag.from)
     :new_cable(_) | :ground => {}
   }
 }
 
 fn put_down(place: Vec2) {
   :new_cable(from) = replace(edit @grip, :ground) else return
-  stage.draw_cable(from, place) catch refusal { toasts.show(refusal.reason) }
+  rewiring.draw_cable(from, place) catch refusal { toasts.show(refusal.reason) }
 }
 
 fn tap(place: Vec2) {
   @grip = :ground
-  if @tool != :found { return stage.select(pointed() else return) }
-  stage.found_town(place) catch refusal { return toasts.show(refusal.reason) }
+  if @tool != :found { return selection.click(pointed() else return) }
+  rewiring.found_town(place) catch refusal { return toasts.show(refusal.reason) }
   @tool = :draw
 }
 
@@ -160,8 +163,8 @@ pub fn let_go() {
 pub fn marks() -> Marks {
   Marks {
     hovered: pointed() else :ground,
-    selection: stage.selection,
-    followed: stage.followed,
+    selection: selection.chosen,
+    followed: readout.followed,
     sketch: if @grip is :new_cable(from) { (from, @drag.to) } else { none },
   }
 }

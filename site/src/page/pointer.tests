@@ -206,7 +206,8 @@ test "a cable that's cut in the middle of a click stays unchosen" {
   expect tab.texts(css(".made")) != ledger
 }
 
-// The claim in stage.stet says so, and Q would panic if it were given a cable that had been cut.
+// The claim in selection.stet says so, and Q would panic if it were given a cable that had been
+// cut.
 test "whatever key is pressed in the middle of a click or a drag, what's chosen is still there" {
   set_time_limit(10m)
   (viewer, layout) = (looking.open(), World(Scene.delta.wiring()).layout)
