@@ -1,4 +1,4 @@
-import test_tabs { BrowserTab, css, in_row, open_tab }
+import test_tabs { BrowserTab, css, in_row, open_tab, wait }
 import ../looking { fair_column }
 
 with test_tabs
@@ -22,6 +22,22 @@ test "the table has each town's fair share, and what it really gets" {
   expect near > 150 > far and 240 < near + far <= 305
   expect tab.texts(css(".standings td:nth-child(4)")).map(trip => trip.first_bytes(2))
     == ["1.", "5."]
+}
+
+test "the README's first experiment runs as shown" {
+  set_time_limit(10m)
+  viewer = looking.open(:near_and_far)
+  (tab, gets) = (viewer.tab, ".standings td:nth-child(2)")
+  viewer.draw()
+  expect fair_column(tab) == "150.0 150.0"
+  expect numbers(tab, gets)[0] > 200 and numbers(tab, gets)[1] < 100
+
+  viewer.tap(stage.under_way(:near_and_far).layout.coil(4).eye)
+  expect tab.texts(css(".inspector h2")) == ["Cable 5"]
+  tab.click("Take turns")
+  tab.click("Fast")
+  wait(15s)
+  expect fair_column(tab) == "150.0 150.0" and 120 <= numbers(tab, gets)[1] <= 150
 }
 
 test "the lessons invite the cures, and the legend explains their marks" {
