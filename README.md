@@ -150,7 +150,7 @@ Whatever the kind:
 ### Scenes and the view
 
 - A scene opens 36 seconds in. It keeps all your edits, and stands still while you look at the
-  others, until you start it over or reload the page. The tool and the pace stay as you set them.
+  others, until you start it over or reload the page. All scenes share the tool and the pace.
 - Nothing is saved. Cutting a cable and Start over can't be undone.
 - Opening a scene, or coming back to one, follows Coral's sender 21, or its first if it has fewer.
 - A scene as it opens, and Show everything, fit the network above the hint and the toolbar. They
@@ -242,9 +242,9 @@ A test covers just the cases that it tries. `stet test` runs them all, and takes
 - **Slow models agree** on which packets each kind of queue keeps, and on Fair and the rate behind
   each outline and bar. The fractions don't overflow with 8 towns and 32 cables. Routes and shares
   are the same under each kind.
-- **The rest of the rules hold:** how long a packet falls and from where, and that an added sender
-  takes over from the least busy and has no sawtooth. Through a minute of each scene, with each kind
-  of queue and an added town, every packet moves as was recorded.
+- **Some finer rules hold.** A rejected packet falls from the right place, for the right time. An
+  added sender takes over from the least busy, and has no sawtooth. Through a minute of each scene,
+  with each kind of queue and an added town, every packet moves as was recorded.
 - **The measurements are right.** A tick's events are just what happened to its packets, and the
   rates, losses, trips and charts follow from them.
 - **The first experiment and the scenes' lessons are true,** as are their cures. A town with more
