@@ -1,5 +1,4 @@
 // Each scene's lesson has to be true of the network that it's shown beside.
-import arrays
 import ./rules/network { Network }
 import ./rules/packet { CableId }
 import ./rules/samples { with_cable, with_senders }
@@ -104,10 +103,9 @@ test "a scene opens with First come queues, and its routes and shares don't depe
 
 test "on one cable, a longer queue buys fewer sparks with longer trips" {
   set_time_limit(2m)
-  [short, usual, long] = arrays.map(
-    [20, 360, 1200],
-    limit => edited(:bottleneck, [:stretch(cable_id(5), limit)], at_second: 0).settled(),
-  )
+  short = edited(:bottleneck, [:stretch(cable_id(5), 20)], at_second: 0).settled()
+  usual = edited(:bottleneck, [], at_second: 0).settled()
+  long = edited(:bottleneck, [:stretch(cable_id(5), 1200)], at_second: 0).settled()
   expect short.sparks > usual.sparks > long.sparks
   expect long.trip_ticks * 2 > usual.trip_ticks * 3
   expect (long.delivered.sum() - usual.delivered.sum()).abs() < 20
@@ -125,10 +123,8 @@ test "on one cable, Early drop keeps a long queue short, and as much gets throug
 
 test "a near town takes too much, and a long queue narrows the gap" {
   set_time_limit(2m)
-  [short, long] = arrays.map(
-    [80, 1200],
-    limit => edited(:near_and_far, [:stretch(cable_id(5), limit)], at_second: 0).settled(),
-  )
+  short = edited(:near_and_far, [], at_second: 0).settled()
+  long = edited(:near_and_far, [:stretch(cable_id(5), 1200)], at_second: 0).settled()
   expect short.delivered[0] > 3 * short.delivered[1]
   expect short.delivered[1] * 4 / 3 < long.delivered[1] < long.delivered[0]
 }
